@@ -1,0 +1,20 @@
+# Notes
+
+## Open questions about the spec
+- **What if one or two letters can't cover every control?** Nine keys make only 81 labels. The title
+  says "every control", so labels then grow to the shortest length that's enough, and the call
+  doesn't fail.
+- **Are "reserved ones" and "reserved keys" the same thing?** They're taken as two. A reserved label
+  belongs to one control. A reserved key belongs to the app, and is in no label at all, so a reserved
+  label that has one is refused.
+- **Which wins, an earlier label or two letters?** Two letters. Earlier labels are given up, those of
+  the least important controls first, if keeping them would leave too few short labels for the rest.
+
+## Rules that must always hold
+1. No label equals or begins another.
+2. A reserved key is in no label, and a reserved label goes only to its own control.
+3. Among newly assigned labels, a more important control never gets a longer one.
+4. Labels never change once I've begun typing.
+5. Every control that I can see when I start typing has a badge on the screen.
+6. Typing a badge's label chooses that control, and never another one or one that has gone.
+7. A control keeps the label that it had, unless that's no longer possible.
