@@ -1,0 +1,85 @@
+// Records which control has which label. Every label passes through `give`, so the rules that are
+// stated here hold however the labels are chosen.
+
+pub type Roster {
+  pub readonly reserved_keys: Set<Char>,
+  // Each control's label, by its id.
+  pub readonly labels: Map<Text, Text>,
+  // These two indexes find a clash without visiting every label. They hold bytes, since one text
+  // begins another exactly when its bytes do.
+  whole_labels: Set<List<u8>>,
+  beginnings: Set<List<u8>>,
+}
+  claim is_prefix_free(@labels)
+  claim every _, label in @labels { not label.is_empty() and avoids(label, @reserved_keys) }
+  claim every _, label in @labels { @whole_labels.has(label.bytes) }
+  claim every _, label in @labels {
+    every size in 0..=label.size { @beginnings.has(label.bytes[..size]) }
+  }
+
+// No label equals or begins another.
+pub spec fn is_prefix_free(labels: Map<Text, Text>) -> Bool {
+  every id, label in labels {
+    every other_id, other in labels { id == other_id or not other.starts_with(label) }
+  }
+}
+
+pub spec fn avoids(label: Str, keys: Set<Char>) -> Bool {
+  every key in label.char_list() { not keys.has(key) }
+}
+
+pub fn Roster.new(take reserved_keys: Set<Char>) -> Roster {
+  Roster { reserved_keys, labels: Map(), whole_labels: Set(), beginnings: Set() }
+}
+
+// Whether `keys` is a label that has been given, or the beginning of one.
+pub fn Roster.is_begun(self, keys: Str) -> Bool { @beginnings.has(keys.bytes) }
+
+// Whether typing `keys` would choose a control, with the last key or sooner.
+pub fn Roster.is_covered(self, keys: Str) -> Bool {
+  claim result == any size in 0..=keys.size { @whole_labels.has(keys.bytes[..size]) }
+
+  for size in 0..=keys.size {
+    if @whole_labels.has(keys.bytes[..size]) { return true }
+  }
+
+  false
+}
+
+pub fn Roster.has_reserved_key(self, label: Str) -> Bool {
+  label.char_list().any(key => @reserved_keys.has(key))
+}
+
+pub fn Roster.is_free(self, label: Str) -> Bool {
+  not (label.is_empty() or @has_reserved_key(label) or @is_begun(label) or @is_covered(label))
+}
+
+// Gives a control a label. It returns false if the control already has one, or this one isn't free.
+pub fn Roster.give(edit self, id: Str, label: Str) -> Bool {
+  claim result == (not (old @labels).has(id) and (old self).is_free(label))
+  claim if result { @labels.get(id) == label } else { identical(self, old self) }
+  claim every other: Text {
+    other == id or @labels.get(other) == (old @labels).get(other)
+  }
+
+  claim identical(@reserved_keys, old @reserved_keys)
+
+  if @labels.has(id) or not @is_free(label) { return false }
+
+  add_beginnings(edit @beginnings, label)
+  @labels[id] = label
+  @whole_labels.add(label.bytes)
+  true
+}
+
+fn add_beginnings(edit beginnings: Set<List<u8>>, label: Str) {
+  claim every known in old beginnings { beginnings.has(known) }
+  claim every size in 0..=label.size { beginnings.has(label.bytes[..size]) }
+
+  for size in 0..=label.size {
+    invariant every known in old beginnings { beginnings.has(known) }
+    invariant every shorter in 0..size { beginnings.has(label.bytes[..shorter]) }
+
+    beginnings.add(label.bytes[..size])
+  }
+}
