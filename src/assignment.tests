@@ -1,0 +1,54 @@
+import ./geometry { Rect }
+
+fn control(id: Str, importance: Int = 0) -> Control {
+  Control { id, name: "", rect: Rect { x: 0, y: 0, width: 1, height: 1 }, importance }
+}
+
+// Nameless controls, whose ids count from 0.
+fn numbered(count: Size) -> List<Control> { List.filled_by(count, index => control("{index}")) }
+
+// The controls' labels, in the order of the controls.
+fn labels(controls: [Control], keyboard: Keyboard) -> Text {
+  roster = assign(controls, keyboard)
+  controls.map(each => roster.labels[each.id]).join(" ")
+}
+
+test "the most important control gets the easiest key" {
+  controls = [control("a", Int.min_value()), control("b", Int.max_value()), control("c")]
+  expect labels(controls, Keyboard.qwerty()) == "d f j"
+}
+
+test "comfort decides, and not the order of the keys" {
+  comfort =
+    Map.of_pairs([('a', Int.min_value()), ('b', Int.max_value()), ('c', Int.max_value() - 1)])
+  expect labels(numbered(4), Keyboard { comfort }) == "b c ab ac"
+}
+
+test "as many controls as possible get one key" {
+  keyboard = Keyboard.easiest_first("fjd")
+  expect labels(numbered(3), keyboard) == "f j d"
+  expect labels(numbered(5), keyboard) == "f j df dj dd"
+  expect labels(numbered(6), keyboard) == "f jf jj df jd dj"
+}
+
+test "labels grow past two keys only when two can't cover the controls" {
+  keyboard = Keyboard.easiest_first("fj")
+  expect labels(numbered(4), keyboard) == "ff fj jf jj"
+  expect labels(numbered(5), keyboard) == "ff fj jf jjf jjj"
+}
+
+test "a reserved key is left out" {
+  keyboard = Keyboard { ..Keyboard.easiest_first("fjd"), reserved_keys: Set.of(['f']) }
+  expect labels(numbered(3), keyboard) == "j dj dd"
+}
+
+test "one key serves one control, and no keys serve none" {
+  expect labels(numbered(1), Keyboard.easiest_first("ff")) == "f"
+  expect labels(numbered(2), Keyboard.easiest_first("ff")) fails :too_few_keys
+  expect labels(numbered(0), Keyboard.easiest_first("")) == ""
+  expect labels(numbered(1), Keyboard.easiest_first("")) fails :too_few_keys
+}
+
+test "two controls can't share an id" {
+  expect labels([control("a"), control("a")], Keyboard.qwerty()) fails :duplicate_id("a")
+}

@@ -1,0 +1,45 @@
+// What the caller supplies, and the ways in which that can be refused.
+
+import ./geometry { Rect }
+
+pub data Control {
+  // Identifies the control from one call to the next. No two controls may share one.
+  id: Text,
+  // What the user reads on the control.
+  name: Text,
+  rect: Rect,
+  // A control with a higher number is served sooner. Ties go to the one that's listed first.
+  importance: Int = 0,
+}
+
+pub type Problem = duplicate_id(Text) | too_few_keys
+
+Problem is Shown {
+  fn text(self) -> Text {
+    match self {
+      :duplicate_id(id) => "two controls have the id \"{id}\""
+      :too_few_keys => "too few keys are free to give every control a label"
+    }
+  }
+}
+
+pub spec fn has_distinct_ids(controls: [Control]) -> Bool {
+  every i in 0..controls.size {
+    every j in 0..i { controls[i].id != controls[j].id }
+  }
+}
+
+pub fn check_ids(controls: [Control]) fails Problem {
+  var seen = Set<Text>()
+  for control in controls {
+    if seen.has(control.id) { fail :duplicate_id(control.id) }
+    seen.add(control.id)
+  }
+}
+
+// Puts the most important control first.
+pub fn ranked(controls: [Control]) -> List<Control> {
+  var sorted = copy controls
+  sorted.sort_with((a, b) => a.importance > b.importance)
+  sorted
+}

@@ -1,0 +1,33 @@
+// The keys that labels are made from.
+
+pub data Keyboard {
+  // Each usable key, and how easy it is to press. A higher number is easier.
+  comfort: Map<Char, Int>,
+  // Keys that the app needs for itself. They're in no label, even if `comfort` lists them.
+  reserved_keys: Set<Char> = Set(),
+}
+
+// Makes a keyboard from its usable keys, with the easiest first.
+pub fn Keyboard.easiest_first(keys: Str) -> Keyboard {
+  var comfort = Map<Char, Int>()
+  for position, key in keys.char_list() {
+    if not comfort.has(key) { comfort[key] = keys.char_count() - position }
+  }
+
+  Keyboard { comfort }
+}
+
+// The 26 lower-case letters, with a QWERTY keyboard's home row first.
+pub fn Keyboard.qwerty() -> Keyboard { Keyboard.easiest_first("fjdkslaghrueiwovmcntpqyxbz") }
+
+// The keys that may be handed out.
+internal fn Keyboard.usable_keys(self) -> List<Char> {
+  @comfort.keys().filter(key => not @reserved_keys.has(key))
+}
+
+// Orders labels of one length by the total comfort of their keys, with the easiest first.
+internal fn Keyboard.by_comfort(self, take labels: List<Text>) -> List<Text> {
+  var scored = labels.map(label => (label.char_list().sum(key => i128(@comfort[key])), label))
+  scored.sort_with((a, b) => a.0 > b.0)
+  scored.map(((_, label)) => label)
+}
