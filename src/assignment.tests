@@ -52,3 +52,32 @@ test "one key serves one control, and no keys serve none" {
 test "two controls can't share an id" {
   expect labels([control("a"), control("a")], Keyboard.qwerty()) fails :duplicate_id("a")
 }
+
+fn reserving(keys: Str, pairs: [(Text, Text)]) -> Keyboard {
+  Keyboard { ..Keyboard.easiest_first(keys), reserved_labels: Map.of_pairs(pairs) }
+}
+
+test "a reserved label goes to its control, whatever its length and keys" {
+  expect labels(numbered(3), reserving("fjd", [("2", "f")])) == "j d f"
+  expect labels(numbered(3), reserving("fjd", [("0", "fff"), ("1", "?")])) == "fff ? j"
+  expect labels(numbered(1), reserving("", [("0", "?")])) == "?"
+}
+
+test "a reserved label is held back while its control is absent" {
+  expect labels(numbered(2), reserving("fjd", [("save", "f")])) == "j d"
+  expect labels(numbered(1), reserving("fj", [("a", "f"), ("b", "j")])) fails :too_few_keys
+}
+
+test "new labels fit in the gaps that reserved ones leave" {
+  expect labels(numbered(3), reserving("fj", [("a", "ff")])) == "fj jf jj"
+  keyboard = reserving("fj", [("a", "f"), ("b", "jf"), ("c", "jjf"), ("d", "jjjf")])
+  expect labels(numbered(2), keyboard) == "jjjjf jjjjj"
+}
+
+test "reserved labels that would break a rule are refused" {
+  expect labels([], reserving("fj", [("a", "")])) fails :empty_label("a")
+  clashing = reserving("fj", [("a", "fj"), ("b", each("f", "fj", "fjj"))])
+  expect labels([], clashing) fails :labels_clash("a", "b")
+  keyboard = Keyboard { ..reserving("fj", [("a", "fq")]), reserved_keys: Set.of(['q']) }
+  expect labels([], keyboard) fails :label_has_reserved_key("a")
+}

@@ -12,12 +12,21 @@ pub data Control {
   importance: Int = 0,
 }
 
-pub type Problem = duplicate_id(Text) | too_few_keys
+// Each Text is a control's id.
+pub type Problem =
+  | duplicate_id(Text)
+  | empty_label(Text)
+  | label_has_reserved_key(Text)
+  | labels_clash(Text, Text)
+  | too_few_keys
 
 Problem is Shown {
   fn text(self) -> Text {
     match self {
       :duplicate_id(id) => "two controls have the id \"{id}\""
+      :empty_label(id) => "the label that's reserved for \"{id}\" is empty"
+      :label_has_reserved_key(id) => "the label that's reserved for \"{id}\" has a reserved key"
+      :labels_clash(a, b) => "of the labels reserved for \"{a}\" and \"{b}\", one begins the other"
       :too_few_keys => "too few keys are free to give every control a label"
     }
   }

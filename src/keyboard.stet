@@ -5,6 +5,9 @@ pub data Keyboard {
   comfort: Map<Char, Int>,
   // Keys that the app needs for itself. They're in no label, even if `comfort` lists them.
   reserved_keys: Set<Char> = Set(),
+  // Labels that always belong to one control, by its id. They may have keys that `comfort` doesn't
+  // list. One is held back even while its control is absent, so that habit can't choose another.
+  reserved_labels: Map<Text, Text> = Map(),
 }
 
 // Makes a keyboard from its usable keys, with the easiest first.

@@ -54,6 +54,15 @@ pub fn Roster.is_free(self, label: Str) -> Bool {
   not (label.is_empty() or @has_reserved_key(label) or @is_begun(label) or @is_covered(label))
 }
 
+// The id of a control whose label equals, begins or extends this one. It visits every label.
+pub fn Roster.rival(self, label: Str) -> Text? {
+  for id, other in @labels {
+    if other.starts_with(label) or label.starts_with(other) { return id }
+  }
+
+  none
+}
+
 // Gives a control a label. It returns false if the control already has one, or this one isn't free.
 pub fn Roster.give(edit self, id: Str, label: Str) -> Bool {
   claim result == (not (old @labels).has(id) and (old self).is_free(label))
