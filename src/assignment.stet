@@ -6,13 +6,21 @@ import ./roster { Roster }
 import ./supply { free_labels, long_length, short_count }
 
 // Gives every control a label. The result also has the reserved labels of absent controls.
-pub fn assign(controls: [Control], keyboard: Keyboard) -> Roster fails Problem {
+// `earlier` has the labels that controls had before, by id.
+pub fn assign(controls: [Control], keyboard: Keyboard, earlier: Map<Text, Text>) -> Roster
+    fails Problem {
   check_ids(controls)
   var roster = with_reserved_labels(keyboard)
-  waiting = ranked(controls).filter(control => not roster.labels.has(control.id))
-  long = long_length(roster, keyboard.usable_keys(), waiting.size)
-  give_new_labels(edit roster, waiting, keyboard, long)
+  keys = keyboard.usable_keys()
+  unreserved = unlabeled(ranked(controls), roster)
+  long = long_length(roster, keys, unreserved.size)
+  keep_earlier_labels(edit roster, unreserved, earlier, keys, long)
+  give_new_labels(edit roster, unlabeled(unreserved, roster), keyboard, long)
   roster
+}
+
+fn unlabeled(controls: [Control], roster: Roster) -> List<Control> {
+  controls.filter(control => not roster.labels.has(control.id))
 }
 
 fn with_reserved_labels(keyboard: Keyboard) -> Roster fails Problem {
@@ -25,6 +33,26 @@ fn with_reserved_labels(keyboard: Keyboard) -> Roster fails Problem {
   }
 
   roster
+}
+
+// Lets each control in turn keep its label, if that leaves long ones for all the others.
+fn keep_earlier_labels(
+  edit roster: Roster,
+  waiting: [Control],
+  earlier: Map<Text, Text>,
+  keys: [Char],
+  long: Int,
+) {
+  var spare = free_labels(roster, keys, long).size - waiting.size
+  for control in waiting {
+    label = earlier.get(control.id) else continue
+    is_usable = label.char_count() <= long and label.char_list().all(key => keys.has(key))
+    if not is_usable or not roster.is_free(label) { continue }
+
+    // It takes away every long label that it begins, and one of those was this control's anyway.
+    cost = keys.size.pow(long - label.char_count()) - 1
+    if cost <= spare and roster.give(control.id, label) { spare -= cost }
+  }
 }
 
 // `waiting` has the most important control first, and there has to be room for all of them.

@@ -8,8 +8,8 @@ fn control(id: Str, importance: Int = 0) -> Control {
 fn numbered(count: Size) -> List<Control> { List.filled_by(count, index => control("{index}")) }
 
 // The controls' labels, in the order of the controls.
-fn labels(controls: [Control], keyboard: Keyboard) -> Text {
-  roster = assign(controls, keyboard)
+fn labels(controls: [Control], keyboard: Keyboard, earlier: [(Text, Text)] = []) -> Text {
+  roster = assign(controls, keyboard, Map.of_pairs(earlier))
   controls.map(each => roster.labels[each.id]).join(" ")
 }
 
@@ -80,4 +80,26 @@ test "reserved labels that would break a rule are refused" {
   expect labels([], clashing) fails :labels_clash("a", "b")
   keyboard = Keyboard { ..reserving("fj", [("a", "fq")]), reserved_keys: Set.of(['q']) }
   expect labels([], keyboard) fails :label_has_reserved_key("a")
+}
+
+test "earlier labels are kept, even when a more important control arrives" {
+  controls = [control("new", 9), control("a"), control("b")]
+  expect labels(controls, Keyboard.easiest_first("fjd"), [("a", "f"), ("b", "jj")]) == "d f jj"
+}
+
+test "when there's no room, only the least important control gives up its label" {
+  controls = [control("a", 2), control("b", 1), control("c", 3), control("new", 0)]
+  earlier: List<(Text, Text)> = [("a", "f"), ("b", "j"), ("c", "d")]
+  expect labels(controls, Keyboard.easiest_first("fjd"), earlier) == "f jf d jj"
+}
+
+test "an earlier label is dropped if it's no longer allowed" {
+  keyboard = Keyboard { ..reserving("fjdq", [("save", "d")]), reserved_keys: Set.of(['q']) }
+  expect labels(numbered(1), keyboard, [("0", each("", "d", "dj", "q", "jq", "x", "jjj"))]) == "f"
+  expect labels([control("save")], keyboard, [("save", "j")]) == "d"
+}
+
+test "of two earlier labels that clash, the more important control's is kept" {
+  controls = [control("a", 1), control("b", 2)]
+  expect labels(controls, Keyboard.easiest_first("fjd"), [("a", "d"), ("b", "dj")]) == "f dj"
 }
