@@ -1,9 +1,11 @@
 // Decides which control gets which label.
 
 import ./controls { Control, Problem, check_ids, ranked }
+import ./dealer { Cue, Dealer }
 import ./keyboard { Keyboard }
+import ./mnemonics { Name }
 import ./roster { Roster }
-import ./supply { free_labels, long_length, short_count }
+import ./supply { Length, free_labels, long_length }
 
 // Gives every control a label. The result also has the reserved labels of absent controls.
 // `earlier` has the labels that controls had before, by id.
@@ -11,10 +13,9 @@ pub fn assign(controls: [Control], keyboard: Keyboard, earlier: Map<Text, Text>)
     fails Problem {
   check_ids(controls)
   var roster = with_reserved_labels(keyboard)
-  keys = keyboard.usable_keys()
   unreserved = unlabeled(ranked(controls), roster)
-  long = long_length(roster, keys, unreserved.size)
-  keep_earlier_labels(edit roster, unreserved, earlier, keys, long)
+  long = long_length(roster, keyboard.usable_keys(), unreserved.size)
+  keep_earlier_labels(edit roster, unreserved, earlier, keyboard, long)
   give_new_labels(edit roster, unlabeled(unreserved, roster), keyboard, long)
   roster
 }
@@ -40,14 +41,15 @@ fn keep_earlier_labels(
   edit roster: Roster,
   waiting: [Control],
   earlier: Map<Text, Text>,
-  keys: [Char],
-  long: Int,
+  keyboard: Keyboard,
+  long: Length,
 ) {
+  keys = keyboard.usable_keys()
   var spare = free_labels(roster, keys, long).size - waiting.size
   for control in waiting {
     label = earlier.get(control.id) else continue
-    is_usable = label.char_count() <= long and label.char_list().all(key => keys.has(key))
-    if not is_usable or not roster.is_free(label) { continue }
+    is_allowed = label.char_count() <= long and keyboard.can_type(label) and roster.is_free(label)
+    if not is_allowed { continue }
 
     // It takes away every long label that it begins, and one of those was this control's anyway.
     cost = keys.size.pow(long - label.char_count()) - 1
@@ -56,13 +58,20 @@ fn keep_earlier_labels(
 }
 
 // `waiting` has the most important control first, and there has to be room for all of them.
-fn give_new_labels(edit roster: Roster, waiting: [Control], keyboard: Keyboard, long: Int) {
-  keys = keyboard.usable_keys()
-  short_labels = keyboard.by_comfort(free_labels(roster, keys, long - 1))
-  long_room = free_labels(roster, keys, long).size
-  shorts = short_count(waiting.size, short_labels.size, long_room, keys.size)
-  for rank, control in waiting[..shorts] { _ = roster.give(control.id, short_labels[rank]) }
+fn give_new_labels(edit roster: Roster, waiting: [Control], keyboard: Keyboard, long: Length) {
+  var dealer = Dealer(roster, keyboard, long, waiting.size)
+  shorts = dealer.shorts
+  names = waiting.map(control => Name(control.name, keyboard))
+  for cue in Cue.all {
+    for rank, control in waiting {
+      if roster.labels.has(control.id) { continue }
+      length = if rank < shorts { long - 1 } else { long }
+      label = dealer.pick(roster, names[rank], cue, length) else continue
+      if not roster.give(control.id, label) { panic("the dealer only picks free labels") }
+    }
+  }
 
-  long_labels = keyboard.by_comfort(free_labels(roster, keys, long))
-  for rank, control in waiting[shorts..] { _ = roster.give(control.id, long_labels[rank]) }
+  if waiting.any(control => not roster.labels.has(control.id)) {
+    panic("the dealer leaves a label for every control")
+  }
 }

@@ -103,3 +103,24 @@ test "of two earlier labels that clash, the more important control's is kept" {
   controls = [control("a", 1), control("b", 2)]
   expect labels(controls, Keyboard.easiest_first("fjd"), [("a", "d"), ("b", "dj")]) == "f dj"
 }
+
+// Controls that have these names, with the most important first.
+fn named(names: [Text]) -> List<Control> { names.map(name => Control { ..control(name), name }) }
+
+test "a control gets its initial, or else a later word's, or else its easiest other letter" {
+  expect labels(named(["Save", "Save As", "Share", "Ss"]), Keyboard.qwerty()) == "s a h f"
+}
+
+test "a control doesn't lose its initial to one that could have had any key" {
+  expect labels(named(["", "Save", "Sad", "Find", "Delete"]), Keyboard.qwerty()) == "j s a f d"
+}
+
+test "a reserved initial is passed over" {
+  keyboard = Keyboard { ..Keyboard.qwerty(), reserved_keys: Set.of(['q']) }
+  expect labels(named(["Quit"]), keyboard) == "u"
+}
+
+test "two-key labels are memorable too" {
+  controls = named(["Save", "Find", "Help", "Print", "Open File", "Options", "Others", "Sort"])
+  expect labels(controls, Keyboard.easiest_first("fshop")) == "s f h p of op os oh"
+}

@@ -23,9 +23,17 @@ pub fn Keyboard.easiest_first(keys: Str) -> Keyboard {
 // The 26 lower-case letters, with a QWERTY keyboard's home row first.
 pub fn Keyboard.qwerty() -> Keyboard { Keyboard.easiest_first("fjdkslaghrueiwovmcntpqyxbz") }
 
-// The keys that may be handed out.
+// Whether a key may be handed out.
+internal fn Keyboard.is_usable(self, key: Char) -> Bool {
+  @comfort.has(key) and not @reserved_keys.has(key)
+}
+
 internal fn Keyboard.usable_keys(self) -> List<Char> {
-  @comfort.keys().filter(key => not @reserved_keys.has(key))
+  @comfort.keys().filter(key => @is_usable(key))
+}
+
+internal fn Keyboard.can_type(self, label: Str) -> Bool {
+  label.char_list().all(key => @is_usable(key))
 }
 
 // Orders labels of one length by the total comfort of their keys, with the easiest first.

@@ -6,6 +6,9 @@
 import ./controls { Problem }
 import ./roster { Roster }
 
+// The number of keys in a long label.
+pub type Length = Size where it >= 2
+
 // Every label of this length that could be given now.
 pub fn free_labels(roster: Roster, keys: [Char], length: Int) -> List<Text> {
   var labels: List<Text> = [""]
@@ -18,7 +21,7 @@ pub fn free_labels(roster: Roster, keys: [Char], length: Int) -> List<Text> {
 }
 
 // The length of a long label. It's 2, unless `count` more labels can't be that short.
-pub fn long_length(roster: Roster, keys: [Char], count: Int) -> Int fails Problem {
+pub fn long_length(roster: Roster, keys: [Char], count: Int) -> Length fails Problem {
   longest_given = roster.labels.values().map(label => label.char_count()).max() else 0
   var length = 2
   loop {

@@ -1,0 +1,25 @@
+fn name(text: Str) -> Name { Name(text, Keyboard.qwerty()) }
+
+test "a name suggests its initials, its words' beginnings and its other letters" {
+  expect name("Open File").openings(2) == ["of", "op"]
+  expect name("Open File").later_words(2) == ["fi"]
+  expect name("Open File").later_letters(2, Keyboard.qwerty())
+    == ["of", "ol", "oe", "oi", "on", "op"]
+  expect name("Save").later_letters(1, Keyboard.qwerty()) == ["s", "a", "e", "v"]
+}
+
+test "punctuation, case and accents are ignored" {
+  expect name(each("Don't Save", "“DON’T” … save", "don't-save")).openings(2) == ["ds", "do"]
+  expect name(each("Éditer", "E\u{301}diter")).initial() == 'e'
+}
+
+test "a key that's nearer to the letter is preferred" {
+  expect Name(each("Éditer", "E\u{301}diter"), Keyboard.easiest_first("eé")).initial() == 'é'
+  expect Name("Йод", Keyboard.easiest_first("ий")).initial() == 'й'
+  expect Name("éditer", Keyboard.easiest_first("E")).initial() == 'E'
+  expect Name("+", Keyboard.easiest_first("+")).initial() == '+'
+}
+
+test "a name with no letters has no initial" {
+  expect name(each("", " ", "…", "→")).initial() is none
+}
