@@ -7,3 +7,31 @@ pub type Extent = Int where 0 <= it <= 0x7fff_ffff
 // x grows to the right and y grows downward. The right and bottom edges are outside the rectangle.
 pub data Rect { x: Coordinate, y: Coordinate, width: Extent, height: Extent }
   where x + width <= 0x7fff_ffff and y + height <= 0x7fff_ffff
+
+pub fn Rect.right(self) -> Coordinate { @x + @width }
+pub fn Rect.bottom(self) -> Coordinate { @y + @height }
+
+// The part that's in both, or none if that has no area.
+pub fn Rect.intersection(self, other: Rect) -> Rect? {
+  x = max(@x, other.x)
+  y = max(@y, other.y)
+  width = min(@right(), other.right()) - x
+  height = min(@bottom(), other.bottom()) - y
+  if width > 0 and height > 0 { Rect { x, y, width, height } } else { none }
+}
+
+pub fn Rect.overlaps(self, other: Rect) -> Bool { @intersection(other) is not none }
+
+pub fn Rect.shared_area(self, other: Rect) -> Int {
+  part = @intersection(other) else return 0
+  part.width * part.height
+}
+
+pub fn Rect.contains(self, inner: Rect) -> Bool {
+  @x <= inner.x and inner.right() <= @right() and @y <= inner.y and inner.bottom() <= @bottom()
+}
+
+// Whether there's no gap between the two. Sharing an edge or a corner is enough.
+pub fn Rect.touches(self, other: Rect) -> Bool {
+  @x <= other.right() and other.x <= @right() and @y <= other.bottom() and other.y <= @bottom()
+}

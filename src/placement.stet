@@ -1,0 +1,118 @@
+// Decides where each badge is drawn.
+
+import ./controls { Control }
+import ./geometry { Extent, Rect }
+
+pub data Screen {
+  // The area that the user can see.
+  viewport: Rect,
+  // A badge is `key_width` wide for each key in its label, with `badge_padding` on either side.
+  key_width: Extent,
+  badge_height: Extent,
+  badge_padding: Extent = 0,
+} where key_width > 0 and badge_height > 0
+
+// A terminal's screen, where each key takes one cell.
+pub fn Screen.of_cells(columns: Extent, rows: Extent) -> Screen {
+  Screen {
+    viewport: Rect { x: 0, y: 0, width: columns, height: rows },
+    key_width: 1,
+    badge_height: 1,
+  }
+}
+
+// The controls that have some of their area in the viewport.
+internal fn Screen.visible(self, controls: [Control]) -> List<Control> {
+  controls.filter(control => control.rect.overlaps(@viewport))
+}
+
+pub data Badge { id: Text, label: Text, rect: Rect }
+
+// Where a badge lies along one axis, compared with its control.
+type Side = start | end | before | after
+
+// The places to try, across and then down. Those inside the control come first, since they leave no
+// doubt about whose badge it is.
+const spots: List<(Side, Side)> = [
+  (:start, :start),
+  (:end, :start),
+  (:start, :end),
+  (:end, :end),
+  (:before, :start),
+  (:after, :start),
+  (:start, :before),
+  (:start, :after),
+  (:before, :end),
+  (:after, :end),
+  (:end, :before),
+  (:end, :after),
+  (:before, :before),
+  (:after, :before),
+  (:before, :after),
+  (:after, :after),
+]
+
+// Makes a badge for each visible control that has a label. A control's place in `controls` is its
+// turn to choose a spot.
+pub fn place(controls: [Control], labels: Map<Text, Text>, screen: Screen) -> List<Badge> {
+  control_rects = controls.filter_map(control => control.rect.intersection(screen.viewport))
+  var badges = List<Badge>(), badge_rects = List<Rect>()
+  for control in controls {
+    label = labels.get(control.id) else continue
+    shown = control.rect.intersection(screen.viewport) else continue
+    rect = best_spot(shown, label, screen, badge_rects, control_rects)
+    badges.push(Badge { id: control.id, label, rect })
+    badge_rects.push(rect)
+  }
+
+  badges
+}
+
+// The spot that covers least of the other badges, and then least of the other controls.
+fn best_spot(shown: Rect, label: Str, screen: Screen, badges: [Rect], controls: [Rect]) -> Rect {
+  first = spot(shown, label, screen, :before, :before)
+  last = spot(shown, label, screen, :after, :after)
+  near_badges = badges.filter(rect => is_between(rect, first, last))
+
+  // A control that surrounds this one is its background, as a panel is to its buttons.
+  near_controls =
+    controls.filter(rect => is_between(rect, first, last) and not rect.contains(shown))
+  choices = spots.map(((across, down)) => spot(shown, label, screen, across, down))
+  best =
+    choices.min_by(rect => (covered_area(rect, near_badges), covered_area(rect, near_controls)))
+  best else panic("there's more than one spot")
+}
+
+// Whether a rectangle reaches into the area from the top left of `first` to the bottom right of
+// `last`.
+fn is_between(rect: Rect, first: Rect, last: Rect) -> Bool {
+  rect.x < last.right()
+    and first.x < rect.right()
+    and rect.y < last.bottom()
+    and first.y < rect.bottom()
+}
+
+fn covered_area(rect: Rect, others: [Rect]) -> i128 {
+  others.sum(other => i128(rect.shared_area(other)))
+}
+
+// A badge is pushed into the viewport, and is cut to its size if it couldn't fit there.
+fn spot(shown: Rect, label: Str, screen: Screen, across: Side, down: Side) -> Rect {
+  viewport = screen.viewport
+  full_width = i128(label.char_count()) * screen.key_width + 2 * screen.badge_padding
+  width = Int(min(full_width, viewport.width))
+  height = min(screen.badge_height, viewport.height)
+  x = offset(across, shown.x, shown.right(), width).clamp(viewport.x, viewport.right() - width)
+  y = offset(down, shown.y, shown.bottom(), height).clamp(viewport.y, viewport.bottom() - height)
+  Rect { x, y, width, height }
+}
+
+// Where a badge of this size begins, for a control that runs from `start` to `end`.
+fn offset(side: Side, start: Int, end: Int, size: Int) -> Int {
+  match side {
+    :start => start
+    :end => end - size
+    :before => start - size
+    :after => end
+  }
+}
