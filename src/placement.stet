@@ -22,8 +22,8 @@ pub fn Screen.of_cells(columns: Extent, rows: Extent) -> Screen {
 }
 
 // The controls that have some of their area in the viewport.
-internal fn Screen.visible(self, controls: [Control]) -> List<Control> {
-  controls.filter(control => control.rect.overlaps(@viewport))
+pub fn visible(controls: [Control], screen: Screen) -> List<Control> {
+  controls.filter(control => control.rect.overlaps(screen.viewport))
 }
 
 pub data Badge { id: Text, label: Text, rect: Rect }

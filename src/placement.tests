@@ -54,11 +54,11 @@ test "a badge that's larger than the viewport is cut to it" {
 }
 
 test "every badge is on the screen and touches its control" (rects: List<Rect>, screen: Screen) {
-  visible = rects.filter(each => each.overlaps(screen.viewport))
+  showing = rects.filter(each => each.overlaps(screen.viewport))
   badges = placed(rects, screen)
-  expect badges.size == visible.size
+  expect badges.size == showing.size
   for at, badge in badges {
-    expect screen.viewport.contains(badge) and badge.touches(visible[at])
+    expect screen.viewport.contains(badge) and badge.touches(showing[at])
   }
 }
 

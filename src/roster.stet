@@ -33,7 +33,7 @@ pub fn Roster.new(take reserved_keys: Set<Char>) -> Roster {
 }
 
 // Whether `keys` is a label that has been given, or the beginning of one.
-pub fn Roster.is_begun(self, keys: Str) -> Bool { @beginnings.has(keys.bytes) }
+fn Roster.is_begun(self, keys: Str) -> Bool { @beginnings.has(keys.bytes) }
 
 // Whether typing `keys` would choose a control, with the last key or sooner.
 pub fn Roster.is_covered(self, keys: Str) -> Bool {
@@ -52,6 +52,15 @@ pub fn Roster.has_reserved_key(self, label: Str) -> Bool {
 
 pub fn Roster.is_free(self, label: Str) -> Bool {
   not (label.is_empty() or @has_reserved_key(label) or @is_begun(label) or @is_covered(label))
+}
+
+// The id of the control that has this label. It visits every label.
+pub fn Roster.owner(self, label: Str) -> Text? {
+  for id, other in @labels {
+    if other == label { return id }
+  }
+
+  none
 }
 
 // The id of a control whose label equals, begins or extends this one. It visits every label.
