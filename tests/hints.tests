@@ -71,3 +71,102 @@ test "with no controls, no key matches" {
   var hints = Hints([], screen)
   expect hints.badges().is_empty() and hints.press('f') == :no_match
 }
+
+test "before typing, an update labels new controls and leaves the others' labels alone" {
+  var hints = Hints(column(["Send"]), screen)
+  hints.update(column(["Save", "Send"]), screen)
+  expect summary(hints.badges()) == "Send=s Save=a"
+}
+
+test "after any key, an update moves the badges but gives no new labels" {
+  var hints = three_hints()
+  _ = hints.press(each('j', 'x'))
+  hints.backspace()
+  hints.update(column(["new", "3", "1"]), screen)
+  expect summary(hints.badges()) == "1=f 3=jj"
+  expect hints.badges().map(badge => badge.rect.y) == [2, 1]
+}
+
+test "a control that goes during typing can't be chosen, unless it comes back" {
+  var hints = three_hints()
+  _ = hints.press('j')
+  hints.update(column(["1", "3"]), screen)
+  expect hints.press('f') == :unavailable("2")
+  hints.backspace()
+  hints.update(column(["1", "2", "3"]), screen)
+  expect hints.press('f') == :chosen("2")
+}
+
+test "an update that fails changes nothing" {
+  var hints = three_hints()
+  if each(false, true) { _ = hints.press('j') }
+  before = hints.badges()
+  expect hints.update(column(["1", "1"]), screen) fails :duplicate_id("1")
+  expect hints.badges() == before
+}
+
+test "a control gets its label back after a round without it" {
+  first = Hints(column(["Save", "Send"]), screen)
+  second = Hints(column(["Open"]), screen, earlier: first.history)
+  third = Hints(column(["Send"]), screen, earlier: second.history)
+  expect summary(third.badges()) == "Send=d"
+}
+
+test "a control that comes back doesn't take its old label from the new owner" {
+  var hints = Hints(column(["Save"]), screen)
+  hints.update(column(["Send"]), screen)
+  hints.update(column(["Save", "Send"]), screen)
+  expect summary(hints.badges()) == "Send=s Save=a"
+}
+
+type Letter = f | j | d | x
+
+// `show` has a bit for each of eight controls.
+type Step = show(u8) | press(Letter) | backspace
+
+fn some_controls(bits: u8) -> List<Control> {
+  column(["a", "b", "c", "d", "e", "f", "g", "h"])
+    .filter(control => { ((bits >> control.rect.y) & 1) == 1 })
+}
+
+test "a round only chooses a present control, by the label it first had" (
+  first: u8,
+  steps: List<Step>,
+) {
+  var controls = some_controls(first)
+  var hints = Hints(controls, screen, Keyboard.easiest_first("fjd"))
+  var seen = Map<Text, Text>(), has_pressed = false
+  for step in steps {
+    if not has_pressed {
+      expect hints.badges().size == controls.size
+      seen = Map.of(hints.badges(), badge => (badge.id, badge.label))
+    }
+
+    match step {
+      :show(bits) => {
+        controls = some_controls(bits)
+        hints.update(controls, screen)
+      }
+      :backspace => hints.backspace()
+      :press(letter) => {
+        has_pressed = true
+        keys = hints.typed + letter.name
+        wanted = controls.first_where(control => seen.get(control.id) == keys)?.id
+        outcome = hints.press(letter.name.char_list()[0])
+        if wanted is some(id) {
+          expect outcome == :chosen(id)
+        } else {
+          expect outcome is not :chosen(_)
+        }
+      }
+    }
+
+    if has_pressed {
+      remaining = seen.filter((id, label) => {
+        label.starts_with(hints.typed) and controls.any(control => control.id == id)
+      })
+
+      expect Map.of(hints.badges(), badge => (badge.id, badge.label)) == remaining
+    }
+  }
+}
