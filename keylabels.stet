@@ -57,7 +57,7 @@ pub fn Hints.new(
   roster = assign(placement.visible(controls, screen), keyboard, earlier)
   all_badges = lay_out(controls, roster, screen)
   history = remember(earlier, roster)
-  Hints { keyboard, roster, all_badges, history }
+  Hints { keyboard: copy keyboard, roster, all_badges, history }
 }
 
 // Follows the controls as they move, appear and disappear. Once typing has begun, only the badges

@@ -39,15 +39,29 @@ pub spec fn has_distinct_ids(controls: [Control]) -> Bool {
 }
 
 pub fn check_ids(controls: [Control]) fails Problem {
+  claim succeeds == has_distinct_ids(controls)
+
   var seen = Set<Text>()
-  for control in controls {
+  for at, control in controls {
+    invariant has_distinct_ids(controls[..at])
+    invariant every id: Text { seen.has(id) == controls[..at].any(other => other.id == id) }
+
     if seen.has(control.id) { fail :duplicate_id(control.id) }
     seen.add(control.id)
   }
 }
 
+pub spec fn is_ranked(controls: [Control]) -> Bool {
+  every i in 0..controls.size {
+    every j in 0..i { controls[j].importance >= controls[i].importance }
+  }
+}
+
 // Puts the most important control first.
 pub fn ranked(controls: [Control]) -> List<Control> {
+  claim is_permutation(result, controls) and is_ranked(result)
+  claim if has_distinct_ids(controls) { has_distinct_ids(result) }
+
   var sorted = copy controls
   sorted.sort_with((a, b) => a.importance > b.importance)
   sorted

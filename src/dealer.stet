@@ -40,6 +40,8 @@ pub fn Dealer.new(roster: Roster, keyboard: Keyboard, long: Length, count: Size)
 
 // Picks a free label, which the caller has to give out before it picks another.
 pub fn Dealer.pick(edit self, roster: Roster, name: Name, cue: Cue, length: Size) -> Text? {
+  claim if result is some(picked) { picked.char_count() == length }
+
   label = try match cue {
     :opening => @first_allowed(roster, name.openings(length), length)
     :later_word => @first_allowed(roster, name.later_words(length), length)
@@ -58,6 +60,8 @@ fn Dealer.first_allowed(self, roster: Roster, labels: [Text], length: Size) -> T
 
 // A label that isn't allowed now never will be, so those are thrown away.
 fn Dealer.draw(edit self, roster: Roster, length: Size, last_key: Char?) -> Text? {
+  claim if result is some(drawn) { drawn.char_count() == length }
+
   loop {
     label = try (try @piles.get((length, last_key))).pop()
     if @allows(roster, label, length) { return label }

@@ -29,6 +29,8 @@ pub spec fn avoids(label: Str, keys: Set<Char>) -> Bool {
 }
 
 pub fn Roster.new(take reserved_keys: Set<Char>) -> Roster {
+  claim result.labels.is_empty() and identical(result.reserved_keys, old reserved_keys)
+
   Roster { reserved_keys, labels: Map(), whole_labels: Set(), beginnings: Set() }
 }
 
