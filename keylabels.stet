@@ -2,11 +2,11 @@
 
 pub module
 
-import ./src/assignment { assign }
+import ./src/assignment { assign, includes, respects_importance }
 import ./src/controls as control_list
 import ./src/geometry
 import ./src/keyboard as keys
-import ./src/placement
+import ./src/placement { shows_labels }
 import ./src/roster { Roster }
 
 pub type Extent = geometry.Extent
@@ -33,7 +33,7 @@ pub type Outcome =
 
 // One round of hints, from showing the badges to choosing a control.
 pub type Hints {
-  keyboard: Keyboard,
+  pub readonly keyboard: Keyboard,
   roster: Roster,
   // Every visible control's badge, in the order to draw them.
   all_badges: List<Badge>,
@@ -45,6 +45,15 @@ pub type Hints {
   // that are out of sight if nothing has taken them since.
   pub readonly history: Map<Text, Text>,
 }
+  claim identical(@roster.reserved_keys, @keyboard.reserved_keys)
+  claim includes(@roster.labels, @keyboard.reserved_labels)
+  claim every badge in @all_badges { @roster.labels.get(badge.id) == badge.label }
+  claim every method { identical(@keyboard, old @keyboard) }
+
+  // Labels never change once the user has begun typing.
+  claim every method {
+    if old @has_begun { @has_begun and identical(@roster.labels, old @roster.labels) }
+  }
 
 // Labels the visible controls. They keep their `earlier` labels, which are by id, where possible.
 pub fn Hints.new(
@@ -53,6 +62,15 @@ pub fn Hints.new(
   keyboard: Keyboard = Keyboard.qwerty(),
   earlier: Map<Text, Text> = Map(),
 ) -> Hints fails Problem {
+  claim if succeeds {
+    identical(result.keyboard, keyboard) and result.typed == "" and not result.has_begun
+  }
+
+  claim if succeeds { result.is_freshly_labeled(controls, screen, earlier) }
+  claim if succeeds {
+    shows_labels(result.all_badges, controls, result.roster.labels, screen)
+  }
+
   control_list.check_ids(controls)
   roster = assign(placement.visible(controls, screen), keyboard, earlier)
   all_badges = lay_out(controls, roster, screen)
@@ -63,6 +81,10 @@ pub fn Hints.new(
 // Follows the controls as they move, appear and disappear. Once typing has begun, only the badges
 // move: a control that has no label has to wait for the next round. A failure changes nothing.
 pub fn Hints.update(edit self, controls: [Control], screen: Screen) fails Problem {
+  claim if fails { identical(self, old self) }
+  claim if succeeds { shows_labels(@all_badges, controls, @roster.labels, screen) }
+  claim if succeeds and not old @has_begun { @is_freshly_labeled(controls, screen, old @history) }
+
   if @has_begun {
     control_list.check_ids(controls)
     @all_badges = lay_out(controls, @roster, screen)
@@ -73,10 +95,35 @@ pub fn Hints.update(edit self, controls: [Control], screen: Screen) fails Proble
 
 // The badges that remain, in the order to draw them, so that the most important ends up on top.
 pub fn Hints.badges(self) -> List<Badge> {
+  claim every badge in result { @all_badges.has(badge) and badge.label.starts_with(@typed) }
+  claim every badge in @all_badges {
+    if badge.label.starts_with(@typed) { result.has(badge) }
+  }
+
   @all_badges.filter(badge => badge.label.starts_with(@typed))
 }
 
 pub fn Hints.press(edit self, key: Char) -> Outcome {
+  spec keys = "{old @typed}{key}"
+
+  claim @has_begun and identical(@roster.labels, old @roster.labels)
+  claim @all_badges == old @all_badges
+  claim @typed == if result is :no_match { old @typed } else { keys }
+  claim if result is :narrowed(remaining) { remaining == @badges() }
+
+  // A control is chosen exactly when the keys spell the label on its badge, and never sooner.
+  claim if result is :chosen(id) {
+    any badge in @all_badges { badge.id == id and badge.label == keys }
+  }
+
+  claim every badge in @all_badges {
+    if badge.label == keys {
+      result == :chosen(badge.id)
+    } else if badge.label.starts_with(keys) {
+      result is :narrowed(_)
+    }
+  }
+
   @has_begun = true
 
   // An absent control's label is followed too. If its first key were ignored, its second would be
@@ -93,6 +140,8 @@ pub fn Hints.press(edit self, key: Char) -> Outcome {
 pub fn Hints.backspace(edit self) { _ = @typed.pop() }
 
 fn lay_out(controls: [Control], roster: Roster, screen: Screen) -> List<Badge> {
+  claim shows_labels(result, controls, roster.labels, screen)
+
   placement.place(control_list.ranked(controls), roster.labels, screen).reversed()
 }
 
@@ -101,4 +150,19 @@ fn remember(earlier: Map<Text, Text>, roster: Roster) -> Map<Text, Text> {
   var history = earlier.filter((_, label) => roster.is_free(label))
   for id, label in roster.labels { history[id] = label }
   history
+}
+
+// Each control's label in this round, by id, whether or not it has a badge.
+pub spec fn Hints.labels(self) -> Map<Text, Text> { @roster.labels }
+
+// Every visible control has a label, and the new ones are no longer for more important controls.
+spec fn Hints.is_freshly_labeled(
+  self,
+  controls: [Control],
+  screen: Screen,
+  earlier: Map<Text, Text>,
+) -> Bool {
+  visible = controls.filter(control => control.rect.overlaps(screen.viewport))
+  (every control in visible { @roster.labels.has(control.id) })
+    and respects_importance(@roster.labels, visible, @keyboard, earlier)
 }

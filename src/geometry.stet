@@ -11,8 +11,20 @@ pub data Rect { x: Coordinate, y: Coordinate, width: Extent, height: Extent }
 pub fn Rect.right(self) -> Coordinate { @x + @width }
 pub fn Rect.bottom(self) -> Coordinate { @y + @height }
 
+pub spec fn Rect.has_point(self, x: Int, y: Int) -> Bool {
+  @x <= x < @x + @width and @y <= y < @y + @height
+}
+
 // The part that's in both, or none if that has no area.
 pub fn Rect.intersection(self, other: Rect) -> Rect? {
+  claim if result is some(part) { part.width > 0 and part.height > 0 }
+  claim every px: Int {
+    every py: Int {
+      (result is some(part) and part.has_point(px, py))
+        == (@has_point(px, py) and other.has_point(px, py))
+    }
+  }
+
   x = max(@x, other.x)
   y = max(@y, other.y)
   width = min(@right(), other.right()) - x

@@ -1,7 +1,7 @@
 // Decides where each badge is drawn.
 
 import ./controls { Control }
-import ./geometry { Extent, Rect }
+import ./geometry { Coordinate, Extent, Rect }
 
 pub data Screen {
   // The area that the user can see.
@@ -52,12 +52,45 @@ const spots: List<(Side, Side)> = [
   (:after, :after),
 ]
 
+// Whether a badge is wholly on the screen, and on or beside the part of this control that shows.
+pub spec fn is_badge_of(badge: Badge, control: Control, screen: Screen) -> Bool {
+  badge.id == control.id
+    and control.rect.intersection(screen.viewport) is some(shown)
+    and is_well_placed(badge.rect, shown, screen)
+}
+
+spec fn is_well_placed(rect: Rect, shown: Rect, screen: Screen) -> Bool {
+  screen.viewport.contains(rect) and rect.touches(shown)
+}
+
+// Each visible control that has a label has a badge that shows it, and there are no other badges.
+pub spec fn shows_labels(
+  badges: [Badge],
+  controls: [Control],
+  labels: Map<Text, Text>,
+  screen: Screen,
+) -> Bool {
+  (every badge in badges { labels.get(badge.id) == badge.label })
+    and (every badge in badges {
+      any control in controls { is_badge_of(badge, control, screen) }
+    })
+    and every control in controls {
+      if labels.has(control.id) and control.rect.overlaps(screen.viewport) {
+        any badge in badges { badge.id == control.id }
+      }
+    }
+}
+
 // Makes a badge for each visible control that has a label. A control's place in `controls` is its
 // turn to choose a spot.
 pub fn place(controls: [Control], labels: Map<Text, Text>, screen: Screen) -> List<Badge> {
+  claim shows_labels(result, controls, labels, screen)
+
   control_rects = controls.filter_map(control => control.rect.intersection(screen.viewport))
   var badges = List<Badge>(), badge_rects = List<Rect>()
-  for control in controls {
+  for at, control in controls {
+    invariant shows_labels(badges, controls[..at], labels, screen)
+
     label = labels.get(control.id) else continue
     shown = control.rect.intersection(screen.viewport) else continue
     rect = best_spot(shown, label, screen, badge_rects, control_rects)
@@ -70,6 +103,9 @@ pub fn place(controls: [Control], labels: Map<Text, Text>, screen: Screen) -> Li
 
 // The spot that covers least of the other badges, and then least of the other controls.
 fn best_spot(shown: Rect, label: Str, screen: Screen, badges: [Rect], controls: [Rect]) -> Rect {
+  require screen.viewport.contains(shown)
+  claim is_well_placed(result, shown, screen)
+
   first = spot(shown, label, screen, :before, :before)
   last = spot(shown, label, screen, :after, :after)
   near_badges = badges.filter(rect => is_between(rect, first, last))
@@ -98,6 +134,9 @@ fn covered_area(rect: Rect, others: [Rect]) -> i128 {
 
 // A badge is pushed into the viewport, and is cut to its size if it couldn't fit there.
 fn spot(shown: Rect, label: Str, screen: Screen, across: Side, down: Side) -> Rect {
+  require screen.viewport.contains(shown)
+  claim is_well_placed(result, shown, screen)
+
   viewport = screen.viewport
   full_width = i128(label.char_count()) * screen.key_width + 2 * screen.badge_padding
   width = Int(min(full_width, viewport.width))
@@ -108,7 +147,7 @@ fn spot(shown: Rect, label: Str, screen: Screen, across: Side, down: Side) -> Re
 }
 
 // Where a badge of this size begins, for a control that runs from `start` to `end`.
-fn offset(side: Side, start: Int, end: Int, size: Int) -> Int {
+fn offset(side: Side, start: Coordinate, end: Coordinate, size: Extent) -> Int {
   match side {
     :start => start
     :end => end - size

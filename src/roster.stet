@@ -58,6 +58,11 @@ pub fn Roster.is_free(self, label: Str) -> Bool {
 
 // The id of the control that has this label. It visits every label.
 pub fn Roster.owner(self, label: Str) -> Text? {
+  claim if result is some(found) { @labels.get(found) == label }
+  claim every id, other in @labels {
+    if other == label { result == id }
+  }
+
   for id, other in @labels {
     if other == label { return id }
   }
