@@ -18,3 +18,20 @@
 5. Every control that I can see when I start typing has a badge on the screen.
 6. Typing a badge's label chooses that control, and never another one or one that has gone.
 7. A control keeps the label that it had, unless that's no longer possible.
+
+## Other rules
+- Where importance is equal, the control that's listed first is served first.
+- A reserved label is held back even while its control is absent. Typing it gives `:unavailable`, as
+  does typing the label of a control that went away during the round.
+- The key of a one-key reserved label may still be the second key of another label.
+- Any key counts as beginning to type, even one that's ignored or taken back.
+- A control is chosen only by its whole label, even if its badge is the last one left, so that the
+  label's last key doesn't reach the app.
+- After a label is finished, more keys match nothing until one is taken back.
+- An earlier label is dropped if it has a key that's no longer usable, or is longer than labels now
+  need to be. It's never dropped just because a shorter one has become free.
+- `history` forgets an absent control's label once another control has one that clashes with it.
+- Names are matched to keys whatever their case and accents, and are split into words at spaces, `-`,
+  `_` and `/`.
+- A two-key label is as easy as the sum of its keys' comfort.
+- A badge that's larger than the viewport is cut to the viewport's size.
