@@ -48,6 +48,7 @@ pub type Hints {
   claim identical(@roster.reserved_keys, @keyboard.reserved_keys)
   claim includes(@roster.labels, @keyboard.reserved_labels)
   claim every badge in @all_badges { @roster.labels.get(badge.id) == badge.label }
+  claim @has_begun or @typed == ""
   claim every method { identical(@keyboard, old @keyboard) }
 
   // Labels never change once the user has begun typing.
@@ -82,6 +83,7 @@ pub fn Hints.new(
 // move: a control that has no label has to wait for the next round. A failure changes nothing.
 pub fn Hints.update(edit self, controls: [Control], screen: Screen) fails Problem {
   claim if fails { identical(self, old self) }
+  claim @has_begun == old @has_begun and @typed == old @typed
   claim if succeeds { shows_labels(@all_badges, controls, @roster.labels, screen) }
   claim if succeeds and not old @has_begun { @is_freshly_labeled(controls, screen, old @history) }
 
@@ -137,7 +139,11 @@ pub fn Hints.press(edit self, key: Char) -> Outcome {
 }
 
 // Takes back the last key that was accepted, if there is one.
-pub fn Hints.backspace(edit self) { _ = @typed.pop() }
+pub fn Hints.backspace(edit self) {
+  claim identical(self, Hints { ..old self, typed: @typed })
+
+  _ = @typed.pop()
+}
 
 fn lay_out(controls: [Control], roster: Roster, screen: Screen) -> List<Badge> {
   claim shows_labels(result, controls, roster.labels, screen)
