@@ -128,15 +128,9 @@ fn give_new_labels(edit roster: Roster, waiting: [Control], keyboard: Keyboard, 
   shorts = dealer.shorts
   names = waiting.map(control => Name(control.name, keyboard))
   for cue in Cue.all {
-    invariant identical(roster.reserved_keys, old roster.reserved_keys)
-    invariant includes(roster.labels, old roster.labels)
     invariant has_lengths(roster.labels, waiting, shorts, long)
 
     for rank, control in waiting {
-      invariant identical(roster.reserved_keys, old roster.reserved_keys)
-      invariant includes(roster.labels, old roster.labels)
-      invariant has_lengths(roster.labels, waiting, shorts, long)
-
       if roster.labels.has(control.id) { continue }
       length = if rank < shorts { long - 1 } else { long }
       label = dealer.pick(roster, names[rank], cue, length) else continue

@@ -43,7 +43,6 @@ pub fn check_ids(controls: [Control]) fails Problem {
 
   var seen = Set<Text>()
   for at, control in controls {
-    invariant has_distinct_ids(controls[..at])
     invariant every id: Text { seen.has(id) == controls[..at].any(other => other.id == id) }
 
     if seen.has(control.id) { fail :duplicate_id(control.id) }

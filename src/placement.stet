@@ -88,9 +88,7 @@ pub fn place(controls: [Control], labels: Map<Text, Text>, screen: Screen) -> Li
 
   control_rects = controls.filter_map(control => control.rect.intersection(screen.viewport))
   var badges = List<Badge>(), badge_rects = List<Rect>()
-  for at, control in controls {
-    invariant shows_labels(badges, controls[..at], labels, screen)
-
+  for control in controls {
     label = labels.get(control.id) else continue
     shown = control.rect.intersection(screen.viewport) else continue
     rect = best_spot(shown, label, screen, badge_rects, control_rects)

@@ -101,10 +101,5 @@ fn add_beginnings(edit beginnings: Set<List<u8>>, label: Str) {
   claim every known in old beginnings { beginnings.has(known) }
   claim every size in 0..=label.size { beginnings.has(label.bytes[..size]) }
 
-  for size in 0..=label.size {
-    invariant every known in old beginnings { beginnings.has(known) }
-    invariant every shorter in 0..size { beginnings.has(label.bytes[..shorter]) }
-
-    beginnings.add(label.bytes[..size])
-  }
+  for size in 0..=label.size { beginnings.add(label.bytes[..size]) }
 }
