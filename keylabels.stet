@@ -9,12 +9,10 @@ import ./src/keyboard as keys
 import ./src/placement { shows_labels }
 import ./src/roster { Roster }
 
-pub type Extent = geometry.Extent
-
-pub type Coordinate = geometry.Coordinate
-
 pub type Badge = placement.Badge
 pub type Control = control_list.Control
+pub type Coordinate = geometry.Coordinate
+pub type Extent = geometry.Extent
 pub type Keyboard = keys.Keyboard
 pub type Problem = control_list.Problem
 pub type Rect = geometry.Rect
@@ -161,7 +159,7 @@ fn remember(earlier: Map<Text, Text>, roster: Roster) -> Map<Text, Text> {
 // Each control's label in this round, by id, whether or not it has a badge.
 pub spec fn Hints.labels(self) -> Map<Text, Text> { @roster.labels }
 
-// Every visible control has a label, and the new ones are no longer for more important controls.
+// Every visible control has a label, and a new one is never longer than a less important control's.
 spec fn Hints.is_freshly_labeled(
   self,
   controls: [Control],
