@@ -45,13 +45,18 @@ pub type Hints {
 }
   claim identical(@roster.reserved_keys, @keyboard.reserved_keys)
   claim includes(@roster.labels, @keyboard.reserved_labels)
+  claim includes(@history, @roster.labels)
   claim every badge in @all_badges { @roster.labels.get(badge.id) == badge.label }
   claim @has_begun or @typed == ""
   claim every method { identical(@keyboard, old @keyboard) }
 
   // Labels never change once the user has begun typing.
   claim every method {
-    if old @has_begun { @has_begun and identical(@roster.labels, old @roster.labels) }
+    if old @has_begun {
+      @has_begun
+        and identical(@roster.labels, old @roster.labels)
+        and identical(@history, old @history)
+    }
   }
 
 // Labels the visible controls. They keep their `earlier` labels, which are by id, where possible.
@@ -66,6 +71,7 @@ pub fn Hints.new(
   }
 
   claim if succeeds { result.is_freshly_labeled(controls, screen, earlier) }
+  claim if succeeds { remembers(result.history, earlier, result.roster) }
   claim if succeeds {
     shows_labels(result.all_badges, controls, result.roster.labels, screen)
   }
@@ -84,6 +90,7 @@ pub fn Hints.update(edit self, controls: [Control], screen: Screen) fails Proble
   claim @has_begun == old @has_begun and @typed == old @typed
   claim if succeeds { shows_labels(@all_badges, controls, @roster.labels, screen) }
   claim if succeeds and not old @has_begun { @is_freshly_labeled(controls, screen, old @history) }
+  claim if succeeds and not old @has_begun { remembers(@history, old @history, @roster) }
 
   if @has_begun {
     control_list.check_ids(controls)
@@ -107,7 +114,7 @@ pub fn Hints.press(edit self, key: Char) -> Outcome {
   spec keys = "{old @typed}{key}"
 
   claim @has_begun and identical(@roster.labels, old @roster.labels)
-  claim @all_badges == old @all_badges
+  claim @all_badges == old @all_badges and identical(@history, old @history)
   claim @typed == if result is :no_match { old @typed } else { keys }
   claim if result is :narrowed(remaining) { remaining == @badges() }
 
@@ -151,9 +158,18 @@ fn lay_out(controls: [Control], roster: Roster, screen: Screen) -> List<Badge> {
 
 // A label that has been taken is forgotten, or its old owner could come back and take it away.
 fn remember(earlier: Map<Text, Text>, roster: Roster) -> Map<Text, Text> {
+  claim includes(result, roster.labels) and remembers(result, earlier, roster)
+
   var history = earlier.filter((_, label) => roster.is_free(label))
   for id, label in roster.labels { history[id] = label }
   history
+}
+
+// A control with no label in this round has its earlier one in `history`, if that's still free.
+spec fn remembers(history: Map<Text, Text>, earlier: Map<Text, Text>, roster: Roster) -> Bool {
+  (every id, label in earlier {
+    roster.labels.has(id) or history.has(id) == roster.is_free(label)
+  }) and every id, label in history { roster.labels.has(id) or earlier.get(id) == label }
 }
 
 // Each control's label in this round, by id, whether or not it has a badge.

@@ -24,15 +24,19 @@ pub proof fn reservations_are_honored(hints: Hints) {
 pub type Event = press(Char) | backspace | update(List<Control>, Screen)
 
 // From the first key on, whatever happens, each badge says what the user saw before they pressed
-// it.
+// it, and `history` has those labels for the next round.
 pub fn type_then_change(edit hints: Hints, first_key: Char, events: [Event]) {
   claim every before in (old hints).badges() {
     every after in hints.badges() { (before.id == after.id) == (before.label == after.label) }
   }
 
+  claim identical(hints.history, (old hints).history)
+  claim every before in (old hints).badges() { hints.history.get(before.id) == before.label }
+
   _ = hints.press(first_key)
   for event in events {
     invariant hints.has_begun and identical(hints.labels(), (old hints).labels())
+    invariant identical(hints.history, (old hints).history)
 
     match event {
       :press(key) => _ = hints.press(key)

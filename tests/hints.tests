@@ -119,6 +119,24 @@ test "a control that comes back doesn't take its old label from the new owner" {
   expect summary(hints.badges()) == "Send=s Save=a"
 }
 
+test "a control keeps its label in the round after one was chosen" {
+  var first = Hints(column(["Save", "Send"]), screen)
+  _ = first.press('x')
+  if each(false, true) { first.update(column(["Save"]), screen) }
+  first.backspace()
+  expect first.press('s') == :chosen("Save")
+
+  second = Hints(column(["Send", "Save"]), screen, earlier: first.history)
+  expect summary(second.badges()) == "Save=s Send=d"
+}
+
+test "history forgets an absent control's label only if another clashes with it" {
+  earlier: Map<Text, Text> =
+    Map.of_pairs([("here", "fj"), ("gone", each("f", "fj", "fjj")), ("away", "ff")])
+  hints = Hints(column(["here"]), screen, Keyboard.easiest_first("fj"), earlier)
+  expect hints.history == Map.of_pairs([("here", "fj"), ("away", "ff")])
+}
+
 type Letter = f | j | d | x
 
 // `show` has a bit for each of eight controls.
@@ -167,6 +185,7 @@ test "a round only chooses a present control, by the label it first had" (
       })
 
       expect Map.of(hints.badges(), badge => (badge.id, badge.label)) == remaining
+      expect seen.all((id, label) => hints.history.get(id) == label)
     }
   }
 }
