@@ -18,6 +18,15 @@ test "the most important control gets the easiest key" {
   expect labels(controls, Keyboard.qwerty()) == "d f j"
 }
 
+test "of equally important controls, the first is served first" {
+  controls = List.filled_by(26, at => Control { ..control("{at}"), name: "?".repeat(at) })
+  expect labels(controls, Keyboard.qwerty()).replace(" ", "") == "fjdkslaghrueiwovmcntpqyxbz"
+}
+
+test "a key that's listed twice is as easy as its first place" {
+  expect labels(numbered(2), Keyboard.easiest_first("fjf")) == "f j"
+}
+
 test "comfort decides, and not the order of the keys" {
   comfort =
     Map.of_pairs([('a', Int.min_value()), ('b', Int.max_value()), ('c', Int.max_value() - 1)])
@@ -109,6 +118,14 @@ fn named(names: [Text]) -> List<Control> { names.map(name => Control { ..control
 
 test "a control gets its initial, or else a later word's, or else its easiest other letter" {
   expect labels(named(["Save", "Save As", "Share", "Ss"]), Keyboard.qwerty()) == "s a h f"
+}
+
+test "a later word's initial comes before an easier letter" {
+  expect labels(named(["Save", each("Send To", "send_to", "Send/To")]), Keyboard.qwerty()) == "s t"
+}
+
+test "a two-key label that can't be spelled from the name ends with its initial" {
+  expect labels(named(["A", "B", "Ax", "Bx"]), Keyboard.easiest_first("cab")) == "a b ca cb"
 }
 
 test "a control doesn't lose its initial to one that could have had any key" {

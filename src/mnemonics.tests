@@ -8,6 +8,16 @@ test "a name suggests its initials, its words' beginnings and its other letters"
   expect name("Save").later_letters(1, Keyboard.qwerty()) == ["s", "a", "e", "v"]
 }
 
+test "a name is split into words at spaces, -, _ and /, and nowhere else" {
+  expect name("open{each(" ", "\t", "\u{a0}", "-", "_", "/", " / ")}file").later_words(2) == ["fi"]
+  expect name("open{each("", "'", ".", ":", "+")}file").later_words(2).is_empty()
+}
+
+test "a letter or a digit that has no key isn't skipped over" {
+  expect name("3D View").openings(2) == ["3v", "3d"]
+  expect Name("Save", Keyboard.easiest_first("ave")).initial() == 'S'
+}
+
 test "punctuation, case and accents are ignored" {
   expect name(each("Don't Save", "“DON’T” … save", "don't-save")).openings(2) == ["ds", "do"]
   expect name(each("Éditer", "E\u{301}diter")).initial() == 'e'
@@ -17,6 +27,9 @@ test "a key that's nearer to the letter is preferred" {
   expect Name(each("Éditer", "E\u{301}diter"), Keyboard.easiest_first("eé")).initial() == 'é'
   expect Name("Йод", Keyboard.easiest_first("ий")).initial() == 'й'
   expect Name("éditer", Keyboard.easiest_first("E")).initial() == 'E'
+  expect Name("éditer", Keyboard.easiest_first("eÉ")).initial() == 'É'
+  expect Name("Éditer", Keyboard.easiest_first("Éé")).initial() == 'é'
+  expect Name("ǅ", Keyboard.easiest_first("Ǆǅ")).initial() == 'ǅ'
   expect Name("+", Keyboard.easiest_first("+")).initial() == '+'
 }
 
