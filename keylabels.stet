@@ -3,10 +3,10 @@
 pub module
 
 import ./src/assignment { assign, includes, respects_importance }
-import ./src/controls as control_list
+import ./src/controls as control_list { has_distinct_ids }
 import ./src/geometry
 import ./src/keyboard as keys
-import ./src/placement { shows_labels }
+import ./src/placement { shows_labels, takes_turns }
 import ./src/roster { Roster }
 
 pub type Badge = placement.Badge
@@ -73,7 +73,7 @@ pub fn Hints.new(
   claim if succeeds { result.is_freshly_labeled(controls, screen, earlier) }
   claim if succeeds { remembers(result.history, earlier, result.roster) }
   claim if succeeds {
-    shows_labels(result.all_badges, controls, result.roster.labels, screen)
+    is_laid_out(result.all_badges, controls, result.roster, screen)
   }
 
   control_list.check_ids(controls)
@@ -88,7 +88,7 @@ pub fn Hints.new(
 pub fn Hints.update(edit self, controls: [Control], screen: Screen) fails Problem {
   claim if fails { identical(self, old self) }
   claim @has_begun == old @has_begun and @typed == old @typed
-  claim if succeeds { shows_labels(@all_badges, controls, @roster.labels, screen) }
+  claim if succeeds { is_laid_out(@all_badges, controls, @roster, screen) }
   claim if succeeds and not old @has_begun { @is_freshly_labeled(controls, screen, old @history) }
   claim if succeeds and not old @has_begun { remembers(@history, old @history, @roster) }
 
@@ -102,6 +102,8 @@ pub fn Hints.update(edit self, controls: [Control], screen: Screen) fails Proble
 
 // The badges that remain, in the order to draw them, so that the most important ends up on top.
 pub fn Hints.badges(self) -> List<Badge> {
+  // Their order is kept.
+  claim result == @all_badges.filter(badge => badge.label.starts_with(@typed))
   claim every badge in result { @all_badges.has(badge) and badge.label.starts_with(@typed) }
   claim every badge in @all_badges {
     if badge.label.starts_with(@typed) { result.has(badge) }
@@ -151,7 +153,8 @@ pub fn Hints.backspace(edit self) {
 }
 
 fn lay_out(controls: [Control], roster: Roster, screen: Screen) -> List<Badge> {
-  claim shows_labels(result, controls, roster.labels, screen)
+  proved require has_distinct_ids(controls)
+  claim is_laid_out(result, controls, roster, screen)
 
   placement.place(control_list.ranked(controls), roster.labels, screen).reversed()
 }
@@ -163,6 +166,12 @@ fn remember(earlier: Map<Text, Text>, roster: Roster) -> Map<Text, Text> {
   var history = earlier.filter((_, label) => roster.is_free(label))
   for id, label in roster.labels { history[id] = label }
   history
+}
+
+// The badges show the labels. The last to be drawn, which is on top, was the first to pick a spot.
+spec fn is_laid_out(badges: [Badge], controls: [Control], roster: Roster, screen: Screen) -> Bool {
+  shows_labels(badges, controls, roster.labels, screen)
+    and takes_turns(badges.reversed(), controls, screen)
 }
 
 // A control with no label in this round has its earlier one in `history`, if that's still free.

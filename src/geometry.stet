@@ -35,15 +35,23 @@ pub fn Rect.intersection(self, other: Rect) -> Rect? {
 pub fn Rect.overlaps(self, other: Rect) -> Bool { @intersection(other) is not none }
 
 pub fn Rect.shared_area(self, other: Rect) -> Int {
+  claim result >= 0 and (result > 0) == @overlaps(other)
+
   part = @intersection(other) else return 0
   part.width * part.height
 }
 
 pub fn Rect.contains(self, inner: Rect) -> Bool {
+  claim if inner.width > 0 and inner.height > 0 { result == (@intersection(inner) == inner) }
+
   @x <= inner.x and inner.right() <= @right() and @y <= inner.y and inner.bottom() <= @bottom()
 }
 
 // Whether there's no gap between the two. Sharing an edge or a corner is enough.
 pub fn Rect.touches(self, other: Rect) -> Bool {
+  claim result
+    == (max(@x, other.x) <= min(@x + @width, other.x + other.width)
+      and max(@y, other.y) <= min(@y + @height, other.y + other.height))
+
   @x <= other.right() and other.x <= @right() and @y <= other.bottom() and other.y <= @bottom()
 }

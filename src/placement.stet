@@ -1,6 +1,6 @@
 // Decides where each badge is drawn.
 
-import ./controls { Control }
+import ./controls { Control, has_distinct_ids, is_ranked }
 import ./geometry { Coordinate, Extent, Rect }
 
 pub data Screen {
@@ -81,14 +81,62 @@ pub spec fn shows_labels(
     }
 }
 
+// Of any two badges, the more important control's comes first, and that one had its pick of spots.
+pub spec fn takes_turns(badges: [Badge], controls: [Control], screen: Screen) -> Bool {
+  is_by_importance(badges, controls) and every at, badge in badges {
+    any control in controls {
+      badge.id == control.id
+        and control.rect.intersection(screen.viewport) is some(shown)
+        and gives_way(badge.rect, shown, badge.label, screen, badges[..at].map(each => each.rect))
+    }
+  }
+}
+
+spec fn is_by_importance(badges: [Badge], controls: [Control]) -> Bool {
+  every i in 0..badges.size {
+    every j in 0..i {
+      every a in controls {
+        every b in controls {
+          if a.id == badges[j].id and b.id == badges[i].id { a.importance >= b.importance }
+        }
+      }
+    }
+  }
+}
+
+// A badge is clear of the `others` if any of its 16 spots is.
+spec fn gives_way(rect: Rect, shown: Rect, label: Str, screen: Screen, others: [Rect]) -> Bool {
+  screen.viewport.contains(shown) and every across: Side {
+    every down: Side {
+      if is_clear(spot(shown, label, screen, across, down), others) { is_clear(rect, others) }
+    }
+  }
+}
+
+spec fn is_clear(rect: Rect, others: [Rect]) -> Bool {
+  every other in others { not rect.overlaps(other) }
+}
+
 // Makes a badge for each visible control that has a label. A control's place in `controls` is its
 // turn to choose a spot.
 pub fn place(controls: [Control], labels: Map<Text, Text>, screen: Screen) -> List<Badge> {
   claim shows_labels(result, controls, labels, screen)
+  claim if is_ranked(controls) and has_distinct_ids(controls) {
+    takes_turns(result, controls, screen)
+  }
 
   control_rects = controls.filter_map(control => control.rect.intersection(screen.viewport))
   var badges = List<Badge>(), badge_rects = List<Rect>()
-  for control in controls {
+  for turn, control in controls {
+    invariant badge_rects == badges.map(badge => badge.rect)
+    invariant every badge in badges {
+      any earlier in controls[..turn] { earlier.id == badge.id }
+    }
+
+    invariant if is_ranked(controls) and has_distinct_ids(controls) {
+      takes_turns(badges, controls, screen)
+    }
+
     label = labels.get(control.id) else continue
     shown = control.rect.intersection(screen.viewport) else continue
     rect = best_spot(shown, label, screen, badge_rects, control_rects)
@@ -103,6 +151,7 @@ pub fn place(controls: [Control], labels: Map<Text, Text>, screen: Screen) -> Li
 fn best_spot(shown: Rect, label: Str, screen: Screen, badges: [Rect], controls: [Rect]) -> Rect {
   require screen.viewport.contains(shown)
   claim is_well_placed(result, shown, screen)
+  claim gives_way(result, shown, label, screen, badges)
 
   first = spot(shown, label, screen, :before, :before)
   last = spot(shown, label, screen, :after, :after)
@@ -127,6 +176,8 @@ fn is_between(rect: Rect, first: Rect, last: Rect) -> Bool {
 }
 
 fn covered_area(rect: Rect, others: [Rect]) -> i128 {
+  claim result >= 0 and (result == 0) == is_clear(rect, others)
+
   others.sum(other => i128(rect.shared_area(other)))
 }
 

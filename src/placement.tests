@@ -1,3 +1,5 @@
+import random
+
 const pixels = Screen {
   viewport: Rect { x: 0, y: 0, width: 800, height: 600 },
   key_width: 8,
@@ -26,6 +28,13 @@ test "a badge with room sits in its control's top left corner" {
   expect placed([rect(100, 50, 80, 30)]) == [rect(100, 50, 20, 14)]
 }
 
+test "a badge is as wide as its label's keys" {
+  controls = [Control { id: "a", name: "", rect: rect(0, 0, 80, 30) }]
+  keys = each(1..4)
+  badges = place(controls, Map.of_pairs([(Text("a"), "é".repeat(keys))]), pixels)
+  expect badges.map(badge => badge.rect) == [rect(0, 0, 8 * keys + 4, 14)]
+}
+
 test "a control that's partly scrolled away has its badge on the part that shows" {
   expect placed([rect(-500, -500, 600, 600)]) == [rect(0, 0, 20, 14)]
   expect placed([rect(799, 599, 80, 30)]) == [rect(780, 586, 20, 14)]
@@ -42,6 +51,28 @@ test "a panel's badge leaves the corner to the button that's there" {
 
 test "sixteen controls in one place get separate badges" {
   expect not has_overlap(placed(List.filled(16, rect(100, 100, 80, 30))))
+}
+
+test "spots inside a control are taken first, then those beside it, then its outer corners" {
+  badges = placed(List.filled(16, rect(100, 100, 80, 30)))
+  expect badges.map(badge => (badge.x, badge.y)) == [
+    (100, 100),
+    (160, 100),
+    (100, 116),
+    (160, 116),
+    (80, 100),
+    (180, 100),
+    (100, 86),
+    (100, 130),
+    (80, 116),
+    (180, 116),
+    (160, 86),
+    (160, 130),
+    (80, 86),
+    (180, 86),
+    (80, 130),
+    (180, 130),
+  ]
 }
 
 test "a row of icons that are narrower than their badges has no overlap" {
@@ -71,5 +102,39 @@ test "badges overlap only if the later one had no clear spot" (corners: List<(u8
       choice = spot(rects[at], "ff", pixels, across, down)
       expect badges[..at].any(other => other.overlaps(choice))
     }
+  }
+}
+
+// How much of a badge at `spot` lies on each of `others`, counted one point at a time.
+fn points_covered(spot: Rect, others: [Rect]) -> Int {
+  var count = 0
+  for x in spot.x..spot.x + spot.width {
+    for y in spot.y..spot.y + spot.height {
+      count += others.count(o => o.x <= x < o.x + o.width and o.y <= y < o.y + o.height)
+    }
+  }
+
+  count
+}
+
+test "a badge covers least of the earlier badges, and then of other controls" (seed: u64) {
+  var rng = random.new(seed), rects = List<Rect>()
+  for _ in 0..12 {
+    (x, y) = (rng.below(5), rng.below(4))
+    rects.push(rect(x, y, 1 + rng.below(4), 1 + rng.below(4)))
+  }
+
+  screen = Screen { viewport: rect(0, 0, 8, 7), key_width: 1, badge_height: 2 }
+  badges = placed(rects, screen)
+  for at, badge in badges {
+    shown = rects[at]
+    area = shown.width * shown.height
+    others = rects.filter(other => points_covered(shown, [other]) < area)
+    costs = spots.map(((across, down)) => {
+      choice = spot(shown, "ff", screen, across, down)
+      (points_covered(choice, badges[..at]), points_covered(choice, others))
+    })
+
+    expect costs.min() == (points_covered(badge, badges[..at]), points_covered(badge, others))
   }
 }

@@ -50,6 +50,30 @@ test "backspace takes back one key" {
   expect hints.press('é') == :chosen("1")
 }
 
+test "the more important control picks its spot first, and is drawn last" {
+  rect = Rect { x: 0, y: 0, width: 9, height: 1 }
+  controls = [(0, "Low"), (2, "High"), (0, "Tied")].map(((importance, name)) => Control {
+    id: name,
+    name,
+    rect,
+    importance,
+  })
+
+  var hints = Hints(controls, screen)
+  if each(false, true) { _ = hints.press('x') }
+  if each(false, true) { hints.update(controls, screen) }
+  expect summary(hints.badges()) == "Tied=t Low=l High=h"
+  expect hints.badges().map(badge => badge.rect.x) == [9, 8, 0]
+}
+
+test "a badge keeps off a control that appeared too late for a label" {
+  var hints = Hints(column(["Panel"]), screen)
+  _ = hints.press('x')
+  late = Control { id: "late", name: "", rect: Rect { x: 0, y: 0, width: 2, height: 1 } }
+  hints.update(column(["Panel"]) + [late], screen)
+  expect hints.badges().map(badge => badge.rect.x) == [8]
+}
+
 test "a control that's off the screen takes no label" {
   hints = Hints(column(["Save", "Send"]).reversed(), Screen.of_cells(80, 1))
   expect summary(hints.badges()) == "Save=s"
