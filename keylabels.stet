@@ -133,6 +133,15 @@ pub fn Hints.press(edit self, key: Char) -> Outcome {
     }
   }
 
+  // The labels of absent controls count too, so these settle every other key.
+  claim (result is :no_match) == every _, label in @roster.labels { not label.starts_with(keys) }
+  claim (result is :narrowed(_))
+    == any _, label in @roster.labels { label.starts_with(keys) and label != keys }
+
+  claim if result is :unavailable(id) {
+    @roster.labels.get(id) == keys and every badge in @all_badges { badge.id != id }
+  }
+
   @has_begun = true
 
   // An absent control's label is followed too. If its first key were ignored, its second would be
@@ -148,6 +157,8 @@ pub fn Hints.press(edit self, key: Char) -> Outcome {
 // Takes back the last key that was accepted, if there is one.
 pub fn Hints.backspace(edit self) {
   claim identical(self, Hints { ..old self, typed: @typed })
+  claim (old @typed).starts_with(@typed)
+  claim @typed.char_count() == max((old @typed).char_count() - 1, 0)
 
   _ = @typed.pop()
 }

@@ -1,7 +1,8 @@
 // Rules in the user's own terms, which are stated through the public calls alone. This file is only
 // here for its proofs, and can't be imported.
 
-import ./keylabels { Control, Hints, Screen }
+import ./keylabels { Badge, Control, Hints, Outcome, Screen }
+import ./src/words { begins_by_keys, equal_by_keys, word_of }
 
 // No badge's label equals or begins that of another control.
 pub proof fn no_label_begins_another(hints: Hints) {
@@ -19,6 +20,53 @@ pub proof fn reservations_are_honored(hints: Hints) {
   claim every badge in hints.badges() {
     every id, label in hints.keyboard.reserved_labels { (badge.id == id) == (badge.label == label) }
   }
+}
+
+// Typing a badge's label narrows the badges until its last key, which chooses that control.
+pub fn type_label(edit hints: Hints, badge: Badge) -> List<Outcome> {
+  proved require hints.typed == "" and hints.badges().has(badge)
+  claim result.last() == :chosen(badge.id)
+  claim every outcome in result[..result.size - 1] { outcome is :narrowed(_) }
+
+  var outcomes = List<Outcome>()
+  keys = badge.label.char_list()
+  for at, key in keys {
+    invariant hints.badges().has(badge) and word_of(hints.typed) == keys[..at]
+    invariant outcomes.size == at
+    invariant every i, outcome in outcomes {
+      if i == keys.size - 1 { outcome == :chosen(badge.id) } else { outcome is :narrowed(_) }
+    }
+
+    next = "{hints.typed}{key}"
+    prove word_of(next) == keys[..at + 1]
+    proof begins_by_keys(next, badge.label)
+    proof equal_by_keys(next, badge.label)
+    outcomes.push(hints.press(key))
+  }
+
+  outcomes
+}
+
+// Backspace undoes a key that was accepted.
+pub fn press_then_backspace(edit hints: Hints, key: Char) {
+  claim hints.typed == old hints.typed and hints.badges() == (old hints).badges()
+
+  if hints.press(key) is not :no_match { hints.backspace() }
+}
+
+// A key never chooses a control that the last update left out, or put off the screen.
+pub fn update_then_press(
+  edit hints: Hints,
+  controls: [Control],
+  screen: Screen,
+  key: Char,
+) -> Outcome {
+  claim if succeeds and result is :chosen(id) {
+    any control in controls { control.id == id and control.rect.overlaps(screen.viewport) }
+  }
+
+  hints.update(controls, screen)
+  hints.press(key)
 }
 
 pub type Event = press(Char) | backspace | update(List<Control>, Screen)

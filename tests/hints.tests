@@ -50,6 +50,15 @@ test "backspace takes back one key" {
   expect hints.press('é') == :chosen("1")
 }
 
+test "backspace leaves the keys before the last" {
+  var hints = Hints(column(["1", "2", "3", "4", "5"]), screen, Keyboard.easiest_first("éè"))
+  for key in "èèé".chars { _ = hints.press(key) }
+  for rest in ["èè", "è", "", ""] {
+    hints.backspace()
+    expect hints.typed == rest
+  }
+}
+
 test "the more important control picks its spot first, and is drawn last" {
   rect = Rect { x: 0, y: 0, width: 9, height: 1 }
   controls = [(0, "Low"), (2, "High"), (0, "Tied")].map(((importance, name)) => Control {
