@@ -2,7 +2,7 @@
 
 pub module
 
-import ./src/assignment { assign, includes, respects_importance }
+import ./src/assignment { assign, has_usable_keys, includes, respects_importance }
 import ./src/controls as control_list { has_distinct_ids }
 import ./src/geometry
 import ./src/keyboard as keys
@@ -45,6 +45,7 @@ pub type Hints {
 }
   claim identical(@roster.reserved_keys, @keyboard.reserved_keys)
   claim includes(@roster.labels, @keyboard.reserved_labels)
+  claim has_usable_keys(@roster.labels, @keyboard)
   claim includes(@history, @roster.labels)
   claim every badge in @all_badges { @roster.labels.get(badge.id) == badge.label }
   claim @has_begun or @typed == ""

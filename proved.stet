@@ -22,6 +22,14 @@ pub proof fn reservations_are_honored(hints: Hints) {
   }
 }
 
+// Unless its label is reserved, a badge has only keys that the keyboard lists.
+pub proof fn labels_can_be_typed(hints: Hints) {
+  claim every badge in hints.badges() {
+    hints.keyboard.reserved_labels.has(badge.id)
+      or every key in badge.label.char_list() { hints.keyboard.comfort.has(key) }
+  }
+}
+
 // Typing a badge's label narrows the badges until its last key, which chooses that control.
 pub fn type_label(edit hints: Hints, badge: Badge) -> List<Outcome> {
   proved require hints.typed == "" and hints.badges().has(badge)

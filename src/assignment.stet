@@ -13,6 +13,7 @@ pub fn assign(controls: [Control], keyboard: Keyboard, earlier: Map<Text, Text>)
     fails Problem {
   claim if succeeds { identical(result.reserved_keys, keyboard.reserved_keys) }
   claim if succeeds { includes(result.labels, keyboard.reserved_labels) }
+  claim if succeeds { has_usable_keys(result.labels, keyboard) }
   claim if succeeds {
     every control in controls { result.labels.has(control.id) }
   }
@@ -33,6 +34,13 @@ pub fn assign(controls: [Control], keyboard: Keyboard, earlier: Map<Text, Text>)
 // Whether `labels` gives each control in `part` the label that it has there.
 pub spec fn includes(labels: Map<Text, Text>, part: Map<Text, Text>) -> Bool {
   every id, label in part { labels.get(id) == label }
+}
+
+// Only a reserved label may have a key that isn't usable.
+pub spec fn has_usable_keys(labels: Map<Text, Text>, keyboard: Keyboard) -> Bool {
+  every id, label in labels {
+    keyboard.reserved_labels.get(id) == label or keyboard.spells(label)
+  }
 }
 
 // Among newly assigned labels, a more important control never has a longer one.
@@ -96,6 +104,7 @@ fn keep_earlier_labels(
   claim identical(roster.reserved_keys, old roster.reserved_keys)
   claim includes(roster.labels, old roster.labels)
   claim every id, label in roster.labels { (old roster.labels).has(id) or earlier.get(id) == label }
+  claim if has_usable_keys(old roster.labels, keyboard) { has_usable_keys(roster.labels, keyboard) }
 
   keys = keyboard.usable_keys()
   var spare = free_labels(roster, keys, long).size - waiting.size
@@ -116,6 +125,7 @@ fn give_new_labels(edit roster: Roster, waiting: [Control], keyboard: Keyboard, 
   proved require every control in waiting { not roster.labels.has(control.id) }
   claim identical(roster.reserved_keys, old roster.reserved_keys)
   claim includes(roster.labels, old roster.labels)
+  claim if has_usable_keys(old roster.labels, keyboard) { has_usable_keys(roster.labels, keyboard) }
   claim every control in waiting { roster.labels.has(control.id) }
   claim every a in waiting {
     every b in waiting {

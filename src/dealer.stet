@@ -10,7 +10,7 @@ import ./supply { Length, free_labels, short_count }
 pub type Cue = opening | later_word | later_letter | ends_with_initial | easiest
 
 pub type Dealer {
-  keyboard: Keyboard,
+  pub readonly keyboard: Keyboard,
   pub readonly long: Length,
   // This many controls get a short label.
   pub readonly shorts: Size,
@@ -40,7 +40,8 @@ pub fn Dealer.new(roster: Roster, keyboard: Keyboard, long: Length, count: Size)
 
 // Picks a free label, which the caller has to give out before it picks another.
 pub fn Dealer.pick(edit self, roster: Roster, name: Name, cue: Cue, length: Size) -> Text? {
-  claim if result is some(picked) { picked.char_count() == length }
+  claim if result is some(picked) { picked.char_count() == length and @keyboard.spells(picked) }
+  claim identical(@keyboard, old @keyboard)
 
   label = try match cue {
     :opening => @first_allowed(roster, name.openings(length), length)
@@ -60,7 +61,8 @@ fn Dealer.first_allowed(self, roster: Roster, labels: [Text], length: Size) -> T
 
 // A label that isn't allowed now never will be, so those are thrown away.
 fn Dealer.draw(edit self, roster: Roster, length: Size, last_key: Char?) -> Text? {
-  claim if result is some(drawn) { drawn.char_count() == length }
+  claim if result is some(drawn) { drawn.char_count() == length and @keyboard.spells(drawn) }
+  claim identical(@keyboard, old @keyboard)
 
   loop {
     label = try (try @piles.get((length, last_key))).pop()

@@ -1,5 +1,7 @@
 // The keys that labels are made from.
 
+import ./words { word_of }
+
 pub data Keyboard {
   // Each usable key, and how easy it is to press. A higher number is easier.
   comfort: Map<Char, Int>,
@@ -32,7 +34,14 @@ internal fn Keyboard.usable_keys(self) -> List<Char> {
   @comfort.keys().filter(key => @is_usable(key))
 }
 
+// Whether `comfort` lists each of the label's keys, and none of them is reserved.
+pub spec fn Keyboard.spells(self, label: Str) -> Bool {
+  every key in word_of(label) { @comfort.has(key) and not @reserved_keys.has(key) }
+}
+
 internal fn Keyboard.can_type(self, label: Str) -> Bool {
+  claim result == @spells(label)
+
   label.char_list().all(key => @is_usable(key))
 }
 

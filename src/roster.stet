@@ -17,6 +17,14 @@ pub type Roster {
     every size in 0..=label.size { @beginnings.has(label.bytes[..size]) }
   }
 
+  // The indexes hold nothing else, so they never refuse a label for no reason.
+  claim every bytes in @whole_labels {
+    any _, label in @labels { label.bytes == bytes }
+  }
+  claim every bytes in @beginnings {
+    any _, label in @labels { label.bytes.starts_with(bytes) }
+  }
+
 // No label equals or begins another.
 pub spec fn is_prefix_free(labels: Map<Text, Text>) -> Bool {
   every id, label in labels {
@@ -35,11 +43,16 @@ pub fn Roster.new(take reserved_keys: Set<Char>) -> Roster {
 }
 
 // Whether `keys` is a label that has been given, or the beginning of one.
-fn Roster.is_begun(self, keys: Str) -> Bool { @beginnings.has(keys.bytes) }
+fn Roster.is_begun(self, keys: Str) -> Bool {
+  claim result == any _, label in @labels { label.starts_with(keys) }
+
+  @beginnings.has(keys.bytes)
+}
 
 // Whether typing `keys` would choose a control, with the last key or sooner.
 pub fn Roster.is_covered(self, keys: Str) -> Bool {
   claim result == any size in 0..=keys.size { @whole_labels.has(keys.bytes[..size]) }
+  claim result == any _, label in @labels { keys.starts_with(label) }
 
   for size in 0..=keys.size {
     if @whole_labels.has(keys.bytes[..size]) { return true }
@@ -53,6 +66,11 @@ pub fn Roster.has_reserved_key(self, label: Str) -> Bool {
 }
 
 pub fn Roster.is_free(self, label: Str) -> Bool {
+  claim result
+    == (not label.is_empty()
+      and avoids(label, @reserved_keys)
+      and every _, other in @labels { not (other.starts_with(label) or label.starts_with(other)) })
+
   not (label.is_empty() or @has_reserved_key(label) or @is_begun(label) or @is_covered(label))
 }
 
@@ -72,6 +90,9 @@ pub fn Roster.owner(self, label: Str) -> Text? {
 
 // The id of a control whose label equals, begins or extends this one. It visits every label.
 pub fn Roster.rival(self, label: Str) -> Text? {
+  claim (result is none)
+    == every _, other in @labels { not (other.starts_with(label) or label.starts_with(other)) }
+
   for id, other in @labels {
     if other.starts_with(label) or label.starts_with(other) { return id }
   }
@@ -100,6 +121,9 @@ pub fn Roster.give(edit self, id: Str, label: Str) -> Bool {
 fn add_beginnings(edit beginnings: Set<List<u8>>, label: Str) {
   claim every known in old beginnings { beginnings.has(known) }
   claim every size in 0..=label.size { beginnings.has(label.bytes[..size]) }
+  claim every known in beginnings {
+    (old beginnings).has(known) or label.bytes.starts_with(known)
+  }
 
   for size in 0..=label.size { beginnings.add(label.bytes[..size]) }
 }
