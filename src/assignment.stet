@@ -101,6 +101,7 @@ fn keep_earlier_labels(
   keyboard: Keyboard,
   long: Length,
 ) {
+  proved require identical(roster.reserved_keys, keyboard.reserved_keys)
   claim identical(roster.reserved_keys, old roster.reserved_keys)
   claim includes(roster.labels, old roster.labels)
   claim every id, label in roster.labels { (old roster.labels).has(id) or earlier.get(id) == label }
@@ -121,6 +122,7 @@ fn keep_earlier_labels(
 
 // `waiting` has the most important control first, and there has to be room for all of them.
 fn give_new_labels(edit roster: Roster, waiting: [Control], keyboard: Keyboard, long: Length) {
+  proved require identical(roster.reserved_keys, keyboard.reserved_keys)
   proved require is_ranked(waiting), has_distinct_ids(waiting)
   proved require every control in waiting { not roster.labels.has(control.id) }
   claim identical(roster.reserved_keys, old roster.reserved_keys)

@@ -23,6 +23,8 @@ pub type Dealer {
 
 // There has to be room for `count` long labels.
 pub fn Dealer.new(roster: Roster, keyboard: Keyboard, long: Length, count: Size) -> Dealer {
+  proved require identical(roster.reserved_keys, keyboard.reserved_keys)
+
   keys = keyboard.usable_keys()
   short_labels = free_labels(roster, keys, long - 1)
   long_labels = free_labels(roster, keys, long)

@@ -31,6 +31,11 @@ internal fn Keyboard.is_usable(self, key: Char) -> Bool {
 }
 
 internal fn Keyboard.usable_keys(self) -> List<Char> {
+  claim result.all_distinct(key => key)
+  claim every key: Char {
+    result.has(key) == (@comfort.has(key) and not @reserved_keys.has(key))
+  }
+
   @comfort.keys().filter(key => @is_usable(key))
 }
 

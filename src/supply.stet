@@ -4,32 +4,69 @@
 // either handed out, or used as the *stem* of long ones.
 
 import ./controls { Problem }
+import ./room { is_open, room }
 import ./roster { Roster }
+import ./words { all_words, begins_by_keys, extended, word_of, words_of }
+
+part proofs/supply
 
 // The number of keys in a long label.
 pub type Length = Size where it >= 2
 
 // Every label of this length that could be given now.
 pub fn free_labels(roster: Roster, keys: [Char], length: Int) -> List<Text> {
+  proved require length > 0, every key in keys { not roster.reserved_keys.has(key) }
+  claim words_of(result) == all_words(keys, length).filter(word => is_open(roster.labels, word))
+  claim result.size == room(roster.labels, keys, length)
+
   var labels: List<Text> = [""]
-  for _ in 0..length {
-    labels = labels.flat_map(stem => keys.map(key => "{stem}{key}"))
+  for done in 0..length {
+    invariant words_of(labels) == uncovered(roster.labels, all_words(keys, done))
+
+    labels = extend(labels, keys)
+    proof extend_uncovered(roster.labels, all_words(keys, done), keys)
+    proof drop_covered(roster, labels)
     labels.retain(label => not roster.is_covered(label))
   }
 
+  proof keep_free(roster, labels, keys, length)
   labels.filter(label => roster.is_free(label))
+}
+
+// Each stem, followed by each key.
+fn extend(stems: [Text], keys: [Char]) -> List<Text> {
+  claim words_of(result) == extended(words_of(stems), keys)
+
+  var labels = List<Text>()
+  for done, stem in stems {
+    invariant words_of(labels) == extended(words_of(stems[..done]), keys)
+
+    spec before = words_of(labels)
+    for at, key in keys {
+      invariant words_of(labels) == before + keys[..at].map(each => word_of(stem) + [each])
+
+      labels.push("{stem}{key}")
+    }
+
+    prove words_of(stems[..done + 1]) == words_of(stems[..done]) + [word_of(stem)]
+  }
+
+  labels
 }
 
 // The length of a long label. It's 2, unless `count` more labels can't be that short.
 pub fn long_length(roster: Roster, keys: [Char], count: Int) -> Length fails Problem {
+  proved require every key in keys { not roster.reserved_keys.has(key) }
+  claim if succeeds { room(roster.labels, keys, result) >= count }
+
   longest_given = roster.labels.values().map(label => label.char_count()).max() else 0
   var length = 2
   loop {
-    room = free_labels(roster, keys, length).size
-    if room >= count { return length }
+    free = free_labels(roster, keys, length).size
+    if free >= count { return length }
 
     // Past the labels that have been given, one more key just multiplies the room by `keys.size`.
-    if length >= longest_given and (room == 0 or keys.size < 2) { fail :too_few_keys }
+    if length >= longest_given and (free == 0 or keys.size < 2) { fail :too_few_keys }
     length += 1
   }
 }

@@ -1,0 +1,144 @@
+// Counts the labels that are still free. This file is only for proofs.
+
+import ./words {
+  all_words, begins_by_keys, clash, count_begun, count_by_stems, is_spelled, word_of,
+}
+
+pub spec fn is_open(labels: Map<Text, Text>, word: [Char]) -> Bool {
+  every _, label in labels { not clash(word_of(label), word) }
+}
+
+// How many words of this length clash with none of the labels.
+pub spec fn room(labels: Map<Text, Text>, keys: [Char], length: Int) -> Int {
+  all_words(keys, length).count(word => is_open(labels, word))
+}
+
+// Whether `after` is `before`, with this label given to one more control.
+pub spec fn adds(before: Map<Text, Text>, after: Map<Text, Text>, id: Text, label: Text) -> Bool {
+  not before.has(id)
+    and after.get(id) == label
+    and every other: Text { other == id or after.get(other) == before.get(other) }
+}
+
+pub proof fn open_after(
+  before: Map<Text, Text>,
+  after: Map<Text, Text>,
+  id: Text,
+  label: Text,
+  word: [Char],
+) {
+  require adds(before, after, id, label)
+  claim is_open(after, word) == (is_open(before, word) and not clash(word_of(label), word))
+}
+
+// A word is open if its beginning is.
+pub proof fn open_from_start(labels: Map<Text, Text>, start: [Char], word: [Char]) {
+  require is_open(labels, start), start.is_prefix_of(word)
+  claim is_open(labels, word)
+}
+
+// A new label takes away the words that it begins.
+pub proof fn room_after(
+  before: Map<Text, Text>,
+  after: Map<Text, Text>,
+  id: Text,
+  label: Text,
+  keys: [Char],
+  length: Int,
+) {
+  spec given = word_of(label)
+
+  require adds(before, after, id, label), is_open(before, given), given.size <= length
+  require keys.all_distinct(key => key), is_spelled(given, keys)
+
+  claim room(after, keys, length)
+    == room(before, keys, length) - keys.size.power(length - given.size)
+
+  count_begun(keys, given, length)
+  words = all_words(keys, length)
+  prove every word in words {
+    Int(is_open(before, word)) == Int(is_open(after, word)) + Int(given.is_prefix_of(word))
+  } by {
+    open_after(before, after, id, label, word)
+    if given.is_prefix_of(word) { open_from_start(before, given, word) }
+  }
+
+  count_parts(
+    words,
+    word => is_open(before, word),
+    word => is_open(after, word),
+    word => given.is_prefix_of(word),
+  )
+}
+
+// It also takes away its stem, if that was still open.
+pub proof fn stems_after(
+  before: Map<Text, Text>,
+  after: Map<Text, Text>,
+  id: Text,
+  label: Text,
+  keys: [Char],
+  length: Int,
+) {
+  spec given = word_of(label)
+
+  require adds(before, after, id, label), length >= 0, given.size == length + 1
+  require keys.all_distinct(key => key), is_spelled(given, keys)
+
+  claim room(after, keys, length)
+    == room(before, keys, length) - Int(is_open(before, given[..length]))
+
+  stem = given[..length]
+  words = all_words(keys, length)
+  prove every word in words {
+    is_open(after, word) == (is_open(before, word) and not stem.is_prefix_of(word))
+      and stem.is_prefix_of(word) == (word == stem)
+  } by {
+    open_after(before, after, id, label, word)
+  }
+
+  if is_open(before, stem) {
+    count_begun(keys, stem, length)
+    count_parts(
+      words,
+      word => is_open(before, word),
+      word => is_open(after, word),
+      word => stem.is_prefix_of(word),
+    )
+  } else {
+    count_same(words, word => is_open(before, word), word => is_open(after, word))
+  }
+}
+
+// If every open word has an open stem, one more key just multiplies the room.
+pub proof fn room_by_stems(labels: Map<Text, Text>, keys: [Char], length: Int) {
+  require length >= 0
+  require every word in all_words(keys, length + 1) {
+    if is_open(labels, word) { is_open(labels, word[..length]) }
+  }
+
+  claim room(labels, keys, length + 1) == keys.size * room(labels, keys, length)
+
+  prove every word in all_words(keys, length + 1) {
+    is_open(labels, word) == is_open(labels, word[..word.size - 1])
+  } by {
+    if is_open(labels, word[..length]) { open_from_start(labels, word[..length], word) }
+  }
+
+  count_by_stems(
+    all_words(keys, length),
+    keys,
+    word => is_open(labels, word),
+    word => is_open(labels, word),
+  )
+}
+
+proof fn count_parts(
+  words: [List<Char>],
+  whole: fn(List<Char>) -> Bool,
+  first: fn(List<Char>) -> Bool,
+  second: fn(List<Char>) -> Bool,
+) {
+  require every word in words { Int(whole(word)) == Int(first(word)) + Int(second(word)) }
+  claim words.count(whole) == words.count(first) + words.count(second)
+}
