@@ -4,8 +4,11 @@ import ./controls { Control, Problem, check_ids, has_distinct_ids, is_ranked, ra
 import ./dealer { Cue, Dealer }
 import ./keyboard { Keyboard }
 import ./mnemonics { Name }
+import ./room { adds, room, room_after }
 import ./roster { Roster }
-import ./supply { Length, free_labels, long_length }
+import ./supply { Length, free_by_keys, free_labels, long_length }
+
+part proofs/assignment
 
 // Gives every control a label. The result also has the reserved labels of absent controls.
 // `earlier` has the labels that controls had before, by id.
@@ -27,7 +30,16 @@ pub fn assign(controls: [Control], keyboard: Keyboard, earlier: Map<Text, Text>)
   unreserved = unlabeled(ranked(controls), roster)
   long = long_length(roster, keyboard.usable_keys(), unreserved.size)
   keep_earlier_labels(edit roster, unreserved, earlier, keyboard, long)
-  give_new_labels(edit roster, unlabeled(unreserved, roster), keyboard, long)
+  waiting = unlabeled(unreserved, roster)
+  spec settled = roster.labels
+  prove every control in controls { settled.has(control.id) or waiting.has(control) }
+  prove every id, _ in settled { not is_new(id, settled, keyboard, earlier) }
+
+  give_new_labels(edit roster, waiting, keyboard, long)
+  prove every control in controls {
+    if is_new(control.id, roster.labels, keyboard, earlier) { waiting.has(control) }
+  }
+
   roster
 }
 
@@ -69,6 +81,7 @@ spec fn is_new(
 }
 
 fn unlabeled(controls: [Control], roster: Roster) -> List<Control> {
+  claim result.size == unlabeled_count(roster.labels, controls)
   claim every control in result { not roster.labels.has(control.id) }
   claim every control in controls { roster.labels.has(control.id) or result.has(control) }
   claim if is_ranked(controls) { is_ranked(result) }
@@ -102,6 +115,10 @@ fn keep_earlier_labels(
   long: Length,
 ) {
   proved require identical(roster.reserved_keys, keyboard.reserved_keys)
+  proved require has_distinct_ids(waiting),
+    every control in waiting { not roster.labels.has(control.id) }
+  proved require room(roster.labels, keyboard.usable_keys(), long) >= waiting.size
+  claim room(roster.labels, keyboard.usable_keys(), long) >= unlabeled_count(roster.labels, waiting)
   claim identical(roster.reserved_keys, old roster.reserved_keys)
   claim includes(roster.labels, old roster.labels)
   claim every id, label in roster.labels { (old roster.labels).has(id) or earlier.get(id) == label }
@@ -109,20 +126,32 @@ fn keep_earlier_labels(
 
   keys = keyboard.usable_keys()
   var spare = free_labels(roster, keys, long).size - waiting.size
-  for control in waiting {
+  for at, control in waiting {
+    invariant 0
+      <= spare
+      == room(roster.labels, keys, long) - unlabeled_count(roster.labels, waiting)
+    invariant every later in waiting[at..] { not roster.labels.has(later.id) }
+
     label = earlier.get(control.id) else continue
     is_allowed = label.char_count() <= long and keyboard.can_type(label) and roster.is_free(label)
     if not is_allowed { continue }
 
     // It takes away every long label that it begins, and one of those was this control's anyway.
     cost = keys.size.pow(long - label.char_count()) - 1
-    if cost <= spare and roster.give(control.id, label) { spare -= cost }
+    spec before = roster.labels
+    proof free_by_keys(roster, label)
+    if cost <= spare and roster.give(control.id, label) {
+      spare -= cost
+      proof room_after(before, roster.labels, control.id, label, keys, long)
+      proof one_fewer(before, roster.labels, control.id, label, waiting)
+    }
   }
 }
 
-// `waiting` has the most important control first, and there has to be room for all of them.
+// `waiting` has the most important control first.
 fn give_new_labels(edit roster: Roster, waiting: [Control], keyboard: Keyboard, long: Length) {
   proved require identical(roster.reserved_keys, keyboard.reserved_keys)
+  proved require room(roster.labels, keyboard.usable_keys(), long) >= waiting.size
   proved require is_ranked(waiting), has_distinct_ids(waiting)
   proved require every control in waiting { not roster.labels.has(control.id) }
   claim identical(roster.reserved_keys, old roster.reserved_keys)
@@ -139,20 +168,36 @@ fn give_new_labels(edit roster: Roster, waiting: [Control], keyboard: Keyboard, 
   var dealer = Dealer(roster, keyboard, long, waiting.size)
   shorts = dealer.shorts
   names = waiting.map(control => Name(control.name, keyboard))
-  for cue in Cue.all {
+  for pass, cue in Cue.all {
     invariant has_lengths(roster.labels, waiting, shorts, long)
+    invariant can_serve(dealer, roster, waiting, shorts)
+    invariant if pass == Cue.all.size {
+      every control in waiting { roster.labels.has(control.id) }
+    }
 
     for rank, control in waiting {
+      invariant has_lengths(roster.labels, waiting, shorts, long)
+      invariant can_serve(dealer, roster, waiting, shorts)
+      invariant if cue == :easiest {
+        every done in waiting[..rank] { roster.labels.has(done.id) }
+      }
+
       if roster.labels.has(control.id) { continue }
       length = if rank < shorts { long - 1 } else { long }
-      label = dealer.pick(roster, names[rank], cue, length) else continue
-      if not roster.give(control.id, label) { panic("the dealer only picks free labels") }
+      spec before = roster.labels
+      dealer.deal(edit roster, control.id, names[rank], cue, length)
+      proof one_served(before, roster.labels, waiting, shorts, rank)
     }
   }
+}
 
-  if waiting.any(control => not roster.labels.has(control.id)) {
-    panic("the dealer leaves a label for every control")
-  }
+// Whether the dealer has a short label for each of the first `shorts` controls that needs one, and
+// a long one for each of the rest.
+spec fn can_serve(dealer: Dealer, roster: Roster, waiting: [Control], shorts: Size) -> Bool {
+  shorts <= waiting.size
+    and dealer.is_stocked(roster)
+    and dealer.shorts_left(roster.labels) == unlabeled_count(roster.labels, waiting[..shorts])
+    and dealer.longs_left(roster.labels) >= unlabeled_count(roster.labels, waiting[shorts..])
 }
 
 // Of the labels given so far, those of the first `shorts` controls are short, and the rest are

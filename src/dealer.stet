@@ -1,9 +1,14 @@
-// Picks new labels. Any label that it picks leaves enough for the controls that are still waiting.
+// Gives out new labels. Any label that it gives leaves enough for the controls that are still
+// waiting.
 
 import ./keyboard { Keyboard }
 import ./mnemonics { Name }
+import ./room { adds, is_open, open_after, room, room_after, room_by_stems, stems_after }
 import ./roster { Roster }
-import ./supply { Length, free_labels, short_count }
+import ./supply { Length, free_by_keys, free_labels, short_count }
+import ./words { all_words, begins_by_keys, clash, is_spelled, word_of, words_of }
+
+part proofs/dealer
 
 // Where a label comes from, with the most memorable first. Every control tries one cue before any
 // tries the next, so that no control loses its initial to one that could have had any key.
@@ -16,63 +21,149 @@ pub type Dealer {
   pub readonly shorts: Size,
   // How many more free short labels may become stems. The rest are needed as they are.
   spare_stems: Size,
-  // The labels that haven't been tried, with the easiest last. They're filed by their length, and
-  // again by their length and last key.
-  piles: Map<(Int, Char?), List<Text>>,
+  // The labels that haven't been tried.
+  piles: Piles,
 }
 
-// There has to be room for `count` long labels.
+// Labels are filed by their length, and again by their length and last key, with the easiest last.
+type Piles = Map<(Int, Char?), List<Text>>
+
+// Whether the piles have every label that may be dealt.
+pub spec fn Dealer.is_stocked(self, roster: Roster) -> Bool {
+  identical(roster.reserved_keys, @keyboard.reserved_keys)
+    and @has_all(roster.labels, @long - 1)
+    and @has_all(roster.labels, @long)
+}
+
+// How many more short labels can be dealt.
+pub spec fn Dealer.shorts_left(self, labels: Map<Text, Text>) -> Int {
+  room(labels, @keyboard.usable_keys(), @long - 1) - @spare_stems
+}
+
+// How many more long labels can be dealt, as well as all of those short ones.
+pub spec fn Dealer.longs_left(self, labels: Map<Text, Text>) -> Int {
+  keys = @keyboard.usable_keys()
+  room(labels, keys, @long) - keys.size * @shorts_left(labels)
+}
+
 pub fn Dealer.new(roster: Roster, keyboard: Keyboard, long: Length, count: Size) -> Dealer {
   proved require identical(roster.reserved_keys, keyboard.reserved_keys)
+  proved require room(roster.labels, keyboard.usable_keys(), long) >= count
+  claim identical(result.keyboard, keyboard) and result.long == long and result.shorts <= count
+  claim result.is_stocked(roster)
+  claim result.shorts_left(roster.labels) == result.shorts
+  claim result.longs_left(roster.labels) >= count - result.shorts
 
   keys = keyboard.usable_keys()
   short_labels = free_labels(roster, keys, long - 1)
   long_labels = free_labels(roster, keys, long)
   shorts = short_count(count, short_labels.size, long_labels.size, keys.size)
   spare_stems = short_labels.size - shorts
+  piles = file(keyboard.by_comfort(short_labels) + keyboard.by_comfort(long_labels))
+  proof files_open_words(piles, short_labels, roster.labels, keys, long - 1)
+  proof files_open_words(piles, long_labels, roster.labels, keys, long)
+  Dealer { keyboard, long, shorts, spare_stems, piles }
+}
 
-  var piles = Map<(Int, Char?), List<Text>>()
-  for label in reverse keyboard.by_comfort(short_labels) + keyboard.by_comfort(long_labels) {
+fn file(labels: [Text]) -> Piles {
+  claim every label in labels { pile(result, label.char_count()).has(label) }
+
+  var piles = Piles()
+  for at, label in reverse labels {
+    invariant every filed in labels[at..] { pile(piles, filed.char_count()).has(filed) }
+
     piles.get_or_insert((label.char_count(), none), []).push(label)
     piles.get_or_insert((label.char_count(), label.char_list().last()), []).push(label)
   }
 
-  Dealer { keyboard, long, shorts, spare_stems, piles }
+  piles
 }
 
-// Picks a free label, which the caller has to give out before it picks another.
-pub fn Dealer.pick(edit self, roster: Roster, name: Name, cue: Cue, length: Size) -> Text? {
-  claim if result is some(picked) { picked.char_count() == length and @keyboard.spells(picked) }
-  claim identical(@keyboard, old @keyboard)
+// Gives a control a label of this length, if the cue suggests one that's free. The last cue always
+// does, while there are any left.
+pub fn Dealer.deal(edit self, edit roster: Roster, id: Str, name: Name, cue: Cue, length: Size) {
+  spec shorts_left = (old self).shorts_left(old roster.labels)
+  spec longs_left = (old self).longs_left(old roster.labels)
+  proved require @is_stocked(roster), not roster.labels.has(id), @long - 1 <= length <= @long
+  claim identical(@keyboard, old @keyboard) and @long == old @long and @is_stocked(roster)
+  claim if roster.labels.get(id) is some(label) {
+    adds(old roster.labels, roster.labels, id, label)
+      and label.char_count() == length
+      and @keyboard.spells(label)
+  } else {
+    identical(roster, old roster)
+  }
 
-  label = try match cue {
+  claim @shorts_left(roster.labels) == shorts_left - Int(roster.labels.has(id) and length < @long)
+  claim @longs_left(roster.labels) == longs_left - Int(roster.labels.has(id) and length == @long)
+  claim if cue == :easiest and length < @long and shorts_left > 0 { roster.labels.has(id) }
+  claim if cue == :easiest and shorts_left >= 0 and longs_left > 0 and length == @long {
+    roster.labels.has(id)
+  }
+
+  label = @pick(roster, name, cue, length) else {
+    proof if cue == :easiest { nothing_left(old self, roster.labels, length) }
+    return
+  }
+
+  if @opens_stem(roster, label) { @spare_stems -= 1 }
+  proof free_by_keys(roster, label)
+  _ = roster.give(id, label)
+  proof counts_after(old self, self, old roster.labels, roster.labels, id, label)
+  proof stocked_after(old self, self, old roster.labels, roster.labels, id, label, @long - 1)
+  proof stocked_after(old self, self, old roster.labels, roster.labels, id, label, @long)
+}
+
+fn Dealer.pick(edit self, roster: Roster, name: Name, cue: Cue, length: Size) -> Text? {
+  proved require length > 0, identical(roster.reserved_keys, @keyboard.reserved_keys)
+  claim identical(self, Dealer { ..old self, piles: @piles })
+  claim (old self).loses_only(@piles, roster.labels, result)
+  claim if result is some(picked) { (old self).can_deal(roster.labels, picked, length) }
+  claim if result is none and cue == :easiest {
+    every label in pile(old @piles, length) {
+      not (old self).can_deal(roster.labels, label, length)
+    }
+  }
+
+  match cue {
     :opening => @first_allowed(roster, name.openings(length), length)
     :later_word => @first_allowed(roster, name.later_words(length), length)
     :later_letter => @first_allowed(roster, name.later_letters(length, @keyboard), length)
     :ends_with_initial => @draw(roster, length, try name.initial())
     :easiest => @draw(roster, length, none)
   }
-
-  if @opens_stem(roster, label) { @spare_stems -= 1 }
-  label
 }
 
 fn Dealer.first_allowed(self, roster: Roster, labels: [Text], length: Size) -> Text? {
+  proved require length > 0, identical(roster.reserved_keys, @keyboard.reserved_keys)
+  claim if result is some(first) { @can_deal(roster.labels, first, length) }
+
   labels.first_where(label => @allows(roster, label, length))
 }
 
 // A label that isn't allowed now never will be, so those are thrown away.
 fn Dealer.draw(edit self, roster: Roster, length: Size, last_key: Char?) -> Text? {
-  claim if result is some(drawn) { drawn.char_count() == length and @keyboard.spells(drawn) }
-  claim identical(@keyboard, old @keyboard)
+  proved require length > 0, identical(roster.reserved_keys, @keyboard.reserved_keys)
+  claim identical(self, Dealer { ..old self, piles: @piles })
+  claim (old self).loses_only(@piles, roster.labels, result)
+  claim if result is some(drawn) { (old self).can_deal(roster.labels, drawn, length) }
+  claim if result is none and last_key is none { pile(@piles, length).is_empty() }
 
   loop {
+    invariant identical(self, Dealer { ..old self, piles: @piles })
+    invariant (old self).loses_only(@piles, roster.labels, none)
+
     label = try (try @piles.get((length, last_key))).pop()
     if @allows(roster, label, length) { return label }
   }
 }
 
 fn Dealer.allows(self, roster: Roster, label: Str, length: Size) -> Bool {
+  proved require length > 0, identical(roster.reserved_keys, @keyboard.reserved_keys)
+  claim result == @can_deal(roster.labels, label, length) by {
+    if label.char_count() == length and @keyboard.spells(label) { free_by_keys(roster, label) }
+  }
+
   label.char_count() == length
     and @keyboard.can_type(label)
     and roster.is_free(label)
@@ -81,5 +172,10 @@ fn Dealer.allows(self, roster: Roster, label: Str, length: Size) -> Bool {
 
 // Whether this is the first long label with its stem.
 fn Dealer.opens_stem(self, roster: Roster, label: Str) -> Bool {
+  proved require @keyboard.spells(label), identical(roster.reserved_keys, @keyboard.reserved_keys)
+  claim result == has_open_stem(roster.labels, word_of(label), @long) by {
+    if label.char_count() == @long { stem_is_free(roster, label, label.first_chars(@long - 1)) }
+  }
+
   label.char_count() == @long and roster.is_free(label.first_chars(@long - 1))
 }

@@ -51,7 +51,9 @@ internal fn Keyboard.can_type(self, label: Str) -> Bool {
 }
 
 // Orders labels of one length by the total comfort of their keys, with the easiest first.
-internal fn Keyboard.by_comfort(self, take labels: List<Text>) -> List<Text> {
+internal fn Keyboard.by_comfort(self, labels: [Text]) -> List<Text> {
+  claim every label in labels { result.has(label) }
+
   var scored = labels.map(label => (label.char_list().sum(key => i128(@comfort[key])), label))
   scored.sort_with((a, b) => a.0 > b.0)
   scored.map(((_, label)) => label)

@@ -74,6 +74,7 @@ pub fn long_length(roster: Roster, keys: [Char], count: Int) -> Length fails Pro
 // How many of `count` controls can have a short label, and still leave long ones for the rest.
 pub fn short_count(count: Size, short_room: Size, long_room: Size, key_count: Size) -> Size {
   require count <= long_room
+  claim result <= min(count, short_room) and long_room - key_count * result >= count - result
 
   most = min(count, short_room)
   if key_count < 2 { return most }
