@@ -2,10 +2,11 @@
 
 pub module
 
-import ./src/assignment { assign, has_usable_keys, includes, respects_importance }
+import ./src/assignment { assign, has_usable_keys, respects_importance }
 import ./src/controls as control_list { has_distinct_ids }
 import ./src/geometry
 import ./src/keyboard as keys
+import ./src/labeling { includes, is_best_labeling, is_impossible }
 import ./src/placement { shows_labels, takes_turns }
 import ./src/roster { Roster }
 
@@ -77,6 +78,11 @@ pub fn Hints.new(
     is_laid_out(result.all_badges, controls, result.roster, screen)
   }
 
+  // It's refused only if it has to be.
+  claim if fails {
+    not has_distinct_ids(controls) or is_impossible(on_screen(controls, screen), keyboard)
+  }
+
   control_list.check_ids(controls)
   roster = assign(placement.visible(controls, screen), keyboard, earlier)
   all_badges = lay_out(controls, roster, screen)
@@ -88,6 +94,10 @@ pub fn Hints.new(
 // move: a control that has no label has to wait for the next round. A failure changes nothing.
 pub fn Hints.update(edit self, controls: [Control], screen: Screen) fails Problem {
   claim if fails { identical(self, old self) }
+  claim if fails and has_distinct_ids(controls) {
+    not @has_begun and is_impossible(on_screen(controls, screen), @keyboard)
+  }
+
   claim @has_begun == old @has_begun and @typed == old @typed
   claim if succeeds { is_laid_out(@all_badges, controls, @roster, screen) }
   claim if succeeds and not old @has_begun { @is_freshly_labeled(controls, screen, old @history) }
@@ -196,14 +206,20 @@ spec fn remembers(history: Map<Text, Text>, earlier: Map<Text, Text>, roster: Ro
 // Each control's label in this round, by id, whether or not it has a badge.
 pub spec fn Hints.labels(self) -> Map<Text, Text> { @roster.labels }
 
-// Every visible control has a label, and a new one is never longer than a less important control's.
+// Every visible control has a label, which is no longer than labels have to be, and a new one is
+// never longer than a less important control's.
 spec fn Hints.is_freshly_labeled(
   self,
   controls: [Control],
   screen: Screen,
   earlier: Map<Text, Text>,
 ) -> Bool {
-  visible = controls.filter(control => control.rect.overlaps(screen.viewport))
+  visible = on_screen(controls, screen)
   (every control in visible { @roster.labels.has(control.id) })
     and respects_importance(@roster.labels, visible, @keyboard, earlier)
+    and is_best_labeling(@roster.labels, visible, @keyboard)
+}
+
+spec fn on_screen(controls: [Control], screen: Screen) -> List<Control> {
+  controls.filter(control => control.rect.overlaps(screen.viewport))
 }

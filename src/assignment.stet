@@ -3,6 +3,10 @@
 import ./controls { Control, Problem, check_ids, has_distinct_ids, is_ranked, ranked }
 import ./dealer { Cue, Dealer }
 import ./keyboard { Keyboard }
+import ./labeling {
+  can_label, follows_rules, includes, is_best_labeling, is_impossible, is_labeling, lacks_room,
+  unlabeled_count,
+}
 import ./mnemonics { Name }
 import ./room { adds, room, room_after }
 import ./roster { Roster }
@@ -25,9 +29,15 @@ pub fn assign(controls: [Control], keyboard: Keyboard, earlier: Map<Text, Text>)
     respects_importance(result.labels, controls, keyboard, earlier)
   }
 
+  claim if succeeds { is_best_labeling(result.labels, controls, keyboard) }
+  claim if fails {
+    not has_distinct_ids(controls) or is_impossible(controls, keyboard)
+  }
+
   check_ids(controls)
   var roster = with_reserved_labels(keyboard)
   unreserved = unlabeled(ranked(controls), roster)
+  proof lacks_room(roster.labels, unreserved, controls, keyboard)
   long = long_length(roster, keyboard.usable_keys(), unreserved.size)
   keep_earlier_labels(edit roster, unreserved, earlier, keyboard, long)
   waiting = unlabeled(unreserved, roster)
@@ -40,12 +50,9 @@ pub fn assign(controls: [Control], keyboard: Keyboard, earlier: Map<Text, Text>)
     if is_new(control.id, roster.labels, keyboard, earlier) { waiting.has(control) }
   }
 
+  prove is_labeling(roster.labels, controls, keyboard, long)
+  prove long == 2 or not can_label(controls, keyboard, long - 1)
   roster
-}
-
-// Whether `labels` gives each control in `part` the label that it has there.
-pub spec fn includes(labels: Map<Text, Text>, part: Map<Text, Text>) -> Bool {
-  every id, label in part { labels.get(id) == label }
 }
 
 // Only a reserved label may have a key that isn't usable.
@@ -82,7 +89,7 @@ spec fn is_new(
 
 fn unlabeled(controls: [Control], roster: Roster) -> List<Control> {
   claim result.size == unlabeled_count(roster.labels, controls)
-  claim every control in result { not roster.labels.has(control.id) }
+  claim every control in result { controls.has(control) and not roster.labels.has(control.id) }
   claim every control in controls { roster.labels.has(control.id) or result.has(control) }
   claim if is_ranked(controls) { is_ranked(result) }
   claim if has_distinct_ids(controls) { has_distinct_ids(result) }
@@ -94,9 +101,13 @@ fn with_reserved_labels(keyboard: Keyboard) -> Roster fails Problem {
   claim if succeeds { identical(result.reserved_keys, keyboard.reserved_keys) }
   claim if succeeds { includes(result.labels, keyboard.reserved_labels) }
   claim if succeeds { includes(keyboard.reserved_labels, result.labels) }
+  claim succeeds == follows_rules(keyboard.reserved_labels, keyboard)
 
   var roster = Roster.new(copy keyboard.reserved_keys)
   for id, label in keyboard.reserved_labels {
+    invariant includes(keyboard.reserved_labels, roster.labels)
+    invariant every given, _ in roster.labels { not _rest.has(given) }
+
     if roster.give(id, label) { continue }
     if label.is_empty() { fail :empty_label(id) }
     if roster.has_reserved_key(label) { fail :label_has_reserved_key(id) }
@@ -122,6 +133,10 @@ fn keep_earlier_labels(
   claim identical(roster.reserved_keys, old roster.reserved_keys)
   claim includes(roster.labels, old roster.labels)
   claim every id, label in roster.labels { (old roster.labels).has(id) or earlier.get(id) == label }
+  claim every id, label in roster.labels {
+    (old roster.labels).has(id) or label.char_count() <= long
+  }
+
   claim if has_usable_keys(old roster.labels, keyboard) { has_usable_keys(roster.labels, keyboard) }
 
   keys = keyboard.usable_keys()
@@ -157,7 +172,10 @@ fn give_new_labels(edit roster: Roster, waiting: [Control], keyboard: Keyboard, 
   claim identical(roster.reserved_keys, old roster.reserved_keys)
   claim includes(roster.labels, old roster.labels)
   claim if has_usable_keys(old roster.labels, keyboard) { has_usable_keys(roster.labels, keyboard) }
-  claim every control in waiting { roster.labels.has(control.id) }
+  claim every control in waiting {
+    roster.labels.get(control.id) is some(label) and label.char_count() <= long
+  }
+
   claim every a in waiting {
     every b in waiting {
       a.importance <= b.importance

@@ -1,7 +1,7 @@
 // Counts the labels that are still free. This file is only for proofs.
 
 import ./words {
-  all_words, begins_by_keys, clash, count_begun, count_by_stems, is_spelled, word_of,
+  all_words, begins_by_keys, clash, count_begun, count_by_stems, count_parts, is_spelled, word_of,
 }
 
 pub spec fn is_open(labels: Map<Text, Text>, word: [Char]) -> Bool {
@@ -133,12 +133,21 @@ pub proof fn room_by_stems(labels: Map<Text, Text>, keys: [Char], length: Int) {
   )
 }
 
-proof fn count_parts(
-  words: [List<Char>],
-  whole: fn(List<Char>) -> Bool,
-  first: fn(List<Char>) -> Bool,
-  second: fn(List<Char>) -> Bool,
-) {
-  require every word in words { Int(whole(word)) == Int(first(word)) + Int(second(word)) }
-  claim words.count(whole) == words.count(first) + words.count(second)
+// Past the labels that have been given, there's no more room unless there's some, and two keys.
+pub proof fn no_more_room(labels: Map<Text, Text>, keys: [Char], length: Size, longer: Size) {
+  require length <= longer, every _, label in labels { label.char_count() <= length }
+  require room(labels, keys, length) == 0 or keys.size < 2
+  claim room(labels, keys, longer) <= room(labels, keys, length)
+
+  if length < longer {
+    no_more_room(labels, keys, length, longer - 1)
+    room_multiplies(labels, keys, longer - 1)
+  }
+}
+
+pub proof fn room_multiplies(labels: Map<Text, Text>, keys: [Char], length: Size) {
+  require every _, label in labels { label.char_count() <= length }
+  claim room(labels, keys, length + 1) == keys.size * room(labels, keys, length)
+
+  room_by_stems(labels, keys, length)
 }

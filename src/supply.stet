@@ -4,7 +4,7 @@
 // either handed out, or used as the *stem* of long ones.
 
 import ./controls { Problem }
-import ./room { is_open, room }
+import ./room { is_open, no_more_room, room }
 import ./roster { Roster }
 import ./words { all_words, begins_by_keys, extended, word_of, words_of }
 
@@ -58,15 +58,31 @@ fn extend(stems: [Text], keys: [Char]) -> List<Text> {
 pub fn long_length(roster: Roster, keys: [Char], count: Int) -> Length fails Problem {
   proved require every key in keys { not roster.reserved_keys.has(key) }
   claim if succeeds { room(roster.labels, keys, result) >= count }
+  claim if succeeds and result > 2 { room(roster.labels, keys, result - 1) < count }
+  claim if fails {
+    every length: Length { room(roster.labels, keys, length) < count }
+  }
 
   longest_given = roster.labels.values().map(label => label.char_count()).max() else 0
   var length = 2
   loop {
+    invariant length >= 2
+      and every shorter in 2..length { room(roster.labels, keys, shorter) < count }
+
     free = free_labels(roster, keys, length).size
     if free >= count { return length }
 
     // Past the labels that have been given, one more key just multiplies the room by `keys.size`.
-    if length >= longest_given and (free == 0 or keys.size < 2) { fail :too_few_keys }
+    if length >= longest_given and (free == 0 or keys.size < 2) {
+      prove every longer: Length {
+        if longer >= length { room(roster.labels, keys, longer) < count }
+      } by {
+        no_more_room(roster.labels, keys, length, longer)
+      }
+
+      fail :too_few_keys
+    }
+
     length += 1
   }
 }

@@ -131,3 +131,13 @@ pub proof fn count_begun(keys: [Char], start: [Char], length: Int) {
     )
   }
 }
+
+pub proof fn count_parts(
+  words: [List<Char>],
+  whole: fn(List<Char>) -> Bool,
+  first: fn(List<Char>) -> Bool,
+  second: fn(List<Char>) -> Bool,
+) {
+  require every word in words { Int(whole(word)) == Int(first(word)) + Int(second(word)) }
+  claim words.count(whole) == words.count(first) + words.count(second)
+}

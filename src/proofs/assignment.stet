@@ -2,10 +2,6 @@
 
 part of assignment
 
-spec fn unlabeled_count(labels: Map<Text, Text>, controls: [Control]) -> Int {
-  controls.count(control => not labels.has(control.id))
-}
-
 proof fn one_fewer(
   before: Map<Text, Text>,
   after: Map<Text, Text>,

@@ -1,0 +1,187 @@
+// Why counting the room is enough to tell which labelings are possible.
+
+part of labeling
+
+pub spec fn unlabeled_count(labels: Map<Text, Text>, controls: [Control]) -> Int {
+  controls.count(control => not labels.has(control.id))
+}
+
+// Whether `whole` is a labeling that has all of `labels`, which have the reserved ones.
+pub spec fn completes(
+  whole: Map<Text, Text>,
+  labels: Map<Text, Text>,
+  controls: [Control],
+  keyboard: Keyboard,
+  limit: Int,
+) -> Bool {
+  is_labeling(whole, controls, keyboard, limit)
+    and includes(whole, labels)
+    and includes(labels, keyboard.reserved_labels)
+}
+
+// How many words of this length begin with the label.
+pub spec fn weight(label: Str, keyboard: Keyboard, length: Int) -> Int {
+  keyboard.usable_keys().size.power(max(length - label.char_count(), 0))
+}
+
+// Whether the word begins with a label that `whole` adds for one of the controls.
+spec fn is_added(
+  word: [Char],
+  whole: Map<Text, Text>,
+  labels: Map<Text, Text>,
+  controls: [Control],
+) -> Bool {
+  any control in controls {
+    not labels.has(control.id)
+      and whole.get(control.id) is some(label)
+      and word_of(label).is_prefix_of(word)
+  }
+}
+
+proof fn never_clash(whole: Map<Text, Text>, id: Text, label: Text) {
+  require is_prefix_free(whole), whole.get(id) == label
+  claim every other_id, other in whole {
+    other_id == id or not clash(word_of(other), word_of(label))
+  }
+
+  prove every other_id, other in whole {
+    other_id == id or not clash(word_of(other), word_of(label))
+  } by {
+    begins_by_keys(other, label)
+    begins_by_keys(label, other)
+  }
+}
+
+// No word begins with two of the labels, so the words that they begin add up.
+proof fn count_added(
+  whole: Map<Text, Text>,
+  labels: Map<Text, Text>,
+  controls: [Control],
+  keyboard: Keyboard,
+  limit: Size,
+) {
+  spec words = all_words(keyboard.usable_keys(), limit)
+  spec added = words.count(word => is_added(word, whole, labels, controls))
+
+  require completes(whole, labels, controls, keyboard, limit), has_distinct_ids(controls)
+
+  claim added >= unlabeled_count(labels, controls)
+  claim every control in controls {
+    if not labels.has(control.id) and whole.get(control.id) is some(label) {
+      added >= unlabeled_count(labels, controls) - 1 + weight(label, keyboard, limit)
+    }
+  }
+
+  last = controls.last() else return
+  rest = controls[..controls.size - 1]
+  count_added(whole, labels, rest, keyboard, limit)
+  prove controls == rest + [last]
+  prove unlabeled_count(labels, controls)
+    == unlabeled_count(labels, rest) + Int(not labels.has(last.id))
+  if not labels.has(last.id) and whole.get(last.id) is some(label) {
+    start = word_of(label)
+    never_clash(whole, last.id, label)
+    count_begun(keyboard.usable_keys(), start, limit)
+    prove keyboard.usable_keys().has(start[0])
+    prove weight(label, keyboard, limit) >= 1
+    prove every word in words {
+      not (is_added(word, whole, labels, rest) and start.is_prefix_of(word))
+    }
+
+    count_parts(
+      words,
+      word => is_added(word, whole, labels, controls),
+      word => is_added(word, whole, labels, rest),
+      word => start.is_prefix_of(word),
+    )
+  } else {
+    count_same(
+      words,
+      word => is_added(word, whole, labels, controls),
+      word => is_added(word, whole, labels, rest),
+    )
+  }
+}
+
+// If the labels can be completed, there's room for each control that's left, even once one of them
+// has taken all the words that its label begins.
+pub proof fn needs_room(
+  whole: Map<Text, Text>,
+  labels: Map<Text, Text>,
+  controls: [Control],
+  keyboard: Keyboard,
+  limit: Size,
+) {
+  spec spare = room(labels, keyboard.usable_keys(), limit) - unlabeled_count(labels, controls)
+
+  require completes(whole, labels, controls, keyboard, limit), has_distinct_ids(controls)
+
+  claim spare >= 0
+  claim every control in controls {
+    if not labels.has(control.id) and whole.get(control.id) is some(label) {
+      is_open(labels, word_of(label)) and spare >= weight(label, keyboard, limit) - 1
+    }
+  }
+
+  words = all_words(keyboard.usable_keys(), limit)
+  count_added(whole, labels, controls, keyboard, limit)
+  prove every id, label in whole { labels.has(id) or is_open(labels, word_of(label)) } by {
+    never_clash(whole, id, label)
+  }
+
+  prove every word in words {
+    if is_added(word, whole, labels, controls) { is_open(labels, word) }
+  } by {
+    prove every id, label in whole {
+      if not labels.has(id) and word_of(label).is_prefix_of(word) { is_open(labels, word) }
+    } by {
+      open_from_start(labels, word_of(label), word)
+    }
+  }
+
+  count_at_most(
+    words,
+    word => is_added(word, whole, labels, controls),
+    word => is_open(labels, word),
+  )
+}
+
+proof fn count_at_most(
+  words: [List<Char>],
+  few: fn(List<Char>) -> Bool,
+  many: fn(List<Char>) -> Bool,
+) {
+  require every word in words {
+    if few(word) { many(word) }
+  }
+
+  claim words.count(few) <= words.count(many)
+}
+
+// Where the reserved labels leave too little room for some of the controls, no labeling exists.
+pub proof fn lacks_room(
+  reserved: Map<Text, Text>,
+  unreserved: [Control],
+  controls: [Control],
+  keyboard: Keyboard,
+) {
+  require includes(reserved, keyboard.reserved_labels), includes(keyboard.reserved_labels, reserved)
+  require has_distinct_ids(unreserved),
+    every control in unreserved { controls.has(control) and not reserved.has(control.id) }
+  claim every limit: Length {
+    if room(reserved, keyboard.usable_keys(), limit) < unreserved.size {
+      not can_label(controls, keyboard, limit)
+    }
+  }
+
+  prove unlabeled_count(reserved, unreserved) == unreserved.size
+  prove every limit: Length {
+    every whole: Map<Text, Text> {
+      if is_labeling(whole, controls, keyboard, limit) {
+        room(reserved, keyboard.usable_keys(), limit) >= unreserved.size
+      }
+    }
+  } by {
+    needs_room(whole, reserved, unreserved, keyboard, limit)
+  }
+}
