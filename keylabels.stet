@@ -206,8 +206,8 @@ spec fn remembers(history: Map<Text, Text>, earlier: Map<Text, Text>, roster: Ro
 // Each control's label in this round, by id, whether or not it has a badge.
 pub spec fn Hints.labels(self) -> Map<Text, Text> { @roster.labels }
 
-// Every visible control has a label, which is no longer than labels have to be, and a new one is
-// never longer than a less important control's.
+// Every visible control has a label, which is its earlier one where possible. A new one is never
+// longer than a less important control's.
 spec fn Hints.is_freshly_labeled(
   self,
   controls: [Control],
@@ -217,7 +217,7 @@ spec fn Hints.is_freshly_labeled(
   visible = on_screen(controls, screen)
   (every control in visible { @roster.labels.has(control.id) })
     and respects_importance(@roster.labels, visible, @keyboard, earlier)
-    and is_best_labeling(@roster.labels, visible, @keyboard)
+    and is_best_labeling(@roster.labels, visible, @keyboard, earlier)
 }
 
 spec fn on_screen(controls: [Control], screen: Screen) -> List<Control> {

@@ -1,7 +1,7 @@
 // Rules in the user's own terms, which are stated through the public calls alone. This file is only
 // here for its proofs, and can't be imported.
 
-import ./keylabels { Badge, Control, Hints, Outcome, Screen }
+import ./keylabels { Badge, Control, Hints, Keyboard, Outcome, Screen }
 import ./src/words { begins_by_keys, equal_by_keys, word_of }
 
 // No badge's label equals or begins that of another control.
@@ -75,6 +75,46 @@ pub fn update_then_press(
 
   hints.update(controls, screen)
   hints.press(key)
+}
+
+// If the controls haven't changed, the next round gives each the label that it had.
+pub fn open_twice(
+  controls: [Control],
+  screen: Screen,
+  keyboard: Keyboard,
+  earlier: Map<Text, Text>,
+) -> (Hints, Hints)? {
+  claim if result is some((first, second)) {
+    every control in controls {
+      if control.rect.overlaps(screen.viewport) {
+        second.labels().get(control.id) == first.labels().get(control.id)
+      }
+    }
+  }
+
+  first = Hints(controls, screen, keyboard, earlier) catch _ { return none }
+  second = Hints(controls, screen, keyboard, first.history) catch _ { return none }
+  (first, second)
+}
+
+// Before any key is pressed, each visible control has a badge.
+pub fn open(
+  controls: [Control],
+  screen: Screen,
+  keyboard: Keyboard,
+  earlier: Map<Text, Text>,
+) -> List<Badge> {
+  claim if succeeds {
+    every control in controls {
+      if control.rect.overlaps(screen.viewport) {
+        any badge in result {
+          badge.id == control.id and screen.viewport.contains(badge.rect)
+        }
+      }
+    }
+  }
+
+  Hints(controls, screen, keyboard, earlier).badges()
 }
 
 pub type Event = press(Char) | backspace | update(List<Control>, Screen)

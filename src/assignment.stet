@@ -4,8 +4,8 @@ import ./controls { Control, Problem, check_ids, has_distinct_ids, is_ranked, ra
 import ./dealer { Cue, Dealer }
 import ./keyboard { Keyboard }
 import ./labeling {
-  can_label, follows_rules, includes, is_best_labeling, is_impossible, is_labeling, lacks_room,
-  unlabeled_count,
+  can_label, follows_rules, includes, is_best_labeling, is_impossible, is_labeling, keeps,
+  keeps_if_possible, lacks_room, needs_room, unlabeled_count, weight,
 }
 import ./mnemonics { Name }
 import ./room { adds, room, room_after }
@@ -29,7 +29,7 @@ pub fn assign(controls: [Control], keyboard: Keyboard, earlier: Map<Text, Text>)
     respects_importance(result.labels, controls, keyboard, earlier)
   }
 
-  claim if succeeds { is_best_labeling(result.labels, controls, keyboard) }
+  claim if succeeds { is_best_labeling(result.labels, controls, keyboard, earlier) }
   claim if fails {
     not has_distinct_ids(controls) or is_impossible(controls, keyboard)
   }
@@ -51,6 +51,7 @@ pub fn assign(controls: [Control], keyboard: Keyboard, earlier: Map<Text, Text>)
   }
 
   prove is_labeling(roster.labels, controls, keyboard, long)
+  proof all_keep(settled, roster.labels, unreserved, controls, keyboard, earlier, long)
   prove long == 2 or not can_label(controls, keyboard, long - 1)
   roster
 }
@@ -126,39 +127,44 @@ fn keep_earlier_labels(
   long: Length,
 ) {
   proved require identical(roster.reserved_keys, keyboard.reserved_keys)
-  proved require has_distinct_ids(waiting),
-    every control in waiting { not roster.labels.has(control.id) }
+  proved require includes(roster.labels, keyboard.reserved_labels),
+    includes(keyboard.reserved_labels, roster.labels)
+  proved require is_ranked(waiting), has_distinct_ids(waiting)
+  proved require every control in waiting { not roster.labels.has(control.id) }
   proved require room(roster.labels, keyboard.usable_keys(), long) >= waiting.size
-  claim room(roster.labels, keyboard.usable_keys(), long) >= unlabeled_count(roster.labels, waiting)
   claim identical(roster.reserved_keys, old roster.reserved_keys)
-  claim includes(roster.labels, old roster.labels)
-  claim every id, label in roster.labels { (old roster.labels).has(id) or earlier.get(id) == label }
-  claim every id, label in roster.labels {
-    (old roster.labels).has(id) or label.char_count() <= long
+  claim room(roster.labels, keyboard.usable_keys(), long) >= unlabeled_count(roster.labels, waiting)
+  claim has_only_kept(roster.labels, waiting, keyboard, earlier, long)
+  claim every control in waiting {
+    keeps_if_possible(control, roster.labels, waiting, keyboard, earlier, long)
   }
-
-  claim if has_usable_keys(old roster.labels, keyboard) { has_usable_keys(roster.labels, keyboard) }
 
   keys = keyboard.usable_keys()
   var spare = free_labels(roster, keys, long).size - waiting.size
   for at, control in waiting {
+    invariant identical(roster.reserved_keys, old roster.reserved_keys)
     invariant 0
       <= spare
       == room(roster.labels, keys, long) - unlabeled_count(roster.labels, waiting)
-    invariant every later in waiting[at..] { not roster.labels.has(later.id) }
+    invariant has_only_kept(roster.labels, waiting[..at], keyboard, earlier, long)
+    invariant every done in waiting[..at] {
+      keeps_if_possible(done, roster.labels, waiting, keyboard, earlier, long)
+    }
 
+    spec before = roster.labels
+    proof keeps_if_it_fits(roster, waiting, at, keyboard, earlier, long)
     label = earlier.get(control.id) else continue
     is_allowed = label.char_count() <= long and keyboard.can_type(label) and roster.is_free(label)
     if not is_allowed { continue }
 
     // It takes away every long label that it begins, and one of those was this control's anyway.
     cost = keys.size.pow(long - label.char_count()) - 1
-    spec before = roster.labels
     proof free_by_keys(roster, label)
     if cost <= spare and roster.give(control.id, label) {
       spare -= cost
       proof room_after(before, roster.labels, control.id, label, keys, long)
       proof one_fewer(before, roster.labels, control.id, label, waiting)
+      proof still_keep(before, roster.labels, waiting, waiting, keyboard, earlier, long)
     }
   }
 }

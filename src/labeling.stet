@@ -49,14 +49,44 @@ pub spec fn is_impossible(controls: [Control], keyboard: Keyboard) -> Bool {
   every limit: Length { not can_label(controls, keyboard, limit) }
 }
 
-// Whether the labels follow the rules, and have more than two keys only if they have to.
+// Whether the labels follow the rules, have more than two keys only if they have to, and are the
+// earlier ones where possible.
 pub spec fn is_best_labeling(
   labels: Map<Text, Text>,
   controls: [Control],
   keyboard: Keyboard,
+  earlier: Map<Text, Text>,
 ) -> Bool {
   any limit: Length {
     is_labeling(labels, controls, keyboard, limit)
       and (limit == 2 or not can_label(controls, keyboard, limit - 1))
+      and every control in controls {
+        keeps_if_possible(control, labels, controls, keyboard, earlier, limit)
+      }
   }
+}
+
+// Whether the control has its earlier label, or else no labeling could give it back without taking
+// one from a control that matters as much.
+pub spec fn keeps_if_possible(
+  control: Control,
+  labels: Map<Text, Text>,
+  controls: [Control],
+  keyboard: Keyboard,
+  earlier: Map<Text, Text>,
+  limit: Int,
+) -> Bool {
+  keeps(labels, earlier, control.id) or every other: Map<Text, Text> {
+    if is_labeling(other, controls, keyboard, limit) and keeps(other, earlier, control.id) {
+      any rival in controls {
+        rival.importance >= control.importance
+          and keeps(labels, earlier, rival.id)
+          and not keeps(other, earlier, rival.id)
+      }
+    }
+  }
+}
+
+pub spec fn keeps(labels: Map<Text, Text>, earlier: Map<Text, Text>, id: Text) -> Bool {
+  earlier.has(id) and labels.get(id) == earlier.get(id)
 }
