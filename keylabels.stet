@@ -68,6 +68,8 @@ pub fn Hints.new(
   keyboard: Keyboard = Keyboard.qwerty(),
   earlier: Map<Text, Text> = Map(),
 ) -> Hints fails Problem {
+  claim never panics
+  claim terminates
   claim if succeeds {
     identical(result.keyboard, keyboard) and result.typed == "" and not result.has_begun
   }
@@ -93,6 +95,8 @@ pub fn Hints.new(
 // Follows the controls as they move, appear and disappear. Once typing has begun, only the badges
 // move: a control that has no label has to wait for the next round. A failure changes nothing.
 pub fn Hints.update(edit self, controls: [Control], screen: Screen) fails Problem {
+  claim never panics
+  claim terminates
   claim if fails { identical(self, old self) }
   claim if fails and has_distinct_ids(controls) {
     not @has_begun and is_impossible(on_screen(controls, screen), @keyboard)
@@ -113,6 +117,9 @@ pub fn Hints.update(edit self, controls: [Control], screen: Screen) fails Proble
 
 // The badges that remain, in the order to draw them, so that the most important ends up on top.
 pub fn Hints.badges(self) -> List<Badge> {
+  claim never panics
+  claim terminates
+
   // Their order is kept.
   claim result == @all_badges.filter(badge => badge.label.starts_with(@typed))
   claim every badge in result { @all_badges.has(badge) and badge.label.starts_with(@typed) }
@@ -126,6 +133,8 @@ pub fn Hints.badges(self) -> List<Badge> {
 pub fn Hints.press(edit self, key: Char) -> Outcome {
   spec keys = "{old @typed}{key}"
 
+  claim never panics
+  claim terminates
   claim @has_begun and identical(@roster.labels, old @roster.labels)
   claim @all_badges == old @all_badges and identical(@history, old @history)
   claim @typed == if result is :no_match { old @typed } else { keys }
@@ -167,6 +176,8 @@ pub fn Hints.press(edit self, key: Char) -> Outcome {
 
 // Takes back the last key that was accepted, if there is one.
 pub fn Hints.backspace(edit self) {
+  claim never panics
+  claim terminates
   claim identical(self, Hints { ..old self, typed: @typed })
   claim (old @typed).starts_with(@typed)
   claim @typed.char_count() == max((old @typed).char_count() - 1, 0)

@@ -146,6 +146,7 @@ fn keep_earlier_labels(
     invariant 0
       <= spare
       == room(roster.labels, keys, long) - unlabeled_count(roster.labels, waiting)
+    invariant spare < Int.max_value()
     invariant has_only_kept(roster.labels, waiting[..at], keyboard, earlier, long)
     invariant every done in waiting[..at] {
       keeps_if_possible(done, roster.labels, waiting, keyboard, earlier, long)
@@ -158,8 +159,10 @@ fn keep_earlier_labels(
     if not is_allowed { continue }
 
     // It takes away every long label that it begins, and one of those was this control's anyway.
-    cost = keys.size.pow(long - label.char_count()) - 1
     proof free_by_keys(roster, label)
+    prove weight(label, keyboard, long) == keys.size.power(long - label.char_count()) >= 1
+    taken = keys.size.checked_pow(long - label.char_count()) else continue
+    cost = taken - 1
     if cost <= spare and roster.give(control.id, label) {
       spare -= cost
       proof room_after(before, roster.labels, control.id, label, keys, long)

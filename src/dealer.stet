@@ -6,7 +6,7 @@ import ./mnemonics { Name }
 import ./room { adds, is_open, open_after, room, room_after, room_by_stems, stems_after }
 import ./roster { Roster }
 import ./supply { Length, free_by_keys, free_labels, short_count }
-import ./words { all_words, begins_by_keys, clash, is_spelled, word_of, words_of }
+import ./words { all_words, begins_by_keys, clash, is_real, is_spelled, word_of, words_of }
 
 part proofs/dealer
 
@@ -150,6 +150,7 @@ fn Dealer.draw(edit self, roster: Roster, length: Size, last_key: Char?) -> Text
   claim if result is none and last_key is none { pile(@piles, length).is_empty() }
 
   loop {
+    decreases @piles.get((length, last_key))?.size else 0
     invariant identical(self, Dealer { ..old self, piles: @piles })
     invariant (old self).loses_only(@piles, roster.labels, none)
 

@@ -52,6 +52,7 @@ internal fn Keyboard.can_type(self, label: Str) -> Bool {
 
 // Orders labels of one length by the total comfort of their keys, with the easiest first.
 internal fn Keyboard.by_comfort(self, labels: [Text]) -> List<Text> {
+  proved require every label in labels { @spells(label) }
   claim every label in labels { result.has(label) }
 
   var scored = labels.map(label => (label.char_list().sum(key => i128(@comfort[key])), label))

@@ -4,8 +4,9 @@ import text_search
 import unicode
 import ./keyboard { Keyboard }
 
-// A name's words. A letter that a key stands for is written as that key, and no word is empty.
+// A name's words. A letter that a key stands for is written as that key.
 pub type Name { words: List<List<Char>> }
+  claim every word in @words { not word.is_empty() }
 
 pub fn Name.new(text: Str, keyboard: Keyboard) -> Name {
   composed = unicode.nfc(text)

@@ -4,9 +4,9 @@
 // either handed out, or used as the *stem* of long ones.
 
 import ./controls { Problem }
-import ./room { is_open, no_more_room, room }
+import ./room { is_open, no_more_room, room, room_multiplies }
 import ./roster { Roster }
-import ./words { all_words, begins_by_keys, extended, word_of, words_of }
+import ./words { all_words, begins_by_keys, extended, is_real, is_spelled, word_of, words_of }
 
 part proofs/supply
 
@@ -17,6 +17,7 @@ pub type Length = Size where it >= 2
 pub fn free_labels(roster: Roster, keys: [Char], length: Int) -> List<Text> {
   proved require length > 0, every key in keys { not roster.reserved_keys.has(key) }
   claim words_of(result) == all_words(keys, length).filter(word => is_open(roster.labels, word))
+  claim every label in result { is_spelled(word_of(label), keys) }
   claim result.size == room(roster.labels, keys, length)
 
   var labels: List<Text> = [""]
@@ -66,6 +67,7 @@ pub fn long_length(roster: Roster, keys: [Char], count: Int) -> Length fails Pro
   longest_given = roster.labels.values().map(label => label.char_count()).max() else 0
   var length = 2
   loop {
+    decreases (max(longest_given - length, 0), max(count - room(roster.labels, keys, length), 0))
     invariant length >= 2
       and every shorter in 2..length { room(roster.labels, keys, shorter) < count }
 
@@ -83,6 +85,7 @@ pub fn long_length(roster: Roster, keys: [Char], count: Int) -> Length fails Pro
       fail :too_few_keys
     }
 
+    proof if length >= longest_given { room_multiplies(roster.labels, keys, length) }
     length += 1
   }
 }

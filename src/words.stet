@@ -1,14 +1,21 @@
 // Lets proofs treat a label as its list of keys, which is called its *word*, and not as bytes.
 
-pub spec fn word_of(label: Str) -> List<Char> { label.chars.remaining() }
+// Whether code could hold this text. A proof's own texts can be any size.
+pub spec fn is_real(label: Str) -> Bool { label.size <= Size.max_items() }
+
+pub spec fn word_of(label: Str) -> List<Char> {
+  if is_real(label) { label.chars.remaining() } else { [] }
+}
 
 pub spec fn words_of(labels: [Text]) -> List<List<Char>> { labels.map(label => word_of(label)) }
 
 pub proof fn begins_by_keys(start: Str, label: Str) {
+  require is_real(start), is_real(label)
   claim label.starts_with(start) == word_of(start).is_prefix_of(word_of(label))
 }
 
 pub proof fn equal_by_keys(a: Str, b: Str) {
+  require is_real(a), is_real(b)
   claim (a == b) == (word_of(a) == word_of(b))
 
   begins_by_keys(a, b)

@@ -42,7 +42,10 @@ proof fn files_open_words(
   length: Size,
 ) {
   require words_of(free) == all_words(keys, length).filter(word => is_open(labels, word))
-  require every label in free { pile(piles, label.char_count()).has(label) }
+  require every label in free {
+    is_real(label) and pile(piles, label.char_count()).has(label)
+  }
+
   claim every word in all_words(keys, length) {
     if is_open(labels, word) {
       any label in pile(piles, length) { word_of(label) == word }
@@ -55,7 +58,7 @@ proof fn files_open_words(
 }
 
 proof fn stem_is_free(roster: Roster, label: Str, stem: Str) {
-  require label.starts_with(stem), stem.char_count() > 0
+  require is_real(label), label.starts_with(stem), stem.char_count() > 0
   require every key in word_of(label) { not roster.reserved_keys.has(key) }
   claim roster.is_free(stem) == is_open(roster.labels, word_of(label)[..stem.char_count()])
 

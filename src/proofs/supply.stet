@@ -11,6 +11,7 @@ spec fn uncovered(labels: Map<Text, Text>, words: [List<Char>]) -> List<List<Cha
 }
 
 proof fn drop_covered(roster: Roster, labels: [Text]) {
+  require every label in labels { is_real(label) }
   claim words_of(labels.filter(label => not roster.is_covered(label)))
     == uncovered(roster.labels, words_of(labels))
 
@@ -32,6 +33,7 @@ proof fn keep_free(roster: Roster, labels: [Text], keys: [Char], length: Int) {
   spec free = labels.filter(label => roster.is_free(label))
 
   require length > 0, every key in keys { not roster.reserved_keys.has(key) }
+  require every label in labels { is_real(label) }
   require words_of(labels) == uncovered(roster.labels, words)
 
   claim words_of(free) == words.filter(word => is_open(roster.labels, word))
@@ -51,6 +53,7 @@ proof fn keep_free(roster: Roster, labels: [Text], keys: [Char], length: Int) {
 }
 
 proof fn covered_by_keys(roster: Roster, label: Str) {
+  require is_real(label)
   claim roster.is_covered(label) == covers(roster.labels, word_of(label))
 
   prove every _, other in roster.labels {
@@ -61,7 +64,9 @@ proof fn covered_by_keys(roster: Roster, label: Str) {
 }
 
 pub proof fn free_by_keys(roster: Roster, label: Str) {
-  require word_of(label).size > 0, every key in word_of(label) { not roster.reserved_keys.has(key) }
+  require is_real(label),
+    word_of(label).size > 0,
+    every key in word_of(label) { not roster.reserved_keys.has(key) }
   claim roster.is_free(label) == is_open(roster.labels, word_of(label))
 
   prove every _, other in roster.labels {
