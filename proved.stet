@@ -59,7 +59,13 @@ pub fn type_label(edit hints: Hints, badge: Badge) -> List<Outcome> {
 pub fn press_then_backspace(edit hints: Hints, key: Char) {
   claim hints.typed == old hints.typed and hints.badges() == (old hints).badges()
 
-  if hints.press(key) is not :no_match { hints.backspace() }
+  if hints.press(key) is not :no_match {
+    spec longer = hints.typed
+    prove word_of(longer) == word_of(old hints.typed) + [key]
+    hints.backspace()
+    proof begins_by_keys(hints.typed, longer)
+    proof equal_by_keys(hints.typed, old hints.typed)
+  }
 }
 
 // A key never chooses a control that the last update left out, or put off the screen.

@@ -143,10 +143,8 @@ fn keep_earlier_labels(
   var spare = free_labels(roster, keys, long).size - waiting.size
   for at, control in waiting {
     invariant identical(roster.reserved_keys, old roster.reserved_keys)
-    invariant 0
-      <= spare
-      == room(roster.labels, keys, long) - unlabeled_count(roster.labels, waiting)
-    invariant spare < Int.max_value()
+    invariant spare == room(roster.labels, keys, long) - unlabeled_count(roster.labels, waiting)
+    invariant 0 <= spare < Int.max_value()
     invariant has_only_kept(roster.labels, waiting[..at], keyboard, earlier, long)
     invariant every done in waiting[..at] {
       keeps_if_possible(done, roster.labels, waiting, keyboard, earlier, long)
@@ -158,9 +156,10 @@ fn keep_earlier_labels(
     is_allowed = label.char_count() <= long and keyboard.can_type(label) and roster.is_free(label)
     if not is_allowed { continue }
 
-    // It takes away every long label that it begins, and one of those was this control's anyway.
     proof free_by_keys(roster, label)
     prove weight(label, keyboard, long) == keys.size.power(long - label.char_count()) >= 1
+
+    // It takes away every long label that it begins, and one of those was this control's anyway.
     taken = keys.size.checked_pow(long - label.char_count()) else continue
     cost = taken - 1
     if cost <= spare and roster.give(control.id, label) {

@@ -3,6 +3,8 @@
 import ./controls { Control, has_distinct_ids, is_ranked }
 import ./geometry { Coordinate, Extent, Rect }
 
+part proofs/placement
+
 pub data Screen {
   // The area that the user can see.
   viewport: Rect,
@@ -140,6 +142,7 @@ pub fn place(controls: [Control], labels: Map<Text, Text>, screen: Screen) -> Li
     label = labels.get(control.id) else continue
     shown = control.rect.intersection(screen.viewport) else continue
     rect = best_spot(shown, label, screen, badge_rects, control_rects)
+    proof next_turn(badges, Badge { id: control.id, label, rect }, controls, turn, screen)
     badges.push(Badge { id: control.id, label, rect })
     badge_rects.push(rect)
   }
@@ -161,9 +164,16 @@ fn best_spot(shown: Rect, label: Str, screen: Screen, badges: [Rect], controls: 
   near_controls =
     controls.filter(rect => is_between(rect, first, last) and not rect.contains(shown))
   choices = spots.map(((across, down)) => spot(shown, label, screen, across, down))
-  best =
-    choices.min_by(rect => (covered_area(rect, near_badges), covered_area(rect, near_controls)))
-  best else panic("there's more than one spot")
+  best = choices.min_by(
+    rect => (covered_area(rect, near_badges), covered_area(rect, near_controls))
+  ) else panic("there's more than one spot")
+
+  prove every choice in choices {
+    if is_clear(choice, near_badges) { is_clear(best, near_badges) }
+  }
+
+  proof near_is_enough(best, choices, near_badges, shown, label, screen, badges)
+  best
 }
 
 // Whether a rectangle reaches into the area from the top left of `first` to the bottom right of
