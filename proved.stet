@@ -63,7 +63,6 @@ pub fn press_then_backspace(edit hints: Hints, key: Char) {
     spec longer = hints.typed
     prove word_of(longer) == word_of(old hints.typed) + [key]
     hints.backspace()
-    proof begins_by_keys(hints.typed, longer)
     proof equal_by_keys(hints.typed, old hints.typed)
   }
 }

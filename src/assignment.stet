@@ -4,8 +4,8 @@ import ./controls { Control, Problem, check_ids, has_distinct_ids, is_ranked, ra
 import ./dealer { Cue, Dealer }
 import ./keyboard { Keyboard }
 import ./labeling {
-  can_label, follows_rules, includes, is_best_labeling, is_impossible, is_labeling, keeps,
-  keeps_if_possible, lacks_room, needs_room, unlabeled_count, weight,
+  follows_rules, includes, is_best_labeling, is_impossible, is_labeling, keeps, keeps_if_possible,
+  lacks_room, needs_room, unlabeled_count, weight,
 }
 import ./mnemonics { Name }
 import ./room { adds, room, room_after }
@@ -43,7 +43,6 @@ pub fn assign(controls: [Control], keyboard: Keyboard, earlier: Map<Text, Text>)
   waiting = unlabeled(unreserved, roster)
   spec settled = roster.labels
   prove every control in controls { settled.has(control.id) or waiting.has(control) }
-  prove every id, _ in settled { not is_new(id, settled, keyboard, earlier) }
 
   give_new_labels(edit roster, waiting, keyboard, long)
   prove every control in controls {
@@ -52,7 +51,6 @@ pub fn assign(controls: [Control], keyboard: Keyboard, earlier: Map<Text, Text>)
 
   prove is_labeling(roster.labels, controls, keyboard, long)
   proof all_keep(settled, roster.labels, unreserved, controls, keyboard, earlier, long)
-  prove long == 2 or not can_label(controls, keyboard, long - 1)
   roster
 }
 

@@ -6,7 +6,7 @@ import ./mnemonics { Name }
 import ./room { adds, is_open, open_after, room, room_after, room_by_stems, stems_after }
 import ./roster { Roster }
 import ./supply { Length, free_by_keys, free_labels, short_count }
-import ./words { all_words, begins_by_keys, clash, is_real, is_spelled, word_of, words_of }
+import ./words { all_words, is_real, word_of, words_of }
 
 part proofs/dealer
 
@@ -107,6 +107,8 @@ pub fn Dealer.deal(edit self, edit roster: Roster, id: Str, name: Name, cue: Cue
   }
 
   if @opens_stem(roster, label) { @spare_stems -= 1 }
+
+  // The label is free, so the roster can't refuse it.
   proof free_by_keys(roster, label)
   _ = roster.give(id, label)
   proof counts_after(old self, self, old roster.labels, roster.labels, id, label)

@@ -3,10 +3,10 @@
 
 import ./controls { Control, has_distinct_ids }
 import ./keyboard { Keyboard }
-import ./room { is_open, open_from_start, room }
+import ./room { is_open, room }
 import ./roster { avoids, is_prefix_free }
 import ./supply { Length }
-import ./words { all_words, begins_by_keys, clash, count_begun, count_parts, word_of }
+import ./words { all_words, clash, count_begun, count_parts, word_of }
 
 part proofs/labeling
 

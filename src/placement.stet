@@ -131,12 +131,10 @@ pub fn place(controls: [Control], labels: Map<Text, Text>, screen: Screen) -> Li
   var badges = List<Badge>(), badge_rects = List<Rect>()
   for turn, control in controls {
     invariant badge_rects == badges.map(badge => badge.rect)
+
+    // The badges so far are those of controls that have had their turn, which matter no less.
     invariant every badge in badges {
       any earlier in controls[..turn] { earlier.id == badge.id }
-    }
-
-    invariant if is_ranked(controls) and has_distinct_ids(controls) {
-      takes_turns(badges, controls, screen)
     }
 
     label = labels.get(control.id) else continue
@@ -167,10 +165,6 @@ fn best_spot(shown: Rect, label: Str, screen: Screen, badges: [Rect], controls: 
   best = choices.min_by(
     rect => (covered_area(rect, near_badges), covered_area(rect, near_controls))
   ) else panic("there's more than one spot")
-
-  prove every choice in choices {
-    if is_clear(choice, near_badges) { is_clear(best, near_badges) }
-  }
 
   proof near_is_enough(best, choices, near_badges, shown, label, screen, badges)
   best

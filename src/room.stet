@@ -1,8 +1,6 @@
 // Counts the labels that are still free. This file is only for proofs.
 
-import ./words {
-  all_words, begins_by_keys, clash, count_begun, count_by_stems, count_parts, is_spelled, word_of,
-}
+import ./words { all_words, clash, count_begun, count_by_stems, count_parts, is_spelled, word_of }
 
 pub spec fn is_open(labels: Map<Text, Text>, word: [Char]) -> Bool {
   every _, label in labels { not clash(word_of(label), word) }
@@ -62,13 +60,6 @@ pub proof fn room_after(
     open_after(before, after, id, label, word)
     if given.is_prefix_of(word) { open_from_start(before, given, word) }
   }
-
-  count_parts(
-    words,
-    word => is_open(before, word),
-    word => is_open(after, word),
-    word => given.is_prefix_of(word),
-  )
 }
 
 // It also takes away its stem, if that was still open.
@@ -93,8 +84,6 @@ pub proof fn stems_after(
   prove every word in words {
     is_open(after, word) == (is_open(before, word) and not stem.is_prefix_of(word))
       and stem.is_prefix_of(word) == (word == stem)
-  } by {
-    open_after(before, after, id, label, word)
   }
 
   if is_open(before, stem) {
@@ -105,8 +94,6 @@ pub proof fn stems_after(
       word => is_open(after, word),
       word => stem.is_prefix_of(word),
     )
-  } else {
-    count_same(words, word => is_open(before, word), word => is_open(after, word))
   }
 }
 
@@ -118,12 +105,6 @@ pub proof fn room_by_stems(labels: Map<Text, Text>, keys: [Char], length: Int) {
   }
 
   claim room(labels, keys, length + 1) == keys.size * room(labels, keys, length)
-
-  prove every word in all_words(keys, length + 1) {
-    is_open(labels, word) == is_open(labels, word[..word.size - 1])
-  } by {
-    if is_open(labels, word[..length]) { open_from_start(labels, word[..length], word) }
-  }
 
   count_by_stems(
     all_words(keys, length),

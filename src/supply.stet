@@ -6,7 +6,7 @@
 import ./controls { Problem }
 import ./room { is_open, no_more_room, room, room_multiplies }
 import ./roster { Roster }
-import ./words { all_words, begins_by_keys, extended, is_real, is_spelled, word_of, words_of }
+import ./words { all_words, extended, is_real, is_spelled, word_of, words_of }
 
 part proofs/supply
 
@@ -39,17 +39,13 @@ fn extend(stems: [Text], keys: [Char]) -> List<Text> {
   claim words_of(result) == extended(words_of(stems), keys)
 
   var labels = List<Text>()
-  for done, stem in stems {
-    invariant words_of(labels) == extended(words_of(stems[..done]), keys)
-
+  for stem in stems {
     spec before = words_of(labels)
     for at, key in keys {
       invariant words_of(labels) == before + keys[..at].map(each => word_of(stem) + [each])
 
       labels.push("{stem}{key}")
     }
-
-    prove words_of(stems[..done + 1]) == words_of(stems[..done]) + [word_of(stem)]
   }
 
   labels

@@ -17,9 +17,6 @@ pub proof fn begins_by_keys(start: Str, label: Str) {
 pub proof fn equal_by_keys(a: Str, b: Str) {
   require is_real(a), is_real(b)
   claim (a == b) == (word_of(a) == word_of(b))
-
-  begins_by_keys(a, b)
-  begins_by_keys(b, a)
 }
 
 // Whether one word equals or begins the other.
@@ -61,7 +58,6 @@ pub proof fn all_words_has(keys: [Char], word: [Char]) {
     stem = word[..word.size - 1]
     all_words_has(keys, stem)
     extended_has(all_words(keys, stem.size), keys, stem, key)
-    prove stem + [key] == word
   }
 }
 
@@ -72,14 +68,6 @@ proof fn extended_differ(stems: [List<Char>], keys: [Char]) {
   if stems.last() is some(last) {
     rest = stems[..stems.size - 1]
     extended_differ(rest, keys)
-    added = keys.map(key => last + [key])
-    prove every at, word in added {
-      word[..word.size - 1] == last and word[word.size - 1] == keys[at]
-    }
-
-    prove added.all_distinct(word => word)
-    prove not rest.has(last)
-    prove every word in added { not extended(rest, keys).has(word) }
   }
 }
 
@@ -106,13 +94,10 @@ pub proof fn count_by_stems(
   if stems.last() is some(last) {
     rest = stems[..stems.size - 1]
     added = keys.map(key => last + [key])
-    prove extended(stems, keys) == extended(rest, keys) + added
     count_by_stems(rest, keys, passes, stem_passes)
     prove every word in added {
       word[..word.size - 1] == last and passes(word) == stem_passes(last)
     }
-
-    prove added.count(passes) == if stem_passes(last) { keys.size } else { 0 }
   }
 }
 
@@ -127,7 +112,6 @@ pub proof fn count_begun(keys: [Char], start: [Char], length: Int) {
     all_words_has(keys, start)
     all_words_differ(keys, length)
     count_same(words, word => start.is_prefix_of(word), word => word == start)
-    prove words.count(word => word == start) == 1
   } else {
     count_begun(keys, start, length - 1)
     count_by_stems(

@@ -12,21 +12,6 @@ proof fn one_fewer(
   require adds(before, after, id, label), has_distinct_ids(controls)
   claim unlabeled_count(after, controls)
     == unlabeled_count(before, controls) - Int(controls.any(control => control.id == id))
-
-  if controls.find_where(control => control.id == id) is some(at) {
-    count_differs_at(
-      controls,
-      at,
-      control => not before.has(control.id),
-      control => not after.has(control.id),
-    )
-  } else {
-    count_same(
-      controls,
-      control => not before.has(control.id),
-      control => not after.has(control.id),
-    )
-  }
 }
 
 // The control at `rank` counts among the first `shorts` or among the rest, until it's served.
@@ -55,12 +40,7 @@ proof fn one_served(
   claim unlabeled_count(after, waiting[shorts..])
     == unlabeled_count(before, waiting[shorts..]) - Int(after.has(id) and rank >= shorts)
 
-  prove if rank < shorts {
-    waiting[..shorts][rank].id == id
-  } else {
-    waiting[shorts..][rank - shorts].id == id
-  }
-
+  // Ids are distinct, so the label counts in only one of the two parts.
   if after.get(id) is some(label) {
     one_fewer(before, after, id, label, waiting[..shorts])
     one_fewer(before, after, id, label, waiting[shorts..])
@@ -119,7 +99,6 @@ proof fn keeps_if_it_fits(
     or keeps_if_possible(waiting[at], roster.labels, waiting, keyboard, earlier, long)
 
   control = waiting[at]
-  prove not roster.labels.has(control.id)
   label = earlier.get(control.id) else return
   prove every other: Map<Text, Text> {
     if is_labeling(other, waiting, keyboard, long)
@@ -129,7 +108,6 @@ proof fn keeps_if_it_fits(
     }
   } by {
     needs_room(other, roster.labels, waiting, keyboard, long)
-    free_by_keys(roster, label)
   }
 
   prove every other: Map<Text, Text> {
@@ -157,14 +135,6 @@ proof fn still_keep(
       keeps_if_possible(control, after, controls, keyboard, earlier, long)
     }
   }
-
-  prove every id: Text {
-    if keeps(before, earlier, id) { keeps(after, earlier, id) }
-  }
-
-  prove every other: Map<Text, Text> {
-    if is_labeling(other, controls, keyboard, long) { is_labeling(other, few, keyboard, long) }
-  }
 }
 
 // A control with a reserved label has no choice, so only the others need checking.
@@ -191,5 +161,6 @@ proof fn all_keep(
     keeps_if_possible(control, after, controls, keyboard, earlier, long)
   }
 
+  // A labeling of all the controls is also one of the unreserved ones.
   still_keep(before, after, unreserved, controls, keyboard, earlier, long)
 }

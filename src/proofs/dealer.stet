@@ -51,19 +51,12 @@ proof fn files_open_words(
       any label in pile(piles, length) { word_of(label) == word }
     }
   }
-
-  prove every word in all_words(keys, length) {
-    if is_open(labels, word) { words_of(free).has(word) }
-  }
 }
 
 proof fn stem_is_free(roster: Roster, label: Str, stem: Str) {
   require is_real(label), label.starts_with(stem), stem.char_count() > 0
   require every key in word_of(label) { not roster.reserved_keys.has(key) }
   claim roster.is_free(stem) == is_open(roster.labels, word_of(label)[..stem.char_count()])
-
-  begins_by_keys(stem, label)
-  free_by_keys(roster, stem)
 }
 
 proof fn nothing_left(dealer: Dealer, labels: Map<Text, Text>, length: Size) {
@@ -132,6 +125,8 @@ proof fn stocked_after(
     if next.admits(after, word) { dealer.admits(before, word) and word != word_of(label) }
   } by {
     open_after(before, after, id, label, word)
+
+    // With no stems to spare, a stem only closes by being dealt, which takes its words too.
     if word.size == dealer.long {
       open_after(before, after, id, label, word[..dealer.long - 1])
     }

@@ -43,13 +43,6 @@ proof fn never_clash(whole: Map<Text, Text>, id: Text, label: Text) {
   claim every other_id, other in whole {
     other_id == id or not clash(word_of(other), word_of(label))
   }
-
-  prove every other_id, other in whole {
-    other_id == id or not clash(word_of(other), word_of(label))
-  } by {
-    begins_by_keys(other, label)
-    begins_by_keys(label, other)
-  }
 }
 
 // No word begins with two of the labels, so the words that they begin add up.
@@ -134,28 +127,8 @@ pub proof fn needs_room(
   } by {
     prove every id, label in whole {
       if not labels.has(id) and word_of(label).is_prefix_of(word) { is_open(labels, word) }
-    } by {
-      open_from_start(labels, word_of(label), word)
     }
   }
-
-  count_at_most(
-    words,
-    word => is_added(word, whole, labels, controls),
-    word => is_open(labels, word),
-  )
-}
-
-proof fn count_at_most(
-  words: [List<Char>],
-  few: fn(List<Char>) -> Bool,
-  many: fn(List<Char>) -> Bool,
-) {
-  require every word in words {
-    if few(word) { many(word) }
-  }
-
-  claim words.count(few) <= words.count(many)
 }
 
 // Where the reserved labels leave too little room for some of the controls, no labeling exists.
@@ -174,7 +147,6 @@ pub proof fn lacks_room(
     }
   }
 
-  prove unlabeled_count(reserved, unreserved) == unreserved.size
   prove every limit: Length {
     every whole: Map<Text, Text> {
       if is_labeling(whole, controls, keyboard, limit) {

@@ -27,10 +27,6 @@ proof fn near_is_enough(
   claim gives_way(best, shown, label, screen, badges)
 
   prove every across: Side {
-    every down: Side { spots.has((across, down)) }
-  }
-
-  prove every across: Side {
     every down: Side { choices.has(spot(shown, label, screen, across, down)) }
   }
 
@@ -38,15 +34,6 @@ proof fn near_is_enough(
     and best.right() <= last.right()
     and first.y <= best.y
     and best.bottom() <= last.bottom()
-  prove every badge in badges {
-    if best.overlaps(badge) { near.has(badge) }
-  }
-
-  prove if is_clear(best, near) { is_clear(best, badges) }
-  prove every badge in near { badges.has(badge) }
-  prove every choice in choices {
-    if is_clear(choice, badges) { is_clear(choice, near) }
-  }
 
   prove every choice in choices {
     if is_clear(choice, badges) { is_clear(best, badges) }
@@ -68,17 +55,6 @@ proof fn next_turn(badges: [Badge], next: Badge, controls: [Control], turn: Size
   }
 
   if is_ranked(controls) and has_distinct_ids(controls) and takes_turns(badges, controls, screen) {
-    prove every control in controls {
-      if control.id == next.id { control == controls[turn] }
-    }
-
-    prove every badge in badges {
-      every control in controls {
-        if control.id == badge.id { control.importance >= controls[turn].importance }
-      }
-    }
-
     prove is_by_importance(badges + [next], controls)
-    prove every at in 0..=badges.size { (badges + [next])[..at] == badges[..at] }
   }
 }

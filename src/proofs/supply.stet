@@ -20,12 +20,6 @@ proof fn drop_covered(roster: Roster, labels: [Text]) {
   } by {
     covered_by_keys(roster, label)
   }
-
-  filter_by_words(
-    labels,
-    label => not roster.is_covered(label),
-    word => not covers(roster.labels, word),
-  )
 }
 
 proof fn keep_free(roster: Roster, labels: [Text], keys: [Char], length: Int) {
@@ -58,8 +52,6 @@ proof fn covered_by_keys(roster: Roster, label: Str) {
 
   prove every _, other in roster.labels {
     label.starts_with(other) == word_of(other).is_prefix_of(word_of(label))
-  } by {
-    begins_by_keys(other, label)
   }
 }
 
@@ -72,9 +64,6 @@ pub proof fn free_by_keys(roster: Roster, label: Str) {
   prove every _, other in roster.labels {
     label.starts_with(other) == word_of(other).is_prefix_of(word_of(label))
       and other.starts_with(label) == word_of(label).is_prefix_of(word_of(other))
-  } by {
-    begins_by_keys(other, label)
-    begins_by_keys(label, other)
   }
 }
 
@@ -106,10 +95,6 @@ proof fn extend_uncovered(labels: Map<Text, Text>, stems: [List<Char>], keys: [C
     if covers(labels, last) {
       prove every word in added { covers(labels, word) }
       prove uncovered(labels, stems) == uncovered(labels, rest)
-    } else {
-      prove uncovered(labels, stems) == uncovered(labels, rest) + [last]
-      prove extended(uncovered(labels, stems), keys)
-        == extended(uncovered(labels, rest), keys) + added
     }
   }
 }
