@@ -56,9 +56,10 @@ pub spec fn is_ranked(controls: [Control]) -> Bool {
   }
 }
 
-// Puts the most important control first.
+// Puts the most important control first, and leaves equals in the order that they were listed.
 pub fn ranked(controls: [Control]) -> List<Control> {
   claim is_permutation(result, controls) and is_ranked(result)
+  claim keeps_ties(result, controls, (a, b) => a.importance > b.importance)
   claim if has_distinct_ids(controls) { has_distinct_ids(result) }
 
   var sorted = copy controls
