@@ -2,7 +2,7 @@
 
 pub module
 
-import ./src/assignment { assign, has_usable_keys, respects_importance }
+import ./src/assignment { assign, has_no_strays, has_usable_keys, respects_importance }
 import ./src/controls as control_list { has_distinct_ids }
 import ./src/geometry
 import ./src/keyboard as keys
@@ -227,6 +227,7 @@ spec fn Hints.is_freshly_labeled(
 ) -> Bool {
   visible = on_screen(controls, screen)
   (every control in visible { @roster.labels.has(control.id) })
+    and has_no_strays(@roster.labels, visible, @keyboard)
     and respects_importance(@roster.labels, visible, @keyboard, earlier)
     and is_best_labeling(@roster.labels, visible, @keyboard, earlier)
 }

@@ -2,6 +2,7 @@
 // here for its proofs, and can't be imported.
 
 import ./keylabels { Badge, Control, Hints, Keyboard, Outcome, Screen }
+import ./src/labeling { best_is_stable }
 import ./src/words { begins_by_keys, equal_by_keys, word_of }
 
 // No badge's label equals or begins that of another control.
@@ -99,6 +100,8 @@ pub fn open_twice(
 
   first = Hints(controls, screen, keyboard, earlier) catch _ { return none }
   second = Hints(controls, screen, keyboard, first.history) catch _ { return none }
+  spec visible = controls.filter(control => control.rect.overlaps(screen.viewport))
+  proof best_is_stable(first.labels(), second.labels(), visible, keyboard, earlier, first.history)
   (first, second)
 }
 

@@ -21,6 +21,7 @@ pub fn assign(controls: [Control], keyboard: Keyboard, earlier: Map<Text, Text>)
   claim if succeeds { identical(result.reserved_keys, keyboard.reserved_keys) }
   claim if succeeds { includes(result.labels, keyboard.reserved_labels) }
   claim if succeeds { has_usable_keys(result.labels, keyboard) }
+  claim if succeeds { has_no_strays(result.labels, controls, keyboard) }
   claim if succeeds {
     every control in controls { result.labels.has(control.id) }
   }
@@ -52,6 +53,17 @@ pub fn assign(controls: [Control], keyboard: Keyboard, earlier: Map<Text, Text>)
   prove is_labeling(roster.labels, controls, keyboard, long)
   proof all_keep(settled, roster.labels, unreserved, controls, keyboard, earlier, long)
   roster
+}
+
+// Only a reserved label is held for a control that isn't among these.
+pub spec fn has_no_strays(
+  labels: Map<Text, Text>,
+  controls: [Control],
+  keyboard: Keyboard,
+) -> Bool {
+  every id, _ in labels {
+    keyboard.reserved_labels.has(id) or any control in controls { control.id == id }
+  }
 }
 
 // Only a reserved label may have a key that isn't usable.
@@ -178,6 +190,10 @@ fn give_new_labels(edit roster: Roster, waiting: [Control], keyboard: Keyboard, 
   claim identical(roster.reserved_keys, old roster.reserved_keys)
   claim includes(roster.labels, old roster.labels)
   claim if has_usable_keys(old roster.labels, keyboard) { has_usable_keys(roster.labels, keyboard) }
+  claim every id, _ in roster.labels {
+    (old roster.labels).has(id) or any control in waiting { control.id == id }
+  }
+
   claim every control in waiting {
     roster.labels.get(control.id) is some(label) and label.char_count() <= long
   }

@@ -157,3 +157,30 @@ pub proof fn lacks_room(
     needs_room(whole, reserved, unreserved, keyboard, limit)
   }
 }
+
+// Labels that were the best can all be kept, so they are.
+pub proof fn best_is_stable(
+  first: Map<Text, Text>,
+  second: Map<Text, Text>,
+  controls: [Control],
+  keyboard: Keyboard,
+  earlier: Map<Text, Text>,
+  history: Map<Text, Text>,
+) {
+  require is_best_labeling(first, controls, keyboard, earlier), includes(history, first)
+  require is_best_labeling(second, controls, keyboard, history)
+  claim every control in controls { second.get(control.id) == first.get(control.id) }
+
+  // The second round's limit is no lower than the first's.
+  prove every limit: Length {
+    if is_labeling(second, controls, keyboard, limit) {
+      is_labeling(first, controls, keyboard, limit)
+    }
+  } by {
+    prove every longer: Length {
+      if longer > limit { is_labeling(second, controls, keyboard, longer - 1) }
+    }
+  }
+
+  prove every control in controls { keeps(first, history, control.id) }
+}
