@@ -78,20 +78,49 @@ A round takes about 6 ms for 500 controls. Placing badges is quadratic: 20,000 c
 spread out, and 20 s in a single pile.
 
 ## What's proved
-These hold for every call that returns (see proved.stet, and the claims in keylabels.stet).
+These hold for any controls, keyboard and keys (see proved.stet, the claims in keylabels.stet, and
+the terms in src/labeling.stet). None rests on a check at run time.
+
+**Labels**
+- Until typing begins, every visible control has a label and a badge, and any other has only a
+  reserved label.
 - No label equals or begins another.
 - No label has a reserved key. A control with a reserved label gets it, and no other control does.
+  Every other label has only keys that `comfort` lists.
 - Among newly assigned labels, a more important control never gets a longer one.
-- Once a key has been pressed, no label changes, whatever keys and updates follow.
-- A key chooses a control exactly when it completes the label on that control's badge. If it only
-  continues a badge's label, the badges narrow to those that begin with the keys so far.
+- Reserved ones aside, no label has more than two keys unless two can't cover every control. The
+  longest is then as short as it can be.
+- A control keeps its earlier label, unless every way of labeling within that length would deny it,
+  or would take an earlier label from a control that's at least as important. So if you pass
+  `history` with the same controls, screen and keyboard, the labels are the same.
+- `history` has each of this round's labels, and an absent control's earlier one just while that's
+  still free.
+
+**Typing**
+- Once a key has been pressed, no label changes and nor does `history`, whatever follows.
+- As a badge's label is typed, the badges narrow to those that begin with the keys so far, and the
+  last key chooses its control. No other label does, and no key chooses a control that the last
+  update removed.
+- A key gives `:no_match` exactly when no label goes on with it, and `:unavailable` exactly when it
+  completes the label of a control that has no badge.
+- `backspace` takes back the last key that was accepted, and changes nothing else.
+
+**Badges**
 - Only visible controls have badges, and each badge is in the viewport, on or beside its control.
-- An update that fails changes nothing.
+- A more important control's badge is drawn later. A badge is clear of those drawn after it, if
+  any of its 16 spots is.
 
-That every visible control gets a label before typing begins is checked on every call, which would
-panic otherwise. That each of those labels gets a badge is proved.
+**Failures**
+- `Hints(…)` and `update` fail only if two controls share an id, or no labels could follow the rules.
+  An update that fails changes nothing.
+- Those two, `badges`, `press` and `backspace` always end and never panic, short of running out of
+  memory. They do assume that each `Rect` and `Screen` is valid, which is checked as you build one.
 
-These are only tested, the first three against a brute-force model: that a call is refused only when
-it has to be, that earlier labels are kept where possible, that new labels are as short as they can be
-and use only usable keys, which letters are picked, how badges avoid each other, `backspace` and
-`history`.
+## What's only tested
+- Against a brute-force model: that as many controls as possible get the shorter label, and that a
+  badge takes the spot that covers least of other badges, and then of other controls.
+- By examples: how names are split into words, which letters and keys are picked, that the first of
+  two equally important controls is served first, a badge's size, where its 16 spots are, and which
+  `Problem` a failure names.
+- By script: thousands of controls (test/large.stet), and that another project can release with this
+  package (slow/imported.sh). `stet test` doesn't run the second, so run it after changing a proof.
