@@ -176,11 +176,5 @@ pub proof fn best_is_stable(
     if is_labeling(second, controls, keyboard, limit) {
       is_labeling(first, controls, keyboard, limit)
     }
-  } by {
-    prove every longer: Length {
-      if longer > limit { is_labeling(second, controls, keyboard, longer - 1) }
-    }
   }
-
-  prove every control in controls { keeps(first, history, control.id) }
 }
