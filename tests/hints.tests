@@ -83,6 +83,23 @@ test "a badge keeps off a control that appeared too late for a label" {
   expect hints.badges().map(badge => badge.rect.x) == [8]
 }
 
+test "in a grid that's scrolled by part of a row, each whole icon wears its own badge" {
+  // The icons are 24 pixels square and their badges are 20 by 14. Two pixels of the top row show.
+  viewport = Rect { x: 0, y: 22, width: 9 * 24, height: 9 * 24 - 22 }
+  window = Screen { viewport, key_width: 8, badge_height: 14, badge_padding: 2 }
+  icons = List.filled_by(81, at => {
+    rect = Rect { x: at % 9 * 24, y: at / 9 * 24, width: 24, height: 24 }
+    Control { id: "{at}", name: "", rect }
+  })
+
+  badges = Hints(icons, window, Keyboard.easiest_first("fjdkslagh")).badges()
+  bare = icons[9..].filter(icon => {
+    not badges.any(badge => badge.id == icon.id and icon.rect.contains(badge.rect))
+  })
+
+  expect bare.size == 0
+}
+
 test "a control that's off the screen takes no label" {
   hints = Hints(column(["Save", "Send"]).reversed(), Screen.of_cells(80, 1))
   expect summary(hints.badges()) == "Save=s"
