@@ -7,7 +7,7 @@ import ./src/controls as control_list { has_distinct_ids }
 import ./src/geometry
 import ./src/keyboard as keys
 import ./src/labeling { includes, is_best_labeling, is_impossible }
-import ./src/placement { shows_labels, takes_turns }
+import ./src/placement { are_unmistakable, shows_labels, takes_turns }
 import ./src/roster { Roster }
 
 pub type Badge = placement.Badge
@@ -204,6 +204,7 @@ fn remember(earlier: Map<Text, Text>, roster: Roster) -> Map<Text, Text> {
 // The badges show the labels. The last to be drawn, which is on top, was the first to pick a spot.
 spec fn is_laid_out(badges: [Badge], controls: [Control], roster: Roster, screen: Screen) -> Bool {
   shows_labels(badges, controls, roster.labels, screen)
+    and are_unmistakable(badges, controls, screen)
     and takes_turns(badges.reversed(), controls, screen)
 }
 

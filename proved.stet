@@ -83,6 +83,32 @@ pub fn update_then_press(
   hints.press(key)
 }
 
+// The user types the label that they see on a control. So a badge that's on some control is on its
+// own too, and wholly so if it fits there. A control that surrounds its own is just background.
+pub fn update_then_look(edit hints: Hints, controls: [Control], screen: Screen) -> List<Badge> {
+  claim if succeeds {
+    every badge in result {
+      every own in controls {
+        every other in controls {
+          if own.id == badge.id
+              and own.rect.intersection(screen.viewport) is some(shown)
+              and badge.rect.overlaps(other.rect)
+              and not other.rect.contains(shown) {
+            if badge.rect.width <= shown.width and badge.rect.height <= shown.height {
+              shown.contains(badge.rect)
+            } else {
+              shown.overlaps(badge.rect)
+            }
+          }
+        }
+      }
+    }
+  }
+
+  hints.update(controls, screen)
+  hints.badges()
+}
+
 // If the controls haven't changed, the next round gives each the label that it had.
 pub fn open_twice(
   controls: [Control],

@@ -47,6 +47,12 @@ pub fn Rect.contains(self, inner: Rect) -> Bool {
   @x <= inner.x and inner.right() <= @right() and @y <= inner.y and inner.bottom() <= @bottom()
 }
 
+// Whether the two overlap as much as rectangles of their sizes can.
+pub fn Rect.sits_on(self, other: Rect) -> Bool {
+  part = @intersection(other) else return false
+  part.width == min(@width, other.width) and part.height == min(@height, other.height)
+}
+
 // Whether there's no gap between the two. Sharing an edge or a corner is enough.
 pub fn Rect.touches(self, other: Rect) -> Bool {
   claim result

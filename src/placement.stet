@@ -83,6 +83,23 @@ pub spec fn shows_labels(
     }
 }
 
+// No badge is where it would be taken for another control's.
+pub spec fn are_unmistakable(badges: [Badge], controls: [Control], screen: Screen) -> Bool {
+  every badge in badges {
+    any control in controls {
+      badge.id == control.id
+        and control.rect.intersection(screen.viewport) is some(shown)
+        and is_unmistakable(badge.rect, shown, controls)
+    }
+  }
+}
+
+// A badge is squarely on its control, or else on no control but those that surround its own.
+spec fn is_unmistakable(rect: Rect, shown: Rect, controls: [Control]) -> Bool {
+  rect.sits_on(shown)
+    or every other in controls { other.rect.contains(shown) or not rect.overlaps(other.rect) }
+}
+
 // Of any two badges, the more important control's comes first, and that one had its pick of spots.
 pub spec fn takes_turns(badges: [Badge], controls: [Control], screen: Screen) -> Bool {
   is_by_importance(badges, controls) and every at, badge in badges {
@@ -123,6 +140,7 @@ spec fn is_clear(rect: Rect, others: [Rect]) -> Bool {
 // turn to choose a spot.
 pub fn place(controls: [Control], labels: Map<Text, Text>, screen: Screen) -> List<Badge> {
   claim shows_labels(result, controls, labels, screen)
+  claim are_unmistakable(result, controls, screen)
   claim if is_ranked(controls) and has_distinct_ids(controls) {
     takes_turns(result, controls, screen)
   }

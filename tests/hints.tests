@@ -1,6 +1,7 @@
 // Uses the package as a caller would.
 
 import keylabels { Badge, Control, Hints, Keyboard, Rect, Screen }
+import random
 
 const screen = Screen.of_cells(80, 24)
 
@@ -98,6 +99,28 @@ test "in a grid that's scrolled by part of a row, each whole icon wears its own 
   })
 
   expect bare.size == 0
+}
+
+test "in any grid, a badge is never on other cells in place of its own" (seed: u64) {
+  var rng = random.new(seed)
+  (width, height, gap) = (1 + rng.below(30), 1 + rng.below(30), rng.below(3))
+  viewport = Rect { x: rng.below(30), y: rng.below(30), width: 120, height: 120 }
+  window = Screen { viewport, key_width: 8, badge_height: 14, badge_padding: 2 }
+  var cells = List<Control>()
+  for at in 0..36 {
+    rect = Rect { x: at % 6 * (width + gap), y: at / 6 * (height + gap), width, height }
+    cells.push(Control { id: "{at}", name: "", rect, importance: rng.below(2) })
+  }
+
+  for badge in Hints(cells, window, Keyboard.easiest_first("fjdksl")).badges() {
+    own = cells.first_where(cell => cell.id == badge.id) else panic("each badge has a cell")
+    shown = own.rect.intersection(viewport) else panic("only a visible cell has a badge")
+    under = cells.filter(cell => cell.rect.overlaps(badge.rect))
+    expect under.is_empty() or under.has(own)
+    if shown.width >= badge.rect.width and shown.height >= badge.rect.height {
+      expect under.all(cell => cell == own)
+    }
+  }
 }
 
 test "a control that's off the screen takes no label" {
