@@ -18,6 +18,7 @@
 5. Every control that I can see when I start typing has a badge on the screen.
 6. Typing a badge's label chooses that control, and never another one or one that has gone.
 7. A control keeps the label that it had, unless that's no longer possible.
+8. A badge never leaves its control for a neighbor, where I'd take it for that one's.
 
 ## Other rules
 - Where importance is equal, the control that's listed first is served first.

@@ -71,8 +71,9 @@ keyboard = Keyboard {
    two. Labels are longer only if two keys can't cover every control (676, with 26 letters).
 3. A label comes from the start of the control's name if it can, then from its other letters, and
    otherwise from the easiest keys that are left.
-4. A badge tries 16 spots in and around its control. It takes the one that covers least of the badges
-   of more important controls, and then least of other controls. In a crowd, some may still overlap.
+4. A badge tries 16 spots in and around its control, but never leaves its control for a neighbor,
+   where it would be taken for that one's. It takes the spot that covers least of the badges of more
+   important controls, and then least of other controls. In a crowd, some may still overlap.
 
 A round takes about 6 ms for 500 controls. Placing badges is quadratic: 20,000 controls took 2 s when
 spread out, and 20 s in a single pile.
@@ -107,8 +108,10 @@ the terms in src/labeling.stet). None rests on a check at run time.
 
 **Badges**
 - Only visible controls have badges, and each badge is in the viewport, on or beside its control.
+- A badge that's on a neighbor is on its own control too, and wholly so if it fits there. A control
+  that surrounds its own, such as a panel, doesn't count as a neighbor.
 - A more important control's badge is drawn later. A badge is clear of those drawn after it, if
-  any of its 16 spots is.
+  any spot that it may take is. It may take those squarely on its control, and those on no neighbor.
 
 **Failures**
 - `Hints(…)` and `update` fail only if two controls share an id, or no labels could follow the rules.

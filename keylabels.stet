@@ -189,7 +189,11 @@ fn lay_out(controls: [Control], roster: Roster, screen: Screen) -> List<Badge> {
   proved require has_distinct_ids(controls)
   claim is_laid_out(result, controls, roster, screen)
 
-  placement.place(control_list.ranked(controls), roster.labels, screen).reversed()
+  ranked = control_list.ranked(controls)
+  badges = placement.place(ranked, roster.labels, screen)
+  proof placement.turns_in_any_order(badges, ranked, controls, screen)
+  prove badges.reversed().reversed() == badges
+  badges.reversed()
 }
 
 // A label that has been taken is forgotten, or its old owner could come back and take it away.

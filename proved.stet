@@ -2,7 +2,9 @@
 // here for its proofs, and can't be imported.
 
 import ./keylabels { Badge, Control, Hints, Keyboard, Outcome, Screen }
+import ./src/controls as control_list { has_distinct_ids }
 import ./src/labeling { best_is_stable }
+import ./src/placement { are_unmistakable }
 import ./src/words { begins_by_keys, equal_by_keys, word_of }
 
 // No badge's label equals or begins that of another control.
@@ -106,6 +108,12 @@ pub fn update_then_look(edit hints: Hints, controls: [Control], screen: Screen) 
   }
 
   hints.update(controls, screen)
+  prove has_distinct_ids(controls)
+  prove every a in controls {
+    every b in controls { a.id != b.id or a == b }
+  }
+
+  prove are_unmistakable(hints.badges(), controls, screen)
   hints.badges()
 }
 

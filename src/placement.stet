@@ -106,7 +106,14 @@ pub spec fn takes_turns(badges: [Badge], controls: [Control], screen: Screen) ->
     any control in controls {
       badge.id == control.id
         and control.rect.intersection(screen.viewport) is some(shown)
-        and gives_way(badge.rect, shown, badge.label, screen, badges[..at].map(each => each.rect))
+        and gives_way(
+          badge.rect,
+          shown,
+          badge.label,
+          screen,
+          badges[..at].map(each => each.rect),
+          controls,
+        )
     }
   }
 }
@@ -123,11 +130,21 @@ spec fn is_by_importance(badges: [Badge], controls: [Control]) -> Bool {
   }
 }
 
-// A badge is clear of the `others` if any of its 16 spots is.
-spec fn gives_way(rect: Rect, shown: Rect, label: Str, screen: Screen, others: [Rect]) -> Bool {
+// A badge is clear of the `others` if any of its unmistakable spots is.
+spec fn gives_way(
+  rect: Rect,
+  shown: Rect,
+  label: Str,
+  screen: Screen,
+  others: [Rect],
+  controls: [Control],
+) -> Bool {
   screen.viewport.contains(shown) and every across: Side {
     every down: Side {
-      if is_clear(spot(shown, label, screen, across, down), others) { is_clear(rect, others) }
+      if is_unmistakable(spot(shown, label, screen, across, down), shown, controls)
+          and is_clear(spot(shown, label, screen, across, down), others) {
+        is_clear(rect, others)
+      }
     }
   }
 }
@@ -145,7 +162,7 @@ pub fn place(controls: [Control], labels: Map<Text, Text>, screen: Screen) -> Li
     takes_turns(result, controls, screen)
   }
 
-  control_rects = controls.filter_map(control => control.rect.intersection(screen.viewport))
+  showing = visible(controls, screen)
   var badges = List<Badge>(), badge_rects = List<Rect>()
   for turn, control in controls {
     invariant badge_rects == badges.map(badge => badge.rect)
@@ -157,7 +174,8 @@ pub fn place(controls: [Control], labels: Map<Text, Text>, screen: Screen) -> Li
 
     label = labels.get(control.id) else continue
     shown = control.rect.intersection(screen.viewport) else continue
-    rect = best_spot(shown, label, screen, badge_rects, control_rects)
+    rect = best_spot(shown, label, screen, badge_rects, showing)
+    proof still_gives_way(rect, shown, label, screen, badge_rects, showing, controls)
     proof next_turn(badges, Badge { id: control.id, label, rect }, controls, turn, screen)
     badges.push(Badge { id: control.id, label, rect })
     badge_rects.push(rect)
@@ -166,26 +184,63 @@ pub fn place(controls: [Control], labels: Map<Text, Text>, screen: Screen) -> Li
   badges
 }
 
-// The spot that covers least of the other badges, and then least of the other controls.
-fn best_spot(shown: Rect, label: Str, screen: Screen, badges: [Rect], controls: [Rect]) -> Rect {
-  require screen.viewport.contains(shown)
+// Of the unmistakable spots, the one that covers least of the other badges, and then least of the
+// other controls.
+fn best_spot(shown: Rect, label: Str, screen: Screen, badges: [Rect], controls: [Control]) -> Rect {
+  require screen.viewport.contains(shown), shown.width > 0, shown.height > 0
   claim is_well_placed(result, shown, screen)
-  claim gives_way(result, shown, label, screen, badges)
+  claim is_unmistakable(result, shown, controls)
+  claim gives_way(result, shown, label, screen, badges, controls)
 
   first = spot(shown, label, screen, :before, :before)
   last = spot(shown, label, screen, :after, :after)
   near_badges = badges.filter(rect => is_between(rect, first, last))
 
   // A control that surrounds this one is its background, as a panel is to its buttons.
-  near_controls =
-    controls.filter(rect => is_between(rect, first, last) and not rect.contains(shown))
-  choices = spots.map(((across, down)) => spot(shown, label, screen, across, down))
-  best = choices.min_by(
-    rect => (covered_area(rect, near_badges), covered_area(rect, near_controls))
-  ) else panic("there's more than one spot")
+  near_controls = controls.filter_map(control => {
+    if is_between(control.rect, first, last) and not control.rect.contains(shown) {
+      control.rect
+    } else {
+      none
+    }
+  })
 
-  proof near_is_enough(best, choices, near_badges, shown, label, screen, badges)
+  choices = spots.map(((across, down)) => spot(shown, label, screen, across, down))
+  best = choices.min_by(rect => cost(rect, shown, near_badges, near_controls))
+    else panic("there's more than one spot")
+
+  prove are_neighbors(near_controls, controls, shown, first, last)
+  prove every across: Side {
+    every down: Side { choices.has(spot(shown, label, screen, across, down)) }
+  }
+
+  prove every choice in choices { is_within(choice, first, last) }
+  prove every choice in choices {
+    is_clear(choice, near_badges) == is_clear(choice, badges)
+      and is_unmistakable(choice, shown, controls)
+        == (choice.sits_on(shown) or is_clear(choice, near_controls))
+  } by {
+    near_is_enough(choice, first, last, shown, near_badges, badges, near_controls, controls)
+  }
+
+  proof first_spot_sits(shown, label, screen)
+  prove is_unmistakable(choices[0], shown, controls)
+  prove is_unmistakable(best, shown, controls)
+  prove every choice in choices {
+    if is_unmistakable(choice, shown, controls) and is_clear(choice, badges) {
+      is_clear(best, badges)
+    }
+  }
+
   best
+}
+
+// Straying onto a neighbor is worse than any overlap. The badge would be taken for the neighbor's,
+// and would push that one on in turn, across a whole grid.
+fn cost(rect: Rect, shown: Rect, badges: [Rect], neighbors: [Rect]) -> (Bool, i128, i128) {
+  on_neighbors = covered_area(rect, neighbors)
+  strays = on_neighbors > 0 and not rect.sits_on(shown)
+  (strays, covered_area(rect, badges), on_neighbors)
 }
 
 // Whether a rectangle reaches into the area from the top left of `first` to the bottom right of

@@ -93,13 +93,22 @@ test "every badge is on the screen and touches its control" (rects: List<Rect>, 
   }
 }
 
-test "badges overlap only if the later one had no clear spot" (corners: List<(u8, u8)>) {
+// Whether a badge covers less of its control than it could, and is on one that doesn't surround it.
+fn strays(badge: Rect, own: Rect, controls: [Rect]) -> Bool {
+  badge.shared_area(own) < min(badge.width, own.width) * min(badge.height, own.height)
+    and controls.any(other => other.overlaps(badge) and not other.contains(own))
+}
+
+test "badges overlap only if the later one had no clear spot, short of straying" (
+  corners: List<(u8, u8)>,
+) {
   rects = corners.map(((x, y)) => rect(Int(x) % 64, Int(y) % 64, 16, 16))
   badges = placed(rects)
   for at, badge in badges {
     if not badges[..at].any(other => other.overlaps(badge)) { continue }
     for (across, down) in spots {
       choice = spot(rects[at], "ff", pixels, across, down)
+      if strays(choice, rects[at], rects) { continue }
       expect badges[..at].any(other => other.overlaps(choice))
     }
   }
@@ -130,11 +139,12 @@ test "a badge covers least of the earlier badges, and then of other controls" (s
     shown = rects[at]
     area = shown.width * shown.height
     others = rects.filter(other => points_covered(shown, [other]) < area)
-    costs = spots.map(((across, down)) => {
-      choice = spot(shown, "ff", screen, across, down)
-      (points_covered(choice, badges[..at]), points_covered(choice, others))
-    })
+    costs = spots
+      .map(((across, down)) => spot(shown, "ff", screen, across, down))
+      .filter(choice => not strays(choice, shown, rects))
+      .map(choice => (points_covered(choice, badges[..at]), points_covered(choice, others)))
 
+    expect not strays(badge, shown, rects)
     expect costs.min() == (points_covered(badge, badges[..at]), points_covered(badge, others))
   }
 }

@@ -2,42 +2,56 @@
 
 part of placement
 
-// A badge that isn't near a control overlaps none of its spots, so only the near ones matter.
+// What isn't near a control overlaps none of its spots, so only the near things matter.
 proof fn near_is_enough(
-  best: Rect,
-  choices: [Rect],
-  near: [Rect],
+  rect: Rect,
+  first: Rect,
+  last: Rect,
   shown: Rect,
-  label: Str,
-  screen: Screen,
+  near_badges: [Rect],
   badges: [Rect],
+  neighbors: [Rect],
+  controls: [Control],
 ) {
-  require label.size <= Size.max_items(), screen.viewport.contains(shown)
+  require is_within(rect, first, last)
+  require near_badges == badges.filter(other => is_between(other, first, last))
+  require are_neighbors(neighbors, controls, shown, first, last)
+  claim is_clear(rect, near_badges) == is_clear(rect, badges)
+  claim is_unmistakable(rect, shown, controls) == (rect.sits_on(shown) or is_clear(rect, neighbors))
+}
 
-  spec first = spot(shown, label, screen, :before, :before)
-  spec last = spot(shown, label, screen, :after, :after)
+spec fn is_within(rect: Rect, first: Rect, last: Rect) -> Bool {
+  first.x <= rect.x
+    and rect.right() <= last.right()
+    and first.y <= rect.y
+    and rect.bottom() <= last.bottom()
+}
 
-  require near == badges.filter(rect => is_between(rect, first, last))
-  require choices == spots.map(((across, down)) => spot(shown, label, screen, across, down))
-  require choices.has(best),
-    every choice in choices {
-      if is_clear(choice, near) { is_clear(best, near) }
+spec fn are_neighbors(
+  neighbors: [Rect],
+  controls: [Control],
+  shown: Rect,
+  first: Rect,
+  last: Rect,
+) -> Bool {
+  (every rect in neighbors {
+    not rect.contains(shown) and any control in controls { control.rect == rect }
+  })
+    and every control in controls {
+      if is_between(control.rect, first, last) and not control.rect.contains(shown) {
+        neighbors.has(control.rect)
+      }
     }
+}
 
-  claim gives_way(best, shown, label, screen, badges)
+proof fn first_spot_sits(shown: Rect, label: Str, screen: Screen) {
+  require label.size <= Size.max_items(),
+    screen.viewport.contains(shown),
+    shown.width > 0,
+    shown.height > 0
 
-  prove every across: Side {
-    every down: Side { choices.has(spot(shown, label, screen, across, down)) }
-  }
-
-  prove first.x <= best.x
-    and best.right() <= last.right()
-    and first.y <= best.y
-    and best.bottom() <= last.bottom()
-
-  prove every choice in choices {
-    if is_clear(choice, badges) { is_clear(best, badges) }
-  }
+  spec rect = spot(shown, label, screen, :start, :start)
+  claim rect.sits_on(shown) or rect.width == 0
 }
 
 proof fn next_turn(badges: [Badge], next: Badge, controls: [Control], turn: Size, screen: Screen) {
@@ -47,7 +61,7 @@ proof fn next_turn(badges: [Badge], next: Badge, controls: [Control], turn: Size
   }
 
   require controls[turn].rect.intersection(screen.viewport) is some(shown)
-    and gives_way(next.rect, shown, next.label, screen, badges.map(each => each.rect))
+    and gives_way(next.rect, shown, next.label, screen, badges.map(each => each.rect), controls)
   claim if is_ranked(controls)
       and has_distinct_ids(controls)
       and takes_turns(badges, controls, screen) {
@@ -56,5 +70,70 @@ proof fn next_turn(badges: [Badge], next: Badge, controls: [Control], turn: Size
 
   if is_ranked(controls) and has_distinct_ids(controls) and takes_turns(badges, controls, screen) {
     prove is_by_importance(badges + [next], controls)
+  }
+}
+
+// With more controls, there are only fewer unmistakable spots to compare with.
+proof fn still_gives_way(
+  rect: Rect,
+  shown: Rect,
+  label: Str,
+  screen: Screen,
+  badges: [Rect],
+  few: [Control],
+  controls: [Control],
+) {
+  require label.size <= Size.max_items(), every control in few { controls.has(control) }
+  claim if gives_way(rect, shown, label, screen, badges, few) {
+    gives_way(rect, shown, label, screen, badges, controls)
+  }
+
+  prove every choice: Rect {
+    if is_unmistakable(choice, shown, controls) { is_unmistakable(choice, shown, few) }
+  }
+}
+
+// It doesn't matter in what order the controls are listed.
+pub proof fn turns_in_any_order(
+  badges: [Badge],
+  sorted: [Control],
+  controls: [Control],
+  screen: Screen,
+) {
+  require is_permutation(sorted, controls), takes_turns(badges, sorted, screen)
+  claim takes_turns(badges, controls, screen)
+
+  prove every control in sorted { controls.has(control) }
+  prove every control in controls { sorted.has(control) }
+  prove every at, badge in badges {
+    every shown: Rect {
+      if gives_way(
+        badge.rect,
+        shown,
+        badge.label,
+        screen,
+        badges[..at].map(each => each.rect),
+        sorted,
+      ) {
+        gives_way(
+          badge.rect,
+          shown,
+          badge.label,
+          screen,
+          badges[..at].map(each => each.rect),
+          controls,
+        )
+      }
+    }
+  } by {
+    still_gives_way(
+      badge.rect,
+      shown,
+      badge.label,
+      screen,
+      badges[..at].map(each => each.rect),
+      sorted,
+      controls,
+    )
   }
 }
