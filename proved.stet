@@ -109,10 +109,6 @@ pub fn update_then_look(edit hints: Hints, controls: [Control], screen: Screen) 
 
   hints.update(controls, screen)
   prove has_distinct_ids(controls)
-  prove every a in controls {
-    every b in controls { a.id != b.id or a == b }
-  }
-
   prove are_unmistakable(hints.badges(), controls, screen)
   hints.badges()
 }

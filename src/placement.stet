@@ -209,7 +209,6 @@ fn best_spot(shown: Rect, label: Str, screen: Screen, badges: [Rect], controls: 
   best = choices.min_by(rect => cost(rect, shown, near_badges, near_controls))
     else panic("there's more than one spot")
 
-  prove are_neighbors(near_controls, controls, shown, first, last)
   prove every across: Side {
     every down: Side { choices.has(spot(shown, label, screen, across, down)) }
   }
@@ -225,7 +224,6 @@ fn best_spot(shown: Rect, label: Str, screen: Screen, badges: [Rect], controls: 
 
   proof first_spot_sits(shown, label, screen)
   prove is_unmistakable(choices[0], shown, controls)
-  prove is_unmistakable(best, shown, controls)
   prove every choice in choices {
     if is_unmistakable(choice, shown, controls) and is_clear(choice, badges) {
       is_clear(best, badges)

@@ -103,8 +103,6 @@ pub proof fn turns_in_any_order(
   require is_permutation(sorted, controls), takes_turns(badges, sorted, screen)
   claim takes_turns(badges, controls, screen)
 
-  prove every control in sorted { controls.has(control) }
-  prove every control in controls { sorted.has(control) }
   prove every at, badge in badges {
     every shown: Rect {
       if gives_way(
