@@ -7,8 +7,21 @@
 - **Are "reserved ones" and "reserved keys" the same thing?** They're taken as two. A reserved label
   belongs to one control. A reserved key belongs to the app, and is in no label at all, so a reserved
   label that has one is refused.
-- **Which wins, an earlier label or two letters?** Two letters. Earlier labels are given up, those of
-  the least important controls first, if keeping them would leave too few short labels for the rest.
+- **Which wins, an earlier label or two letters?** Two letters, as long as they can cover every
+  control. Earlier labels are then given up to make room, those of the least important controls
+  first. Past that, earlier labels win, which can be costly: with nine keys, going from 9 controls
+  to 82 keeps 8 labels and gives the other 74 three keys. Dropping those 8 would leave just 2 with three.
+- **Should the label of a control that has gone be held back?** It isn't, even if other keys are
+  free. If an update before the first key replaces Download with Delete, `d` passes straight to
+  Delete, and a key that was on its way chooses it. Likewise a dialog can take a toolbar's labels for
+  good. Holding them back would give newcomers less memorable labels.
+- **Which is worse, overlapping badges or a badge on a neighbor?** A badge on a neighbor, since it
+  gets the wrong control chosen. So where controls are smaller than their badges and tightly packed,
+  badges overlap, and one can hide a key of another. Drawing a line from a badge to its control would
+  avoid both, but needs the caller's help.
+- **Does a control count as visible if only a sliver shows?** Yes, even one pixel. Its badge has to be
+  in the viewport, so it lies mostly on the next row, which then shows two badges that may overlap.
+  Slivers could go unlabeled instead.
 
 ## Rules that must always hold
 1. No label equals or begins another.

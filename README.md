@@ -90,7 +90,7 @@ the terms in src/labeling.stet). None rests on a check at run time.
   Every other label has only keys that `comfort` lists.
 - Among newly assigned labels, a more important control never gets a longer one.
 - Reserved ones aside, no label has more than two keys unless two can't cover every control. The
-  longest is then as short as it can be.
+  longest is then as short as it can be, though keeping earlier labels can make most of them that long.
 - A control keeps its earlier label, unless every way of labeling within that length would deny it,
   or would take an earlier label from a control that's at least as important. So if you pass
   `history` with the same controls, screen and keyboard, the labels are the same.
@@ -101,7 +101,7 @@ the terms in src/labeling.stet). None rests on a check at run time.
 - Once a key has been pressed, no label changes and nor does `history`, whatever follows.
 - As a badge's label is typed, the badges narrow to those that begin with the keys so far, and the
   last key chooses its control. No other label does, and no key chooses a control that the last
-  update removed.
+  successful update removed.
 - A key gives `:no_match` exactly when no label goes on with it, and `:unavailable` exactly when it
   completes the label of a control that has no badge.
 - `backspace` takes back the last key that was accepted, and changes nothing else.
