@@ -1,0 +1,52 @@
+// Controls that are mostly outside the viewport.
+
+import keylabels { Control, Hints, Rect, Screen }
+
+// A one-key badge is 12 by 14.
+fn scrolled_to(y: Int) -> Screen {
+  viewport = Rect { x: 0, y, width: 800, height: 600 }
+  Screen { viewport, key_width: 8, badge_height: 14, badge_padding: 2 }
+}
+
+fn mail_list() -> List<Control> {
+  names: List<Text> = ["Lunch", "Invoice", "Photos", "Tax"]
+  List.filled_by(names.size, at => {
+    Control {
+      id: names[at],
+      name: names[at],
+      rect: Rect { x: 0, y: 24 * at, width: 800, height: 24 },
+    }
+  })
+}
+
+// A control's label, and where its badge is.
+fn badge_of(id: Str, hints: Hints) -> Text? {
+  badge = try hints.badges().first_where(each => each.id == id)
+  "{badge.label} at {badge.rect.x},{badge.rect.y}"
+}
+
+test "a sliver of a row has no badge, and the next row's stays in its corner" {
+  var hints = Hints(mail_list(), scrolled_to(each(22, 13)))
+  expect badge_of("Lunch", hints) is none
+  expect badge_of("Invoice", hints) == "i at 0,24"
+  expect hints.press('l') == :no_match
+}
+
+test "half of a row is enough for a badge" {
+  expect badge_of("Lunch", Hints(mail_list(), scrolled_to(12))) == "l at 0,12"
+}
+
+fn has_badge(x: Int, y: Int, width: Int, height: Int, screen: Screen = scrolled_to(0)) -> Bool {
+  control = Control { id: "only", name: "", rect: Rect { x, y, width, height } }
+  not Hints([control], screen).badges().is_empty()
+}
+
+test "a large control needs to show as much as a one-key badge measures" {
+  expect not has_badge(789, 100, 100, 30) and has_badge(788, 100, 100, 30)
+  expect has_badge(79, 0, 10, 1, Screen.of_cells(80, 24))
+}
+
+test "a small control needs to show half of itself" {
+  expect has_badge(100, 100, 8, 8) and has_badge(100, 596, 8, 8)
+  expect not has_badge(100, 597, 8, 8)
+}
