@@ -113,6 +113,34 @@ pub fn update_then_look(edit hints: Hints, controls: [Control], screen: Screen) 
   hints.badges()
 }
 
+// A badge isn't mostly on the next row or column. Each way, its control has at least half of a
+// one-key badge, or else the badge has half of the control.
+pub fn update_then_measure(edit hints: Hints, controls: [Control], screen: Screen) -> List<Badge> {
+  claim if succeeds {
+    every badge in result {
+      every own in controls {
+        every other in controls {
+          if own.id == badge.id
+              and own.rect.intersection(screen.viewport) is some(shown)
+              and badge.rect.overlaps(other.rect)
+              and not other.rect.contains(shown) {
+            badge.rect.intersection(own.rect) is some(part)
+              and 2 * part.height >= min(badge.rect.height, own.rect.height)
+              and 2 * part.width
+                >= min(min(badge.rect.width, one_key_width(screen)), own.rect.width)
+          }
+        }
+      }
+    }
+  }
+
+  update_then_look(edit hints, controls, screen)
+}
+
+spec fn one_key_width(screen: Screen) -> Int {
+  min(screen.key_width + 2 * screen.badge_padding, screen.viewport.width)
+}
+
 // If the controls haven't changed, the next round gives each the label that it had.
 pub fn open_twice(
   controls: [Control],

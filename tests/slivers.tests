@@ -1,6 +1,7 @@
 // Controls that are mostly outside the viewport.
 
 import keylabels { Control, Hints, Rect, Screen }
+import random
 
 // A one-key badge is 12 by 14.
 fn scrolled_to(y: Int) -> Screen {
@@ -49,4 +50,21 @@ test "a large control needs to show as much as a one-key badge measures" {
 test "a small control needs to show half of itself" {
   expect has_badge(100, 100, 8, 8) and has_badge(100, 596, 8, 8)
   expect not has_badge(100, 597, 8, 8)
+}
+
+test "however a list is scrolled, no badge lies mostly on another row" (seed: u64) {
+  var rng = random.new(seed)
+  height = 14 + rng.below(30)
+  rows = List.filled_by(50, at => {
+    Control { id: "{at}", name: "", rect: Rect { x: 0, y: height * at, width: 800, height } }
+  })
+
+  var hints = Hints(rows, scrolled_to(0))
+  if rng.below(2) == 0 { _ = hints.press('?') }
+  hints.update(rows, scrolled_to(rng.below(100)))
+  for badge in hints.badges() {
+    for row in rows.filter(each => each.id != badge.id) {
+      expect 2 * badge.rect.shared_area(row.rect) <= badge.rect.width * badge.rect.height
+    }
+  }
 }
