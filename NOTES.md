@@ -19,16 +19,14 @@
   gets the wrong control chosen. So where controls are smaller than their badges and tightly packed,
   badges overlap, and one can hide a key of another. Drawing a line from a badge to its control would
   avoid both, but needs the caller's help.
-- **Does a control count as visible if only a sliver shows?** Yes, even one pixel. Its badge has to be
-  in the viewport, so it lies mostly on the next row, which then shows two badges that may overlap.
-  Slivers could go unlabeled instead.
 
 ## Rules that must always hold
 1. No label equals or begins another.
 2. A reserved key is in no label, and a reserved label goes only to its own control.
 3. Among newly assigned labels, a more important control never gets a longer one.
 4. Labels never change once I've begun typing.
-5. Every control that I can see when I start typing has a badge on the screen.
+5. Every control that I can see when I start typing, slivers aside, has a badge on the screen, and no
+   sliver has one.
 6. Typing a badge's label chooses that control, and never another one or one that has gone.
 7. A control keeps the label that it had, unless that's no longer possible.
 8. A badge never leaves its control for a neighbor, where I'd take it for that one's.

@@ -39,7 +39,7 @@ A `Hints` is one round, from showing the badges to choosing a control. Drop it t
 
 | Call | What it does |
 |-|-|
-| `Hints(controls, screen, keyboard, earlier)` | Labels the controls that show in the viewport. The last two arguments are optional. |
+| `Hints(controls, screen, keyboard, earlier)` | Labels the visible controls. The last two arguments are optional. |
 | `badges()` | Returns the remaining badges, in the order to draw them. Each has an `id`, a `label` and a `rect`. |
 | `press(key)` | Takes a key. One that continues no label is ignored. Case matters, so lower it first if Caps Lock shouldn't. |
 | `backspace()` | Takes back a key. |
@@ -52,6 +52,10 @@ empty, has a reserved key or clashes with another, or if the keys can't make eno
 
 Positions are whole numbers in any unit, and `Screen.of_cells(80, 24)` suits a terminal. Leave out
 controls that are disabled or hidden behind others, since the package only knows their rectangles.
+
+A control is a *sliver* if, across or down, the part in the viewport is less than half of it and also
+less than a one-key badge measures. A sliver counts as off the screen, and not as visible, except that
+badges still keep off it as they do any neighbor.
 
 ## Keys
 The default is `Keyboard.qwerty()`, which has the 26 letters. For your own, set `comfort`, a Map from
@@ -107,9 +111,11 @@ the terms in src/labeling.stet). None rests on a check at run time.
 - `backspace` takes back the last key that was accepted, and changes nothing else.
 
 **Badges**
-- Only visible controls have badges, and each badge is in the viewport, on or beside its control.
+- Only visible controls have badges, so no sliver has one. Each badge is in the viewport, on or beside
+  its control.
 - A badge that's on a neighbor is on its own control too, and wholly so if it fits there. A control
-  that surrounds its own, such as a panel, doesn't count as a neighbor.
+  that surrounds its own, such as a panel, doesn't count as a neighbor. Each way, such a badge
+  shares with its control at least half of a one-key badge, or half of the control.
 - A more important control's badge is drawn later. A badge is clear of those drawn after it, if
   any spot that it may take is. It may take those squarely on its control, and those on no neighbor.
 

@@ -7,7 +7,7 @@ import ./src/controls as control_list { has_distinct_ids }
 import ./src/geometry
 import ./src/keyboard as keys
 import ./src/labeling { includes, is_best_labeling, is_impossible }
-import ./src/placement { are_unmistakable, shows_labels, takes_turns }
+import ./src/placement { are_unmistakable, is_in_sight, shows_labels, takes_turns }
 import ./src/roster { Roster }
 
 pub type Badge = placement.Badge
@@ -238,5 +238,5 @@ spec fn Hints.is_freshly_labeled(
 }
 
 spec fn on_screen(controls: [Control], screen: Screen) -> List<Control> {
-  controls.filter(control => control.rect.overlaps(screen.viewport))
+  controls.filter(control => is_in_sight(control, screen))
 }

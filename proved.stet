@@ -4,8 +4,25 @@
 import ./keylabels { Badge, Control, Hints, Keyboard, Outcome, Screen }
 import ./src/controls as control_list { has_distinct_ids }
 import ./src/labeling { best_is_stable }
-import ./src/placement { are_unmistakable }
+import ./src/placement { are_unmistakable, is_in_sight }
 import ./src/words { begins_by_keys, equal_by_keys, word_of }
+
+// A control is visible if it's in the viewport, and isn't a sliver either across or down.
+spec fn is_visible(control: Control, screen: Screen) -> Bool {
+  control.rect.intersection(screen.viewport) is some(shown)
+    and not is_sliver(shown.width, control.rect.width, one_key_width(screen))
+    and not is_sliver(shown.height, control.rect.height, one_key_height(screen))
+}
+
+spec fn is_sliver(shown: Int, whole: Int, badge: Int) -> Bool {
+  2 * shown < whole and shown < badge
+}
+
+spec fn one_key_width(screen: Screen) -> Int {
+  min(screen.key_width + 2 * screen.badge_padding, screen.viewport.width)
+}
+
+spec fn one_key_height(screen: Screen) -> Int { min(screen.badge_height, screen.viewport.height) }
 
 // No badge's label equals or begins that of another control.
 pub proof fn no_label_begins_another(hints: Hints) {
@@ -70,7 +87,7 @@ pub fn press_then_backspace(edit hints: Hints, key: Char) {
   }
 }
 
-// A key never chooses a control that the last update left out, or put off the screen.
+// A key never chooses a control that the last update left out, or put out of sight.
 pub fn update_then_press(
   edit hints: Hints,
   controls: [Control],
@@ -78,7 +95,7 @@ pub fn update_then_press(
   key: Char,
 ) -> Outcome {
   claim if succeeds and result is :chosen(id) {
-    any control in controls { control.id == id and control.rect.overlaps(screen.viewport) }
+    any control in controls { control.id == id and is_visible(control, screen) }
   }
 
   hints.update(controls, screen)
@@ -87,6 +104,7 @@ pub fn update_then_press(
 
 // The user types the label that they see on a control. So a badge that's on some control is on its
 // own too, and wholly so if it fits there. A control that surrounds its own is just background.
+// A sliver has no badge at all.
 pub fn update_then_look(edit hints: Hints, controls: [Control], screen: Screen) -> List<Badge> {
   claim if succeeds {
     every badge in result {
@@ -104,6 +122,12 @@ pub fn update_then_look(edit hints: Hints, controls: [Control], screen: Screen) 
           }
         }
       }
+    }
+  }
+
+  claim if succeeds {
+    every badge in result {
+      every own in controls { own.id != badge.id or is_visible(own, screen) }
     }
   }
 
@@ -125,7 +149,8 @@ pub fn update_then_measure(edit hints: Hints, controls: [Control], screen: Scree
               and badge.rect.overlaps(other.rect)
               and not other.rect.contains(shown) {
             badge.rect.intersection(own.rect) is some(part)
-              and 2 * part.height >= min(badge.rect.height, own.rect.height)
+              and 2 * part.height
+                >= min(min(badge.rect.height, one_key_height(screen)), own.rect.height)
               and 2 * part.width
                 >= min(min(badge.rect.width, one_key_width(screen)), own.rect.width)
           }
@@ -134,11 +159,14 @@ pub fn update_then_measure(edit hints: Hints, controls: [Control], screen: Scree
     }
   }
 
-  update_then_look(edit hints, controls, screen)
-}
+  hints.update(controls, screen)
+  prove has_distinct_ids(controls)
+  prove are_unmistakable(hints.badges(), controls, screen)
+  prove every badge in hints.badges() {
+    every own in controls { own.id != badge.id or is_visible(own, screen) }
+  }
 
-spec fn one_key_width(screen: Screen) -> Int {
-  min(screen.key_width + 2 * screen.badge_padding, screen.viewport.width)
+  hints.badges()
 }
 
 // If the controls haven't changed, the next round gives each the label that it had.
@@ -150,7 +178,7 @@ pub fn open_twice(
 ) -> (Hints, Hints)? {
   claim if result is some((first, second)) {
     every control in controls {
-      if control.rect.overlaps(screen.viewport) {
+      if is_visible(control, screen) {
         second.labels().get(control.id) == first.labels().get(control.id)
       }
     }
@@ -158,12 +186,12 @@ pub fn open_twice(
 
   first = Hints(controls, screen, keyboard, earlier) catch _ { return none }
   second = Hints(controls, screen, keyboard, first.history) catch _ { return none }
-  spec visible = controls.filter(control => control.rect.overlaps(screen.viewport))
+  spec visible = controls.filter(control => is_in_sight(control, screen))
   proof best_is_stable(first.labels(), second.labels(), visible, keyboard, earlier, first.history)
   (first, second)
 }
 
-// Before any key is pressed, each visible control has a badge.
+// Before any key is pressed, each visible control has a badge, and no other does.
 pub fn open(
   controls: [Control],
   screen: Screen,
@@ -172,11 +200,17 @@ pub fn open(
 ) -> List<Badge> {
   claim if succeeds {
     every control in controls {
-      if control.rect.overlaps(screen.viewport) {
+      if is_visible(control, screen) {
         any badge in result {
           badge.id == control.id and screen.viewport.contains(badge.rect)
         }
       }
+    }
+  }
+
+  claim if succeeds {
+    every badge in result {
+      any control in controls { control.id == badge.id and is_visible(control, screen) }
     }
   }
 

@@ -23,9 +23,23 @@ pub fn Screen.of_cells(columns: Extent, rows: Extent) -> Screen {
   }
 }
 
-// The controls that have some of their area in the viewport.
+// Whether a control is in the viewport, and more than a sliver of it shows. A sliver's badge would
+// lie mostly on the next row or column.
+pub fn is_in_sight(control: Control, screen: Screen) -> Bool {
+  shown = control.rect.intersection(screen.viewport) else return false
+  (width, height) = screen.badge_size(1)
+  (2 * shown.width >= control.rect.width or shown.width >= width)
+    and (2 * shown.height >= control.rect.height or shown.height >= height)
+}
+
+// A badge is cut to the viewport's size if it couldn't fit there.
+fn Screen.badge_size(self, key_count: Size) -> (Extent, Extent) {
+  full_width = i128(key_count) * @key_width + 2 * @badge_padding
+  (Int(min(full_width, @viewport.width)), min(@badge_height, @viewport.height))
+}
+
 pub fn visible(controls: [Control], screen: Screen) -> List<Control> {
-  controls.filter(control => control.rect.overlaps(screen.viewport))
+  controls.filter(control => is_in_sight(control, screen))
 }
 
 pub data Badge { id: Text, label: Text, rect: Rect }
@@ -57,6 +71,7 @@ const spots: List<(Side, Side)> = [
 // Whether a badge is wholly on the screen, and on or beside the part of this control that shows.
 pub spec fn is_badge_of(badge: Badge, control: Control, screen: Screen) -> Bool {
   badge.id == control.id
+    and is_in_sight(control, screen)
     and control.rect.intersection(screen.viewport) is some(shown)
     and is_well_placed(badge.rect, shown, screen)
 }
@@ -77,7 +92,7 @@ pub spec fn shows_labels(
       any control in controls { is_badge_of(badge, control, screen) }
     })
     and every control in controls {
-      if labels.has(control.id) and control.rect.overlaps(screen.viewport) {
+      if labels.has(control.id) and is_in_sight(control, screen) {
         any badge in badges { badge.id == control.id }
       }
     }
@@ -162,7 +177,8 @@ pub fn place(controls: [Control], labels: Map<Text, Text>, screen: Screen) -> Li
     takes_turns(result, controls, screen)
   }
 
-  showing = visible(controls, screen)
+  // Badges keep off slivers too.
+  showing = controls.filter(control => control.rect.overlaps(screen.viewport))
   var badges = List<Badge>(), badge_rects = List<Rect>()
   for turn, control in controls {
     invariant badge_rects == badges.map(badge => badge.rect)
@@ -172,6 +188,7 @@ pub fn place(controls: [Control], labels: Map<Text, Text>, screen: Screen) -> Li
       any earlier in controls[..turn] { earlier.id == badge.id }
     }
 
+    if not is_in_sight(control, screen) { continue }
     label = labels.get(control.id) else continue
     shown = control.rect.intersection(screen.viewport) else continue
     rect = best_spot(shown, label, screen, badge_rects, showing)
@@ -256,15 +273,13 @@ fn covered_area(rect: Rect, others: [Rect]) -> i128 {
   others.sum(other => i128(rect.shared_area(other)))
 }
 
-// A badge is pushed into the viewport, and is cut to its size if it couldn't fit there.
+// A badge is pushed into the viewport.
 fn spot(shown: Rect, label: Str, screen: Screen, across: Side, down: Side) -> Rect {
   require screen.viewport.contains(shown)
   claim is_well_placed(result, shown, screen)
 
   viewport = screen.viewport
-  full_width = i128(label.char_count()) * screen.key_width + 2 * screen.badge_padding
-  width = Int(min(full_width, viewport.width))
-  height = min(screen.badge_height, viewport.height)
+  (width, height) = screen.badge_size(label.char_count())
   x = offset(across, shown.x, shown.right(), width).clamp(viewport.x, viewport.right() - width)
   y = offset(down, shown.y, shown.bottom(), height).clamp(viewport.y, viewport.bottom() - height)
   Rect { x, y, width, height }

@@ -37,10 +37,12 @@ test "a badge is as wide as its label's keys" {
 
 test "a control that's partly scrolled away has its badge on the part that shows" {
   expect placed([rect(-500, -500, 600, 600)]) == [rect(0, 0, 20, 14)]
-  expect placed([rect(799, 599, 80, 30)]) == [rect(780, 586, 20, 14)]
+  expect placed([rect(799, 599, 2, 2)]) == [rect(780, 586, 20, 14)]
+  expect placed([rect(788, 586, 80, 30)]) == [rect(780, 586, 20, 14)]
 }
 
-test "a control with nothing showing has no badge" {
+test "a control with nothing showing, or just a sliver, has no badge" {
+  expect placed([rect(799, 599, 80, 30)]).is_empty()
   expect placed([each(rect(800, 0, 9, 9), rect(0, -9, 9, 9), rect(5, 5, 0, 9))]).is_empty()
 }
 
@@ -84,8 +86,17 @@ test "a badge that's larger than the viewport is cut to it" {
   expect placed([rect(5, 5, 9, 9)], huge) == [pixels.viewport]
 }
 
+fn is_sliver(control: Rect, screen: Screen) -> Bool {
+  shown = control.intersection(screen.viewport) else return false
+  is_thin = shown.width < screen.viewport.width
+    and shown.width < screen.key_width + 2 * screen.badge_padding
+  is_flat = shown.height < screen.viewport.height and shown.height < screen.badge_height
+  (is_thin and shown.width < control.width - shown.width)
+    or (is_flat and shown.height < control.height - shown.height)
+}
+
 test "every badge is on the screen and touches its control" (rects: List<Rect>, screen: Screen) {
-  showing = rects.filter(each => each.overlaps(screen.viewport))
+  showing = rects.filter(each => each.overlaps(screen.viewport) and not is_sliver(each, screen))
   badges = placed(rects, screen)
   expect badges.size == showing.size
   for at, badge in badges {

@@ -1,6 +1,6 @@
 // Controls that are mostly outside the viewport.
 
-import keylabels { Control, Hints, Rect, Screen }
+import keylabels { Control, Hints, Keyboard, Rect, Screen }
 import random
 
 // A one-key badge is 12 by 14.
@@ -67,4 +67,31 @@ test "however a list is scrolled, no badge lies mostly on another row" (seed: u6
       expect 2 * badge.rect.shared_area(row.rect) <= badge.rect.width * badge.rect.height
     }
   }
+}
+
+test "a badge that's cut to the viewport asks only that much of a control" {
+  narrow = Screen { ..scrolled_to(0), viewport: Rect { x: 0, y: 0, width: 5, height: 6 } }
+  expect has_badge(0, 0, 100, 100, narrow)
+  expect not has_badge(1, 0, 100, 100, narrow) and not has_badge(0, 1, 100, 100, narrow)
+}
+
+test "a control that becomes a sliver during typing can't be chosen until it's back" {
+  var hints = Hints(mail_list(), scrolled_to(0))
+  _ = hints.press('x')
+  hints.update(mail_list(), scrolled_to(22))
+  expect badge_of("Lunch", hints) is none and hints.press('l') == :unavailable("Lunch")
+  hints.backspace()
+  hints.update(mail_list(), scrolled_to(0))
+  expect hints.press('l') == :chosen("Lunch")
+}
+
+test "a sliver has no badge even if its label is reserved" {
+  keyboard = Keyboard { ..Keyboard.qwerty(), reserved_labels: Map.of_pairs([("Lunch", "?")]) }
+  var hints = Hints(mail_list(), scrolled_to(22), keyboard)
+  expect badge_of("Lunch", hints) is none and hints.press('?') == :unavailable("Lunch")
+}
+
+test "a badge keeps off a sliver" {
+  sliver = Control { id: "sliver", name: "", rect: Rect { x: 0, y: -22, width: 30, height: 24 } }
+  expect badge_of("Lunch", Hints(mail_list() + [sliver], scrolled_to(0))) == "l at 788,0"
 }
