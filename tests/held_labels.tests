@@ -1,0 +1,84 @@
+// The labels of controls that go during a round.
+
+import keylabels { Control, Hints, Keyboard, Outcome, Rect, Screen }
+
+const screen = Screen.of_cells(80, 24)
+
+// A column of controls, whose ids are their names.
+fn column(names: [Text]) -> List<Control> {
+  List.filled_by(names.size, y => {
+    Control { id: names[y], name: names[y], rect: Rect { x: 0, y, width: 9, height: 1 } }
+  })
+}
+
+fn summary(hints: Hints) -> Text {
+  hints.badges().map(badge => "{badge.id}={badge.label}").sorted().join(" ")
+}
+
+// What the last of these keys would do.
+fn after_typing(take hints: Hints, keys: Str) -> Outcome? {
+  keys.char_list().map(key => hints.press(key)).last()
+}
+
+test "a newcomer doesn't get the label of the control that it replaces" {
+  var hints = Hints(column(["Open", "Download"]), screen)
+  expect summary(hints) == "Download=d Open=o"
+  hints.update(column(["Open", "Delete"]), screen)
+  expect summary(hints) == "Delete=l Open=o"
+  expect after_typing(hints, "d") == :unavailable("Download")
+
+  hints.update(column(["Open", "Delete", "Download"]), screen)
+  expect summary(hints) == "Delete=l Download=d Open=o"
+  expect after_typing(hints, "d") == :chosen("Download")
+}
+
+test "a new round holds nothing" {
+  var first = Hints(column(["Open", "Download"]), screen)
+  if each(false, true) { first.update(column(["Open"]), screen) }
+  second = Hints(column(["Open", "Delete"]), screen, earlier: first.history)
+  expect summary(second) == "Delete=d Open=o"
+}
+
+test "with no key to spare, a short held label becomes the start of a longer one" {
+  var hints = Hints(column(["Ant", "Bee"]), screen, Keyboard.easiest_first("ab"))
+  expect summary(hints) == "Ant=a Bee=b"
+  hints.update(column(["Ant", "Cat"]), screen)
+  expect summary(hints) == "Ant=a Cat=ba"
+  expect after_typing(hints, "b") == :narrowed(hints.badges().filter(badge => badge.id == "Cat"))
+
+  // It's no longer its old control's.
+  hints.update(column(["Ant", "Cat", "Bee"]), screen)
+  expect summary(hints) == "Ant=a Bee=bb Cat=ba"
+}
+
+fn full_house() -> Hints {
+  earlier: Map<Text, Text> = Map.of_pairs([("W", "aa"), ("X", "ab"), ("Y", "ba"), ("Z", "bb")])
+  Hints(column(["W", "X", "Y", "Z"]), screen, Keyboard.easiest_first("ab"), earlier)
+}
+
+test "a held label narrows until its last key" {
+  var hints = full_house()
+  hints.update(column(["Y", "Z"]), screen)
+  expect hints.press('a') == :narrowed([])
+  expect hints.press('b') == :unavailable("X")
+}
+
+test "when there's no other room, the label that went longest ago is given out again" {
+  var hints = full_house()
+  hints.update(column(["W", "Y", "Z"]), screen)
+  hints.update(column(["Y", "Z"]), screen)
+  hints.update(column(["Y", "Z", "V"]), screen)
+  expect summary(hints) == "V=ab Y=ba Z=bb"
+  expect after_typing(hints, "aa") == :unavailable("W")
+}
+
+test "scrolling a list passes on none of the labels that left" {
+  rows = column(List.filled_by(40, at => "Mail {at}"))
+  var hints = Hints(rows, Screen.of_cells(80, 15))
+  before = hints.badges()
+  hints.update(rows, Screen { ..screen, viewport: Rect { x: 0, y: 15, width: 80, height: 15 } })
+  expect before.size == 15 and hints.badges().size == 15
+  for badge in before {
+    expect after_typing(hints, badge.label) == :unavailable(badge.id)
+  }
+}
