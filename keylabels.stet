@@ -6,7 +6,7 @@ import ./src/assignment { assign, has_no_strays, has_usable_keys, respects_impor
 import ./src/controls as control_list { has_distinct_ids }
 import ./src/geometry
 import ./src/keyboard as keys
-import ./src/labeling { includes, is_best_labeling, is_impossible }
+import ./src/labeling { holds_if_possible, includes, is_best_labeling, is_impossible }
 import ./src/placement { are_unmistakable, is_in_sight, shows_labels, takes_turns }
 import ./src/roster { Roster }
 
@@ -106,6 +106,12 @@ pub fn Hints.update(edit self, controls: [Control], screen: Screen) fails Proble
   claim if succeeds { is_laid_out(@all_badges, controls, @roster, screen) }
   claim if succeeds and not old @has_begun { @is_freshly_labeled(controls, screen, old @history) }
   claim if succeeds and not old @has_begun { remembers(@history, old @history, @roster) }
+
+  // The label of a control that has gone never chooses another, while there's room to avoid it.
+  claim if succeeds and not old @has_begun {
+    visible = on_screen(controls, screen)
+    holds_if_possible(old @roster.labels, @roster.labels, visible, @keyboard, old @history)
+  }
 
   if @has_begun {
     control_list.check_ids(controls)

@@ -90,3 +90,64 @@ pub spec fn keeps_if_possible(
 pub spec fn keeps(labels: Map<Text, Text>, earlier: Map<Text, Text>, id: Text) -> Bool {
   earlier.has(id) and labels.get(id) == earlier.get(id)
 }
+
+// `before` has the labels from before an update, and those that aren't for one of the controls are
+// *held*. This is whether they all stay with their own controls, or failing that choose no other,
+// if some labeling could manage it that's no longer than is needed and keeps the same earlier
+// labels.
+pub spec fn holds_if_possible(
+  before: Map<Text, Text>,
+  labels: Map<Text, Text>,
+  controls: [Control],
+  keyboard: Keyboard,
+  earlier: Map<Text, Text>,
+) -> Bool {
+  every limit: Length {
+    every other: Map<Text, Text> {
+      if is_labeling(other, controls, keyboard, limit)
+          and (limit == 2 or not can_label(controls, keyboard, limit - 1))
+          and keeps_as_many(other, labels, controls, earlier) {
+        (holds_all(before, labels, controls) or not holds_all(before, other, controls))
+          and (reuses_none(before, labels, controls) or not reuses_none(before, other, controls))
+      }
+    }
+  }
+}
+
+// Whether `other` keeps each earlier label that `labels` does.
+pub spec fn keeps_as_many(
+  other: Map<Text, Text>,
+  labels: Map<Text, Text>,
+  controls: [Control],
+  earlier: Map<Text, Text>,
+) -> Bool {
+  every control in controls {
+    keeps(other, earlier, control.id) or not keeps(labels, earlier, control.id)
+  }
+}
+
+pub spec fn is_among(id: Text, controls: [Control]) -> Bool {
+  any control in controls { control.id == id }
+}
+
+// Whether each held label is still its own control's.
+pub spec fn holds_all(
+  before: Map<Text, Text>,
+  labels: Map<Text, Text>,
+  controls: [Control],
+) -> Bool {
+  every id, held in before { is_among(id, controls) or labels.get(id) == held }
+}
+
+// Whether typing a held label would choose none of the controls, with its last key or sooner.
+pub spec fn reuses_none(
+  before: Map<Text, Text>,
+  labels: Map<Text, Text>,
+  controls: [Control],
+) -> Bool {
+  every control in controls {
+    if labels.get(control.id) is some(label) {
+      every id, held in before { is_among(id, controls) or not held.starts_with(label) }
+    }
+  }
+}

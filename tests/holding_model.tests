@@ -1,0 +1,168 @@
+// Judges each update of a random, crowded round, by listing every possible label.
+
+import keylabels { Control, Hints, Keyboard, Rect, Screen }
+import random
+
+const screen = Screen.of_cells(80, 24)
+const alphabet: List<Char> = ['a', 'b', 'é']
+
+// The label of a control that has gone, and the number of the update that took it away.
+data Held { id: Text, label: Text, since: Int }
+
+// What an update had to work with, and the new labels that it gave.
+data Update {
+  keys: List<Char>,
+  // The longest that labels need to be.
+  limit: Size,
+  // The reserved labels, and the earlier ones that were kept.
+  fixed: List<Text>,
+  held: List<Held>,
+  fresh: List<Text>,
+}
+
+fn clash(a: Str, b: Str) -> Bool { a.starts_with(b) or b.starts_with(a) }
+
+fn free_labels(keys: [Char], taken: [Text], length: Size) -> List<Text> {
+  var all: List<Text> = [""]
+  for _ in 0..length { all = all.flat_map(start => keys.map(key => "{start}{key}")) }
+  all.filter(label => not taken.any(other => clash(label, other)))
+}
+
+// The room that's left for new labels while these are held.
+fn Update.room(self, held: [Held]) -> Int {
+  free_labels(@keys, @fixed + held.map(each => each.label), @limit).size
+}
+
+fn Update.is_short(self, label: Str) -> Bool { label.char_count() < @limit }
+
+fn Update.still_held(self) -> List<Held> {
+  @held.filter(each => not @fresh.any(label => clash(label, each.label)))
+}
+
+// Short held labels become stems only as room demands, beginning with the oldest.
+fn Update.check_stems(self) {
+  stems = @held
+    .filter(each => @fresh.any(label => label.starts_with(each.label)))
+    .filter(each => not @fresh.has(each.label))
+  for stem in stems {
+    rest = @held.filter(each => each.since >= stem.since or not @is_short(each.label))
+    expect @room(rest) < @fresh.size
+    if @limit == 2 { expect @room(@still_held() + [stem]) < @fresh.size }
+  }
+}
+
+// A held label chooses another control only as room demands, beginning with the oldest.
+fn Update.check_reuse(self) {
+  shortage = @fresh.size - @room(@held.filter(each => not @is_short(each.label)))
+  reused = @fresh.filter(label => @held.any(each => each.label.starts_with(label)))
+  expect reused.size == max(shortage, 0)
+  if reused.is_empty() { return }
+
+  for each in @held.filter(each => reused.any(label => each.label.starts_with(label))) {
+    expect not @is_short(each.label)
+    expect @room(@held.filter(it => it.since >= each.since and not @is_short(it.label)))
+      < @fresh.size
+  }
+}
+
+// No more newcomers could have had a short label, without giving up more of the held ones.
+fn Update.check_shorts(self) {
+  shorts = @fresh.filter(label => @is_short(label))
+  taken = @fixed + @still_held().map(each => each.label) + shorts
+  has_spare_short = free_labels(@keys, taken, @limit - 1)
+    .any(label => not @held.any(each => each.label.starts_with(label)))
+  if has_spare_short and shorts.size < @fresh.size {
+    expect free_labels(@keys, taken, @limit).size - @keys.size < @fresh.size - shorts.size - 1
+  }
+}
+
+fn random_keyboard(edit rng: random.Rng) -> Keyboard {
+  var keyboard = Keyboard { comfort: Map() }
+  for key in alphabet[..[1, 2, 2, 3, 3, 3][rng.below(6)]] { keyboard.comfort[key] = rng.below(3) }
+  if rng.below(3) == 0 {
+    keyboard.reserved_labels["0"] = rng.choice(["?", "a", "ab", "aab"]) else panic("there are some")
+  }
+
+  keyboard
+}
+
+// Up to 14 controls, some of which are out of sight.
+fn random_controls(edit rng: random.Rng) -> List<Control> {
+  var controls = List<Control>()
+  chance = rng.below(10)
+  for index in 0..14 {
+    if rng.below(10) > chance { continue }
+    rect = Rect { x: 0, y: if rng.below(5) == 0 { 30 } else { index }, width: 9, height: 1 }
+    name = "{alphabet[rng.below(3)]}{alphabet[rng.below(3)]}"
+    controls.push(Control { id: "{index}", name, rect, importance: rng.below(3) })
+  }
+
+  controls
+}
+
+fn shown_labels(hints: Hints) -> Map<Text, Text> {
+  Map.of(hints.badges(), badge => (badge.id, badge.label))
+}
+
+fn check_is_held(take hints: Hints, held: Held) {
+  outcomes = held.label.char_list().map(key => hints.press(key))
+  expect outcomes.last() == :unavailable(held.id)
+  expect outcomes[..outcomes.size - 1].all(outcome => outcome is :narrowed(_))
+}
+
+test "the labels of gone controls are held as far as there's room, at no cost to others" (
+  seed: u64,
+) {
+  var rng = random.new(seed)
+  keyboard = random_keyboard(edit rng)
+  (keys, reserved) = (keyboard.comfort.keys(), keyboard.reserved_labels)
+
+  // Half of the rounds begin with an earlier one's history.
+  last_round = Hints(random_controls(edit rng), screen, keyboard) catch _ { Hints([], screen) }
+  var hints =
+    Hints([], screen, keyboard, if rng.below(2) == 0 { last_round.history } else { Map() })
+  var held = List<Held>()
+  for number in 0..12 {
+    controls = random_controls(edit rng)
+    before = copy hints
+
+    // A new round holds nothing, so it shows what holding mustn't make worse.
+    unheld = Hints(controls, screen, keyboard, before.history) catch _ {
+      expect hints.update(controls, screen) fails :too_few_keys
+      continue
+    }
+
+    hints.update(controls, screen)
+    labels = shown_labels(hints)
+    expect labels.keys().sorted() == shown_labels(unheld).keys().sorted()
+    kept = shown_labels(unheld)
+      .filter((id, label) => { reserved.has(id) or before.history.get(id) == label })
+
+    expect kept.all((id, label) => labels[id] == label)
+    expect held.all(each => before.history.get(each.id) == each.label)
+    for id, label in shown_labels(before) {
+      if not reserved.has(id) { held.push(Held { id, label, since: number }) }
+    }
+
+    held.retain(each => not labels.has(each.id))
+    count = labels.count((id, _) => not reserved.has(id))
+    var limit = 2
+    while free_labels(keys, reserved.values(), limit).size < count { limit += 1 }
+
+    newcomers = controls.filter(control => labels.has(control.id) and not kept.has(control.id))
+    for a in newcomers {
+      expect labels[a.id].char_count() <= limit
+      expect newcomers.all(b => {
+        a.importance <= b.importance or labels[a.id].char_count() <= labels[b.id].char_count()
+      })
+    }
+
+    fresh = newcomers.map(control => labels[control.id])
+    update = Update { keys, limit, fixed: reserved.values() + kept.values(), held, fresh }
+    update.check_reuse()
+    update.check_stems()
+    update.check_shorts()
+    held = update.still_held()
+    for each in held { check_is_held(hints, each) }
+  }
+}
