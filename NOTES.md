@@ -11,10 +11,13 @@
   control. Earlier labels are then given up to make room, those of the least important controls
   first. Past that, earlier labels win, which can be costly: with nine keys, going from 9 controls
   to 82 keeps 8 labels and gives the other 74 three keys. Dropping those 8 would leave just 2 with three.
-- **Should the label of a control that has gone be held back?** It isn't, even if other keys are
-  free. If an update before the first key replaces Download with Delete, `d` passes straight to
-  Delete, and a key that was on its way chooses it. Likewise a dialog can take a toolbar's labels for
-  good. Holding them back would give newcomers less memorable labels.
+- **Who gives way, a control that returns or one that stayed?** When an update brings a control back
+  along with so many newcomers that some short label has to go, the ticket promises both their labels.
+  The less important one gives way, as it would if nothing were held. A control that returns also
+  loses a label that's longer than labels now need to be.
+- **Is a held label still kept back once it has become the start of longer ones?** Only by those
+  longer labels, since it's no longer its old control's. If they're all dropped, as when labels have
+  passed two keys and then shrink, it's free like any other.
 - **Which is worse, overlapping badges or a badge on a neighbor?** A badge on a neighbor, since it
   gets the wrong control chosen. So where controls are smaller than their badges and tightly packed,
   badges overlap, and one can hide a key of another. Drawing a line from a badge to its control would
@@ -30,11 +33,18 @@
 6. Typing a badge's label chooses that control, and never another one or one that has gone.
 7. A control keeps the label that it had, unless that's no longer possible.
 8. A badge never leaves its control for a neighbor, where I'd take it for that one's.
+9. Within a round, the label of a control that has gone never chooses another, while there's room to
+   avoid it.
 
 ## Other rules
 - Where importance is equal, the control that's listed first is served first.
 - A reserved label is held back even while its control is absent. Typing it gives `:unavailable`, as
   does typing the label of a control that went away during the round.
+- A held label's control gets it back even if it returns after typing has begun.
+- Held labels become the start of longer ones in the order that they went, and only as far as room
+  demands. Of those that went in one update, the shorter give way first.
+- Where held labels are longer than labels now need to be, one new label can displace several. They
+  count as having gone when the last of them did.
 - The key of a one-key reserved label may still be the second key of another label.
 - Any key counts as beginning to type, even one that's ignored or taken back.
 - A control is chosen only by its whole label, even if its badge is the last one left, so that the

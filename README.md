@@ -43,7 +43,7 @@ A `Hints` is one round, from showing the badges to choosing a control. Drop it t
 | `badges()` | Returns the remaining badges, in the order to draw them. Each has an `id`, a `label` and a `rect`. |
 | `press(key)` | Takes a key. One that continues no label is ignored. Case matters, so lower it first if Caps Lock shouldn't. |
 | `backspace()` | Takes back a key. |
-| `update(controls, screen)` | Follows controls that move, come or go. After the first key, it gives no new labels. |
+| `update(controls, screen)` | Follows controls that move, come or go, and holds the labels of those that go. After the first key, it gives no new labels. |
 | `typed` | The keys accepted so far, which you might dim in each badge. |
 | `history` | Pass it as `earlier` to the next round, and controls keep their labels. |
 
@@ -79,6 +79,22 @@ keyboard = Keyboard {
    where it would be taken for that one's. It takes the spot that covers least of the badges of more
    important controls, and then least of other controls. In a crowd, some may still overlap.
 
+## When a control goes
+If an update takes a labeled control away or out of sight, its label is *held* for the rest of the
+round, so that a key that's already on its way can't choose something else. Typing it narrows until
+its last key, which gives `:unavailable`, and the control has it again if it returns. No new label
+equals, begins or goes on from a held one, even if a newcomer then gets two keys and not one.
+
+Holding never costs a visible control its label, makes a call fail, or takes labels past the length
+that's needed anyway. So where there's too little room:
+1. Short held labels become the start of longer ones. Typing one then only narrows, and it's no
+   longer its old control's.
+2. If room is still short, held labels are given out again, no more than are needed, beginning with
+   those that went longest ago.
+
+A new round holds nothing, so start one when a dialog opens, and its buttons get their initials.
+
+## Speed
 A round takes about 6 ms for 500 controls. Placing badges is quadratic: 20,000 controls took 2 s when
 spread out, and 20 s in a single pile.
 
@@ -88,7 +104,7 @@ the terms in src/labeling.stet). None rests on a check at run time.
 
 **Labels**
 - Until typing begins, every visible control has a label and a badge, and any other has only a
-  reserved label.
+  reserved or a held label.
 - No label equals or begins another.
 - No label has a reserved key. A control with a reserved label gets it, and no other control does.
   Every other label has only keys that `comfort` lists.
@@ -100,6 +116,9 @@ the terms in src/labeling.stet). None rests on a check at run time.
   `history` with the same controls, screen and keyboard, the labels are the same.
 - `history` has each of this round's labels, and an absent control's earlier one just while that's
   still free.
+- An update leaves every held label with its control, if any labeling could that's within that length
+  and keeps the same earlier labels. Failing that, no held label chooses another control, if any such
+  labeling could avoid it.
 
 **Typing**
 - Once a key has been pressed, no label changes and nor does `history`, whatever follows.
@@ -127,7 +146,8 @@ the terms in src/labeling.stet). None rests on a check at run time.
 
 ## What's only tested
 - Against a brute-force model: that as many controls as possible get the shorter label, and that a
-  badge takes the spot that covers least of other badges, and then of other controls.
+  badge takes the spot that covers least of other badges, and then of other controls. Also, when some
+  held labels have to give way, that it's the oldest, and no more than are needed.
 - By examples: how names are split into words, which letters and keys are picked, that the first of
   two equally important controls is served first, a badge's size, where its 16 spots are, and which
   `Problem` a failure names.

@@ -6,7 +6,9 @@ import ./src/assignment { assign, has_no_strays, has_usable_keys, respects_impor
 import ./src/controls as control_list { has_distinct_ids }
 import ./src/geometry
 import ./src/keyboard as keys
-import ./src/labeling { holds_if_possible, includes, is_best_labeling, is_impossible }
+import ./src/labeling {
+  holds_if_possible, includes, is_among, is_best_labeling, is_impossible, only_held_matter,
+}
 import ./src/placement { are_unmistakable, is_in_sight, shows_labels, takes_turns }
 import ./src/roster { Roster }
 
@@ -34,6 +36,8 @@ pub type Outcome =
 pub type Hints {
   pub readonly keyboard: Keyboard,
   roster: Roster,
+  // The labels in `roster` of controls that went before typing began, with the oldest first.
+  held: Map<Text, Text>,
   // Every visible control's badge, in the order to draw them.
   all_badges: List<Badge>,
   // The keys that have been accepted. Each remaining badge's label begins with them.
@@ -47,7 +51,7 @@ pub type Hints {
   claim identical(@roster.reserved_keys, @keyboard.reserved_keys)
   claim includes(@roster.labels, @keyboard.reserved_labels)
   claim has_usable_keys(@roster.labels, @keyboard)
-  claim includes(@history, @roster.labels)
+  claim includes(@history, @roster.labels) and includes(@roster.labels, @held)
   claim every badge in @all_badges { @roster.labels.get(badge.id) == badge.label }
   claim @has_begun or @typed == ""
   claim every method { identical(@keyboard, old @keyboard) }
@@ -75,6 +79,10 @@ pub fn Hints.new(
   }
 
   claim if succeeds { result.is_freshly_labeled(controls, screen, earlier) }
+  claim if succeeds {
+    has_no_strays(result.roster.labels, on_screen(controls, screen), keyboard, held: Map())
+  }
+
   claim if succeeds { remembers(result.history, earlier, result.roster) }
   claim if succeeds {
     is_laid_out(result.all_badges, controls, result.roster, screen)
@@ -85,15 +93,12 @@ pub fn Hints.new(
     not has_distinct_ids(controls) or is_impossible(on_screen(controls, screen), keyboard)
   }
 
-  control_list.check_ids(controls)
-  roster = assign(placement.visible(controls, screen), keyboard, earlier)
-  all_badges = lay_out(controls, roster, screen)
-  history = remember(earlier, roster)
-  Hints { keyboard: copy keyboard, roster, all_badges, history }
+  label_controls(controls, screen, keyboard, earlier, held: Map())
 }
 
-// Follows the controls as they move, appear and disappear. Once typing has begun, only the badges
-// move: a control that has no label has to wait for the next round. A failure changes nothing.
+// Follows the controls as they move, appear and disappear. The label of one that goes is held for
+// it, as far as there's room. Once typing has begun, only the badges move: a control that has no
+// label has to wait for the next round. A failure changes nothing.
 pub fn Hints.update(edit self, controls: [Control], screen: Screen) fails Problem {
   claim never panics
   claim terminates
@@ -111,13 +116,23 @@ pub fn Hints.update(edit self, controls: [Control], screen: Screen) fails Proble
   claim if succeeds and not old @has_begun {
     visible = on_screen(controls, screen)
     holds_if_possible(old @roster.labels, @roster.labels, visible, @keyboard, old @history)
+      and has_no_strays(@roster.labels, visible, @keyboard, old @roster.labels)
   }
 
   if @has_begun {
     control_list.check_ids(controls)
     @all_badges = lay_out(controls, @roster, screen)
   } else {
-    self = Hints(controls, screen, @keyboard, @history)
+    held = @labels_to_hold(placement.visible(controls, screen))
+    self = label_controls(controls, screen, @keyboard, @history, held)
+    proof only_held_matter(
+      old @roster.labels,
+      held,
+      @roster.labels,
+      on_screen(controls, screen),
+      @keyboard,
+      old @history,
+    )
   }
 }
 
@@ -191,6 +206,65 @@ pub fn Hints.backspace(edit self) {
   _ = @typed.pop()
 }
 
+// Labels the controls before typing has begun. `held` has the oldest label first.
+fn label_controls(
+  controls: [Control],
+  screen: Screen,
+  keyboard: Keyboard,
+  earlier: Map<Text, Text>,
+  held: Map<Text, Text>,
+) -> Hints fails Problem {
+  spec visible = on_screen(controls, screen)
+  proved require has_usable_keys(held, keyboard), every id, _ in held { not is_among(id, visible) }
+  claim if succeeds {
+    identical(result.keyboard, keyboard) and result.typed == "" and not result.has_begun
+  }
+
+  claim if succeeds { result.is_freshly_labeled(controls, screen, earlier) }
+  claim if succeeds { has_no_strays(result.roster.labels, visible, keyboard, held) }
+  claim if succeeds {
+    holds_if_possible(held, result.roster.labels, visible, keyboard, earlier)
+  }
+
+  claim if succeeds { remembers(result.history, earlier, result.roster) }
+  claim if succeeds {
+    is_laid_out(result.all_badges, controls, result.roster, screen)
+  }
+
+  claim if fails {
+    not has_distinct_ids(controls) or is_impossible(visible, keyboard)
+  }
+
+  control_list.check_ids(controls)
+  roster = assign(placement.visible(controls, screen), keyboard, earlier, held)
+  still_held = held.filter((id, label) => roster.labels.get(id) == label)
+  all_badges = lay_out(controls, roster, screen)
+  history = remember(earlier, roster)
+  Hints { keyboard: copy keyboard, roster, held: still_held, all_badges, history }
+}
+
+// The labels of the controls that aren't among these, with the oldest first. Of those that go
+// together, the shorter come first, since they make more room by giving way.
+fn Hints.labels_to_hold(self, visible: [Control]) -> Map<Text, Text> {
+  claim every id: Text {
+    result.get(id) == if is_among(id, visible) { none } else { @roster.labels.get(id) }
+  }
+
+  var labels = copy @held
+  entries = @roster.labels.entry_list().sorted_by(entry => entry.value.char_count())
+  for at, entry in entries {
+    invariant includes(@roster.labels, labels)
+    invariant every done in entries[..at] { labels.has(done.key) }
+
+    labels[entry.key] = entry.value
+  }
+
+  prove includes(labels, @roster.labels)
+  ids = Set.of(visible.map(control => control.id))
+  prove every id: Text { ids.has(id) == is_among(id, visible) }
+  labels.filter((id, _) => not ids.has(id))
+}
+
 fn lay_out(controls: [Control], roster: Roster, screen: Screen) -> List<Badge> {
   proved require has_distinct_ids(controls)
   claim is_laid_out(result, controls, roster, screen)
@@ -238,7 +312,6 @@ spec fn Hints.is_freshly_labeled(
 ) -> Bool {
   visible = on_screen(controls, screen)
   (every control in visible { @roster.labels.has(control.id) })
-    and has_no_strays(@roster.labels, visible, @keyboard)
     and respects_importance(@roster.labels, visible, @keyboard, earlier)
     and is_best_labeling(@roster.labels, visible, @keyboard, earlier)
 }

@@ -2,26 +2,35 @@
 
 import ./controls { Control, Problem, check_ids, has_distinct_ids, is_ranked, ranked }
 import ./dealer { Cue, Dealer }
+import ./holds { is_permitted, permitted_room }
 import ./keyboard { Keyboard }
 import ./labeling {
-  follows_rules, includes, is_best_labeling, is_impossible, is_labeling, keeps, keeps_if_possible,
-  lacks_room, needs_room, unlabeled_count, weight,
+  can_label, follows_rules, holds_all, holds_if_possible, includes, is_among, is_best_labeling,
+  is_impossible, is_labeling, keeps, keeps_as_many, keeps_if_possible, lacks_room,
+  needs_permitted_room, needs_room, reuses_none, unlabeled_count, weight,
 }
 import ./mnemonics { Name }
 import ./room { adds, room, room_after }
 import ./roster { Roster }
 import ./supply { Length, free_by_keys, free_labels, long_length }
+import ./words { is_real, word_of, words_of }
 
 part proofs/assignment
 
-// Gives every control a label. The result also has the reserved labels of absent controls.
-// `earlier` has the labels that controls had before, by id.
-pub fn assign(controls: [Control], keyboard: Keyboard, earlier: Map<Text, Text>) -> Roster
-    fails Problem {
+// Gives every control a label. `earlier` has the labels that controls had before, by id, and `held`
+// has those of absent controls that new labels should avoid, with the oldest first. The result also
+// has the reserved labels of absent controls, and the held ones that there was room for.
+pub fn assign(
+  controls: [Control],
+  keyboard: Keyboard,
+  earlier: Map<Text, Text>,
+  held: Map<Text, Text> = Map(),
+) -> Roster fails Problem {
+  proved require has_usable_keys(held, keyboard), every id, _ in held { not is_among(id, controls) }
   claim if succeeds { identical(result.reserved_keys, keyboard.reserved_keys) }
   claim if succeeds { includes(result.labels, keyboard.reserved_labels) }
   claim if succeeds { has_usable_keys(result.labels, keyboard) }
-  claim if succeeds { has_no_strays(result.labels, controls, keyboard) }
+  claim if succeeds { has_no_strays(result.labels, controls, keyboard, held) }
   claim if succeeds {
     every control in controls { result.labels.has(control.id) }
   }
@@ -31,6 +40,10 @@ pub fn assign(controls: [Control], keyboard: Keyboard, earlier: Map<Text, Text>)
   }
 
   claim if succeeds { is_best_labeling(result.labels, controls, keyboard, earlier) }
+  claim if succeeds {
+    holds_if_possible(held, result.labels, controls, keyboard, earlier)
+  }
+
   claim if fails {
     not has_distinct_ids(controls) or is_impossible(controls, keyboard)
   }
@@ -45,24 +58,29 @@ pub fn assign(controls: [Control], keyboard: Keyboard, earlier: Map<Text, Text>)
   spec settled = roster.labels
   prove every control in controls { settled.has(control.id) or waiting.has(control) }
 
-  give_new_labels(edit roster, waiting, keyboard, long)
+  give_new_labels(edit roster, waiting, held.values(), keyboard, long)
+  spec dealt = roster.labels
+  hold(edit roster, held)
+  prove every control in controls { roster.labels.get(control.id) == dealt.get(control.id) }
   prove every control in controls {
     if is_new(control.id, roster.labels, keyboard, earlier) { waiting.has(control) }
   }
 
   prove is_labeling(roster.labels, controls, keyboard, long)
   proof all_keep(settled, roster.labels, unreserved, controls, keyboard, earlier, long)
+  proof holds_what_it_can(roster, settled, waiting, controls, keyboard, earlier, held, long)
   roster
 }
 
-// Only a reserved label is held for a control that isn't among these.
+// A control that isn't among these has only a reserved label, or the one that's `held` for it.
 pub spec fn has_no_strays(
   labels: Map<Text, Text>,
   controls: [Control],
   keyboard: Keyboard,
+  held: Map<Text, Text>,
 ) -> Bool {
-  every id, _ in labels {
-    keyboard.reserved_labels.has(id) or any control in controls { control.id == id }
+  every id, label in labels {
+    keyboard.reserved_labels.has(id) or is_among(id, controls) or held.get(id) == label
   }
 }
 
@@ -182,7 +200,13 @@ fn keep_earlier_labels(
 }
 
 // `waiting` has the most important control first.
-fn give_new_labels(edit roster: Roster, waiting: [Control], keyboard: Keyboard, long: Length) {
+fn give_new_labels(
+  edit roster: Roster,
+  waiting: [Control],
+  held: [Text],
+  keyboard: Keyboard,
+  long: Length,
+) {
   proved require identical(roster.reserved_keys, keyboard.reserved_keys)
   proved require room(roster.labels, keyboard.usable_keys(), long) >= waiting.size
   proved require is_ranked(waiting), has_distinct_ids(waiting)
@@ -205,12 +229,17 @@ fn give_new_labels(edit roster: Roster, waiting: [Control], keyboard: Keyboard, 
     }
   }
 
-  var dealer = Dealer(roster, keyboard, long, waiting.size)
+  claim concedes_least(old roster.labels, roster.labels, waiting, words_of(held), keyboard, long)
+
+  var dealer = Dealer(roster, keyboard, held, long, waiting.size)
   shorts = dealer.shorts
+  spec holds = dealer.holds
   names = waiting.map(control => Name(control.name, keyboard))
   for pass, cue in Cue.all {
     invariant has_lengths(roster.labels, waiting, shorts, long)
     invariant can_serve(dealer, roster, waiting, shorts)
+    invariant identical(dealer.holds, holds)
+      and are_permitted(roster.labels, waiting, holds.words, holds.concessions)
     invariant if pass == Cue.all.size {
       every control in waiting { roster.labels.has(control.id) }
     }
@@ -218,6 +247,8 @@ fn give_new_labels(edit roster: Roster, waiting: [Control], keyboard: Keyboard, 
     for rank, control in waiting {
       invariant has_lengths(roster.labels, waiting, shorts, long)
       invariant can_serve(dealer, roster, waiting, shorts)
+      invariant identical(dealer.holds, holds)
+        and are_permitted(roster.labels, waiting, holds.words, holds.concessions)
       invariant if cue == :easiest {
         every done in waiting[..rank] { roster.labels.has(done.id) }
       }
@@ -229,6 +260,16 @@ fn give_new_labels(edit roster: Roster, waiting: [Control], keyboard: Keyboard, 
       proof one_served(before, roster.labels, waiting, shorts, rank)
     }
   }
+}
+
+// Leaves each held label with its control. The roster refuses those that gave way to a new label.
+fn hold(edit roster: Roster, held: Map<Text, Text>) {
+  claim identical(roster.reserved_keys, old roster.reserved_keys)
+  claim includes(roster.labels, old roster.labels)
+  claim every id, label in roster.labels { (old roster.labels).has(id) or held.get(id) == label }
+  claim every id, label in held { roster.labels.has(id) or not roster.is_free(label) }
+
+  for id, label in held { _ = roster.give(id, label) }
 }
 
 // Whether the dealer has a short label for each of the first `shorts` controls that needs one, and

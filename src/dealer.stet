@@ -1,12 +1,16 @@
 // Gives out new labels. Any label that it gives leaves enough for the controls that are still
 // waiting.
 
+import ./holds {
+  Holds, count_permitted, is_permitted, permitted_from_start, permitted_room, permitted_room_after,
+  stems_after,
+}
 import ./keyboard { Keyboard }
 import ./mnemonics { Name }
-import ./room { adds, is_open, open_after, room, room_after, room_by_stems, stems_after }
+import ./room { adds, is_open, open_after, open_from_start, room }
 import ./roster { Roster }
 import ./supply { Length, free_by_keys, free_labels, short_count }
-import ./words { all_words, is_real, word_of, words_of }
+import ./words { all_words, count_by_stems, is_real, word_of, words_of }
 
 part proofs/dealer
 
@@ -19,6 +23,8 @@ pub type Dealer {
   pub readonly long: Length,
   // This many controls get a short label.
   pub readonly shorts: Size,
+  // Which labels may be dealt, given those that are held.
+  pub readonly holds: Holds,
   // How many more free short labels may become stems. The rest are needed as they are.
   spare_stems: Size,
   // The labels that haven't been tried.
@@ -37,32 +43,49 @@ pub spec fn Dealer.is_stocked(self, roster: Roster) -> Bool {
 
 // How many more short labels can be dealt.
 pub spec fn Dealer.shorts_left(self, labels: Map<Text, Text>) -> Int {
-  room(labels, @keyboard.usable_keys(), @long - 1) - @spare_stems
+  @room(labels, @long - 1) - @spare_stems
 }
 
 // How many more long labels can be dealt, as well as all of those short ones.
 pub spec fn Dealer.longs_left(self, labels: Map<Text, Text>) -> Int {
-  keys = @keyboard.usable_keys()
-  room(labels, keys, @long) - keys.size * @shorts_left(labels)
+  @room(labels, @long) - @keyboard.usable_keys().size * @shorts_left(labels)
 }
 
-pub fn Dealer.new(roster: Roster, keyboard: Keyboard, long: Length, count: Size) -> Dealer {
+pub fn Dealer.new(
+  roster: Roster,
+  keyboard: Keyboard,
+  held: [Text],
+  long: Length,
+  count: Size,
+) -> Dealer {
   proved require identical(roster.reserved_keys, keyboard.reserved_keys)
   proved require room(roster.labels, keyboard.usable_keys(), long) >= count
   claim identical(result.keyboard, keyboard) and result.long == long and result.shorts <= count
   claim result.is_stocked(roster)
   claim result.shorts_left(roster.labels) == result.shorts
   claim result.longs_left(roster.labels) >= count - result.shorts
+  claim result.holds.words == words_of(held)
+  claim every concessions: Size {
+    if permitted_room(roster.labels, words_of(held), concessions, keyboard.usable_keys(), long)
+        >= count {
+      result.holds.concessions <= concessions
+    }
+  }
 
   keys = keyboard.usable_keys()
-  short_labels = free_labels(roster, keys, long - 1)
-  long_labels = free_labels(roster, keys, long)
+  free_shorts = free_labels(roster, keys, long - 1)
+  free_longs = free_labels(roster, keys, long)
+  holds = Holds(held, free_longs, count)
+  short_labels = holds.permitted(free_shorts)
+  long_labels = holds.permitted(free_longs)
+  proof count_permitted(free_shorts, roster.labels, holds.words, keys, long - 1)
+  proof count_permitted(free_longs, roster.labels, holds.words, keys, long)
   shorts = short_count(count, short_labels.size, long_labels.size, keys.size)
   spare_stems = short_labels.size - shorts
   piles = file(keyboard.by_comfort(short_labels) + keyboard.by_comfort(long_labels))
-  proof files_open_words(piles, short_labels, roster.labels, keys, long - 1)
-  proof files_open_words(piles, long_labels, roster.labels, keys, long)
-  Dealer { keyboard, long, shorts, spare_stems, piles }
+  proof files_open_words(piles, free_shorts, holds, roster.labels, keys, long - 1)
+  proof files_open_words(piles, free_longs, holds, roster.labels, keys, long)
+  Dealer { keyboard, long, shorts, holds, spare_stems, piles }
 }
 
 fn file(labels: [Text]) -> Piles {
@@ -86,10 +109,12 @@ pub fn Dealer.deal(edit self, edit roster: Roster, id: Str, name: Name, cue: Cue
   spec longs_left = (old self).longs_left(old roster.labels)
   proved require @is_stocked(roster), not roster.labels.has(id), @long - 1 <= length <= @long
   claim identical(@keyboard, old @keyboard) and @long == old @long and @is_stocked(roster)
+  claim identical(@holds, old @holds)
   claim if roster.labels.get(id) is some(label) {
     adds(old roster.labels, roster.labels, id, label)
       and label.char_count() == length
       and @keyboard.spells(label)
+      and is_permitted(word_of(label), @holds.words, @holds.concessions)
   } else {
     identical(roster, old roster)
   }
@@ -169,16 +194,20 @@ fn Dealer.allows(self, roster: Roster, label: Str, length: Size) -> Bool {
 
   label.char_count() == length
     and @keyboard.can_type(label)
-    and roster.is_free(label)
+    and @is_available(roster, label)
     and (@spare_stems > 0 or not @opens_stem(roster, label))
 }
 
-// Whether this is the first long label with its stem.
+// Whether this long label's stem could still be dealt as a short one.
 fn Dealer.opens_stem(self, roster: Roster, label: Str) -> Bool {
   proved require @keyboard.spells(label), identical(roster.reserved_keys, @keyboard.reserved_keys)
-  claim result == has_open_stem(roster.labels, word_of(label), @long) by {
+  claim result == @has_open_stem(roster.labels, word_of(label)) by {
     if label.char_count() == @long { stem_is_free(roster, label, label.first_chars(@long - 1)) }
   }
 
-  label.char_count() == @long and roster.is_free(label.first_chars(@long - 1))
+  label.char_count() == @long and @is_available(roster, label.first_chars(@long - 1))
+}
+
+fn Dealer.is_available(self, roster: Roster, label: Str) -> Bool {
+  roster.is_free(label) and @holds.permits(label)
 }

@@ -2,8 +2,9 @@
 // claims that promise something "where possible" compare their result with all of these.
 
 import ./controls { Control, has_distinct_ids }
+import ./holds { is_permitted, permitted_from_start, permitted_room }
 import ./keyboard { Keyboard }
-import ./room { is_open, room }
+import ./room { is_open, open_from_start, room }
 import ./roster { avoids, is_prefix_free }
 import ./supply { Length }
 import ./words { all_words, clash, count_begun, count_parts, word_of }

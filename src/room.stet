@@ -1,6 +1,6 @@
 // Counts the labels that are still free. This file is only for proofs.
 
-import ./words { all_words, clash, count_begun, count_by_stems, count_parts, is_spelled, word_of }
+import ./words { all_words, clash, count_begun, count_by_stems, is_spelled, word_of }
 
 pub spec fn is_open(labels: Map<Text, Text>, word: [Char]) -> Bool {
   every _, label in labels { not clash(word_of(label), word) }
@@ -62,58 +62,6 @@ pub proof fn room_after(
   }
 }
 
-// It also takes away its stem, if that was still open.
-pub proof fn stems_after(
-  before: Map<Text, Text>,
-  after: Map<Text, Text>,
-  id: Text,
-  label: Text,
-  keys: [Char],
-  length: Int,
-) {
-  spec given = word_of(label)
-
-  require adds(before, after, id, label), length >= 0, given.size == length + 1
-  require keys.all_distinct(key => key), is_spelled(given, keys)
-
-  claim room(after, keys, length)
-    == room(before, keys, length) - Int(is_open(before, given[..length]))
-
-  stem = given[..length]
-  words = all_words(keys, length)
-  prove every word in words {
-    is_open(after, word) == (is_open(before, word) and not stem.is_prefix_of(word))
-      and stem.is_prefix_of(word) == (word == stem)
-  }
-
-  if is_open(before, stem) {
-    count_begun(keys, stem, length)
-    count_parts(
-      words,
-      word => is_open(before, word),
-      word => is_open(after, word),
-      word => stem.is_prefix_of(word),
-    )
-  }
-}
-
-// If every open word has an open stem, one more key just multiplies the room.
-pub proof fn room_by_stems(labels: Map<Text, Text>, keys: [Char], length: Int) {
-  require length >= 0
-  require every word in all_words(keys, length + 1) {
-    if is_open(labels, word) { is_open(labels, word[..length]) }
-  }
-
-  claim room(labels, keys, length + 1) == keys.size * room(labels, keys, length)
-
-  count_by_stems(
-    all_words(keys, length),
-    keys,
-    word => is_open(labels, word),
-    word => is_open(labels, word),
-  )
-}
-
 // Past the labels that have been given, there's no more room unless there's some, and two keys.
 pub proof fn no_more_room(labels: Map<Text, Text>, keys: [Char], length: Size, longer: Size) {
   require length <= longer, every _, label in labels { label.char_count() <= length }
@@ -130,5 +78,10 @@ pub proof fn room_multiplies(labels: Map<Text, Text>, keys: [Char], length: Size
   require every _, label in labels { label.char_count() <= length }
   claim room(labels, keys, length + 1) == keys.size * room(labels, keys, length)
 
-  room_by_stems(labels, keys, length)
+  count_by_stems(
+    all_words(keys, length),
+    keys,
+    word => is_open(labels, word),
+    word => is_open(labels, word),
+  )
 }

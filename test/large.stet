@@ -1,4 +1,5 @@
-// Labels 3,000 controls, more than a screen shows, both spread out and in one pile.
+// Labels 3,000 controls, more than a screen shows, both spread out and in one pile. Then it
+// replaces them all, until their labels can no longer all be held.
 
 import keylabels { Control, Hints, Rect, Screen }
 
@@ -12,11 +13,11 @@ const screen = Screen {
 
 const words: List<Text> = ["Open", "Save", "File", "Row", "Édit", "Delete", "Quit"]
 
-fn controls(count: Size, spacing: Int) -> List<Control> {
+fn controls(count: Size, spacing: Int, page: Int = 0) -> List<Control> {
   List.filled_by(count, at => {
     rect = Rect { x: at % 200 * spacing, y: at / 200 * spacing, width: 36, height: 20 }
     name = "{words[at % 7]} {words[at / 7 % 7]} {at}"
-    Control { id: "{at}", name, rect, importance: at % 10 }
+    Control { id: "{page} {at}", name, rect, importance: at % 10 }
   })
 }
 
@@ -38,8 +39,28 @@ fn check(count: Size, spacing: Int) {
   if outcomes.last() != :chosen(badges[0].id) { panic("a label didn't choose its control") }
 }
 
+fn check_holding(count: Size, pages: Size) {
+  var hints = Hints(controls(count, 40), screen)
+  for page in 1..pages {
+    before = Set.of(hints.badges().map(badge => badge.label))
+    started = Clock.monotonic()
+    hints.update(controls(count, 40, page), screen)
+    if page == pages - 1 {
+      Console.print("{count} controls, page {pages}: {Clock.monotonic() - started}")
+    }
+
+    badges = hints.badges()
+    if badges.size != count { panic("a control has no badge") }
+    for badge in badges {
+      if before.has(badge.label) { panic("a label passed straight to a newcomer") }
+    }
+  }
+}
+
 fn main() {
   check(500, 40)
   check(most, 40)
   check(most, 0)
+  check_holding(300, 10)
+  check_holding(most, 10)
 }

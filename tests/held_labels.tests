@@ -82,3 +82,40 @@ test "scrolling a list passes on none of the labels that left" {
     expect after_typing(hints, badge.label) == :unavailable(badge.id)
   }
 }
+
+test "a held label that becomes a stem doesn't cost a newcomer the last free key" {
+  var hints = Hints(column(["A", "B"]), screen, Keyboard.easiest_first("abc"))
+  hints.update(column(["A", "B1", "B2", "B3", "B4"]), screen)
+  expect summary(hints) == "A=a B1=c B2=bb B3=ba B4=bc"
+}
+
+test "a held label that's longer than labels now need to be is still held" {
+  var hints = Hints(column(["1", "2", "3", "4", "5"]), screen, Keyboard.easiest_first("fj"))
+  expect summary(hints) == "1=ff 2=fj 3=jf 4=jjf 5=jjj"
+
+  // One short label makes as much room as those two would.
+  hints.update(column(["1", "2", "6"]), screen)
+  expect summary(hints) == "1=ff 2=fj 6=jf"
+  expect after_typing(hints, "jjf") == :unavailable("4")
+
+  // Two keys win over an earlier label.
+  hints.update(column(["1", "2", "6", "4"]), screen)
+  expect summary(hints) == "1=ff 2=fj 4=jj 6=jf"
+}
+
+test "a control that went before typing began has its label if it returns after" {
+  var hints = full_house()
+  hints.update(column(["Y", "Z"]), screen)
+  _ = hints.press('a')
+  hints.update(column(["X", "Y", "Z"]), screen)
+  expect hints.press('b') == :chosen("X")
+}
+
+test "a control that goes a second time counts as having gone last" {
+  var hints = full_house()
+  hints.update(column(["W", "Y", "Z"]), screen)
+  hints.update(column(["X", "Y", "Z"]), screen)
+  hints.update(column(["Y", "Z"]), screen)
+  hints.update(column(["Y", "Z", "V"]), screen)
+  expect summary(hints) == "V=aa Y=ba Z=bb"
+}

@@ -186,8 +186,8 @@ test "a control gets its label back after a round without it" {
 }
 
 test "a control that comes back doesn't take its old label from the new owner" {
-  var hints = Hints(column(["Save"]), screen)
-  hints.update(column(["Send"]), screen)
+  first = Hints(column(["Save"]), screen)
+  var hints = Hints(column(["Send"]), screen, earlier: first.history)
   hints.update(column(["Save", "Send"]), screen)
   expect summary(hints.badges()) == "Send=s Save=a"
 }
@@ -230,7 +230,14 @@ test "a round only chooses a present control, by the label it first had" (
   for step in steps {
     if not has_pressed {
       expect hints.badges().size == controls.size
-      seen = Map.of(hints.badges(), badge => (badge.id, badge.label))
+
+      // A gone control's label is held, until another control has one that clashes with it.
+      seen.retain((_, label) => {
+        not hints.badges()
+          .any(badge => badge.label.starts_with(label) or label.starts_with(badge.label))
+      })
+
+      for badge in hints.badges() { seen[badge.id] = badge.label }
     }
 
     match step {

@@ -164,3 +164,195 @@ proof fn all_keep(
   // A labeling of all the controls is also one of the unreserved ones.
   still_keep(before, after, unreserved, controls, keyboard, earlier, long)
 }
+
+spec fn are_permitted(
+  labels: Map<Text, Text>,
+  controls: [Control],
+  held: [List<Char>],
+  concessions: Int,
+) -> Bool {
+  every control in controls {
+    if labels.get(control.id) is some(label) { is_permitted(word_of(label), held, concessions) }
+  }
+}
+
+// Whether the new labels take no more concessions than it took to make room for them.
+spec fn concedes_least(
+  before: Map<Text, Text>,
+  after: Map<Text, Text>,
+  waiting: [Control],
+  held: [List<Char>],
+  keyboard: Keyboard,
+  long: Int,
+) -> Bool {
+  every concessions: Size {
+    if permitted_room(before, held, concessions, keyboard.usable_keys(), long) >= waiting.size {
+      are_permitted(after, waiting, held, concessions)
+    }
+  }
+}
+
+// With no concessions a label clashes with none that's held, and with one for each it begins none.
+proof fn permitted_by_text(label: Text, held: Map<Text, Text>) {
+  spec words = words_of(held.values())
+
+  require is_real(label), every _, other in held { is_real(other) }
+
+  claim is_permitted(word_of(label), words, 0) == every _, other in held {
+    not other.starts_with(label) and not label.starts_with(other)
+  }
+
+  claim is_permitted(word_of(label), words, held.size)
+    == every _, other in held { not other.starts_with(label) }
+
+  prove every _, other in held {
+    other.starts_with(label) == word_of(label).is_prefix_of(word_of(other))
+      and label.starts_with(other) == word_of(other).is_prefix_of(word_of(label))
+  }
+
+  prove every _, other in held { words.has(word_of(other)) }
+  prove every word in words {
+    any _, other in held { word == word_of(other) }
+  }
+}
+
+// Another labeling that needs few concessions shows that there was room, so no more were made.
+proof fn holds_what_it_can(
+  roster: Roster,
+  settled: Map<Text, Text>,
+  waiting: [Control],
+  controls: [Control],
+  keyboard: Keyboard,
+  earlier: Map<Text, Text>,
+  held: Map<Text, Text>,
+  long: Length,
+) {
+  spec labels = roster.labels
+
+  require was_dealt(roster, settled, waiting, controls, keyboard, earlier, held, long)
+  require is_labeling(labels, controls, keyboard, long)
+
+  claim holds_if_possible(held, labels, controls, keyboard, earlier)
+
+  prove every limit: Length {
+    every other: Map<Text, Text> {
+      if is_labeling(other, controls, keyboard, limit)
+          and (limit == 2 or not can_label(controls, keyboard, limit - 1))
+          and keeps_as_many(other, labels, controls, earlier) {
+        (holds_all(held, labels, controls) or not holds_all(held, other, controls))
+          and (reuses_none(held, labels, controls) or not reuses_none(held, other, controls))
+      }
+    }
+  } by {
+    prove if limit > long { is_labeling(labels, controls, keyboard, limit - 1) }
+    prove is_labeling(other, waiting, keyboard, long)
+    prove includes(other, settled)
+    if holds_all(held, other, controls) {
+      holds_as_much(other, roster, settled, waiting, controls, keyboard, earlier, held, long)
+    }
+
+    if reuses_none(held, other, controls) {
+      reuses_as_little(other, roster, settled, waiting, controls, keyboard, earlier, held, long)
+    }
+  }
+}
+
+// Whether the roster has the `settled` labels, new ones for those `waiting`, and the held ones that
+// are left.
+spec fn was_dealt(
+  roster: Roster,
+  settled: Map<Text, Text>,
+  waiting: [Control],
+  controls: [Control],
+  keyboard: Keyboard,
+  earlier: Map<Text, Text>,
+  held: Map<Text, Text>,
+  long: Length,
+) -> Bool {
+  identical(roster.reserved_keys, keyboard.reserved_keys)
+    and has_only_kept(settled, controls, keyboard, earlier, long)
+    and includes(roster.labels, settled)
+    and has_distinct_ids(waiting)
+    and concedes_least(settled, roster.labels, waiting, words_of(held.values()), keyboard, long)
+    and (every control in waiting { controls.has(control) and not settled.has(control.id) })
+    and (every control in controls { settled.has(control.id) or waiting.has(control) })
+    and (every id, label in roster.labels {
+      settled.has(id) or is_among(id, waiting) or held.get(id) == label
+    })
+    and every id, label in held {
+      is_real(label)
+        and not is_among(id, controls)
+        and (roster.labels.has(id) or not roster.is_free(label))
+    }
+}
+
+proof fn holds_as_much(
+  other: Map<Text, Text>,
+  roster: Roster,
+  settled: Map<Text, Text>,
+  waiting: [Control],
+  controls: [Control],
+  keyboard: Keyboard,
+  earlier: Map<Text, Text>,
+  held: Map<Text, Text>,
+  long: Length,
+) {
+  require was_dealt(roster, settled, waiting, controls, keyboard, earlier, held, long)
+  require is_labeling(other, waiting, keyboard, long), includes(other, settled)
+  require includes(other, held)
+  claim includes(roster.labels, held)
+
+  words = words_of(held.values())
+  prove every control in waiting {
+    if other.get(control.id) is some(label) { is_permitted(word_of(label), words, 0) }
+  } by {
+    permitted_by_text(other[control.id], held)
+  }
+
+  needs_permitted_room(other, settled, waiting, keyboard, long, words, 0)
+  prove unlabeled_count(settled, waiting) == waiting.size
+  prove are_permitted(roster.labels, waiting, words, 0)
+  prove every id, label in roster.labels {
+    other.get(id) == label
+      or every _, gone in held { not gone.starts_with(label) and not label.starts_with(gone) }
+  } by {
+    permitted_by_text(label, held)
+  }
+
+  prove every id, _ in held { roster.labels.has(id) }
+}
+
+proof fn reuses_as_little(
+  other: Map<Text, Text>,
+  roster: Roster,
+  settled: Map<Text, Text>,
+  waiting: [Control],
+  controls: [Control],
+  keyboard: Keyboard,
+  earlier: Map<Text, Text>,
+  held: Map<Text, Text>,
+  long: Length,
+) {
+  require was_dealt(roster, settled, waiting, controls, keyboard, earlier, held, long)
+  require is_labeling(other, waiting, keyboard, long), includes(other, settled)
+  require reuses_none(held, other, controls)
+  claim reuses_none(held, roster.labels, controls)
+
+  words = words_of(held.values())
+  prove every control in waiting {
+    if other.get(control.id) is some(label) { is_permitted(word_of(label), words, held.size) }
+  } by {
+    permitted_by_text(other[control.id], held)
+  }
+
+  needs_permitted_room(other, settled, waiting, keyboard, long, words, held.size)
+  prove unlabeled_count(settled, waiting) == waiting.size
+  prove are_permitted(roster.labels, waiting, words, held.size)
+  prove every control in waiting {
+    if roster.labels.get(control.id) is some(label) {
+      every _, gone in held { not gone.starts_with(label) }
+    }
+  } by {
+    if roster.labels.get(control.id) is some(label) { permitted_by_text(label, held) }
+  }
+}

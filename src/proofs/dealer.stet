@@ -5,12 +5,21 @@ part of dealer
 
 spec fn pile(piles: Piles, length: Int) -> List<Text> { piles.get((length, none)) else [] }
 
-spec fn has_open_stem(labels: Map<Text, Text>, word: [Char], long: Length) -> Bool {
-  word.size == long and is_open(labels, word[..long - 1])
+spec fn Dealer.room(self, labels: Map<Text, Text>, length: Int) -> Int {
+  permitted_room(labels, @holds.words, @holds.concessions, @keyboard.usable_keys(), length)
+}
+
+// Whether a word counts in that room.
+spec fn Dealer.counts(self, labels: Map<Text, Text>, word: [Char]) -> Bool {
+  is_open(labels, word) and is_permitted(word, @holds.words, @holds.concessions)
+}
+
+spec fn Dealer.has_open_stem(self, labels: Map<Text, Text>, word: [Char]) -> Bool {
+  word.size == @long and @counts(labels, word[..@long - 1])
 }
 
 spec fn Dealer.admits(self, labels: Map<Text, Text>, word: [Char]) -> Bool {
-  is_open(labels, word) and (@spare_stems > 0 or not has_open_stem(labels, word, @long))
+  @counts(labels, word) and (@spare_stems > 0 or not @has_open_stem(labels, word))
 }
 
 spec fn Dealer.can_deal(self, labels: Map<Text, Text>, label: Str, length: Int) -> Bool {
@@ -37,17 +46,21 @@ spec fn Dealer.loses_only(self, piles: Piles, labels: Map<Text, Text>, picked: T
 proof fn files_open_words(
   piles: Piles,
   free: [Text],
+  holds: Holds,
   labels: Map<Text, Text>,
   keys: [Char],
   length: Size,
 ) {
   require words_of(free) == all_words(keys, length).filter(word => is_open(labels, word))
   require every label in free {
-    is_real(label) and pile(piles, label.char_count()).has(label)
+    is_real(label)
+      and if is_permitted(word_of(label), holds.words, holds.concessions) {
+        pile(piles, label.char_count()).has(label)
+      }
   }
 
   claim every word in all_words(keys, length) {
-    if is_open(labels, word) {
+    if is_open(labels, word) and is_permitted(word, holds.words, holds.concessions) {
       any label in pile(piles, length) { word_of(label) == word }
     }
   }
@@ -57,6 +70,7 @@ proof fn stem_is_free(roster: Roster, label: Str, stem: Str) {
   require is_real(label), label.starts_with(stem), stem.char_count() > 0
   require every key in word_of(label) { not roster.reserved_keys.has(key) }
   claim roster.is_free(stem) == is_open(roster.labels, word_of(label)[..stem.char_count()])
+  claim word_of(stem) == word_of(label)[..stem.char_count()]
 }
 
 proof fn nothing_left(dealer: Dealer, labels: Map<Text, Text>, length: Size) {
@@ -70,9 +84,24 @@ proof fn nothing_left(dealer: Dealer, labels: Map<Text, Text>, length: Size) {
   keys = dealer.keyboard.usable_keys()
   prove every word in all_words(keys, length) { not dealer.admits(labels, word) }
   if length == dealer.long and dealer.spare_stems == 0 {
-    room_by_stems(labels, keys, length - 1)
+    (held, concessions) = (dealer.holds.words, dealer.holds.concessions)
+    prove every word in all_words(keys, length) {
+      dealer.counts(labels, word) == dealer.counts(labels, word[..length - 1])
+    } by {
+      if dealer.counts(labels, word[..length - 1]) {
+        open_from_start(labels, word[..length - 1], word)
+        permitted_from_start(word[..length - 1], word, held, concessions)
+      }
+    }
+
+    count_by_stems(
+      all_words(keys, length - 1),
+      keys,
+      word => is_open(labels, word) and is_permitted(word, held, concessions),
+      word => is_open(labels, word) and is_permitted(word, held, concessions),
+    )
   } else {
-    prove room(labels, keys, length) == 0
+    prove dealer.room(labels, length) == 0
   }
 }
 
@@ -82,7 +111,8 @@ spec fn Dealer.deals(self, next: Dealer, labels: Map<Text, Text>, label: Text) -
     and @can_deal(labels, label, label.char_count())
     and identical(next.keyboard, @keyboard)
     and next.long == @long
-    and next.spare_stems == @spare_stems - Int(has_open_stem(labels, word_of(label), @long))
+    and identical(next.holds, @holds)
+    and next.spare_stems == @spare_stems - Int(@has_open_stem(labels, word_of(label)))
 }
 
 proof fn counts_after(
@@ -99,11 +129,12 @@ proof fn counts_after(
   claim next.longs_left(after) == dealer.longs_left(before) - Int(label.char_count() == dealer.long)
 
   keys = dealer.keyboard.usable_keys()
-  room_after(before, after, id, label, keys, dealer.long)
+  (held, concessions) = (dealer.holds.words, dealer.holds.concessions)
+  permitted_room_after(before, after, id, label, held, concessions, keys, dealer.long)
   if label.char_count() < dealer.long {
-    room_after(before, after, id, label, keys, dealer.long - 1)
+    permitted_room_after(before, after, id, label, held, concessions, keys, dealer.long - 1)
   } else {
-    stems_after(before, after, id, label, keys, dealer.long - 1)
+    stems_after(before, after, id, label, held, concessions, keys, dealer.long - 1)
   }
 }
 

@@ -131,6 +131,48 @@ pub proof fn needs_room(
   }
 }
 
+// If they can be completed with permitted labels alone, there's that much room among those.
+pub proof fn needs_permitted_room(
+  whole: Map<Text, Text>,
+  labels: Map<Text, Text>,
+  controls: [Control],
+  keyboard: Keyboard,
+  limit: Size,
+  held: [List<Char>],
+  concessions: Int,
+) {
+  require completes(whole, labels, controls, keyboard, limit), has_distinct_ids(controls)
+  require every control in controls {
+    if whole.get(control.id) is some(label) { is_permitted(word_of(label), held, concessions) }
+  }
+
+  claim permitted_room(labels, held, concessions, keyboard.usable_keys(), limit)
+    >= unlabeled_count(labels, controls)
+
+  count_added(whole, labels, controls, keyboard, limit)
+  needs_room(whole, labels, controls, keyboard, limit)
+  prove every word in all_words(keyboard.usable_keys(), limit) {
+    if is_added(word, whole, labels, controls) {
+      is_open(labels, word) and is_permitted(word, held, concessions)
+    }
+  } by {
+    prove every control in controls {
+      if not labels.has(control.id)
+          and whole.get(control.id) is some(label)
+          and word_of(label).is_prefix_of(word) {
+        is_open(labels, word) and is_permitted(word, held, concessions)
+      }
+    } by {
+      if not labels.has(control.id)
+          and whole.get(control.id) is some(label)
+          and word_of(label).is_prefix_of(word) {
+        open_from_start(labels, word_of(label), word)
+        permitted_from_start(word_of(label), word, held, concessions)
+      }
+    }
+  }
+}
+
 // Where the reserved labels leave too little room for some of the controls, no labeling exists.
 pub proof fn lacks_room(
   reserved: Map<Text, Text>,
@@ -176,5 +218,24 @@ pub proof fn best_is_stable(
     if is_labeling(second, controls, keyboard, limit) {
       is_labeling(first, controls, keyboard, limit)
     }
+  }
+}
+
+// The labels of controls that are still there make no difference to what's held.
+pub proof fn only_held_matter(
+  before: Map<Text, Text>,
+  held: Map<Text, Text>,
+  labels: Map<Text, Text>,
+  controls: [Control],
+  keyboard: Keyboard,
+  earlier: Map<Text, Text>,
+) {
+  require every id: Text { is_among(id, controls) or held.get(id) == before.get(id) }
+  require holds_if_possible(held, labels, controls, keyboard, earlier)
+  claim holds_if_possible(before, labels, controls, keyboard, earlier)
+
+  prove every other: Map<Text, Text> {
+    holds_all(before, other, controls) == holds_all(held, other, controls)
+      and reuses_none(before, other, controls) == reuses_none(held, other, controls)
   }
 }
