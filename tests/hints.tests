@@ -25,6 +25,13 @@ test "one key chooses a control by its initial" {
   expect hints.press('o') == :chosen("Open")
 }
 
+test "a control that's named by a sign gets that key" {
+  keyboard = Keyboard.easiest_first("fjdks+-/")
+  expect summary(Hints(column(["+", "-", "/"]), screen, keyboard).badges()) == "/=/ -=- +=+"
+  zooming = Hints(column(["Zoom +", "Zoom -", "Re-send"]), screen, keyboard)
+  expect summary(zooming.badges()) == "Re-send=s Zoom -=- Zoom +=+"
+}
+
 test "the first of two keys narrows the badges, and doesn't move them" {
   var hints = three_hints()
   before = hints.badges()
