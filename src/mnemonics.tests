@@ -36,3 +36,41 @@ test "a key that's nearer to the letter is preferred" {
 test "a name with no letters has no initial" {
   expect name(each("", " ", "…", "→")).initial() is none
 }
+
+const signs = "+-_/!#$%&'()*,.:;<=>?@[]^|~"
+
+test "any sign that stands alone is a word, if it has a key" {
+  sign = each(signs.char_list())
+  space = each(" ", "\t", "\u{a0}")
+  keyboard = Keyboard.easiest_first("ab{sign}")
+  expect Name("{sign}", keyboard).words == [[sign]]
+  expect Name("{sign}{space}a{space}{sign}{space}b{space}{sign}", keyboard).words
+    == [[sign], ['a'], [sign], ['b'], [sign]]
+}
+
+table Piece | text: Str {
+  letter    | "a"
+  space     | " "
+  plus      | "+"
+  dash      | "-"
+  line      | "_"
+  slash     | "/"
+}
+
+test "-, _ and / are matched as + is where they stand alone, and split words elsewhere" (
+  pieces: List<Piece>,
+) {
+  var words: List<Text> = [""]
+  for at, piece in pieces {
+    is_alone = [at - 1, at + 1].all(beside => (pieces.get(beside) else :space) == :space)
+    if piece is :letter | :plus or (piece != :space and is_alone) {
+      words[words.size - 1].add(piece.text)
+    } else {
+      words.push("")
+    }
+  }
+
+  text = pieces.map(piece => piece.text).join("")
+  expect Name(text, Keyboard.easiest_first("a+-_/")).words
+    == words.filter(word => not word.is_empty()).map(word => word.char_list())
+}
