@@ -54,6 +54,7 @@
   need to be. It's never dropped just because a shorter one has become free.
 - `history` forgets an absent control's label once another control has one that clashes with it.
 - Names are matched to keys whatever their case and accents, and are split into words at spaces, `-`,
-  `_` and `/`.
+  `_` and `/`. One of those three that stands alone, with only a space or an end of the name on each
+  side, is matched to its key as `+` is.
 - A two-key label is as easy as the sum of its keys' comfort.
 - A badge that's larger than the viewport is cut to the viewport's size.

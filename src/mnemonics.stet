@@ -11,9 +11,16 @@ pub type Name { words: List<List<Char>> }
 pub fn Name.new(text: Str, keyboard: Keyboard) -> Name {
   composed = unicode.nfc(text)
   words = unicode
-    .split_where(composed, c => c.is_space() or c is '-' | '_' | '/')
+    .split_where(composed, c => c.is_space())
+    .flat_map(part => split_at_signs(part))
     .map(word => word.char_list().filter_map(c => spelling(c, keyboard)))
   Name { words: words.filter(word => not word.is_empty()) }
+}
+
+// A sign that stands alone, as in "Zoom -", joins no words, so it's a word itself.
+fn split_at_signs(part: Str) -> List<Str> {
+  if part.char_count() == 1 { return [part] }
+  unicode.split_where(part, c => c is '-' | '_' | '/')
 }
 
 // The key that stands for a character, whatever its case and accents. A letter that has no key
