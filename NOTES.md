@@ -1,16 +1,6 @@
 # Notes
 
 ## Open questions about the spec
-- **What if one or two letters can't cover every control?** Nine keys make only 81 labels. The title
-  says "every control", so labels then grow to the shortest length that's enough, and the call
-  doesn't fail.
-- **Are "reserved ones" and "reserved keys" the same thing?** They're taken as two. A reserved label
-  belongs to one control. A reserved key belongs to the app, and is in no label at all, so a reserved
-  label that has one is refused.
-- **Which wins, an earlier label or two letters?** Two letters, as long as they can cover every
-  control. Earlier labels are then given up to make room, those of the least important controls
-  first. Past that, earlier labels win, which can be costly: with nine keys, going from 9 controls
-  to 82 keeps 8 labels and gives the other 74 three keys. Dropping those 8 would leave just 2 with three.
 - **Who gives way, a control that returns or one that stayed?** When an update brings a control back
   along with so many newcomers that some short label has to go, the ticket promises both their labels.
   The less important one gives way, as it would if nothing were held. A control that returns also
@@ -18,10 +8,6 @@
 - **Is a held label still kept back once it has become the start of longer ones?** Only by those
   longer labels, since it's no longer its old control's. If they're all dropped, as when labels have
   passed two keys and then shrink, it's free like any other.
-- **Which is worse, overlapping badges or a badge on a neighbor?** A badge on a neighbor, since it
-  gets the wrong control chosen. So where controls are smaller than their badges and tightly packed,
-  badges overlap, and one can hide a key of another. Drawing a line from a badge to its control would
-  avoid both, but needs the caller's help.
 
 ## Rules that must always hold
 1. No label equals or begins another.
@@ -37,6 +23,13 @@
    avoid it.
 
 ## Other rules
+- When two keys can't cover every control, labels grow to the shortest length that's enough, and the
+  call doesn't fail.
+- Two keys win over an earlier label, as long as they can cover every control. Earlier labels are then
+  given up to make room, those of the least important controls first. Past that, earlier labels win,
+  even if most controls then get the longest labels.
+- Reserved labels and reserved keys are two things. A reserved label belongs to one control. A reserved
+  key belongs to the app, and is in no label at all, so a reserved label that has one is refused.
 - Where importance is equal, the control that's listed first is served first.
 - A reserved label is held back even while its control is absent. Typing it gives `:unavailable`, as
   does typing the label of a control that went away during the round.
@@ -47,6 +40,7 @@
   count as having gone when the last of them did.
 - The key of a one-key reserved label may still be the second key of another label.
 - Any key counts as beginning to type, even one that's ignored or taken back.
+- An update that fails changes nothing, so a control that it left out can still be chosen.
 - A control is chosen only by its whole label, even if its badge is the last one left, so that the
   label's last key doesn't reach the app.
 - After a label is finished, more keys match nothing until one is taken back.
@@ -57,4 +51,6 @@
   `_` and `/`. One of those three that stands alone, with only a space or an end of the name on each
   side, is matched to its key as `+` is.
 - A two-key label is as easy as the sum of its keys' comfort.
+- Overlapping badges are better than a badge on a neighbor. So where controls are smaller than their
+  badges and tightly packed, badges overlap, and one can hide a key of another.
 - A badge that's larger than the viewport is cut to the viewport's size.

@@ -69,6 +69,9 @@ keyboard = Keyboard {
 }
 ```
 
+Names are matched to keys whatever their case and accents. Hangul syllables and voiced kana aren't
+matched to their base keys, so 한 doesn't suggest ㅎ, and が doesn't suggest か.
+
 ## How labels are chosen
 1. Reserved labels come first, and then earlier ones, as far as they leave room for the other controls.
 2. Of the rest, as many as possible get one key, starting with the most important, and the others get
