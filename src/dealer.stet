@@ -2,12 +2,11 @@
 // waiting.
 
 import ./holds {
-  Holds, count_permitted, is_permitted, permitted_from_start, permitted_room, permitted_room_after,
-  stems_after,
+  Holds, count_permitted, is_permitted, permitted_room, permitted_room_after, stems_after,
 }
 import ./keyboard { Keyboard }
 import ./mnemonics { Name }
-import ./room { adds, is_open, open_after, open_from_start, room }
+import ./room { adds, is_open, open_after, room }
 import ./roster { Roster }
 import ./supply { Length, free_by_keys, free_labels, short_count }
 import ./words { all_words, count_by_stems, is_real, word_of, words_of }

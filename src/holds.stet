@@ -98,7 +98,6 @@ fn Holds.cost(self, label: Str) -> Int {
 
   var cost = 0
   for size in 0..word.size {
-    invariant cost >= 0
     invariant every at, other in @words {
       if other.size < size and other.is_prefix_of(word) { at < cost }
     }

@@ -244,9 +244,8 @@ proof fn holds_what_it_can(
       }
     }
   } by {
-    prove if limit > long { is_labeling(labels, controls, keyboard, limit - 1) }
-    prove is_labeling(other, waiting, keyboard, long)
-    prove includes(other, settled)
+    // The other labeling is no longer than this one, and has the same reserved and kept labels.
+    prove is_labeling(other, waiting, keyboard, long) and includes(other, settled)
     if holds_all(held, other, controls) {
       holds_as_much(other, roster, settled, waiting, controls, keyboard, earlier, held, long)
     }
@@ -310,7 +309,6 @@ proof fn holds_as_much(
   }
 
   needs_permitted_room(other, settled, waiting, keyboard, long, words, 0)
-  prove unlabeled_count(settled, waiting) == waiting.size
   prove are_permitted(roster.labels, waiting, words, 0)
   prove every id, label in roster.labels {
     other.get(id) == label
@@ -352,7 +350,5 @@ proof fn reuses_as_little(
     if roster.labels.get(control.id) is some(label) {
       every _, gone in held { not gone.starts_with(label) }
     }
-  } by {
-    if roster.labels.get(control.id) is some(label) { permitted_by_text(label, held) }
   }
 }

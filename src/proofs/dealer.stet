@@ -85,15 +85,6 @@ proof fn nothing_left(dealer: Dealer, labels: Map<Text, Text>, length: Size) {
   prove every word in all_words(keys, length) { not dealer.admits(labels, word) }
   if length == dealer.long and dealer.spare_stems == 0 {
     (held, concessions) = (dealer.holds.words, dealer.holds.concessions)
-    prove every word in all_words(keys, length) {
-      dealer.counts(labels, word) == dealer.counts(labels, word[..length - 1])
-    } by {
-      if dealer.counts(labels, word[..length - 1]) {
-        open_from_start(labels, word[..length - 1], word)
-        permitted_from_start(word[..length - 1], word, held, concessions)
-      }
-    }
-
     count_by_stems(
       all_words(keys, length - 1),
       keys,
@@ -155,8 +146,6 @@ proof fn stocked_after(
   prove every word in all_words(dealer.keyboard.usable_keys(), length) {
     if next.admits(after, word) { dealer.admits(before, word) and word != word_of(label) }
   } by {
-    open_after(before, after, id, label, word)
-
     // With no stems to spare, a stem only closes by being dealt, which takes its words too.
     if word.size == dealer.long {
       open_after(before, after, id, label, word[..dealer.long - 1])

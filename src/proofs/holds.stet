@@ -64,18 +64,8 @@ pub proof fn permitted_room_after(
         + Int(given.is_prefix_of(word))
   } by {
     open_after(before, after, id, label, word)
-    if given.is_prefix_of(word) {
-      open_from_start(before, given, word)
-      permitted_from_start(given, word, held, concessions)
-    }
+    if given.is_prefix_of(word) { open_from_start(before, given, word) }
   }
-
-  count_parts(
-    words,
-    word => is_open(before, word) and is_permitted(word, held, concessions),
-    word => is_open(after, word) and is_permitted(word, held, concessions),
-    word => given.is_prefix_of(word),
-  )
 }
 
 // It also takes away its stem, if that was still open and permitted.
@@ -113,12 +103,6 @@ pub proof fn stems_after(
       word => is_open(after, word) and is_permitted(word, held, concessions),
       word => stem.is_prefix_of(word),
     )
-  } else {
-    count_same(
-      words,
-      word => is_open(before, word) and is_permitted(word, held, concessions),
-      word => is_open(after, word) and is_permitted(word, held, concessions),
-    )
   }
 }
 
@@ -136,25 +120,12 @@ pub proof fn count_permitted(
       == permitted_room(labels, held, concessions, keys, length)
   } by {
     count_by_words(free, held, concessions)
-    count_open(all_words(keys, length), labels, held, concessions)
   }
 }
 
 proof fn count_by_words(free: [Text], held: [List<Char>], concessions: Int) {
   claim free.count(label => is_permitted(word_of(label), held, concessions))
     == words_of(free).count(word => is_permitted(word, held, concessions))
-}
-
-proof fn count_open(
-  words: [List<Char>],
-  labels: Map<Text, Text>,
-  held: [List<Char>],
-  concessions: Int,
-) {
-  claim words
-      .filter(word => is_open(labels, word))
-      .count(word => is_permitted(word, held, concessions))
-    == words.count(word => is_open(labels, word) and is_permitted(word, held, concessions))
 }
 
 proof fn count_by_costs(free: [Text], costs: [Int], held: [List<Char>]) {
