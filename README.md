@@ -99,7 +99,8 @@ A new round holds nothing, so start one when a dialog opens, and its buttons get
 
 ## Speed
 A round takes about 6 ms for 500 controls. Placing badges is quadratic: 20,000 controls took 2 s when
-spread out, and 20 s in a single pile.
+spread out, and 20 s in a single pile. An update also takes time for each label that's held, and took
+about twice as long as a round with 20,000 controls and over 400,000 held labels.
 
 ## What's proved
 These hold for any controls, keyboard and keys (see proved.stet, the claims in keylabels.stet, and
@@ -112,8 +113,9 @@ the terms in src/labeling.stet). None rests on a check at run time.
 - No label has a reserved key. A control with a reserved label gets it, and no other control does.
   Every other label has only keys that `comfort` lists.
 - Among newly assigned labels, a more important control never gets a longer one.
-- Reserved ones aside, no label has more than two keys unless two can't cover every control. The
-  longest is then as short as it can be, though keeping earlier labels can make most of them that long.
+- Reserved and held ones aside, no label has more than two keys unless two can't cover every control.
+  The longest is then as short as it can be, though keeping earlier labels can make most of them that
+  long.
 - A control keeps its earlier label, unless every way of labeling within that length would deny it,
   or would take an earlier label from a control that's at least as important. So if you pass
   `history` with the same controls, screen and keyboard, the labels are the same.
@@ -151,8 +153,8 @@ the terms in src/labeling.stet). None rests on a check at run time.
 - Against a brute-force model: that as many controls as possible get the shorter label, and that a
   badge takes the spot that covers least of other badges, and then of other controls. Also, when some
   held labels have to give way, that it's the oldest, and no more than are needed.
-- By examples: how names are split into words, which letters and keys are picked, that the first of
-  two equally important controls is served first, a badge's size, where its 16 spots are, and which
-  `Problem` a failure names.
+- By generated names: how they're split into words.
+- By examples: which letters and keys are picked, that the first of two equally important controls
+  is served first, a badge's size, where its 16 spots are, and which `Problem` a failure names.
 - By script: thousands of controls (test/large.stet), and that another project can release with this
   package (slow/imported.sh). `stet test` doesn't run the second, so run it after changing a proof.
