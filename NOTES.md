@@ -1,26 +1,24 @@
 # Notes
 
 ## Open questions about the spec
-- **Who gives way, a control that returns or one that stayed?** When an update brings a control back
-  along with so many newcomers that some short label has to go, the ticket promises both their labels.
-  The less important one gives way, as it would if nothing were held. A control that returns also
-  loses a label that's longer than labels now need to be.
-- **Is a held label still kept back once it has become the start of longer ones?** Only by those
-  longer labels, since it's no longer its old control's. If they're all dropped, as when labels have
-  passed two keys and then shrink, it's free like any other.
+- **May `Problem` gain cases?** Existing callers should need no edits, but the three failures about panes
+  have to name an id, and no old case means what they do. So they're new cases, and a caller that
+  matches every case of `Problem` with no `else` needs arms for them. No other caller needs an edit.
 
 ## Rules that must always hold
 1. No label equals or begins another.
 2. A reserved key is in no label, and a reserved label goes only to its own control.
 3. Among newly assigned labels, a more important control never gets a longer one.
 4. Labels never change once I've begun typing.
-5. Every control that I can see when I start typing, slivers aside, has a badge on the screen, and no
-   sliver has one.
+5. Every control that's reachable when I start typing has a badge on the screen. While a control is out
+   of reach, as a sliver is, it has no badge and no key chooses it.
 6. Typing a badge's label chooses that control, and never another one or one that has gone.
 7. A control keeps the label that it had, unless that's no longer possible.
 8. A badge never leaves its control for a neighbor, where I'd take it for that one's.
 9. Within a round, the label of a control that has gone never chooses another, while there's room to
    avoid it.
+10. A badge that fits on its control's chosen rectangle never lies outside its own pane, or on a pane in
+    front.
 
 ## Other rules
 - When two keys can't cover every control, labels grow to the shortest length that's enough, and the
@@ -34,6 +32,11 @@
 - A reserved label is held back even while its control is absent. Typing it gives `:unavailable`, as
   does typing the label of a control that went away during the round.
 - A held label's control gets it back even if it returns after typing has begun.
+- When an update brings a control back along with so many newcomers that some short label has to go,
+  the less important control gives way, whether it returned or stayed. A control that returns also
+  loses a label that's longer than labels now need to be.
+- A held label that has become the start of longer ones is kept back only by those. If they're all
+  dropped, as when labels have passed two keys and then shrink, it's free like any other.
 - Held labels become the start of longer ones in the order that they went, and only as far as room
   demands. Of those that went in one update, the shorter give way first.
 - Where held labels are longer than labels now need to be, one new label can displace several. They
@@ -54,3 +57,14 @@
 - Overlapping badges are better than a badge on a neighbor. So where controls are smaller than their
   badges and tightly packed, badges overlap, and one can hide a key of another.
 - A badge that's larger than the viewport is cut to the viewport's size.
+- Only the order of the list says which pane is in front. So a child that's listed after a modal pane
+  isn't blocked by it, even if its parent is.
+- Each update describes the whole window, so one that lists no panes has none.
+- The sliver measure's one-key badge is cut to the viewport, and not to a pane.
+- A badge that's too large for its chosen rectangle may have to hang over. Each point of it that's
+  outside its pane or on panes in front then counts as one neighbor, however many panes lie there, and
+  each control that shows there counts as one more.
+- A control is a badge's background, and not its neighbor, only if it's in the same pane and surrounds
+  the chosen rectangle.
+- If a call has several faults, two controls that share an id are named first, then the first pane at
+  fault, and then the first control's unlisted pane, even if that control is disabled or off the screen.
