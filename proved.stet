@@ -7,9 +7,11 @@ import ./src/labeling { best_is_stable }
 import ./src/placement { are_unmistakable, is_in_sight }
 import ./src/words { begins_by_keys, equal_by_keys, word_of }
 
-// A control is visible if it's in the viewport, and isn't a sliver either across or down.
+// A control is visible if it's enabled and in the viewport, and isn't a sliver either across or
+// down.
 spec fn is_visible(control: Control, screen: Screen) -> Bool {
-  control.rect.intersection(screen.viewport) is some(shown)
+  not control.is_disabled
+    and control.rect.intersection(screen.viewport) is some(shown)
     and not is_sliver(shown.width, control.rect.width, one_key_width(screen))
     and not is_sliver(shown.height, control.rect.height, one_key_height(screen))
 }

@@ -10,6 +10,8 @@ pub data Control {
   rect: Rect,
   // A control with a higher number is served sooner. Ties go to the one that's listed first.
   importance: Int = 0,
+  // A disabled control gets no badge, though other badges still keep off it.
+  is_disabled: Bool = false,
 }
 
 // Each Text is a control's id.

@@ -23,9 +23,10 @@ pub fn Screen.of_cells(columns: Extent, rows: Extent) -> Screen {
   }
 }
 
-// Whether a control is in the viewport, and more than a sliver of it shows. A sliver's badge would
-// lie mostly on the next row or column.
+// Whether a control is enabled, and more than a sliver of it shows in the viewport. A sliver's
+// badge would lie mostly on the next row or column.
 pub fn is_in_sight(control: Control, screen: Screen) -> Bool {
+  if control.is_disabled { return false }
   shown = control.rect.intersection(screen.viewport) else return false
   (width, height) = screen.badge_size(1)
   (2 * shown.width >= control.rect.width or shown.width >= width)
