@@ -9,6 +9,7 @@ import ./src/keyboard as keys
 import ./src/labeling {
   holds_if_possible, includes, is_among, is_best_labeling, is_impossible, only_held_matter,
 }
+import ./src/panes as pane_list { check_panes, has_valid_panes }
 import ./src/placement { are_unmistakable, is_in_sight, shows_labels, takes_turns }
 import ./src/roster { Roster }
 
@@ -17,6 +18,7 @@ pub type Control = control_list.Control
 pub type Coordinate = geometry.Coordinate
 pub type Extent = geometry.Extent
 pub type Keyboard = keys.Keyboard
+pub type Pane = pane_list.Pane
 pub type Problem = control_list.Problem
 pub type Rect = geometry.Rect
 pub type Screen = placement.Screen
@@ -71,6 +73,7 @@ pub fn Hints.new(
   screen: Screen,
   keyboard: Keyboard = Keyboard.qwerty(),
   earlier: Map<Text, Text> = Map(),
+  panes: [Pane] = [],
 ) -> Hints fails Problem {
   claim never panics
   claim terminates
@@ -88,22 +91,30 @@ pub fn Hints.new(
     is_laid_out(result.all_badges, controls, result.roster, screen)
   }
 
-  // It's refused only if it has to be.
-  claim if fails {
-    not has_distinct_ids(controls) or is_impossible(on_screen(controls, screen), keyboard)
+  // It's refused if its panes make no sense, and otherwise only if it has to be.
+  claim if succeeds { has_valid_panes(controls, panes) }
+  claim if fails and has_distinct_ids(controls) and has_valid_panes(controls, panes) {
+    is_impossible(on_screen(controls, screen), keyboard)
   }
 
+  control_list.check_ids(controls)
+  check_panes(controls, panes)
   label_controls(controls, screen, keyboard, earlier, held: Map())
 }
 
 // Follows the controls as they move, appear and disappear. The label of one that goes is held for
 // it, as far as there's room. Once typing has begun, only the badges move: a control that has no
 // label has to wait for the next round. A failure changes nothing.
-pub fn Hints.update(edit self, controls: [Control], screen: Screen) fails Problem {
+pub fn Hints.update(edit self, controls: [Control], screen: Screen, panes: [Pane] = [])
+    fails Problem {
   claim never panics
   claim terminates
   claim if fails { identical(self, old self) }
-  claim if fails and has_distinct_ids(controls) {
+  claim if succeeds {
+    has_distinct_ids(controls) and has_valid_panes(controls, panes)
+  }
+
+  claim if fails and has_distinct_ids(controls) and has_valid_panes(controls, panes) {
     not @has_begun and is_impossible(on_screen(controls, screen), @keyboard)
   }
 
@@ -119,8 +130,9 @@ pub fn Hints.update(edit self, controls: [Control], screen: Screen) fails Proble
       and has_no_strays(@roster.labels, visible, @keyboard, old @roster.labels)
   }
 
+  control_list.check_ids(controls)
+  check_panes(controls, panes)
   if @has_begun {
-    control_list.check_ids(controls)
     @all_badges = lay_out(controls, @roster, screen)
   } else {
     held = @labels_to_hold(placement.visible(controls, screen))
@@ -215,6 +227,7 @@ fn label_controls(
   held: Map<Text, Text>,
 ) -> Hints fails Problem {
   spec visible = on_screen(controls, screen)
+  proved require has_distinct_ids(controls)
   proved require has_usable_keys(held, keyboard), every id, _ in held { not is_among(id, visible) }
   claim if succeeds {
     identical(result.keyboard, keyboard) and result.typed == "" and not result.has_begun
@@ -231,11 +244,8 @@ fn label_controls(
     is_laid_out(result.all_badges, controls, result.roster, screen)
   }
 
-  claim if fails {
-    not has_distinct_ids(controls) or is_impossible(visible, keyboard)
-  }
+  claim if fails { is_impossible(visible, keyboard) }
 
-  control_list.check_ids(controls)
   roster = assign(placement.visible(controls, screen), keyboard, earlier, held)
   still_held = held.filter((id, label) => roster.labels.get(id) == label)
   all_badges = lay_out(controls, roster, screen)

@@ -10,17 +10,24 @@ pub data Control {
   rect: Rect,
   // A control with a higher number is served sooner. Ties go to the one that's listed first.
   importance: Int = 0,
+  // The id of the pane that it's in. With none, it's behind every pane.
+  pane: Text? = none,
   // A disabled control gets no badge, though other badges still keep off it.
   is_disabled: Bool = false,
 }
 
-// Each Text is a control's id.
+// Each Text is the id of a control, or in the last three cases of a pane.
 pub type Problem =
   | duplicate_id(Text)
   | empty_label(Text)
   | label_has_reserved_key(Text)
   | labels_clash(Text, Text)
   | too_few_keys
+  | duplicate_pane(Text)
+  // A control names this pane, which isn't listed.
+  | unlisted_pane(Text)
+  // A pane has this parent, which isn't listed before it.
+  | unlisted_parent(Text)
 
 Problem is Shown {
   fn text(self) -> Text {
@@ -30,6 +37,9 @@ Problem is Shown {
       :label_has_reserved_key(id) => "the label that's reserved for \"{id}\" has a reserved key"
       :labels_clash(a, b) => "of the labels reserved for \"{a}\" and \"{b}\", one begins the other"
       :too_few_keys => "too few keys are free to give every control a label"
+      :duplicate_pane(id) => "two panes have the id \"{id}\""
+      :unlisted_pane(id) => "a control is in the pane \"{id}\", which isn't listed"
+      :unlisted_parent(id) => "a pane has the parent \"{id}\", which isn't listed before it"
     }
   }
 }
