@@ -1,4 +1,4 @@
-// Gives visible controls short labels, and narrows them as the user types until one is chosen.
+// Gives reachable controls short labels, and narrows them as the user types until one is chosen.
 
 pub module
 
@@ -10,8 +10,9 @@ import ./src/labeling {
   holds_if_possible, includes, is_among, is_best_labeling, is_impossible, only_held_matter,
 }
 import ./src/panes as pane_list { check_panes, has_valid_panes }
-import ./src/placement { are_unmistakable, is_in_sight, shows_labels, takes_turns }
+import ./src/placement { are_unmistakable, shows_labels, takes_turns }
 import ./src/roster { Roster }
+import ./src/scene as scenes { Scene }
 
 pub type Badge = placement.Badge
 pub type Control = control_list.Control
@@ -21,7 +22,7 @@ pub type Keyboard = keys.Keyboard
 pub type Pane = pane_list.Pane
 pub type Problem = control_list.Problem
 pub type Rect = geometry.Rect
-pub type Screen = placement.Screen
+pub type Screen = scenes.Screen
 
 // What a key did.
 pub type Outcome =
@@ -29,7 +30,7 @@ pub type Outcome =
   | narrowed(List<Badge>)
   // It finished the label of the control with this id.
   | chosen(Text)
-  // It finished the label of the control with this id, but that control isn't on the screen.
+  // It finished the label of the control with this id, but that control is out of reach.
   | unavailable(Text)
   // No label goes on with it, so it was ignored.
   | no_match
@@ -40,14 +41,14 @@ pub type Hints {
   roster: Roster,
   // The labels in `roster` of controls that went before typing began, with the oldest first.
   held: Map<Text, Text>,
-  // Every visible control's badge, in the order to draw them.
+  // Every reachable control's badge, in the order to draw them.
   all_badges: List<Badge>,
   // The keys that have been accepted. Each remaining badge's label begins with them.
   pub readonly typed: Text = "",
   // Whether any key has been pressed, even one that was ignored or taken back.
   pub readonly has_begun: Bool = false,
   // The labels to pass as `earlier` to the next round. They're this round's, and those of controls
-  // that are out of sight if nothing has taken them since.
+  // that are out of reach if nothing has taken them since.
   pub readonly history: Map<Text, Text>,
 }
   claim identical(@roster.reserved_keys, @keyboard.reserved_keys)
@@ -67,7 +68,7 @@ pub type Hints {
     }
   }
 
-// Labels the visible controls. They keep their `earlier` labels, which are by id, where possible.
+// Labels the reachable controls. They keep their `earlier` labels, which are by id, where possible.
 pub fn Hints.new(
   controls: [Control],
   screen: Screen,
@@ -75,31 +76,33 @@ pub fn Hints.new(
   earlier: Map<Text, Text> = Map(),
   panes: [Pane] = [],
 ) -> Hints fails Problem {
+  spec scene = Scene(screen, panes)
+
   claim never panics
   claim terminates
   claim if succeeds {
     identical(result.keyboard, keyboard) and result.typed == "" and not result.has_begun
   }
 
-  claim if succeeds { result.is_freshly_labeled(controls, screen, earlier) }
+  claim if succeeds { result.is_freshly_labeled(controls, scene, earlier) }
   claim if succeeds {
-    has_no_strays(result.roster.labels, on_screen(controls, screen), keyboard, held: Map())
+    has_no_strays(result.roster.labels, in_reach(controls, scene), keyboard, held: Map())
   }
 
   claim if succeeds { remembers(result.history, earlier, result.roster) }
   claim if succeeds {
-    is_laid_out(result.all_badges, controls, result.roster, screen)
+    is_laid_out(result.all_badges, controls, result.roster, scene)
   }
 
   // It's refused if its panes make no sense, and otherwise only if it has to be.
   claim if succeeds { has_valid_panes(controls, panes) }
   claim if fails and has_distinct_ids(controls) and has_valid_panes(controls, panes) {
-    is_impossible(on_screen(controls, screen), keyboard)
+    is_impossible(in_reach(controls, scene), keyboard)
   }
 
   control_list.check_ids(controls)
   check_panes(controls, panes)
-  label_controls(controls, screen, keyboard, earlier, held: Map())
+  label_controls(controls, Scene(screen, panes), keyboard, earlier, held: Map())
 }
 
 // Follows the controls as they move, appear and disappear. The label of one that goes is held for
@@ -107,6 +110,8 @@ pub fn Hints.new(
 // label has to wait for the next round. A failure changes nothing.
 pub fn Hints.update(edit self, controls: [Control], screen: Screen, panes: [Pane] = [])
     fails Problem {
+  spec scene = Scene(screen, panes)
+
   claim never panics
   claim terminates
   claim if fails { identical(self, old self) }
@@ -115,33 +120,34 @@ pub fn Hints.update(edit self, controls: [Control], screen: Screen, panes: [Pane
   }
 
   claim if fails and has_distinct_ids(controls) and has_valid_panes(controls, panes) {
-    not @has_begun and is_impossible(on_screen(controls, screen), @keyboard)
+    not @has_begun and is_impossible(in_reach(controls, scene), @keyboard)
   }
 
   claim @has_begun == old @has_begun and @typed == old @typed
-  claim if succeeds { is_laid_out(@all_badges, controls, @roster, screen) }
-  claim if succeeds and not old @has_begun { @is_freshly_labeled(controls, screen, old @history) }
+  claim if succeeds { is_laid_out(@all_badges, controls, @roster, scene) }
+  claim if succeeds and not old @has_begun { @is_freshly_labeled(controls, scene, old @history) }
   claim if succeeds and not old @has_begun { remembers(@history, old @history, @roster) }
 
   // The label of a control that has gone never chooses another, while there's room to avoid it.
   claim if succeeds and not old @has_begun {
-    visible = on_screen(controls, screen)
-    holds_if_possible(old @roster.labels, @roster.labels, visible, @keyboard, old @history)
-      and has_no_strays(@roster.labels, visible, @keyboard, old @roster.labels)
+    reachable = in_reach(controls, scene)
+    holds_if_possible(old @roster.labels, @roster.labels, reachable, @keyboard, old @history)
+      and has_no_strays(@roster.labels, reachable, @keyboard, old @roster.labels)
   }
 
   control_list.check_ids(controls)
   check_panes(controls, panes)
+  current = Scene(screen, panes)
   if @has_begun {
-    @all_badges = lay_out(controls, @roster, screen)
+    @all_badges = lay_out(controls, @roster, current)
   } else {
-    held = @labels_to_hold(placement.visible(controls, screen))
-    self = label_controls(controls, screen, @keyboard, @history, held)
+    held = @labels_to_hold(current.reachable(controls))
+    self = label_controls(controls, current, @keyboard, @history, held)
     proof only_held_matter(
       old @roster.labels,
       held,
       @roster.labels,
-      on_screen(controls, screen),
+      in_reach(controls, scene),
       @keyboard,
       old @history,
     )
@@ -221,43 +227,47 @@ pub fn Hints.backspace(edit self) {
 // Labels the controls before typing has begun. `held` has the oldest label first.
 fn label_controls(
   controls: [Control],
-  screen: Screen,
+  scene: Scene,
   keyboard: Keyboard,
   earlier: Map<Text, Text>,
   held: Map<Text, Text>,
 ) -> Hints fails Problem {
-  spec visible = on_screen(controls, screen)
+  spec reachable = in_reach(controls, scene)
   proved require has_distinct_ids(controls)
-  proved require has_usable_keys(held, keyboard), every id, _ in held { not is_among(id, visible) }
+  proved require has_usable_keys(held, keyboard),
+    every id, _ in held { not is_among(id, reachable) }
   claim if succeeds {
     identical(result.keyboard, keyboard) and result.typed == "" and not result.has_begun
   }
 
-  claim if succeeds { result.is_freshly_labeled(controls, screen, earlier) }
-  claim if succeeds { has_no_strays(result.roster.labels, visible, keyboard, held) }
+  claim if succeeds { result.is_freshly_labeled(controls, scene, earlier) }
   claim if succeeds {
-    holds_if_possible(held, result.roster.labels, visible, keyboard, earlier)
+    has_no_strays(result.roster.labels, reachable, keyboard, held)
+  }
+
+  claim if succeeds {
+    holds_if_possible(held, result.roster.labels, reachable, keyboard, earlier)
   }
 
   claim if succeeds { remembers(result.history, earlier, result.roster) }
   claim if succeeds {
-    is_laid_out(result.all_badges, controls, result.roster, screen)
+    is_laid_out(result.all_badges, controls, result.roster, scene)
   }
 
-  claim if fails { is_impossible(visible, keyboard) }
+  claim if fails { is_impossible(reachable, keyboard) }
 
-  roster = assign(placement.visible(controls, screen), keyboard, earlier, held)
+  roster = assign(scene.reachable(controls), keyboard, earlier, held)
   still_held = held.filter((id, label) => roster.labels.get(id) == label)
-  all_badges = lay_out(controls, roster, screen)
+  all_badges = lay_out(controls, roster, scene)
   history = remember(earlier, roster)
   Hints { keyboard: copy keyboard, roster, held: still_held, all_badges, history }
 }
 
 // The labels of the controls that aren't among these, with the oldest first. Of those that go
 // together, the shorter come first, since they make more room by giving way.
-fn Hints.labels_to_hold(self, visible: [Control]) -> Map<Text, Text> {
+fn Hints.labels_to_hold(self, reachable: [Control]) -> Map<Text, Text> {
   claim every id: Text {
-    result.get(id) == if is_among(id, visible) { none } else { @roster.labels.get(id) }
+    result.get(id) == if is_among(id, reachable) { none } else { @roster.labels.get(id) }
   }
 
   var labels = copy @held
@@ -270,18 +280,18 @@ fn Hints.labels_to_hold(self, visible: [Control]) -> Map<Text, Text> {
   }
 
   prove includes(labels, @roster.labels)
-  ids = Set.of(visible.map(control => control.id))
-  prove every id: Text { ids.has(id) == is_among(id, visible) }
+  ids = Set.of(reachable.map(control => control.id))
+  prove every id: Text { ids.has(id) == is_among(id, reachable) }
   labels.filter((id, _) => not ids.has(id))
 }
 
-fn lay_out(controls: [Control], roster: Roster, screen: Screen) -> List<Badge> {
+fn lay_out(controls: [Control], roster: Roster, scene: Scene) -> List<Badge> {
   proved require has_distinct_ids(controls)
-  claim is_laid_out(result, controls, roster, screen)
+  claim is_laid_out(result, controls, roster, scene)
 
   ranked = control_list.ranked(controls)
-  badges = placement.place(ranked, roster.labels, screen)
-  proof placement.turns_in_any_order(badges, ranked, controls, screen)
+  badges = placement.place(ranked, roster.labels, scene)
+  proof placement.turns_in_any_order(badges, ranked, controls, scene)
   prove badges.reversed().reversed() == badges
   badges.reversed()
 }
@@ -296,10 +306,10 @@ fn remember(earlier: Map<Text, Text>, roster: Roster) -> Map<Text, Text> {
 }
 
 // The badges show the labels. The last to be drawn, which is on top, was the first to pick a spot.
-spec fn is_laid_out(badges: [Badge], controls: [Control], roster: Roster, screen: Screen) -> Bool {
-  shows_labels(badges, controls, roster.labels, screen)
-    and are_unmistakable(badges, controls, screen)
-    and takes_turns(badges.reversed(), controls, screen)
+spec fn is_laid_out(badges: [Badge], controls: [Control], roster: Roster, scene: Scene) -> Bool {
+  shows_labels(badges, controls, roster.labels, scene)
+    and are_unmistakable(badges, controls, scene)
+    and takes_turns(badges.reversed(), controls, scene)
 }
 
 // A control with no label in this round has its earlier one in `history`, if that's still free.
@@ -312,20 +322,20 @@ spec fn remembers(history: Map<Text, Text>, earlier: Map<Text, Text>, roster: Ro
 // Each control's label in this round, by id, whether or not it has a badge.
 pub spec fn Hints.labels(self) -> Map<Text, Text> { @roster.labels }
 
-// Every visible control has a label, which is its earlier one where possible. A new one is never
+// Every reachable control has a label, which is its earlier one where possible. A new one is never
 // longer than a less important control's.
 spec fn Hints.is_freshly_labeled(
   self,
   controls: [Control],
-  screen: Screen,
+  scene: Scene,
   earlier: Map<Text, Text>,
 ) -> Bool {
-  visible = on_screen(controls, screen)
-  (every control in visible { @roster.labels.has(control.id) })
-    and respects_importance(@roster.labels, visible, @keyboard, earlier)
-    and is_best_labeling(@roster.labels, visible, @keyboard, earlier)
+  reachable = in_reach(controls, scene)
+  (every control in reachable { @roster.labels.has(control.id) })
+    and respects_importance(@roster.labels, reachable, @keyboard, earlier)
+    and is_best_labeling(@roster.labels, reachable, @keyboard, earlier)
 }
 
-spec fn on_screen(controls: [Control], screen: Screen) -> List<Control> {
-  controls.filter(control => is_in_sight(control, screen))
+spec fn in_reach(controls: [Control], scene: Scene) -> List<Control> {
+  controls.filter(control => scene.can_reach(control))
 }

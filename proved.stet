@@ -4,7 +4,8 @@
 import ./keylabels { Badge, Control, Hints, Keyboard, Outcome, Screen }
 import ./src/controls as control_list { has_distinct_ids }
 import ./src/labeling { best_is_stable }
-import ./src/placement { are_unmistakable, is_in_sight }
+import ./src/placement { are_unmistakable }
+import ./src/scene { Scene }
 import ./src/words { begins_by_keys, equal_by_keys, word_of }
 
 // A control is visible if it's enabled and in the viewport, and isn't a sliver either across or
@@ -135,7 +136,7 @@ pub fn update_then_look(edit hints: Hints, controls: [Control], screen: Screen) 
 
   hints.update(controls, screen)
   prove has_distinct_ids(controls)
-  prove are_unmistakable(hints.badges(), controls, screen)
+  prove are_unmistakable(hints.badges(), controls, Scene(screen, []))
   hints.badges()
 }
 
@@ -163,7 +164,7 @@ pub fn update_then_measure(edit hints: Hints, controls: [Control], screen: Scree
 
   hints.update(controls, screen)
   prove has_distinct_ids(controls)
-  prove are_unmistakable(hints.badges(), controls, screen)
+  prove are_unmistakable(hints.badges(), controls, Scene(screen, []))
   prove every badge in hints.badges() {
     every own in controls { own.id != badge.id or is_visible(own, screen) }
   }
@@ -188,7 +189,7 @@ pub fn open_twice(
 
   first = Hints(controls, screen, keyboard, earlier) catch _ { return none }
   second = Hints(controls, screen, keyboard, first.history) catch _ { return none }
-  spec visible = controls.filter(control => is_in_sight(control, screen))
+  spec visible = controls.filter(control => Scene(screen, []).can_reach(control))
   proof best_is_stable(first.labels(), second.labels(), visible, keyboard, earlier, first.history)
   (first, second)
 }

@@ -32,6 +32,11 @@ pub fn Rect.intersection(self, other: Rect) -> Rect? {
   if width > 0 and height > 0 { Rect { x, y, width, height } } else { none }
 }
 
+// The part that's inside `bounds`, which may be empty.
+internal fn Rect.cut_to(self, bounds: Rect) -> Rect {
+  @intersection(bounds) else Rect { ..bounds, width: 0, height: 0 }
+}
+
 pub fn Rect.overlaps(self, other: Rect) -> Bool { @intersection(other) is not none }
 
 pub fn Rect.shared_area(self, other: Rect) -> Int {

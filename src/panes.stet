@@ -10,6 +10,8 @@ pub data Pane {
   rect: Rect,
   // The id of a pane that's listed before this one.
   parent: Text? = none,
+  // A modal pane blocks every control behind it, covered or not.
+  is_modal: Bool = false,
 }
 
 // No two panes share an id, each parent is listed before its child, and each control's pane is

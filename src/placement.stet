@@ -2,46 +2,9 @@
 
 import ./controls { Control, has_distinct_ids, is_ranked }
 import ./geometry { Coordinate, Extent, Rect }
+import ./scene { Scene, Screen }
 
 part proofs/placement
-
-pub data Screen {
-  // The area that the user can see.
-  viewport: Rect,
-  // A badge is `key_width` wide for each key in its label, with `badge_padding` on either side.
-  key_width: Extent,
-  badge_height: Extent,
-  badge_padding: Extent = 0,
-} where key_width > 0 and badge_height > 0
-
-// A terminal's screen, where each key takes one cell.
-pub fn Screen.of_cells(columns: Extent, rows: Extent) -> Screen {
-  Screen {
-    viewport: Rect { x: 0, y: 0, width: columns, height: rows },
-    key_width: 1,
-    badge_height: 1,
-  }
-}
-
-// Whether a control is enabled, and more than a sliver of it shows in the viewport. A sliver's
-// badge would lie mostly on the next row or column.
-pub fn is_in_sight(control: Control, screen: Screen) -> Bool {
-  if control.is_disabled { return false }
-  shown = control.rect.intersection(screen.viewport) else return false
-  (width, height) = screen.badge_size(1)
-  (2 * shown.width >= control.rect.width or shown.width >= width)
-    and (2 * shown.height >= control.rect.height or shown.height >= height)
-}
-
-// A badge is cut to the viewport's size if it couldn't fit there.
-fn Screen.badge_size(self, key_count: Size) -> (Extent, Extent) {
-  full_width = i128(key_count) * @key_width + 2 * @badge_padding
-  (Int(min(full_width, @viewport.width)), min(@badge_height, @viewport.height))
-}
-
-pub fn visible(controls: [Control], screen: Screen) -> List<Control> {
-  controls.filter(control => is_in_sight(control, screen))
-}
 
 pub data Badge { id: Text, label: Text, rect: Rect }
 
@@ -69,42 +32,41 @@ const spots: List<(Side, Side)> = [
   (:after, :after),
 ]
 
-// Whether a badge is wholly on the screen, and on or beside the part of this control that shows.
-pub spec fn is_badge_of(badge: Badge, control: Control, screen: Screen) -> Bool {
+// Whether a badge is wholly on the screen, and on or beside this control's chosen rectangle.
+pub spec fn is_badge_of(badge: Badge, control: Control, scene: Scene) -> Bool {
   badge.id == control.id
-    and is_in_sight(control, screen)
-    and control.rect.intersection(screen.viewport) is some(shown)
-    and is_well_placed(badge.rect, shown, screen)
+    and scene.chosen_rect(control) is some(shown)
+    and is_well_placed(badge.rect, shown, scene.screen)
 }
 
 spec fn is_well_placed(rect: Rect, shown: Rect, screen: Screen) -> Bool {
   screen.viewport.contains(rect) and rect.touches(shown)
 }
 
-// Each visible control that has a label has a badge that shows it, and there are no other badges.
+// Each reachable control that has a label has a badge that shows it, and there are no other badges.
 pub spec fn shows_labels(
   badges: [Badge],
   controls: [Control],
   labels: Map<Text, Text>,
-  screen: Screen,
+  scene: Scene,
 ) -> Bool {
   (every badge in badges { labels.get(badge.id) == badge.label })
     and (every badge in badges {
-      any control in controls { is_badge_of(badge, control, screen) }
+      any control in controls { is_badge_of(badge, control, scene) }
     })
     and every control in controls {
-      if labels.has(control.id) and is_in_sight(control, screen) {
+      if labels.has(control.id) and scene.can_reach(control) {
         any badge in badges { badge.id == control.id }
       }
     }
 }
 
 // No badge is where it would be taken for another control's.
-pub spec fn are_unmistakable(badges: [Badge], controls: [Control], screen: Screen) -> Bool {
+pub spec fn are_unmistakable(badges: [Badge], controls: [Control], scene: Scene) -> Bool {
   every badge in badges {
     any control in controls {
       badge.id == control.id
-        and control.rect.intersection(screen.viewport) is some(shown)
+        and scene.chosen_rect(control) is some(shown)
         and is_unmistakable(badge.rect, shown, controls)
     }
   }
@@ -117,16 +79,16 @@ spec fn is_unmistakable(rect: Rect, shown: Rect, controls: [Control]) -> Bool {
 }
 
 // Of any two badges, the more important control's comes first, and that one had its pick of spots.
-pub spec fn takes_turns(badges: [Badge], controls: [Control], screen: Screen) -> Bool {
+pub spec fn takes_turns(badges: [Badge], controls: [Control], scene: Scene) -> Bool {
   is_by_importance(badges, controls) and every at, badge in badges {
     any control in controls {
       badge.id == control.id
-        and control.rect.intersection(screen.viewport) is some(shown)
+        and scene.chosen_rect(control) is some(shown)
         and gives_way(
           badge.rect,
           shown,
           badge.label,
-          screen,
+          scene.screen,
           badges[..at].map(each => each.rect),
           controls,
         )
@@ -169,14 +131,16 @@ spec fn is_clear(rect: Rect, others: [Rect]) -> Bool {
   every other in others { not rect.overlaps(other) }
 }
 
-// Makes a badge for each visible control that has a label. A control's place in `controls` is its
+// Makes a badge for each reachable control that has a label. A control's place in `controls` is its
 // turn to choose a spot.
-pub fn place(controls: [Control], labels: Map<Text, Text>, screen: Screen) -> List<Badge> {
-  claim shows_labels(result, controls, labels, screen)
-  claim are_unmistakable(result, controls, screen)
+pub fn place(controls: [Control], labels: Map<Text, Text>, scene: Scene) -> List<Badge> {
+  claim shows_labels(result, controls, labels, scene)
+  claim are_unmistakable(result, controls, scene)
   claim if is_ranked(controls) and has_distinct_ids(controls) {
-    takes_turns(result, controls, screen)
+    takes_turns(result, controls, scene)
   }
+
+  screen = scene.screen
 
   // Badges keep off slivers too.
   showing = controls.filter(control => control.rect.overlaps(screen.viewport))
@@ -189,12 +153,11 @@ pub fn place(controls: [Control], labels: Map<Text, Text>, screen: Screen) -> Li
       any earlier in controls[..turn] { earlier.id == badge.id }
     }
 
-    if not is_in_sight(control, screen) { continue }
     label = labels.get(control.id) else continue
-    shown = control.rect.intersection(screen.viewport) else continue
+    shown = scene.chosen_rect(control) else continue
     rect = best_spot(shown, label, screen, badge_rects, showing)
     proof still_gives_way(rect, shown, label, screen, badge_rects, showing, controls)
-    proof next_turn(badges, Badge { id: control.id, label, rect }, controls, turn, screen)
+    proof next_turn(badges, Badge { id: control.id, label, rect }, controls, turn, scene)
     badges.push(Badge { id: control.id, label, rect })
     badge_rects.push(rect)
   }

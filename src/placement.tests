@@ -13,7 +13,7 @@ fn rect(x: Int, y: Int, width: Int, height: Int) -> Rect { Rect { x, y, width, h
 fn placed(rects: [Rect], screen: Screen = pixels) -> List<Rect> {
   controls = List.filled_by(rects.size, at => Control { id: "{at}", name: "", rect: rects[at] })
   labels = Map.of(controls, control => (control.id, Text("fé")))
-  place(controls, labels, screen).map(badge => badge.rect)
+  place(controls, labels, Scene(screen, [])).map(badge => badge.rect)
 }
 
 fn has_overlap(rects: [Rect]) -> Bool {
@@ -31,7 +31,7 @@ test "a badge with room sits in its control's top left corner" {
 test "a badge is as wide as its label's keys" {
   controls = [Control { id: "a", name: "", rect: rect(0, 0, 80, 30) }]
   keys = each(1..4)
-  badges = place(controls, Map.of_pairs([(Text("a"), "é".repeat(keys))]), pixels)
+  badges = place(controls, Map.of_pairs([(Text("a"), "é".repeat(keys))]), Scene(pixels, []))
   expect badges.map(badge => badge.rect) == [rect(0, 0, 8 * keys + 4, 14)]
 }
 

@@ -1,6 +1,6 @@
 // Controls in lists, menus and dialogs.
 
-import keylabels { Control, Hints, Pane, Problem, Rect, Screen }
+import keylabels { Control, Hints, Keyboard, Pane, Problem, Rect, Screen }
 
 // A one-key badge is 12 by 14.
 const screen = Screen {
@@ -66,4 +66,67 @@ test "of several faults, the controls' ids come first, and then the panes" {
 
 test "a pane and a control may share an id" {
   expect summary(Hints([button("menu", 0, 90, "menu")], screen, panes: [menu])) == "menu=m@0,90"
+}
+
+// A list under a toolbar, whose first row is at `top`.
+fn scrolled_list(top: Int) -> Hints {
+  controls = [
+    control("Delete", rect(0, 0, 100, 40)),
+    control("Lunch", rect(0, top, 800, 24), "list"),
+    control("Invoice", rect(0, top + 24, 800, 24), "list"),
+    control("Photos", rect(0, top + 48, 800, 24), "list"),
+  ]
+
+  Hints(controls, screen, panes: [Pane { id: "list", rect: rect(0, 40, 800, 560) }])
+}
+
+test "a row that scrolls under a toolbar has a badge until it's a sliver" {
+  var hints = scrolled_list(18)
+  expect summary(hints) == "Delete=d@0,0 Invoice=i@0,42 Photos=p@0,66"
+  expect hints.press('l') == :no_match
+  expect summary(scrolled_list(32)) == "Delete=d@0,0 Invoice=i@0,56 Lunch=l@0,40 Photos=p@0,80"
+}
+
+test "a pane that's outside its parent shows nothing, and nor does its child" {
+  panes = [
+    menu,
+    Pane { id: "away", rect: rect(300, 300, 200, 200), parent: "menu" },
+    Pane { id: "inner", rect: screen.viewport, parent: "away" },
+  ]
+
+  controls = [button("Copy", 300, 300, "away"), button("Paste", 0, 90, "inner")]
+  expect summary(Hints(controls, screen, panes: panes)) == ""
+}
+
+const dialog = Pane { id: "dialog", rect: rect(200, 200, 400, 200), is_modal: true }
+
+test "a modal pane blocks what's behind it, but not its own controls or a later pane's" {
+  keyboard = Keyboard { ..Keyboard.qwerty(), reserved_labels: Map.of_pairs([("Help", "?")]) }
+  choices = Pane { id: "choices", rect: rect(550, 300, 150, 200) }
+  controls = [
+    button("Save", 10, 10),
+    button("Help", 100, 10),
+    button("Send", 220, 350, "dialog"),
+    button("Copy", 560, 450, "choices"),
+  ]
+
+  var hints = Hints(controls, screen, keyboard, panes: [dialog, choices])
+  expect summary(hints) == "Copy=c@560,450 Send=s@220,350"
+  expect hints.press('?') == :unavailable("Help")
+  expect summary(Hints(controls, screen, keyboard, panes: [choices, dialog])) == "Send=s@220,350"
+}
+
+test "a modal pane blocks even if it's empty or off the screen" {
+  modal = Pane { ..dialog, rect: each(rect(900, 0, 50, 50), rect(0, 0, 0, 0)) }
+  var hints = Hints(toolbar(), screen)
+  if each(false, true) { _ = hints.press('z') }
+  hints.update(toolbar(), screen, [modal])
+  expect summary(hints) == "" and hints.press('d') == :unavailable("Download")
+  hints.backspace()
+  hints.update(toolbar(), screen)
+  expect hints.press('d') == :chosen("Download")
+}
+
+test "the modal pane of an update that fails blocks nothing" {
+  expect_refused(toolbar() + [button("Copy", 0, 90, "menu")], [dialog], :unlisted_pane("menu"))
 }

@@ -54,21 +54,28 @@ proof fn first_spot_sits(shown: Rect, label: Str, screen: Screen) {
   claim rect.sits_on(shown) or rect.width == 0
 }
 
-proof fn next_turn(badges: [Badge], next: Badge, controls: [Control], turn: Size, screen: Screen) {
+proof fn next_turn(badges: [Badge], next: Badge, controls: [Control], turn: Size, scene: Scene) {
   require turn < controls.size, next.id == controls[turn].id
   require every badge in badges {
     any earlier in controls[..turn] { earlier.id == badge.id }
   }
 
-  require controls[turn].rect.intersection(screen.viewport) is some(shown)
-    and gives_way(next.rect, shown, next.label, screen, badges.map(each => each.rect), controls)
+  require scene.chosen_rect(controls[turn]) is some(shown)
+    and gives_way(
+      next.rect,
+      shown,
+      next.label,
+      scene.screen,
+      badges.map(each => each.rect),
+      controls,
+    )
   claim if is_ranked(controls)
       and has_distinct_ids(controls)
-      and takes_turns(badges, controls, screen) {
-    takes_turns(badges + [next], controls, screen)
+      and takes_turns(badges, controls, scene) {
+    takes_turns(badges + [next], controls, scene)
   }
 
-  if is_ranked(controls) and has_distinct_ids(controls) and takes_turns(badges, controls, screen) {
+  if is_ranked(controls) and has_distinct_ids(controls) and takes_turns(badges, controls, scene) {
     prove is_by_importance(badges + [next], controls)
   }
 }
@@ -98,10 +105,10 @@ pub proof fn turns_in_any_order(
   badges: [Badge],
   sorted: [Control],
   controls: [Control],
-  screen: Screen,
+  scene: Scene,
 ) {
-  require is_permutation(sorted, controls), takes_turns(badges, sorted, screen)
-  claim takes_turns(badges, controls, screen)
+  require is_permutation(sorted, controls), takes_turns(badges, sorted, scene)
+  claim takes_turns(badges, controls, scene)
 
   prove every at, badge in badges {
     every shown: Rect {
@@ -109,7 +116,7 @@ pub proof fn turns_in_any_order(
         badge.rect,
         shown,
         badge.label,
-        screen,
+        scene.screen,
         badges[..at].map(each => each.rect),
         sorted,
       ) {
@@ -117,7 +124,7 @@ pub proof fn turns_in_any_order(
           badge.rect,
           shown,
           badge.label,
-          screen,
+          scene.screen,
           badges[..at].map(each => each.rect),
           controls,
         )
@@ -128,7 +135,7 @@ pub proof fn turns_in_any_order(
       badge.rect,
       shown,
       badge.label,
-      screen,
+      scene.screen,
       badges[..at].map(each => each.rect),
       sorted,
       controls,
