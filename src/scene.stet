@@ -1,6 +1,7 @@
 // Works out what shows of each control, and which controls the user can reach.
 
 import ./controls { Control }
+import ./covers { first_opening }
 import ./geometry { Extent, Rect }
 import ./panes { Pane }
 
@@ -65,7 +66,7 @@ pub fn Scene.chosen_rect(self, control: Control) -> Rect? {
 
   bounds = try control.rect.intersection(@areas[layer])
   (width, height) = @screen.least_size(control.rect)
-  if bounds.width >= width and bounds.height >= height { bounds } else { none }
+  first_opening(bounds, @areas[layer + 1..], width, height)
 }
 
 pub fn Scene.can_reach(self, control: Control) -> Bool { @chosen_rect(control) is not none }

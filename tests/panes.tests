@@ -130,3 +130,72 @@ test "a modal pane blocks even if it's empty or off the screen" {
 test "the modal pane of an update that fails blocks nothing" {
   expect_refused(toolbar() + [button("Copy", 0, 90, "menu")], [dialog], :unlisted_pane("menu"))
 }
+
+test "a child is cut to its parent, and hides its parent's own controls" {
+  panes = [
+    Pane { id: "page", rect: rect(0, 100, 400, 300) },
+    Pane { id: "table", rect: rect(300, 50, 300, 200), parent: "page" },
+  ]
+
+  controls = [
+    control("Above", rect(310, 60, 60, 20), "table"),
+    control("Cell", rect(310, 95, 60, 20), "table"),
+    control("Right", rect(420, 150, 60, 20), "table"),
+    control("Under", rect(320, 200, 60, 20), "page"),
+  ]
+
+  expect summary(Hints(controls, screen, panes: panes)) == "Cell=c@310,100"
+
+  // The part that's cut off hides nothing.
+  expect summary(Hints([button("Far", 420, 150)], screen, panes: panes)) == "Far=f@420,150"
+}
+
+fn lunch() -> Control { control("Lunch", rect(0, 100, 800, 24)) }
+
+fn row_under_menu(x: Int) -> Text {
+  controls = [lunch()]
+  summary(Hints(controls, screen, panes: [Pane { ..menu, rect: rect(x, 90, 200, 100) }]))
+}
+
+test row_under_menu {
+  0   => "Lunch=l@200,100"
+  100 => "Lunch=l@0,100"
+  5   => "Lunch=l@205,100"
+}
+
+fn row_behind(rects: [Rect]) -> Text {
+  panes = rects.map(each => Pane { id: "{each.x}", rect: each })
+  summary(Hints([lunch()], screen, panes: panes))
+}
+
+test "empty panes hide a row, unless they leave more than a sliver in one piece" {
+  expect row_behind([rect(0, 102, 780, 100)]) == "Lunch=l@780,100"
+  expect row_behind([rect(0, 102, 789, 100)]) == ""
+  expect row_behind([rect(0, 90, 400, 50), rect(400, 90, 400, 50)]) == ""
+}
+
+fn open_popup(edit hints: Hints) {
+  popup = Pane { id: "popup", rect: rect(95, 0, 200, 100) }
+  hints.update(toolbar() + [button("Delete", 100, 10, "popup")], screen, [popup])
+}
+
+test "the label of a control that a pane covers is held until the pane goes" {
+  var hints = Hints(toolbar(), screen)
+  expect summary(hints) == "Download=d@100,10 Open=o@10,10"
+  open_popup(edit hints)
+  expect summary(hints) == "Delete=l@100,10 Open=o@10,10"
+  if each(false, true) {
+    expect hints.press('d') == :unavailable("Download")
+  } else {
+    hints.update(toolbar(), screen)
+    expect summary(hints) == "Download=d@100,10 Open=o@10,10"
+  }
+}
+
+test "a pane that comes during typing covers a control, and gets no labels" {
+  var hints = Hints(toolbar(), screen)
+  _ = hints.press('z')
+  open_popup(edit hints)
+  expect summary(hints) == "Open=o@10,10"
+  expect hints.press('d') == :unavailable("Download")
+}
