@@ -51,3 +51,17 @@ fn heightened(rect: Rect, bounds: Rect, covers: [Rect]) -> Rect {
 
   tall
 }
+
+pub spec fn is_clear(rect: Rect, others: [Rect]) -> Bool {
+  every other in others { not rect.overlaps(other) }
+}
+
+// The rest of a rectangle, as pieces that don't overlap.
+pub fn without(rect: Rect, cover: Rect) -> List<Rect> {
+  hole = rect.intersection(cover) else return [rect]
+  above = Rect { ..rect, height: hole.y - rect.y }
+  below = Rect { ..rect, y: hole.bottom(), height: rect.bottom() - hole.bottom() }
+  left = Rect { ..hole, x: rect.x, width: hole.x - rect.x }
+  right = Rect { ..hole, x: hole.right(), width: rect.right() - hole.right() }
+  [above, below, left, right].filter(piece => piece.width > 0 and piece.height > 0)
+}

@@ -1,8 +1,9 @@
 // Decides where each badge is drawn.
 
 import ./controls { Control, has_distinct_ids, is_ranked }
+import ./covers { is_clear }
 import ./geometry { Coordinate, Extent, Rect }
-import ./scene { Scene, Screen }
+import ./scene { Patch, Scene, Screen }
 
 part proofs/placement
 
@@ -66,16 +67,28 @@ pub spec fn are_unmistakable(badges: [Badge], controls: [Control], scene: Scene)
   every badge in badges {
     any control in controls {
       badge.id == control.id
-        and scene.chosen_rect(control) is some(shown)
-        and is_unmistakable(badge.rect, shown, controls)
+        and target_of(control, scene) is some(own)
+        and is_unmistakable(badge.rect, own, scene, patches_of(controls, scene))
     }
   }
 }
 
-// A badge is squarely on its control, or else on no control but those that surround its own.
-spec fn is_unmistakable(rect: Rect, shown: Rect, controls: [Control]) -> Bool {
-  rect.sits_on(shown)
-    or every other in controls { other.rect.contains(shown) or not rect.overlaps(other.rect) }
+// A control's chosen rectangle, in its layer.
+fn target_of(control: Control, scene: Scene) -> Patch? {
+  Patch { ..scene.patch_of(control), rect: try scene.chosen_rect(control) }
+}
+
+spec fn patches_of(controls: [Control], scene: Scene) -> List<Patch> {
+  controls.map(control => scene.patch_of(control))
+}
+
+// A badge is squarely on its control. Or else it's where only its own layer shows, and there it's
+// on no control but those that surround its own.
+spec fn is_unmistakable(rect: Rect, own: Patch, scene: Scene, controls: [Patch]) -> Bool {
+  rect.sits_on(own.rect)
+    or (scene.shows(rect, own.layer) and every other in controls {
+      other.layer != own.layer or other.rect.contains(own.rect) or not rect.overlaps(other.rect)
+    })
 }
 
 // Of any two badges, the more important control's comes first, and that one had its pick of spots.
@@ -83,14 +96,14 @@ pub spec fn takes_turns(badges: [Badge], controls: [Control], scene: Scene) -> B
   is_by_importance(badges, controls) and every at, badge in badges {
     any control in controls {
       badge.id == control.id
-        and scene.chosen_rect(control) is some(shown)
+        and target_of(control, scene) is some(own)
         and gives_way(
           badge.rect,
-          shown,
+          own,
           badge.label,
-          scene.screen,
+          scene,
           badges[..at].map(each => each.rect),
-          controls,
+          patches_of(controls, scene),
         )
     }
   }
@@ -111,24 +124,20 @@ spec fn is_by_importance(badges: [Badge], controls: [Control]) -> Bool {
 // A badge is clear of the `others` if any of its unmistakable spots is.
 spec fn gives_way(
   rect: Rect,
-  shown: Rect,
+  own: Patch,
   label: Str,
-  screen: Screen,
+  scene: Scene,
   others: [Rect],
-  controls: [Control],
+  controls: [Patch],
 ) -> Bool {
-  screen.viewport.contains(shown) and every across: Side {
+  scene.screen.viewport.contains(own.rect) and every across: Side {
     every down: Side {
-      if is_unmistakable(spot(shown, label, screen, across, down), shown, controls)
-          and is_clear(spot(shown, label, screen, across, down), others) {
+      if is_unmistakable(spot(own.rect, label, scene.screen, across, down), own, scene, controls)
+          and is_clear(spot(own.rect, label, scene.screen, across, down), others) {
         is_clear(rect, others)
       }
     }
   }
-}
-
-spec fn is_clear(rect: Rect, others: [Rect]) -> Bool {
-  every other in others { not rect.overlaps(other) }
 }
 
 // Makes a badge for each reachable control that has a label. A control's place in `controls` is its
@@ -140,10 +149,13 @@ pub fn place(controls: [Control], labels: Map<Text, Text>, scene: Scene) -> List
     takes_turns(result, controls, scene)
   }
 
-  screen = scene.screen
+  // Badges keep off controls that are out of reach too.
+  showing = controls.filter_map(control => if control.rect.overlaps(scene.screen.viewport) {
+    scene.patch_of(control)
+  } else {
+    none
+  })
 
-  // Badges keep off slivers too.
-  showing = controls.filter(control => control.rect.overlaps(screen.viewport))
   var badges = List<Badge>(), badge_rects = List<Rect>()
   for turn, control in controls {
     invariant badge_rects == badges.map(badge => badge.rect)
@@ -154,9 +166,17 @@ pub fn place(controls: [Control], labels: Map<Text, Text>, scene: Scene) -> List
     }
 
     label = labels.get(control.id) else continue
-    shown = scene.chosen_rect(control) else continue
-    rect = best_spot(shown, label, screen, badge_rects, showing)
-    proof still_gives_way(rect, shown, label, screen, badge_rects, showing, controls)
+    own = target_of(control, scene) else continue
+    rect = best_spot(own, label, scene, badge_rects, showing)
+    proof still_gives_way(
+      rect,
+      own,
+      label,
+      scene,
+      badge_rects,
+      showing,
+      patches_of(controls, scene),
+    )
     proof next_turn(badges, Badge { id: control.id, label, rect }, controls, turn, scene)
     badges.push(Badge { id: control.id, label, rect })
     badge_rects.push(rect)
@@ -165,29 +185,23 @@ pub fn place(controls: [Control], labels: Map<Text, Text>, scene: Scene) -> List
   badges
 }
 
-// Of the unmistakable spots, the one that covers least of the other badges, and then least of the
-// other controls.
-fn best_spot(shown: Rect, label: Str, screen: Screen, badges: [Rect], controls: [Control]) -> Rect {
-  require screen.viewport.contains(shown), shown.width > 0, shown.height > 0
-  claim is_well_placed(result, shown, screen)
-  claim is_unmistakable(result, shown, controls)
-  claim gives_way(result, shown, label, screen, badges, controls)
+// Of the unmistakable spots, the one that covers least of the other badges, and then least of its
+// neighbors.
+fn best_spot(own: Patch, label: Str, scene: Scene, badges: [Rect], controls: [Patch]) -> Rect {
+  require scene.screen.viewport.contains(own.rect), own.rect.width > 0, own.rect.height > 0
+  claim is_well_placed(result, own.rect, scene.screen)
+  claim is_unmistakable(result, own, scene, controls)
+  claim gives_way(result, own, label, scene, badges, controls)
 
+  (shown, screen) = (own.rect, scene.screen)
   first = spot(shown, label, screen, :before, :before)
   last = spot(shown, label, screen, :after, :after)
   near_badges = badges.filter(rect => is_between(rect, first, last))
-
-  // A control that surrounds this one is its background, as a panel is to its buttons.
-  near_controls = controls.filter_map(control => {
-    if is_between(control.rect, first, last) and not control.rect.contains(shown) {
-      control.rect
-    } else {
-      none
-    }
-  })
+  neighbors =
+    controls.filter(other => is_between(other.rect, first, last) and not is_background(other, own))
 
   choices = spots.map(((across, down)) => spot(shown, label, screen, across, down))
-  best = choices.min_by(rect => cost(rect, shown, near_badges, near_controls))
+  best = choices.min_by(rect => cost(rect, own, scene, near_badges, neighbors))
     else panic("there's more than one spot")
 
   prove every across: Side {
@@ -197,16 +211,16 @@ fn best_spot(shown: Rect, label: Str, screen: Screen, badges: [Rect], controls: 
   prove every choice in choices { is_within(choice, first, last) }
   prove every choice in choices {
     is_clear(choice, near_badges) == is_clear(choice, badges)
-      and is_unmistakable(choice, shown, controls)
-        == (choice.sits_on(shown) or is_clear(choice, near_controls))
+      and is_unmistakable(choice, own, scene, controls)
+        == is_unmistakable(choice, own, scene, neighbors)
   } by {
-    near_is_enough(choice, first, last, shown, near_badges, badges, near_controls, controls)
+    near_is_enough(choice, first, last, own, scene, near_badges, badges, neighbors, controls)
   }
 
   proof first_spot_sits(shown, label, screen)
-  prove is_unmistakable(choices[0], shown, controls)
+  prove is_unmistakable(choices[0], own, scene, controls)
   prove every choice in choices {
-    if is_unmistakable(choice, shown, controls) and is_clear(choice, badges) {
+    if is_unmistakable(choice, own, scene, controls) and is_clear(choice, badges) {
       is_clear(best, badges)
     }
   }
@@ -214,12 +228,52 @@ fn best_spot(shown: Rect, label: Str, screen: Screen, badges: [Rect], controls: 
   best
 }
 
+// A control that surrounds another in its layer is its background, as a panel is to its buttons.
+fn is_background(other: Patch, own: Patch) -> Bool {
+  other.layer == own.layer and other.rect.contains(own.rect)
+}
+
 // Straying onto a neighbor is worse than any overlap. The badge would be taken for the neighbor's,
 // and would push that one on in turn, across a whole grid.
-fn cost(rect: Rect, shown: Rect, badges: [Rect], neighbors: [Rect]) -> (Bool, i128, i128) {
-  on_neighbors = covered_area(rect, neighbors)
-  strays = on_neighbors > 0 and not rect.sits_on(shown)
-  (strays, covered_area(rect, badges), on_neighbors)
+fn cost(
+  rect: Rect,
+  own: Patch,
+  scene: Scene,
+  badges: [Rect],
+  neighbors: [Patch],
+) -> (Bool, i128, i128) {
+  if scene.shows(rect, own.layer) {
+    on_neighbors = area_on_layer(Patch { ..own, rect }, neighbors)
+    (on_neighbors > 0 and not rect.sits_on(own.rect), covered_area(rect, badges), on_neighbors)
+  } else if rect.sits_on(own.rect) {
+    (false, covered_area(rect, badges), covered_area(rect, obstacles(rect, own, scene, neighbors)))
+  } else {
+    (true, 0, 0)  // Some spot always sits on the control, so this one needn't be measured.
+  }
+}
+
+fn area_on_layer(patch: Patch, others: [Patch]) -> i128 {
+  others.sum(other => if other.layer == patch.layer {
+    i128(patch.rect.shared_area(other.rect))
+  } else {
+    0
+  })
+}
+
+// What a badge is on when it hangs over its pane's edge, or onto a pane in front. That's each part
+// where another layer shows, and whatever shows of its neighbors.
+fn obstacles(rect: Rect, own: Patch, scene: Scene, neighbors: [Patch]) -> List<Rect> {
+  var parts = List<Rect>()
+  for patch in scene.split(rect) {
+    if patch.layer != own.layer { parts.push(patch.rect) }
+    for other in neighbors {
+      if other.layer == patch.layer and other.rect.intersection(patch.rect) is some(part) {
+        parts.push(part)
+      }
+    }
+  }
+
+  parts
 }
 
 // Whether a rectangle reaches into the area from the top left of `first` to the bottom right of

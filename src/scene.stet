@@ -1,7 +1,7 @@
 // Works out what shows of each control, and which controls the user can reach.
 
 import ./controls { Control }
-import ./covers { first_opening }
+import ./covers { first_opening, without }
 import ./geometry { Extent, Rect }
 import ./panes { Pane }
 
@@ -73,4 +73,34 @@ pub fn Scene.can_reach(self, control: Control) -> Bool { @chosen_rect(control) i
 
 pub fn Scene.reachable(self, controls: [Control]) -> List<Control> {
   controls.filter(control => @can_reach(control))
+}
+
+// A rectangle in one layer.
+pub data Patch { rect: Rect, layer: Size }
+
+// All of a control, whether or not it shows.
+pub fn Scene.patch_of(self, control: Control) -> Patch {
+  Patch { rect: control.rect, layer: layer_of(control.pane, @panes) }
+}
+
+// Whether all of a rectangle is in a layer's area, with nothing in front.
+pub fn Scene.shows(self, rect: Rect, layer: Size) -> Bool {
+  @areas.get(layer) is some(area)
+    and area.contains(rect)
+    and not @areas[layer + 1..].any(cover => rect.overlaps(cover))
+}
+
+// Splits a rectangle by which layer shows in each part of it.
+pub fn Scene.split(self, rect: Rect) -> List<Patch> {
+  var patches = List<Patch>(), rest: List<Rect> = [rect]
+  for layer, area in reverse @areas {
+    if not area.overlaps(rect) { continue }
+    for piece in rest {
+      if piece.intersection(area) is some(part) { patches.push(Patch { rect: part, layer }) }
+    }
+
+    rest = rest.flat_map(piece => without(piece, area))
+  }
+
+  patches
 }

@@ -153,14 +153,14 @@ test "a child is cut to its parent, and hides its parent's own controls" {
 fn lunch() -> Control { control("Lunch", rect(0, 100, 800, 24)) }
 
 fn row_under_menu(x: Int) -> Text {
-  controls = [lunch()]
+  controls = [lunch(), control("Copy", rect(x, 90, 200, 30), "menu")]
   summary(Hints(controls, screen, panes: [Pane { ..menu, rect: rect(x, 90, 200, 100) }]))
 }
 
 test row_under_menu {
-  0   => "Lunch=l@200,100"
-  100 => "Lunch=l@0,100"
-  5   => "Lunch=l@205,100"
+  0   => "Copy=c@0,90 Lunch=l@200,100"
+  100 => "Copy=c@100,90 Lunch=l@0,100"
+  5   => "Copy=c@5,90 Lunch=l@205,100"
 }
 
 fn row_behind(rects: [Rect]) -> Text {
@@ -198,4 +198,37 @@ test "a pane that comes during typing covers a control, and gets no labels" {
   open_popup(edit hints)
   expect summary(hints) == "Open=o@10,10"
   expect hints.press('d') == :unavailable("Download")
+}
+
+fn cell(name: Str, x: Int, pane: Text? = none) -> Control { control(name, rect(x, 5, 1, 1), pane) }
+
+// Where the badge of Go is on a terminal. It's at 5,5, and one cell is too narrow for its label.
+fn go_badge(pane: Text?, others: [Control], panes: [Pane]) -> Text {
+  keyboard = Keyboard { ..Keyboard.qwerty(), reserved_labels: Map.of_pairs([("Go", "go")]) }
+  summary(Hints([cell("Go", 5, pane)] + others, Screen.of_cells(80, 24), keyboard, panes: panes))
+}
+
+test "a control that's hidden or cut off is nobody's neighbor" {
+  stop = Control { ..cell("Stop", 6), is_disabled: true }
+  expect go_badge("pad", [stop], [Pane { id: "pad", rect: rect(0, 0, 20, 10) }]) == "Go=go@5,5"
+  far = Pane { id: "far", rect: rect(30, 0, 20, 10) }
+  expect go_badge(none, [cell("Stop", 6, "far")], [far]) == "Go=go@5,5"
+}
+
+test "a badge keeps off what's outside its pane, and off a pane in front" {
+  expect go_badge("pad", [], [Pane { id: "pad", rect: rect(0, 0, 6, 10) }]) == "Go=go@4,5"
+  expect go_badge(none, [], [Pane { id: "pad", rect: rect(6, 0, 20, 10) }]) == "Go=go@4,5"
+}
+
+test "a badge that has to hang over its pane keeps off a blocked control" {
+  narrow = Pane { id: "narrow", rect: rect(5, 0, 1, 10), is_modal: true }
+  expect go_badge("narrow", [], [narrow]) == "Go=go@5,5"
+  expect go_badge("narrow", [cell("Stop", 6)], [narrow]) == "Go=go@4,5"
+}
+
+test "badges that fit overlap each other before they leave their pane" {
+  area = rect(100, 100, 12, 14)
+  controls = [control("Ant", area, "slot"), control("Bee", area, "slot")]
+  hints = Hints(controls, screen, panes: [Pane { id: "slot", rect: area }])
+  expect summary(hints) == "Ant=a@100,100 Bee=b@100,100"
 }

@@ -7,17 +7,20 @@ proof fn near_is_enough(
   rect: Rect,
   first: Rect,
   last: Rect,
-  shown: Rect,
+  own: Patch,
+  scene: Scene,
   near_badges: [Rect],
   badges: [Rect],
-  neighbors: [Rect],
-  controls: [Control],
+  neighbors: [Patch],
+  controls: [Patch],
 ) {
   require is_within(rect, first, last)
   require near_badges == badges.filter(other => is_between(other, first, last))
-  require are_neighbors(neighbors, controls, shown, first, last)
+  require neighbors == controls.filter(
+    other => is_between(other.rect, first, last) and not is_background(other, own)
+  )
   claim is_clear(rect, near_badges) == is_clear(rect, badges)
-  claim is_unmistakable(rect, shown, controls) == (rect.sits_on(shown) or is_clear(rect, neighbors))
+  claim is_unmistakable(rect, own, scene, controls) == is_unmistakable(rect, own, scene, neighbors)
 }
 
 spec fn is_within(rect: Rect, first: Rect, last: Rect) -> Bool {
@@ -25,23 +28,6 @@ spec fn is_within(rect: Rect, first: Rect, last: Rect) -> Bool {
     and rect.right() <= last.right()
     and first.y <= rect.y
     and rect.bottom() <= last.bottom()
-}
-
-spec fn are_neighbors(
-  neighbors: [Rect],
-  controls: [Control],
-  shown: Rect,
-  first: Rect,
-  last: Rect,
-) -> Bool {
-  (every rect in neighbors {
-    not rect.contains(shown) and any control in controls { control.rect == rect }
-  })
-    and every control in controls {
-      if is_between(control.rect, first, last) and not control.rect.contains(shown) {
-        neighbors.has(control.rect)
-      }
-    }
 }
 
 proof fn first_spot_sits(shown: Rect, label: Str, screen: Screen) {
@@ -60,14 +46,14 @@ proof fn next_turn(badges: [Badge], next: Badge, controls: [Control], turn: Size
     any earlier in controls[..turn] { earlier.id == badge.id }
   }
 
-  require scene.chosen_rect(controls[turn]) is some(shown)
+  require target_of(controls[turn], scene) is some(own)
     and gives_way(
       next.rect,
-      shown,
+      own,
       next.label,
-      scene.screen,
+      scene,
       badges.map(each => each.rect),
-      controls,
+      patches_of(controls, scene),
     )
   claim if is_ranked(controls)
       and has_distinct_ids(controls)
@@ -83,20 +69,20 @@ proof fn next_turn(badges: [Badge], next: Badge, controls: [Control], turn: Size
 // With more controls, there are only fewer unmistakable spots to compare with.
 proof fn still_gives_way(
   rect: Rect,
-  shown: Rect,
+  own: Patch,
   label: Str,
-  screen: Screen,
+  scene: Scene,
   badges: [Rect],
-  few: [Control],
-  controls: [Control],
+  few: [Patch],
+  controls: [Patch],
 ) {
   require label.size <= Size.max_items(), every control in few { controls.has(control) }
-  claim if gives_way(rect, shown, label, screen, badges, few) {
-    gives_way(rect, shown, label, screen, badges, controls)
+  claim if gives_way(rect, own, label, scene, badges, few) {
+    gives_way(rect, own, label, scene, badges, controls)
   }
 
   prove every choice: Rect {
-    if is_unmistakable(choice, shown, controls) { is_unmistakable(choice, shown, few) }
+    if is_unmistakable(choice, own, scene, controls) { is_unmistakable(choice, own, scene, few) }
   }
 }
 
@@ -110,35 +96,24 @@ pub proof fn turns_in_any_order(
   require is_permutation(sorted, controls), takes_turns(badges, sorted, scene)
   claim takes_turns(badges, controls, scene)
 
+  few = patches_of(sorted, scene)
+  all = patches_of(controls, scene)
+  prove every patch in few { all.has(patch) }
   prove every at, badge in badges {
-    every shown: Rect {
-      if gives_way(
-        badge.rect,
-        shown,
-        badge.label,
-        scene.screen,
-        badges[..at].map(each => each.rect),
-        sorted,
-      ) {
-        gives_way(
-          badge.rect,
-          shown,
-          badge.label,
-          scene.screen,
-          badges[..at].map(each => each.rect),
-          controls,
-        )
+    every own: Patch {
+      if gives_way(badge.rect, own, badge.label, scene, badges[..at].map(each => each.rect), few) {
+        gives_way(badge.rect, own, badge.label, scene, badges[..at].map(each => each.rect), all)
       }
     }
   } by {
     still_gives_way(
       badge.rect,
-      shown,
+      own,
       badge.label,
-      scene.screen,
+      scene,
       badges[..at].map(each => each.rect),
-      sorted,
-      controls,
+      few,
+      all,
     )
   }
 }
