@@ -1,7 +1,8 @@
 // Labels 3,000 controls, more than a screen shows, both spread out and in one pile. Then it
-// replaces them all, until their labels can no longer all be held.
+// replaces them all, until their labels can no longer all be held. Last, it puts them in and behind
+// panes.
 
-import keylabels { Control, Hints, Rect, Screen }
+import keylabels { Control, Hints, Pane, Rect, Screen }
 
 const most = 3_000
 
@@ -57,10 +58,53 @@ fn check_holding(count: Size, pages: Size) {
   }
 }
 
+// Overlapping panes that step down to the right, each with a share of the controls.
+fn check_cascade(count: Size, pane_count: Size) {
+  panes = List.filled_by(pane_count, at => {
+    Pane { id: "{at}", rect: Rect { x: 10 * at, y: 30 * at, width: 7000, height: 900 } }
+  })
+
+  spread = List.filled_by(count, at => {
+    (layer, column) = (at % pane_count, at / pane_count)
+    rect = Rect { x: 10 * layer + 40 * column, y: 30 * layer + 15, width: 36, height: 20 }
+    Control { id: "{at}", name: words[at % 7], rect, pane: "{layer}" }
+  })
+
+  check_panes("in a cascade of", spread, panes)
+}
+
+// A pile of large controls behind thin panes that cross, which leave an opening only at the bottom.
+fn check_lattice(count: Size, pane_count: Size) {
+  side = 3 * pane_count
+  panes = List.filled_by(pane_count, at => {
+    across = Rect { x: 0, y: 3 * at, width: side, height: 1 }
+    down = Rect { x: 3 * at, y: 0, width: 1, height: side }
+    Pane { id: "{at}", rect: if at % 2 == 0 { down } else { across } }
+  })
+
+  rect = Rect { x: 0, y: 0, width: side, height: side + 14 }
+  check_panes(
+    "behind a lattice of",
+    controls(count, 0).map(each => Control { ..each, rect }),
+    panes,
+  )
+}
+
+fn check_panes(layout: Str, all: [Control], panes: [Pane]) {
+  started = Clock.monotonic()
+  hints = Hints(all, screen, panes: panes)
+  Console.print("{all.size} controls {layout} {panes.size} panes: {Clock.monotonic() - started}")
+  if hints.badges().size != all.size { panic("a reachable control has no badge") }
+}
+
 fn main() {
   check(500, 40)
   check(most, 40)
   check(most, 0)
   check_holding(300, 10)
   check_holding(most, 10)
+  check_cascade(500, 30)
+  check_lattice(500, 30)
+  check_cascade(most, 100)
+  check_lattice(most, 100)
 }
