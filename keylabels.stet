@@ -289,7 +289,8 @@ fn lay_out(controls: [Control], roster: Roster, scene: Scene) -> List<Badge> {
   proved require has_distinct_ids(controls)
   claim is_laid_out(result, controls, roster, scene)
 
-  ranked = control_list.ranked(controls)
+  in_viewport = controls.filter(control => control.rect.overlaps(scene.screen.viewport))
+  ranked = control_list.ranked(in_viewport)
   badges = placement.place(ranked, roster.labels, scene)
   proof placement.turns_in_any_order(badges, ranked, controls, scene)
   prove badges.reversed().reversed() == badges

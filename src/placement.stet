@@ -150,12 +150,7 @@ pub fn place(controls: [Control], labels: Map<Text, Text>, scene: Scene) -> List
   }
 
   // Badges keep off controls that are out of reach too.
-  showing = controls.filter_map(control => if control.rect.overlaps(scene.screen.viewport) {
-    scene.patch_of(control)
-  } else {
-    none
-  })
-
+  patches = controls.map(control => scene.patch_of(control))
   var badges = List<Badge>(), badge_rects = List<Rect>()
   for turn, control in controls {
     invariant badge_rects == badges.map(badge => badge.rect)
@@ -165,18 +160,9 @@ pub fn place(controls: [Control], labels: Map<Text, Text>, scene: Scene) -> List
       any earlier in controls[..turn] { earlier.id == badge.id }
     }
 
-    label = labels.get(control.id) else continue
     own = target_of(control, scene) else continue
-    rect = best_spot(own, label, scene, badge_rects, showing)
-    proof still_gives_way(
-      rect,
-      own,
-      label,
-      scene,
-      badge_rects,
-      showing,
-      patches_of(controls, scene),
-    )
+    label = labels.get(control.id) else continue
+    rect = best_spot(own, label, scene, badge_rects, patches)
     proof next_turn(badges, Badge { id: control.id, label, rect }, controls, turn, scene)
     badges.push(Badge { id: control.id, label, rect })
     badge_rects.push(rect)
@@ -199,6 +185,10 @@ fn best_spot(own: Patch, label: Str, scene: Scene, badges: [Rect], controls: [Pa
   near_badges = badges.filter(rect => is_between(rect, first, last))
   neighbors =
     controls.filter(other => is_between(other.rect, first, last) and not is_background(other, own))
+
+  // Most badges have their control's first corner to themselves, and no spot beats that.
+  corner = spot(shown, label, screen, :start, :start)
+  if cost(corner, own, scene, near_badges, neighbors) == (false, 0, 0) { return corner }
 
   choices = spots.map(((across, down)) => spot(shown, label, screen, across, down))
   best = choices.min_by(rect => cost(rect, own, scene, near_badges, neighbors))
