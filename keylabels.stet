@@ -292,6 +292,7 @@ fn lay_out(controls: [Control], roster: Roster, scene: Scene) -> List<Badge> {
   in_viewport = controls.filter(control => control.rect.overlaps(scene.screen.viewport))
   ranked = control_list.ranked(in_viewport)
   badges = placement.place(ranked, roster.labels, scene)
+  proof placement.outside_is_ignored(badges, ranked, controls, roster.labels, scene)
   proof placement.turns_in_any_order(badges, ranked, controls, scene)
   prove badges.reversed().reversed() == badges
   badges.reversed()

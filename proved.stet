@@ -1,31 +1,39 @@
 // Rules in the user's own terms, which are stated through the public calls alone. This file is only
 // here for its proofs, and can't be imported.
 
-import ./keylabels { Badge, Control, Hints, Keyboard, Outcome, Screen }
-import ./src/controls as control_list { has_distinct_ids }
+import ./keylabels { Badge, Control, Hints, Keyboard, Outcome, Pane, Rect, Screen }
 import ./src/labeling { best_is_stable }
-import ./src/placement { are_unmistakable }
+import ./src/placement { where_badges_are }
+import ./src/reach {
+  depth_of, is_chosen, is_exposed, is_in_doubt, is_reachable, is_showing, is_sliver, one_key_height,
+  one_key_width, qualifies,
+}
 import ./src/scene { Scene }
 import ./src/words { begins_by_keys, equal_by_keys, word_of }
 
-// A control is visible if it's enabled and in the viewport, and isn't a sliver either across or
-// down.
-spec fn is_visible(control: Control, screen: Screen) -> Bool {
-  not control.is_disabled
-    and control.rect.intersection(screen.viewport) is some(shown)
-    and not is_sliver(shown.width, control.rect.width, one_key_width(screen))
-    and not is_sliver(shown.height, control.rect.height, one_key_height(screen))
-}
+// With no panes, an enabled control is reachable if the part in the viewport isn't a sliver either
+// across or down, and its badge is placed by that part.
+pub proof fn without_panes(control: Control, screen: Screen) {
+  require control.pane is none, not control.is_disabled
+  claim is_reachable(control, screen, [])
+    == (control.rect.intersection(screen.viewport) is some(shown)
+      and not is_sliver(shown.width, control.rect.width, one_key_width(screen))
+      and not is_sliver(shown.height, control.rect.height, one_key_height(screen)))
 
-spec fn is_sliver(shown: Int, whole: Int, badge: Int) -> Bool {
-  2 * shown < whole and shown < badge
-}
+  claim if is_reachable(control, screen, []) {
+    control.rect.intersection(screen.viewport) is some(shown)
+      and is_chosen(shown, control, screen, [])
+  }
 
-spec fn one_key_width(screen: Screen) -> Int {
-  min(screen.key_width + 2 * screen.badge_padding, screen.viewport.width)
+  if control.rect.intersection(screen.viewport) is some(shown) {
+    prove is_showing(shown, control, screen, [])
+    prove every part: Rect {
+      if qualifies(part, control, screen, []) {
+        shown.contains(part) and qualifies(shown, control, screen, [])
+      }
+    }
+  }
 }
-
-spec fn one_key_height(screen: Screen) -> Int { min(screen.badge_height, screen.viewport.height) }
 
 // No badge's label equals or begins that of another control.
 pub proof fn no_label_begins_another(hints: Hints) {
@@ -90,38 +98,92 @@ pub fn press_then_backspace(edit hints: Hints, key: Char) {
   }
 }
 
-// A key never chooses a control that the last update left out, or put out of sight.
+// A key never chooses a control that the last update left out, or put out of reach.
 pub fn update_then_press(
   edit hints: Hints,
   controls: [Control],
   screen: Screen,
+  panes: [Pane],
   key: Char,
 ) -> Outcome {
   claim if succeeds and result is :chosen(id) {
-    any control in controls { control.id == id and is_visible(control, screen) }
+    any control in controls { control.id == id and is_reachable(control, screen, panes) }
   }
 
-  hints.update(controls, screen)
+  hints.update(controls, screen, panes)
   hints.press(key)
 }
 
-// The user types the label that they see on a control. So a badge that's on some control is on its
-// own too, and wholly so if it fits there. A control that surrounds its own is just background.
-// A sliver has no badge at all.
-pub fn update_then_look(edit hints: Hints, controls: [Control], screen: Screen) -> List<Badge> {
+// A control that's out of reach has no badge. Until typing begins, every other has one.
+pub fn update_then_count(
+  edit hints: Hints,
+  controls: [Control],
+  screen: Screen,
+  panes: [Pane],
+) -> List<Badge> {
+  claim if succeeds {
+    every badge in result {
+      every own in controls { own.id != badge.id or is_reachable(own, screen, panes) }
+    }
+  }
+
+  claim if succeeds and not hints.has_begun {
+    every control in controls {
+      if is_reachable(control, screen, panes) {
+        any badge in result { badge.id == control.id }
+      }
+    }
+  }
+
+  hints.update(controls, screen, panes)
+  hints.badges()
+}
+
+// The user types the label that they see on a control. So a badge that's on a neighbor, on a pane
+// in front or outside its own pane is on its own control too, and wholly so if it fits there.
+pub fn update_then_look(
+  edit hints: Hints,
+  controls: [Control],
+  screen: Screen,
+  panes: [Pane],
+) -> List<Badge> {
   claim if succeeds {
     every badge in result {
       every own in controls {
-        every other in controls {
+        every chosen: Rect {
           if own.id == badge.id
-              and own.rect.intersection(screen.viewport) is some(shown)
-              and badge.rect.overlaps(other.rect)
-              and not other.rect.contains(shown) {
-            if badge.rect.width <= shown.width and badge.rect.height <= shown.height {
-              shown.contains(badge.rect)
+              and is_chosen(chosen, own, screen, panes)
+              and is_in_doubt(badge.rect, chosen, own, controls, screen, panes) {
+            if badge.rect.width <= chosen.width and badge.rect.height <= chosen.height {
+              chosen.contains(badge.rect)
             } else {
-              shown.overlaps(badge.rect)
+              chosen.overlaps(badge.rect)
             }
+          }
+        }
+      }
+    }
+  }
+
+  hints.update(controls, screen, panes)
+  proof where_badges_are(hints.badges(), controls, Scene(screen, panes))
+  hints.badges()
+}
+
+// Each badge is on or beside its control's chosen rectangle. One that fits on that rectangle never
+// lies outside its own pane, or on a pane in front.
+pub fn update_then_compare(
+  edit hints: Hints,
+  controls: [Control],
+  screen: Screen,
+  panes: [Pane],
+) -> List<Badge> {
+  claim if succeeds {
+    every badge in result {
+      every own in controls {
+        if own.id == badge.id {
+          any chosen: Rect {
+            is_chosen(chosen, own, screen, panes) and badge.rect.touches(chosen)
           }
         }
       }
@@ -130,28 +192,40 @@ pub fn update_then_look(edit hints: Hints, controls: [Control], screen: Screen) 
 
   claim if succeeds {
     every badge in result {
-      every own in controls { own.id != badge.id or is_visible(own, screen) }
+      every own in controls {
+        every chosen: Rect {
+          if own.id == badge.id
+              and is_chosen(chosen, own, screen, panes)
+              and badge.rect.width <= chosen.width
+              and badge.rect.height <= chosen.height {
+            is_exposed(badge.rect, depth_of(own.pane, panes), screen, panes)
+          }
+        }
+      }
     }
   }
 
-  hints.update(controls, screen)
-  prove has_distinct_ids(controls)
-  prove are_unmistakable(hints.badges(), controls, Scene(screen, []))
+  hints.update(controls, screen, panes)
+  proof where_badges_are(hints.badges(), controls, Scene(screen, panes))
   hints.badges()
 }
 
 // A badge isn't mostly on the next row or column. Each way, its control has at least half of a
 // one-key badge, or else the badge has half of the control.
-pub fn update_then_measure(edit hints: Hints, controls: [Control], screen: Screen) -> List<Badge> {
+pub fn update_then_measure(
+  edit hints: Hints,
+  controls: [Control],
+  screen: Screen,
+  panes: [Pane],
+) -> List<Badge> {
   claim if succeeds {
     every badge in result {
       every own in controls {
-        every other in controls {
+        every chosen: Rect {
           if own.id == badge.id
-              and own.rect.intersection(screen.viewport) is some(shown)
-              and badge.rect.overlaps(other.rect)
-              and not other.rect.contains(shown) {
-            badge.rect.intersection(own.rect) is some(part)
+              and is_chosen(chosen, own, screen, panes)
+              and is_in_doubt(badge.rect, chosen, own, controls, screen, panes) {
+            badge.rect.intersection(chosen) is some(part)
               and 2 * part.height
                 >= min(min(badge.rect.height, one_key_height(screen)), own.rect.height)
               and 2 * part.width
@@ -162,13 +236,8 @@ pub fn update_then_measure(edit hints: Hints, controls: [Control], screen: Scree
     }
   }
 
-  hints.update(controls, screen)
-  prove has_distinct_ids(controls)
-  prove are_unmistakable(hints.badges(), controls, Scene(screen, []))
-  prove every badge in hints.badges() {
-    every own in controls { own.id != badge.id or is_visible(own, screen) }
-  }
-
+  hints.update(controls, screen, panes)
+  proof where_badges_are(hints.badges(), controls, Scene(screen, panes))
   hints.badges()
 }
 
@@ -178,32 +247,35 @@ pub fn open_twice(
   screen: Screen,
   keyboard: Keyboard,
   earlier: Map<Text, Text>,
+  panes: [Pane],
 ) -> (Hints, Hints)? {
   claim if result is some((first, second)) {
     every control in controls {
-      if is_visible(control, screen) {
+      if is_reachable(control, screen, panes) {
         second.labels().get(control.id) == first.labels().get(control.id)
       }
     }
   }
 
-  first = Hints(controls, screen, keyboard, earlier) catch _ { return none }
-  second = Hints(controls, screen, keyboard, first.history) catch _ { return none }
-  spec visible = controls.filter(control => Scene(screen, []).can_reach(control))
-  proof best_is_stable(first.labels(), second.labels(), visible, keyboard, earlier, first.history)
+  first = Hints(controls, screen, keyboard, earlier, panes) catch _ { return none }
+  second = Hints(controls, screen, keyboard, first.history, panes) catch _ { return none }
+  spec scene = Scene(screen, panes)
+  spec reachable = controls.filter(control => scene.can_reach(control))
+  proof best_is_stable(first.labels(), second.labels(), reachable, keyboard, earlier, first.history)
   (first, second)
 }
 
-// Before any key is pressed, each visible control has a badge, and no other does.
+// Before any key is pressed, each reachable control has a badge, and no other does.
 pub fn open(
   controls: [Control],
   screen: Screen,
   keyboard: Keyboard,
   earlier: Map<Text, Text>,
+  panes: [Pane],
 ) -> List<Badge> {
   claim if succeeds {
     every control in controls {
-      if is_visible(control, screen) {
+      if is_reachable(control, screen, panes) {
         any badge in result {
           badge.id == control.id and screen.viewport.contains(badge.rect)
         }
@@ -213,14 +285,16 @@ pub fn open(
 
   claim if succeeds {
     every badge in result {
-      any control in controls { control.id == badge.id and is_visible(control, screen) }
+      any control in controls {
+        control.id == badge.id and is_reachable(control, screen, panes)
+      }
     }
   }
 
-  Hints(controls, screen, keyboard, earlier).badges()
+  Hints(controls, screen, keyboard, earlier, panes).badges()
 }
 
-pub type Event = press(Char) | backspace | update(List<Control>, Screen)
+pub type Event = press(Char) | backspace | update(List<Control>, Screen, List<Pane>)
 
 // From the first key on, whatever happens, each badge says what the user saw before they pressed
 // it, and `history` has those labels for the next round.
@@ -240,7 +314,7 @@ pub fn type_then_change(edit hints: Hints, first_key: Char, events: [Event]) {
     match event {
       :press(key) => _ = hints.press(key)
       :backspace => hints.backspace()
-      :update(controls, screen) => hints.update(controls, screen) catch _ { continue }
+      :update(controls, screen, panes) => hints.update(controls, screen, panes) catch _ { continue }
     }
   }
 }

@@ -1,11 +1,26 @@
 // Finds what's left of a rectangle when others lie in front of it.
 
 import ./geometry { Coordinate, Extent, Rect }
+import ./reach { comes_before }
 
-// Of the rectangles in `bounds` that are clear of the covers and at least this large, the topmost,
-// then the leftmost, then the widest, and then the tallest.
+// Whether a rectangle is in `bounds`, is clear of the covers, and is at least this large.
+pub spec fn is_opening(rect: Rect, bounds: Rect, covers: [Rect], width: Int, height: Int) -> Bool {
+  bounds.contains(rect) and is_clear(rect, covers) and rect.width >= width and rect.height >= height
+}
+
+pub spec fn is_clear(rect: Rect, others: [Rect]) -> Bool {
+  every other in others { not rect.overlaps(other) }
+}
+
+// Of all openings, the topmost, then the leftmost, then the widest, and then the tallest.
 pub fn first_opening(bounds: Rect, covers: [Rect], width: Extent, height: Extent) -> Rect? {
   require width > 0, height > 0
+  claim if result is some(first) { is_opening(first, bounds, covers, width, height) }
+  claim every other: Rect {
+    if is_opening(other, bounds, covers, width, height) {
+      result is some(first) and not comes_before(other, first)
+    }
+  }
 
   corner = try first_fit(bounds, covers, width, height)
   heightened(widened(corner, bounds, covers), bounds, covers)
@@ -15,11 +30,32 @@ pub fn first_opening(bounds: Rect, covers: [Rect], width: Extent, height: Extent
 // meets. The next row that's worth trying is where the first of those covers ends.
 fn first_fit(bounds: Rect, covers: [Rect], width: Extent, height: Extent) -> Rect? {
   require width > 0, height > 0
+  claim if result is some(fit) {
+    is_opening(fit, bounds, covers, width, height) and fit.width == width and fit.height == height
+  }
+
+  claim every other: Rect {
+    if is_opening(other, bounds, covers, width, height) {
+      result is some(fit) and (fit.y < other.y or (fit.y == other.y and fit.x <= other.x))
+    }
+  }
 
   var y: Coordinate = bounds.y
   while y + height <= bounds.bottom() {
+    decreases bounds.bottom() - y
+    invariant y >= bounds.y
+    invariant every other: Rect {
+      if is_opening(other, bounds, covers, width, height) { other.y >= y }
+    }
+
     var x: Coordinate = bounds.x, next_y: Coordinate = bounds.bottom()
     while x + width <= bounds.right() {
+      decreases bounds.right() - x
+      invariant x >= bounds.x and next_y > y
+      invariant every other: Rect {
+        if is_opening(other, bounds, covers, width, height) { other.x >= x or other.y >= next_y }
+      }
+
       trial = Rect { x, y, width, height }
       cover = covers.first_where(each => each.overlaps(trial)) else return trial
       x = cover.right()
@@ -34,8 +70,29 @@ fn first_fit(bounds: Rect, covers: [Rect], width: Extent, height: Extent) -> Rec
 
 // Stretches a clear rectangle to the right, as far as it stays clear and in bounds.
 fn widened(rect: Rect, bounds: Rect, covers: [Rect]) -> Rect {
+  proved require is_opening(rect, bounds, covers, 1, 1)
+  claim result.x == rect.x and result.y == rect.y and result.height == rect.height
+  claim is_opening(result, bounds, covers, rect.width, rect.height)
+  claim every other: Rect {
+    if other.x == rect.x
+        and other.y == rect.y
+        and is_opening(other, bounds, covers, 1, rect.height) {
+      other.width <= result.width
+    }
+  }
+
   var wide = Rect { ..rect, width: bounds.right() - rect.x }
-  for cover in covers {
+  for at, cover in covers {
+    invariant wide.x == rect.x and wide.y == rect.y and wide.height == rect.height
+    invariant is_opening(wide, bounds, covers[..at], rect.width, rect.height)
+    invariant every other: Rect {
+      if other.x == rect.x
+          and other.y == rect.y
+          and is_opening(other, bounds, covers, 1, rect.height) {
+        other.width <= wide.width
+      }
+    }
+
     if cover.overlaps(wide) { wide = Rect { ..rect, width: cover.x - rect.x } }
   }
 
@@ -44,16 +101,33 @@ fn widened(rect: Rect, bounds: Rect, covers: [Rect]) -> Rect {
 
 // Stretches a clear rectangle downward, as far as it stays clear and in bounds.
 fn heightened(rect: Rect, bounds: Rect, covers: [Rect]) -> Rect {
+  proved require is_opening(rect, bounds, covers, 1, 1)
+  claim result.x == rect.x and result.y == rect.y and result.width == rect.width
+  claim is_opening(result, bounds, covers, rect.width, rect.height)
+  claim every other: Rect {
+    if other.x == rect.x
+        and other.y == rect.y
+        and is_opening(other, bounds, covers, rect.width, 1) {
+      other.height <= result.height
+    }
+  }
+
   var tall = Rect { ..rect, height: bounds.bottom() - rect.y }
-  for cover in covers {
+  for at, cover in covers {
+    invariant tall.x == rect.x and tall.y == rect.y and tall.width == rect.width
+    invariant is_opening(tall, bounds, covers[..at], rect.width, rect.height)
+    invariant every other: Rect {
+      if other.x == rect.x
+          and other.y == rect.y
+          and is_opening(other, bounds, covers, rect.width, 1) {
+        other.height <= tall.height
+      }
+    }
+
     if cover.overlaps(tall) { tall = Rect { ..rect, height: cover.y - rect.y } }
   }
 
   tall
-}
-
-pub spec fn is_clear(rect: Rect, others: [Rect]) -> Bool {
-  every other in others { not rect.overlaps(other) }
 }
 
 // The rest of a rectangle, as pieces that don't overlap.

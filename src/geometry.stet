@@ -34,6 +34,13 @@ pub fn Rect.intersection(self, other: Rect) -> Rect? {
 
 // The part that's inside `bounds`, which may be empty.
 internal fn Rect.cut_to(self, bounds: Rect) -> Rect {
+  claim bounds.contains(result)
+  claim every x: Int {
+    every y: Int {
+      result.has_point(x, y) == (@has_point(x, y) and bounds.has_point(x, y))
+    }
+  }
+
   @intersection(bounds) else Rect { ..bounds, width: 0, height: 0 }
 }
 

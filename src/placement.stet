@@ -3,6 +3,7 @@
 import ./controls { Control, has_distinct_ids, is_ranked }
 import ./covers { is_clear }
 import ./geometry { Coordinate, Extent, Rect }
+import ./reach { depth_of, is_chosen, is_exposed, is_in_doubt, is_showing, qualifies }
 import ./scene { Patch, Scene, Screen }
 
 part proofs/placement
@@ -143,6 +144,7 @@ spec fn gives_way(
 // Makes a badge for each reachable control that has a label. A control's place in `controls` is its
 // turn to choose a spot.
 pub fn place(controls: [Control], labels: Map<Text, Text>, scene: Scene) -> List<Badge> {
+  proved require every _, label in labels { not label.is_empty() }
   claim shows_labels(result, controls, labels, scene)
   claim are_unmistakable(result, controls, scene)
   claim if is_ranked(controls) and has_distinct_ids(controls) {
@@ -175,6 +177,7 @@ pub fn place(controls: [Control], labels: Map<Text, Text>, scene: Scene) -> List
 // neighbors.
 fn best_spot(own: Patch, label: Str, scene: Scene, badges: [Rect], controls: [Patch]) -> Rect {
   require scene.screen.viewport.contains(own.rect), own.rect.width > 0, own.rect.height > 0
+  require not label.is_empty()
   claim is_well_placed(result, own.rect, scene.screen)
   claim is_unmistakable(result, own, scene, controls)
   claim gives_way(result, own, label, scene, badges, controls)
@@ -188,6 +191,7 @@ fn best_spot(own: Patch, label: Str, scene: Scene, badges: [Rect], controls: [Pa
 
   // Most badges have their control's first corner to themselves, and no spot beats that.
   corner = spot(shown, label, screen, :start, :start)
+  proof near_is_enough(corner, first, last, own, scene, near_badges, badges, neighbors, controls)
   if cost(corner, own, scene, near_badges, neighbors) == (false, 0, 0) { return corner }
 
   choices = spots.map(((across, down)) => spot(shown, label, screen, across, down))
@@ -232,6 +236,10 @@ fn cost(
   badges: [Rect],
   neighbors: [Patch],
 ) -> (Bool, i128, i128) {
+  proved require every other in neighbors { not is_background(other, own) }
+  claim result.0 == not is_unmistakable(rect, own, scene, neighbors)
+  claim result.1 >= 0 and (result.0 or (result.1 == 0) == is_clear(rect, badges))
+
   if scene.shows(rect, own.layer) {
     on_neighbors = area_on_layer(Patch { ..own, rect }, neighbors)
     (on_neighbors > 0 and not rect.sits_on(own.rect), covered_area(rect, badges), on_neighbors)
@@ -243,6 +251,11 @@ fn cost(
 }
 
 fn area_on_layer(patch: Patch, others: [Patch]) -> i128 {
+  claim result >= 0
+  claim (result == 0) == every other in others {
+    other.layer != patch.layer or not patch.rect.overlaps(other.rect)
+  }
+
   others.sum(other => if other.layer == patch.layer {
     i128(patch.rect.shared_area(other.rect))
   } else {

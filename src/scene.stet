@@ -1,9 +1,10 @@
 // Works out what shows of each control, and which controls the user can reach.
 
 import ./controls { Control }
-import ./covers { first_opening, without }
+import ./covers { first_opening, is_opening, without }
 import ./geometry { Extent, Rect }
 import ./panes { Pane }
+import ./reach { area_at, depth_of, is_blocked, is_chosen, is_exposed, is_reachable, qualifies }
 
 pub data Screen {
   // The area that the user can see.
@@ -45,10 +46,18 @@ pub type Scene {
   areas: List<Rect>,
 }
   claim @areas.size == @panes.size + 1
+  claim every layer, area in @areas { area == area_at(layer, @screen, @panes) }
 
 pub fn Scene.new(screen: Screen, panes: [Pane]) -> Scene {
+  claim never panics
+  claim terminates
+  claim result.screen == screen and result.panes == panes
+
   var areas: List<Rect> = [screen.viewport]
   for at, pane in panes {
+    invariant areas.size == at + 1
+    invariant every layer, area in areas { area == area_at(layer, screen, panes) }
+
     areas.push(pane.rect.cut_to(areas[layer_of(pane.parent, panes[..at])]))
   }
 
@@ -56,16 +65,33 @@ pub fn Scene.new(screen: Screen, panes: [Pane]) -> Scene {
 }
 
 fn layer_of(pane_id: Text?, panes: [Pane]) -> Size {
+  claim result == depth_of(pane_id, panes)
+
   if panes.find_where(pane => pane_id == pane.id) is some(at) { at + 1 } else { 0 }
 }
 
 // The rectangle that a control's badge is placed by, or none if the control is out of reach.
 pub fn Scene.chosen_rect(self, control: Control) -> Rect? {
+  claim (result is not none) == is_reachable(control, @screen, @panes)
+  claim if result is some(part) { is_chosen(part, control, @screen, @panes) }
+  claim if result is some(part) {
+    part.width > 0
+      and part.height > 0
+      and control.rect.contains(part)
+      and @screen.viewport.contains(part)
+  }
+
   layer = layer_of(control.pane, @panes)
+  prove is_blocked(control, @panes) == @panes[layer..].any(pane => pane.is_modal)
   if control.is_disabled or @panes[layer..].any(pane => pane.is_modal) { return none }
 
   bounds = try control.rect.intersection(@areas[layer])
   (width, height) = @screen.least_size(control.rect)
+  prove every part: Rect {
+    qualifies(part, control, @screen, @panes)
+      == is_opening(part, bounds, @areas[layer + 1..], width, height)
+  }
+
   first_opening(bounds, @areas[layer + 1..], width, height)
 }
 
@@ -85,6 +111,8 @@ pub fn Scene.patch_of(self, control: Control) -> Patch {
 
 // Whether all of a rectangle is in a layer's area, with nothing in front.
 pub fn Scene.shows(self, rect: Rect, layer: Size) -> Bool {
+  claim result == (layer <= @panes.size and is_exposed(rect, layer, @screen, @panes))
+
   @areas.get(layer) is some(area)
     and area.contains(rect)
     and not @areas[layer + 1..].any(cover => rect.overlaps(cover))

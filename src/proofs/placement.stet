@@ -31,13 +31,13 @@ spec fn is_within(rect: Rect, first: Rect, last: Rect) -> Bool {
 }
 
 proof fn first_spot_sits(shown: Rect, label: Str, screen: Screen) {
-  require label.size <= Size.max_items(),
+  require 0 < label.size <= Size.max_items(),
     screen.viewport.contains(shown),
     shown.width > 0,
     shown.height > 0
 
   spec rect = spot(shown, label, screen, :start, :start)
-  claim rect.sits_on(shown) or rect.width == 0
+  claim rect.sits_on(shown)
 }
 
 proof fn next_turn(badges: [Badge], next: Badge, controls: [Control], turn: Size, scene: Scene) {
@@ -86,15 +86,79 @@ proof fn still_gives_way(
   }
 }
 
-// It doesn't matter in what order the controls are listed.
+// Whether `sorted` has just the controls that are in the viewport, in any order.
+pub spec fn are_in_viewport(sorted: [Control], controls: [Control], scene: Scene) -> Bool {
+  (every control in sorted { controls.has(control) }) and every control in controls {
+    if control.rect.overlaps(scene.screen.viewport) { sorted.has(control) }
+  }
+}
+
+// A control that's outside the viewport has no badge, and is under none.
+pub proof fn outside_is_ignored(
+  badges: [Badge],
+  sorted: [Control],
+  controls: [Control],
+  labels: Map<Text, Text>,
+  scene: Scene,
+) {
+  require are_in_viewport(sorted, controls, scene)
+  require shows_labels(badges, sorted, labels, scene), are_unmistakable(badges, sorted, scene)
+  claim shows_labels(badges, controls, labels, scene)
+  claim are_unmistakable(badges, controls, scene)
+
+  prove every control in controls {
+    if scene.can_reach(control) { sorted.has(control) }
+  }
+
+  prove every badge in badges { scene.screen.viewport.contains(badge.rect) }
+  prove every badge in badges {
+    every own: Patch {
+      if is_unmistakable(badge.rect, own, scene, patches_of(sorted, scene)) {
+        is_unmistakable(badge.rect, own, scene, patches_of(controls, scene))
+      }
+    }
+  } by {
+    still_unmistakable(badge.rect, own, sorted, controls, scene)
+  }
+}
+
+proof fn still_unmistakable(
+  rect: Rect,
+  own: Patch,
+  sorted: [Control],
+  controls: [Control],
+  scene: Scene,
+) {
+  require are_in_viewport(sorted, controls, scene), scene.screen.viewport.contains(rect)
+  claim if is_unmistakable(rect, own, scene, patches_of(sorted, scene)) {
+    is_unmistakable(rect, own, scene, patches_of(controls, scene))
+  }
+
+  prove every control in controls {
+    if rect.overlaps(control.rect) { patches_of(sorted, scene).has(scene.patch_of(control)) }
+  }
+}
+
+// It doesn't matter in what order the controls are listed, or that some with no badge are left out.
 pub proof fn turns_in_any_order(
   badges: [Badge],
   sorted: [Control],
   controls: [Control],
   scene: Scene,
 ) {
-  require is_permutation(sorted, controls), takes_turns(badges, sorted, scene)
+  require has_distinct_ids(controls), every control in sorted { controls.has(control) }
+  require takes_turns(badges, sorted, scene)
   claim takes_turns(badges, controls, scene)
+
+  prove every a in controls {
+    every b in controls { a.id != b.id or a == b }
+  }
+
+  prove every badge in badges {
+    any control in sorted { control.id == badge.id }
+  }
+
+  prove is_by_importance(badges, controls)
 
   few = patches_of(sorted, scene)
   all = patches_of(controls, scene)
@@ -115,5 +179,80 @@ pub proof fn turns_in_any_order(
       few,
       all,
     )
+  }
+}
+
+// Restates where the badges are in the user's terms, which are those of reach.stet.
+pub proof fn where_badges_are(badges: [Badge], controls: [Control], scene: Scene) {
+  require has_distinct_ids(controls), are_unmistakable(badges, controls, scene)
+  claim every badge in badges {
+    every own in controls {
+      every chosen: Rect {
+        if own.id == badge.id and is_chosen(chosen, own, scene.screen, scene.panes) {
+          qualifies(chosen, own, scene.screen, scene.panes)
+            and (badge.rect.sits_on(chosen)
+              or not is_in_doubt(badge.rect, chosen, own, controls, scene.screen, scene.panes))
+        }
+      }
+    }
+  } by {
+    where_badge_is(badge.rect, chosen, own, controls, scene)
+  }
+
+  claim every badge in badges {
+    every own in controls {
+      every chosen: Rect {
+        if own.id == badge.id
+            and is_chosen(chosen, own, scene.screen, scene.panes)
+            and badge.rect.width <= chosen.width
+            and badge.rect.height <= chosen.height {
+          is_exposed(badge.rect, depth_of(own.pane, scene.panes), scene.screen, scene.panes)
+        }
+      }
+    }
+  } by {
+    where_badge_is(badge.rect, chosen, own, controls, scene)
+  }
+
+  prove every a in controls {
+    every b in controls { a.id != b.id or a == b }
+  }
+
+  prove every badge in badges {
+    every own in controls {
+      if own.id == badge.id {
+        target_of(own, scene) is some(target)
+          and is_unmistakable(badge.rect, target, scene, patches_of(controls, scene))
+      }
+    }
+  }
+}
+
+proof fn where_badge_is(rect: Rect, chosen: Rect, own: Control, controls: [Control], scene: Scene) {
+  spec screen = scene.screen
+  spec panes = scene.panes
+
+  require is_chosen(chosen, own, screen, panes)
+  require target_of(own, scene) is some(target)
+    and is_unmistakable(rect, target, scene, patches_of(controls, scene))
+
+  claim qualifies(chosen, own, screen, panes)
+  claim rect.sits_on(chosen) or not is_in_doubt(rect, chosen, own, controls, screen, panes)
+  claim if rect.width <= chosen.width and rect.height <= chosen.height {
+    is_exposed(rect, depth_of(own.pane, panes), screen, panes)
+  }
+
+  prove scene.chosen_rect(own) == chosen
+  if not rect.sits_on(chosen) {
+    prove is_exposed(rect, depth_of(own.pane, panes), screen, panes)
+    prove every other in controls {
+      every part: Rect {
+        if is_showing(part, other, screen, panes) and rect.overlaps(part) {
+          depth_of(other.pane, panes) == depth_of(own.pane, panes) and rect.overlaps(other.rect)
+        }
+      }
+    }
+
+    prove every other in controls { patches_of(controls, scene).has(scene.patch_of(other)) }
   }
 }
