@@ -24,15 +24,6 @@ pub proof fn without_panes(control: Control, screen: Screen) {
     control.rect.intersection(screen.viewport) is some(shown)
       and is_chosen(shown, control, screen, [])
   }
-
-  if control.rect.intersection(screen.viewport) is some(shown) {
-    prove is_showing(shown, control, screen, [])
-    prove every part: Rect {
-      if qualifies(part, control, screen, []) {
-        shown.contains(part) and qualifies(shown, control, screen, [])
-      }
-    }
-  }
 }
 
 // No badge's label equals or begins that of another control.

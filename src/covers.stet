@@ -82,16 +82,8 @@ fn widened(rect: Rect, bounds: Rect, covers: [Rect]) -> Rect {
   }
 
   var wide = Rect { ..rect, width: bounds.right() - rect.x }
-  for at, cover in covers {
+  for cover in covers {
     invariant wide.x == rect.x and wide.y == rect.y and wide.height == rect.height
-    invariant is_opening(wide, bounds, covers[..at], rect.width, rect.height)
-    invariant every other: Rect {
-      if other.x == rect.x
-          and other.y == rect.y
-          and is_opening(other, bounds, covers, 1, rect.height) {
-        other.width <= wide.width
-      }
-    }
 
     if cover.overlaps(wide) { wide = Rect { ..rect, width: cover.x - rect.x } }
   }
@@ -113,16 +105,8 @@ fn heightened(rect: Rect, bounds: Rect, covers: [Rect]) -> Rect {
   }
 
   var tall = Rect { ..rect, height: bounds.bottom() - rect.y }
-  for at, cover in covers {
+  for cover in covers {
     invariant tall.x == rect.x and tall.y == rect.y and tall.width == rect.width
-    invariant is_opening(tall, bounds, covers[..at], rect.width, rect.height)
-    invariant every other: Rect {
-      if other.x == rect.x
-          and other.y == rect.y
-          and is_opening(other, bounds, covers, rect.width, 1) {
-        other.height <= tall.height
-      }
-    }
 
     if cover.overlaps(tall) { tall = Rect { ..rect, height: cover.y - rect.y } }
   }

@@ -55,9 +55,6 @@ pub fn Scene.new(screen: Screen, panes: [Pane]) -> Scene {
 
   var areas: List<Rect> = [screen.viewport]
   for at, pane in panes {
-    invariant areas.size == at + 1
-    invariant every layer, area in areas { area == area_at(layer, screen, panes) }
-
     areas.push(pane.rect.cut_to(areas[layer_of(pane.parent, panes[..at])]))
   }
 

@@ -106,11 +106,6 @@ pub proof fn outside_is_ignored(
   claim shows_labels(badges, controls, labels, scene)
   claim are_unmistakable(badges, controls, scene)
 
-  prove every control in controls {
-    if scene.can_reach(control) { sorted.has(control) }
-  }
-
-  prove every badge in badges { scene.screen.viewport.contains(badge.rect) }
   prove every badge in badges {
     every own: Patch {
       if is_unmistakable(badge.rect, own, scene, patches_of(sorted, scene)) {
@@ -133,10 +128,6 @@ proof fn still_unmistakable(
   claim if is_unmistakable(rect, own, scene, patches_of(sorted, scene)) {
     is_unmistakable(rect, own, scene, patches_of(controls, scene))
   }
-
-  prove every control in controls {
-    if rect.overlaps(control.rect) { patches_of(sorted, scene).has(scene.patch_of(control)) }
-  }
 }
 
 // It doesn't matter in what order the controls are listed, or that some with no badge are left out.
@@ -150,19 +141,8 @@ pub proof fn turns_in_any_order(
   require takes_turns(badges, sorted, scene)
   claim takes_turns(badges, controls, scene)
 
-  prove every a in controls {
-    every b in controls { a.id != b.id or a == b }
-  }
-
-  prove every badge in badges {
-    any control in sorted { control.id == badge.id }
-  }
-
-  prove is_by_importance(badges, controls)
-
   few = patches_of(sorted, scene)
   all = patches_of(controls, scene)
-  prove every patch in few { all.has(patch) }
   prove every at, badge in badges {
     every own: Patch {
       if gives_way(badge.rect, own, badge.label, scene, badges[..at].map(each => each.rect), few) {
@@ -213,19 +193,6 @@ pub proof fn where_badges_are(badges: [Badge], controls: [Control], scene: Scene
   } by {
     where_badge_is(badge.rect, chosen, own, controls, scene)
   }
-
-  prove every a in controls {
-    every b in controls { a.id != b.id or a == b }
-  }
-
-  prove every badge in badges {
-    every own in controls {
-      if own.id == badge.id {
-        target_of(own, scene) is some(target)
-          and is_unmistakable(badge.rect, target, scene, patches_of(controls, scene))
-      }
-    }
-  }
 }
 
 proof fn where_badge_is(rect: Rect, chosen: Rect, own: Control, controls: [Control], scene: Scene) {
@@ -252,7 +219,5 @@ proof fn where_badge_is(rect: Rect, chosen: Rect, own: Control, controls: [Contr
         }
       }
     }
-
-    prove every other in controls { patches_of(controls, scene).has(scene.patch_of(other)) }
   }
 }
