@@ -39,23 +39,67 @@ A `Hints` is one round, from showing the badges to choosing a control. Drop it t
 
 | Call | What it does |
 |-|-|
-| `Hints(controls, screen, keyboard, earlier)` | Labels the visible controls. The last two arguments are optional. |
+| `Hints(controls, screen, keyboard, earlier, panes)` | Labels the reachable controls. The last three arguments are optional. |
 | `badges()` | Returns the remaining badges, in the order to draw them. Each has an `id`, a `label` and a `rect`. |
 | `press(key)` | Takes a key. One that continues no label is ignored. Case matters, so lower it first if Caps Lock shouldn't. |
 | `backspace()` | Takes back a key. |
-| `update(controls, screen)` | Follows controls that move, come or go, and holds the labels of those that go. After the first key, it gives no new labels. |
+| `update(controls, screen, panes)` | Follows controls and panes that move, come or go, and holds the labels of controls that go. After the first key, it gives no new labels. If you leave out `panes`, there are none. |
 | `typed` | The keys accepted so far, which you might dim in each badge. |
 | `history` | Pass it as `earlier` to the next round, and controls keep their labels. |
 
 `Hints(…)` and `update` fail with a `Problem` if two controls share an id, if a reserved label is
 empty, has a reserved key or clashes with another, or if the keys can't make enough labels of any length.
+They also fail, naming the pane, if two panes share an id (`:duplicate_pane`), a control's pane isn't
+listed (`:unlisted_pane`), or a parent isn't listed before its child (`:unlisted_parent`).
 
-Positions are whole numbers in any unit, and `Screen.of_cells(80, 24)` suits a terminal. Leave out
-controls that are disabled or hidden behind others, since the package only knows their rectangles.
+Positions are whole numbers in any unit, and `Screen.of_cells(80, 24)` suits a terminal.
 
-A control is a *sliver* if, across or down, the part in the viewport is less than half of it and also
-less than a one-key badge measures. A sliver counts as off the screen, and not as visible, except that
-badges still keep off it as they do any neighbor.
+## Panes
+Describe your scrolling lists, menus and dialogs as panes, from back to front, and the package works
+out what the user can reach. Give each control its whole rectangle, however little of it shows.
+
+```stet
+import ui/keylabels { Control, Hints, Pane, Rect, Screen }
+
+fn rect(x: Int, y: Int, width: Int, height: Int) -> Rect { Rect { x, y, width, height } }
+
+fn show(hints: Hints) {
+  Console.print(hints.badges().map(badge => "{badge.label} at {badge.rect.x},{badge.rect.y}").join("; "))
+}
+
+fn main() {
+  screen = Screen { viewport: rect(0, 0, 800, 600), key_width: 8, badge_height: 14, badge_padding: 2 }
+
+  // A list has scrolled under a toolbar, so that only 2 pixels of Lunch show.
+  list = Pane { id: "list", rect: rect(0, 40, 800, 560) }
+  var controls: List<Control> = [
+    Control { id: "delete", name: "Delete", rect: rect(0, 0, 100, 40) },
+    Control { id: "undo", name: "Undo", rect: rect(100, 0, 100, 40), is_disabled: true },
+    Control { id: "lunch", name: "Lunch", rect: rect(0, 18, 800, 24), pane: "list" },
+    Control { id: "invoice", name: "Invoice", rect: rect(0, 42, 800, 24), pane: "list" },
+  ]
+
+  var hints = Hints(controls, screen, panes: [list])
+  show(hints)  // i at 0,42; d at 0,0
+
+  // A dialog opens over it, and blocks everything else.
+  dialog = Pane { id: "dialog", rect: rect(200, 200, 400, 200), is_modal: true }
+  controls.push(Control { id: "send", name: "Send", rect: rect(220, 350, 80, 30), pane: "dialog" })
+  hints.update(controls, screen, [list, dialog])
+  show(hints)  // s at 220,350
+}
+```
+
+- A pane's *area* is its rectangle, cut to the viewport and to the area of its `parent`, if it has one.
+  Its controls show only there, and it hides whatever is behind it, including its parent's own
+  controls. A control with no `pane` is behind every pane.
+- A modal pane *blocks* every control behind it, covered or not, even if the pane is off the screen.
+- A rectangle of a control is a *sliver* if, across or down, it's less than half of the whole control
+  and also less than a one-key badge measures.
+- A control is *reachable* if it's neither disabled nor blocked, and some rectangle of it shows that
+  isn't a sliver. Any other counts as off the screen, though whatever shows of it is still a neighbor.
+- A badge is placed by its control's *chosen rectangle*. Of those that show and aren't slivers, that's
+  the topmost, then the leftmost, then the widest, and then the tallest.
 
 ## Keys
 The default is `Keyboard.qwerty()`, which has the 26 letters. For your own, set `comfort`, a Map from
@@ -78,17 +122,18 @@ matched to their base keys, so 한 doesn't suggest ㅎ, and が doesn't suggest 
    two. Labels are longer only if two keys can't cover every control (676, with 26 letters).
 3. A label comes from the start of the control's name if it can, then from its other letters, and
    otherwise from the easiest keys that are left.
-4. A badge tries 16 spots in and around its control, but never leaves its control for a neighbor,
-   where it would be taken for that one's. It takes the spot that covers least of the badges of more
-   important controls, and then least of other controls. In a crowd, some may still overlap.
+4. A badge tries 16 spots in and around its control's chosen rectangle, but never leaves that for a
+   neighbor, where it would be taken for that one's. Panes in front count as neighbors, and so does all
+   that's outside its own pane. It takes the spot that covers least of the badges of more important
+   controls, and then least of its neighbors. In a crowd, some may still overlap.
 
 ## When a control goes
-If an update takes a labeled control away or out of sight, its label is *held* for the rest of the
+If an update takes a labeled control away or out of reach, its label is *held* for the rest of the
 round, so that a key that's already on its way can't choose something else. Typing it narrows until
 its last key, which gives `:unavailable`, and the control has it again if it returns. No new label
 equals, begins or goes on from a held one, even if a newcomer then gets two keys and not one.
 
-Holding never costs a visible control its label, makes a call fail, or takes labels past the length
+Holding never costs a reachable control its label, makes a call fail, or takes labels past the length
 that's needed anyway. So where there's too little room:
 1. Short held labels become the start of longer ones. Typing one then only narrows, and it's no
    longer its old control's.
@@ -98,16 +143,17 @@ that's needed anyway. So where there's too little room:
 A new round holds nothing, so start one when a dialog opens, and its buttons get their initials.
 
 ## Speed
-A round takes about 6 ms for 500 controls. Placing badges is quadratic: 20,000 controls took 2 s when
-spread out, and 20 s in a single pile. An update also takes time for each label that's held, and took
-about twice as long as a round with 20,000 controls and over 400,000 held labels.
+A round takes about 3 ms for 500 controls. With 30 overlapping panes it took from 2 ms to 12 ms, and
+20,000 controls in 1,000 panes took 1 s. Placing badges is quadratic: 20,000 controls took 1 s when
+spread out, and 8 s in a single pile. An update also takes time for each label that's held, and took
+under 2 s with 20,000 controls and over 400,000 held labels.
 
 ## What's proved
-These hold for any controls, keyboard and keys (see proved.stet, the claims in keylabels.stet, and
-the terms in src/labeling.stet). None rests on a check at run time.
+These hold for any controls, panes, keyboard and keys (see proved.stet, the claims in keylabels.stet,
+and the terms in src/labeling.stet and src/reach.stet). None rests on a check at run time.
 
 **Labels**
-- Until typing begins, every visible control has a label and a badge, and any other has only a
+- Until typing begins, every reachable control has a label and a badge, and any other has only a
   reserved or a held label.
 - No label equals or begins another.
 - No label has a reserved key. A control with a reserved label gets it, and no other control does.
@@ -118,7 +164,7 @@ the terms in src/labeling.stet). None rests on a check at run time.
   long.
 - A control keeps its earlier label, unless every way of labeling within that length would deny it,
   or would take an earlier label from a control that's at least as important. So if you pass
-  `history` with the same controls, screen and keyboard, the labels are the same.
+  `history` with the same controls, panes, screen and keyboard, the labels are the same.
 - `history` has each of this round's labels, and an absent control's earlier one just while that's
   still free.
 - An update leaves every held label with its control, if any labeling could that's within that length
@@ -129,32 +175,36 @@ the terms in src/labeling.stet). None rests on a check at run time.
 - Once a key has been pressed, no label changes and nor does `history`, whatever follows.
 - As a badge's label is typed, the badges narrow to those that begin with the keys so far, and the
   last key chooses its control. No other label does, and no key chooses a control that the last
-  successful update removed.
+  successful update removed or put out of reach.
 - A key gives `:no_match` exactly when no label goes on with it, and `:unavailable` exactly when it
   completes the label of a control that has no badge.
 - `backspace` takes back the last key that was accepted, and changes nothing else.
 
 **Badges**
-- Only visible controls have badges, so no sliver has one. Each badge is in the viewport, on or beside
-  its control.
-- A badge that's on a neighbor is on its own control too, and wholly so if it fits there. A control
-  that surrounds its own, such as a panel, doesn't count as a neighbor. Each way, such a badge
-  shares with its control at least half of a one-key badge, or half of the control.
+- Only reachable controls have badges. Each badge is in the viewport, on or beside its control's chosen
+  rectangle. With no panes, that's the part in the viewport.
+- A badge that fits on the chosen rectangle never lies outside its own pane, or on a pane in front.
+- A badge that's on what shows of a neighbor, on a pane in front or outside its own pane is on the
+  chosen rectangle too, and wholly so if it fits there. A control in the same pane that surrounds that
+  rectangle, such as a panel, doesn't count as a neighbor. Each way, such a badge shares with the
+  rectangle at least half of a one-key badge, or half of the control.
 - A more important control's badge is drawn later. A badge is clear of those drawn after it, if
   any spot that it may take is. It may take those squarely on its control, and those on no neighbor.
 
 **Failures**
-- `Hints(…)` and `update` fail only if two controls share an id, or no labels could follow the rules.
-  An update that fails changes nothing.
+- `Hints(…)` and `update` fail if the panes have one of the three faults above. Otherwise they fail
+  only if two controls share an id, or no labels could follow the rules. An update that fails changes
+  nothing.
 - Those two, `badges`, `press` and `backspace` always end and never panic, short of running out of
   memory. They do assume that each `Rect` and `Screen` is valid, which is checked as you build one.
 
 ## What's only tested
 - Against a brute-force model: that as many controls as possible get the shorter label, and that a
-  badge takes the spot that covers least of other badges, and then of other controls. Also, when some
-  held labels have to give way, that it's the oldest, and no more than are needed.
+  badge takes the spot that covers least of other badges, and then of its neighbors and other panes.
+  Also, when some held labels have to give way, that it's the oldest, and no more than are needed.
 - By generated names: how they're split into words.
-- By examples: which letters and keys are picked, that the first of two equally important controls
-  is served first, a badge's size, where its 16 spots are, and which `Problem` a failure names.
-- By script: thousands of controls (test/large.stet), and that another project can release with this
-  package (slow/imported.sh). `stet test` doesn't run the second, so run it after changing a proof.
+- By examples: which letters and keys are picked, that the first of two equally important controls is
+  served first, a badge's size, where its 16 spots are, and which `Problem` and id a failure names.
+- By script: thousands of controls, with and without panes (test/large.stet), and that another project
+  can release with this package (slow/imported.sh). `stet test` doesn't run the second, so run it
+  after changing a proof.
