@@ -1,9 +1,10 @@
 # Notes
 
 ## Open questions about the spec
-- **May `Problem` gain cases?** Existing callers should need no edits, but the three failures about panes
-  have to name an id, and no old case means what they do. So they're new cases, and a caller that
-  matches every case of `Problem` with no `else` needs arms for them. No other caller needs an edit.
+- **May a side put a badge on a neighbor, outside its pane or on a pane in front?** The ticket's two
+  examples of a spot that can't be had don't include these. But rules 8 and 10 forbid them, and it lifts
+  neither, so such a badge is placed as if it had no side. An icon that's packed against another control
+  then keeps its badge on its picture, unless it asks for a side that has room.
 
 ## Rules that must always hold
 1. No label equals or begins another.
@@ -19,6 +20,10 @@
    avoid it.
 10. A badge that fits on its control's chosen rectangle never lies outside its own pane, or on a pane in
     front.
+11. A side never changes a label, which controls have badges, or which control a key chooses, and never
+    makes a call fail.
+12. A badge has exactly the spot that its control's side asks for, or else is placed as if that control
+    had asked for no side.
 
 ## Other rules
 - When two keys can't cover every control, labels grow to the shortest length that's enough, and the
@@ -68,3 +73,7 @@
   the chosen rectangle.
 - If a call has several faults, two controls that share an id are named first, then the first pane at
   fault, and then the first control's unlisted pane, even if that control is disabled or off the screen.
+- A badge that's too large for its chosen rectangle, as an icon's may be, is also refused a side that's
+  outside its pane or on a pane in front.
+- A side isn't kept free for a control whose turn is still to come, so an earlier badge may take it.
+- `Problem` may gain cases, and a caller that matches every case with no `else` then needs arms for them.
