@@ -11,11 +11,11 @@ part proofs/placement
 pub data Badge { id: Text, label: Text, rect: Rect }
 
 // Where a badge lies along one axis, compared with its control.
-type Side = start | end | before | after
+type Alignment = start | end | before | after
 
 // The places to try, across and then down. Those inside the control come first, since they leave no
 // doubt about whose badge it is.
-const spots: List<(Side, Side)> = [
+const spots: List<(Alignment, Alignment)> = [
   (:start, :start),
   (:end, :start),
   (:start, :end),
@@ -131,8 +131,8 @@ spec fn gives_way(
   others: [Rect],
   controls: [Patch],
 ) -> Bool {
-  scene.screen.viewport.contains(own.rect) and every across: Side {
-    every down: Side {
+  scene.screen.viewport.contains(own.rect) and every across: Alignment {
+    every down: Alignment {
       if is_unmistakable(spot(own.rect, label, scene.screen, across, down), own, scene, controls)
           and is_clear(spot(own.rect, label, scene.screen, across, down), others) {
         is_clear(rect, others)
@@ -198,8 +198,8 @@ fn best_spot(own: Patch, label: Str, scene: Scene, badges: [Rect], controls: [Pa
   best = choices.min_by(rect => cost(rect, own, scene, near_badges, neighbors))
     else panic("there's more than one spot")
 
-  prove every across: Side {
-    every down: Side { choices.has(spot(shown, label, screen, across, down)) }
+  prove every across: Alignment {
+    every down: Alignment { choices.has(spot(shown, label, screen, across, down)) }
   }
 
   prove every choice in choices { is_within(choice, first, last) }
@@ -295,7 +295,7 @@ fn covered_area(rect: Rect, others: [Rect]) -> i128 {
 }
 
 // A badge is pushed into the viewport.
-fn spot(shown: Rect, label: Str, screen: Screen, across: Side, down: Side) -> Rect {
+fn spot(shown: Rect, label: Str, screen: Screen, across: Alignment, down: Alignment) -> Rect {
   require screen.viewport.contains(shown)
   claim is_well_placed(result, shown, screen)
 
@@ -307,8 +307,8 @@ fn spot(shown: Rect, label: Str, screen: Screen, across: Side, down: Side) -> Re
 }
 
 // Where a badge of this size begins, for a control that runs from `start` to `end`.
-fn offset(side: Side, start: Coordinate, end: Coordinate, size: Extent) -> Int {
-  match side {
+fn offset(alignment: Alignment, start: Coordinate, end: Coordinate, size: Extent) -> Int {
+  match alignment {
     :start => start
     :end => end - size
     :before => start - size
