@@ -23,6 +23,7 @@ pub type Pane = pane_list.Pane
 pub type Problem = control_list.Problem
 pub type Rect = geometry.Rect
 pub type Screen = scenes.Screen
+pub type Side = control_list.Side
 
 // What a key did.
 pub type Outcome =

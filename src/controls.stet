@@ -2,6 +2,8 @@
 
 import ./geometry { Rect }
 
+pub type Side = left | right | above | below
+
 pub data Control {
   // Identifies the control from one call to the next. No two controls may share one.
   id: Text,
@@ -14,6 +16,8 @@ pub data Control {
   pane: Text? = none,
   // A disabled control gets no badge, though other badges still keep off it.
   is_disabled: Bool = false,
+  // Asks for its badge just outside this edge. It's ignored if that spot isn't free.
+  side: Side? = none,
 }
 
 // Each Text is the id of a control, or in the last three cases of a pane.

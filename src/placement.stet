@@ -1,6 +1,6 @@
 // Decides where each badge is drawn.
 
-import ./controls { Control, has_distinct_ids, is_ranked }
+import ./controls { Control, Side, has_distinct_ids, is_ranked }
 import ./covers { is_clear }
 import ./geometry { Coordinate, Extent, Rect }
 import ./reach { depth_of, is_chosen, is_exposed, is_in_doubt, is_showing, qualifies }
@@ -164,13 +164,53 @@ pub fn place(controls: [Control], labels: Map<Text, Text>, scene: Scene) -> List
 
     own = target_of(control, scene) else continue
     label = labels.get(control.id) else continue
-    rect = best_spot(own, label, scene, badge_rects, patches)
+    rect = asked_spot(control.side, own, label, scene, badge_rects, patches)
+      else best_spot(own, label, scene, badge_rects, patches)
+
     proof next_turn(badges, Badge { id: control.id, label, rect }, controls, turn, scene)
     badges.push(Badge { id: control.id, label, rect })
     badge_rects.push(rect)
   }
 
   badges
+}
+
+// The spot on the side that a control asks for, if it asks for one and that's free. A side is only
+// a preference, so it's no reason to lie on a neighbor or where another layer shows.
+fn asked_spot(
+  side: Side?,
+  own: Patch,
+  label: Str,
+  scene: Scene,
+  badges: [Rect],
+  controls: [Patch],
+) -> Rect? {
+  rect = try beside(own.rect, try side, label, scene.screen)
+  if not scene.shows(rect, own.layer) or badges.any(other => rect.overlaps(other)) { return none }
+
+  is_on_neighbor = controls.any(
+    other => rect.overlaps(other.rect)
+      and other.layer == own.layer
+      and not is_background(other, own)
+  )
+  if is_on_neighbor { none } else { rect }
+}
+
+// A badge just outside one edge of `shown`, or none if that isn't wholly in the viewport.
+fn beside(shown: Rect, side: Side, label: Str, screen: Screen) -> Rect? {
+  viewport = screen.viewport
+  (width, height) = screen.badge_size(label.char_count())
+  (x, y) = match side {
+    :left => (shown.x - width, shown.y)
+    :right => (shown.right(), shown.y)
+    :above => (shown.x, shown.y - height)
+    :below => (shown.x, shown.bottom())
+  }
+
+  // This comes before the Rect is built, since a spot may be past the range of a Coordinate.
+  is_in_viewport =
+    viewport.x <= x <= viewport.right() - width and viewport.y <= y <= viewport.bottom() - height
+  if is_in_viewport { Rect { x, y, width, height } } else { none }
 }
 
 // Of the unmistakable spots, the one that covers least of the other badges, and then least of its
