@@ -1,6 +1,6 @@
 // Judges small random windows by looking at every point, and trying every rectangle.
 
-import keylabels { Badge, Control, Hints, Keyboard, Pane, Rect, Screen }
+import keylabels { Badge, Control, Hints, Keyboard, Pane, Rect, Screen, Side }
 import random
 
 type Point = (Int, Int)
@@ -32,6 +32,13 @@ fn random_window(edit rng: random.Rng) -> Window {
   viewport = Rect { x: 0, y: 0, width: 8, height: 7 }
   screen = Screen { viewport, key_width: 1 + rng.below(2), badge_height: 1 + rng.below(3) }
   Window { screen, panes, controls }
+}
+
+// The same window, where most controls ask for a side.
+fn Window.with_random_sides(self, edit rng: random.Rng) -> Window {
+  var window = copy self
+  for edit control in window.controls { control.side = Side.all.get(rng.below(5)) }
+  window
 }
 
 fn points(rect: Rect) -> List<Point> {
@@ -93,6 +100,24 @@ fn Window.neighbors_at(self, point: Point, own: Control, chosen: Rect) -> Int {
   if @pane_at(point) == own.pane { others } else { others + 1 }
 }
 
+// The spot on a control's side, if each of its points is on the screen, and on no neighbor or
+// badge.
+fn Window.free_side(self, badge: Rect, own: Control, chosen: Rect, earlier: [Badge]) -> Rect? {
+  spot = match try own.side {
+    :left => Rect { ..badge, x: chosen.x - badge.width, y: chosen.y }
+    :right => Rect { ..badge, x: chosen.x + chosen.width, y: chosen.y }
+    :above => Rect { ..badge, x: chosen.x, y: chosen.y - badge.height }
+    :below => Rect { ..badge, x: chosen.x, y: chosen.y + chosen.height }
+  }
+
+  for point in points(spot) {
+    if not has(@screen.viewport, point) or @neighbors_at(point, own, chosen) > 0 { return none }
+    if earlier.any(other => has(other.rect, point)) { return none }
+  }
+
+  spot
+}
+
 fn Window.check_spot(self, badge: Rect, own: Control, earlier: [Badge]) {
   chosen = @chosen_rect(own) else panic("only a reachable control has a badge")
   (width, height) = (badge.width, badge.height)
@@ -110,6 +135,8 @@ fn Window.check_spot(self, badge: Rect, own: Control, earlier: [Badge]) {
     }
   }
 
+  // A free side is one of those spots, and costs nothing, so it only settles a tie.
+  if @free_side(badge, own, chosen, earlier) is some(spot) { expect badge == spot }
   expect costs.has(badge) and costs.get(badge) == costs.values().min()
   if width <= chosen.width and height <= chosen.height {
     expect points(badge).all(point => @pane_at(point) == own.pane)
@@ -129,12 +156,31 @@ fn labels(hints: Hints) -> List<(Text, Text)> { hints.badges().map(each => (each
 
 const keys = "abc"
 
+fn Window.open(self) -> Hints {
+  Hints(@controls, @screen, Keyboard.easiest_first(keys), panes: @panes)
+}
+
+// Presses the same two keys in both rounds, and then takes them back.
+fn expect_same_typing(edit hints: Hints, edit plain: Hints, edit rng: random.Rng) {
+  for _ in 0..2 {
+    key = keys.char_list()[rng.below(3)]
+    (outcome, expected) = (hints.press(key), plain.press(key))
+    expect if expected is :narrowed(_) { outcome is :narrowed(_) } else { outcome == expected }
+  }
+
+  for _ in 0..2 {
+    hints.backspace()
+    plain.backspace()
+  }
+}
+
 test "each reachable control has a badge, in its best spot" (seed: u64) {
   var rng = random.new(seed)
+  has_sides = each(false, true)
   for _ in 0..4 {
-    window = random_window(edit rng)
-    hints = Hints(window.controls, window.screen, Keyboard.easiest_first(keys), panes: window.panes)
-    badges = hints.badges().reversed()
+    var window = random_window(edit rng)
+    if has_sides { window = window.with_random_sides(edit rng) }
+    badges = window.open().badges().reversed()
     for control in window.controls {
       turn = badges.find_where(badge => badge.id == control.id)
       expect (turn is none) == (window.chosen_rect(control) is none)
@@ -154,17 +200,37 @@ test "through a round, a control that's out of reach is like one that's off the 
     hints.update(window.controls, window.screen, window.panes)
     plain.update(window.without_panes(), window.screen)
     expect labels(hints) == labels(plain) and hints.history == plain.history
-    if step < 3 { continue }
+    if step >= 3 { expect_same_typing(edit hints, edit plain, edit rng) }
+  }
+}
 
-    for _ in 0..2 {
-      key = keys.char_list()[rng.below(3)]
-      (outcome, expected) = (hints.press(key), plain.press(key))
-      expect if expected is :narrowed(_) { outcome is :narrowed(_) } else { outcome == expected }
+test "a side that can't be had is like no side at all" (seed: u64) {
+  var rng = random.new(seed)
+  window = random_window(edit rng).with_random_sides(edit rng)
+  badges = window.open().badges().reversed()
+  for at, control in window.controls {
+    chosen = window.chosen_rect(control) else continue
+    turn = badges.find_where(badge => badge.id == control.id) else panic("it's reachable")
+    if window.free_side(badges[turn].rect, control, chosen, badges[..turn]) is none {
+      var plain = copy window
+      plain.controls[at].side = none
+      expect plain.open().badges().reversed() == badges
     }
+  }
+}
 
-    for _ in 0..2 {
-      hints.backspace()
-      plain.backspace()
-    }
+test "through a round, sides change no label, no badge's turn and nothing that a key does" (
+  seed: u64,
+) {
+  var rng = random.new(seed)
+  first = random_window(edit rng)
+  var hints = first.with_random_sides(edit rng).open(), plain = first.open()
+  expect labels(hints) == labels(plain)
+  for step in 0..6 {
+    window = random_window(edit rng)
+    hints.update(window.with_random_sides(edit rng).controls, window.screen, window.panes)
+    plain.update(window.controls, window.screen, window.panes)
+    expect labels(hints) == labels(plain) and hints.history == plain.history
+    if step >= 3 { expect_same_typing(edit hints, edit plain, edit rng) }
   }
 }
