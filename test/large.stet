@@ -1,8 +1,8 @@
 // Labels 3,000 controls, more than a screen shows, both spread out and in one pile. Then it
 // replaces them all, until their labels can no longer all be held. Last, it puts them in and behind
-// panes.
+// panes, and has them ask for sides.
 
-import keylabels { Control, Hints, Pane, Rect, Screen }
+import keylabels { Control, Hints, Pane, Rect, Screen, Side }
 
 const most = 3_000
 
@@ -97,6 +97,23 @@ fn check_panes(layout: Str, all: [Control], panes: [Pane]) {
   if hints.badges().size != all.size { panic("a reachable control has no badge") }
 }
 
+// Icons that ask for each side in turn, of which the first `granted` should get it.
+fn check_sides(count: Size, spacing: Int, granted: Size) {
+  icons = List.filled_by(count, at => {
+    (x, y) = (40 + at % 100 * spacing, 40 + at / 100 * spacing)
+    rect = Rect { x, y, width: 16, height: 16 }
+    Control { id: "{at}", name: words[at % 7], rect, side: Side.all[at % 4] }
+  })
+
+  started = Clock.monotonic()
+  badges = Hints(icons, screen).badges().reversed()
+  Console.print("{count} controls with sides, {spacing} apart: {Clock.monotonic() - started}")
+  if badges.size != count { panic("a control has no badge") }
+  for at, icon in icons[..granted] {
+    if badges[at].rect.overlaps(icon.rect) { panic("a badge hides an icon whose side is free") }
+  }
+}
+
 fn main() {
   check(500, 40)
   check(most, 40)
@@ -107,4 +124,6 @@ fn main() {
   check_lattice(500, 30)
   check_cascade(most, 100)
   check_lattice(most, 100)
+  check_sides(most, 70, granted: most)
+  check_sides(most, 0, granted: 4)
 }
