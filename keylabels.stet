@@ -10,7 +10,7 @@ import ./src/labeling {
   holds_if_possible, includes, is_among, is_best_labeling, is_impossible, only_held_matter,
 }
 import ./src/panes as pane_list { check_panes, has_valid_panes }
-import ./src/placement { are_unmistakable, shows_labels, takes_turns }
+import ./src/placement { are_unmistakable, honors_sides, shows_labels, takes_turns }
 import ./src/roster { Roster }
 import ./src/scene as scenes { Scene }
 
@@ -162,6 +162,7 @@ pub fn Hints.badges(self) -> List<Badge> {
 
   // Their order is kept.
   claim result == @all_badges.filter(badge => badge.label.starts_with(@typed))
+  claim if @typed == "" { result == @all_badges }
   claim every badge in result { @all_badges.has(badge) and badge.label.starts_with(@typed) }
   claim every badge in @all_badges {
     if badge.label.starts_with(@typed) { result.has(badge) }
@@ -295,6 +296,7 @@ fn lay_out(controls: [Control], roster: Roster, scene: Scene) -> List<Badge> {
   badges = placement.place(ranked, roster.labels, scene)
   proof placement.outside_is_ignored(badges, ranked, controls, roster.labels, scene)
   proof placement.turns_in_any_order(badges, ranked, controls, scene)
+  proof placement.sides_in_any_order(badges, ranked, controls, scene)
   prove badges.reversed().reversed() == badges
   badges.reversed()
 }
@@ -313,6 +315,7 @@ spec fn is_laid_out(badges: [Badge], controls: [Control], roster: Roster, scene:
   shows_labels(badges, controls, roster.labels, scene)
     and are_unmistakable(badges, controls, scene)
     and takes_turns(badges.reversed(), controls, scene)
+    and honors_sides(badges.reversed(), controls, scene)
 }
 
 // A control with no label in this round has its earlier one in `history`, if that's still free.

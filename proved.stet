@@ -1,12 +1,12 @@
 // Rules in the user's own terms, which are stated through the public calls alone. This file is only
 // here for its proofs, and can't be imported.
 
-import ./keylabels { Badge, Control, Hints, Keyboard, Outcome, Pane, Rect, Screen }
+import ./keylabels { Badge, Control, Hints, Keyboard, Outcome, Pane, Rect, Screen, Side }
 import ./src/labeling { best_is_stable }
-import ./src/placement { where_badges_are }
+import ./src/placement { where_badges_are, where_sides_are }
 import ./src/reach {
-  depth_of, is_chosen, is_exposed, is_in_doubt, is_reachable, is_showing, is_sliver, one_key_height,
-  one_key_width, qualifies,
+  depth_of, is_chosen, is_exposed, is_in_doubt, is_on_side, is_reachable, is_showing, is_sliver,
+  one_key_height, one_key_width, qualifies,
 }
 import ./src/scene { Scene }
 import ./src/words { begins_by_keys, equal_by_keys, word_of }
@@ -230,6 +230,47 @@ pub fn update_then_measure(
   hints.update(controls, screen, panes)
   proof where_badges_are(hints.badges(), controls, Scene(screen, panes))
   hints.badges()
+}
+
+// A badge has the spot on its control's side, unless that's on a neighbor, on a pane in front,
+// outside its own pane or the viewport, or under a badge that's drawn later. Keys that are typed
+// only hide badges, which still count, so this looks when none is hidden.
+pub fn update_then_look_beside(
+  edit hints: Hints,
+  controls: [Control],
+  screen: Screen,
+  panes: [Pane],
+) -> List<Badge> {
+  claim if succeeds and hints.typed == "" {
+    every at, badge in result {
+      every own in controls {
+        every chosen: Rect {
+          every asked: Rect {
+            if own.id == badge.id
+                and is_chosen(chosen, own, screen, panes)
+                and is_on_side(asked, own.side, chosen, badge.label, screen)
+                and not is_in_doubt(asked, chosen, own, controls, screen, panes)
+                and (every later in result[at + 1..] { not asked.overlaps(later.rect) }) {
+              badge.rect == asked and not badge.rect.overlaps(chosen)
+            }
+          }
+        }
+      }
+    }
+  }
+
+  hints.update(controls, screen, panes)
+  if hints.typed == "" {
+    proof where_sides_are(hints.badges(), controls, Scene(screen, panes))
+  }
+
+  hints.badges()
+}
+
+// A side never puts a control in or out of reach, and so never costs it its badge.
+pub proof fn reach_ignores_side(control: Control, side: Side?, screen: Screen, panes: [Pane]) {
+  claim is_reachable(Control { ..control, side }, screen, panes)
+    == is_reachable(control, screen, panes)
 }
 
 // If the controls haven't changed, the next round gives each the label that it had.

@@ -3,7 +3,7 @@
 import ./controls { Control, Side, has_distinct_ids, is_ranked }
 import ./covers { is_clear }
 import ./geometry { Coordinate, Extent, Rect }
-import ./reach { depth_of, is_chosen, is_exposed, is_in_doubt, is_showing, qualifies }
+import ./reach { depth_of, is_chosen, is_exposed, is_in_doubt, is_on_side, is_showing, qualifies }
 import ./scene { Patch, Scene, Screen }
 
 part proofs/placement
@@ -110,6 +110,32 @@ pub spec fn takes_turns(badges: [Badge], controls: [Control], scene: Scene) -> B
   }
 }
 
+// Each badge has the side that its control asks for, if those before it have left that free.
+pub spec fn honors_sides(badges: [Badge], controls: [Control], scene: Scene) -> Bool {
+  opaque
+  every at, badge in badges {
+    any control in controls {
+      badge.id == control.id and has_its_side(badge, control, scene, badges[..at], controls)
+    }
+  }
+}
+
+spec fn has_its_side(
+  badge: Badge,
+  control: Control,
+  scene: Scene,
+  others: [Badge],
+  controls: [Control],
+) -> Bool {
+  target_of(control, scene) is some(own) and every asked: Rect {
+    if is_on_side(asked, control.side, own.rect, badge.label, scene.screen)
+        and is_unmistakable(asked, own, scene, patches_of(controls, scene))
+        and is_clear(asked, others.map(other => other.rect)) {
+      badge.rect == asked
+    }
+  }
+}
+
 spec fn is_by_importance(badges: [Badge], controls: [Control]) -> Bool {
   every i in 0..badges.size {
     every j in 0..i {
@@ -147,6 +173,7 @@ pub fn place(controls: [Control], labels: Map<Text, Text>, scene: Scene) -> List
   proved require every _, label in labels { not label.is_empty() }
   claim shows_labels(result, controls, labels, scene)
   claim are_unmistakable(result, controls, scene)
+  claim honors_sides(result, controls, scene)
   claim if is_ranked(controls) and has_distinct_ids(controls) {
     takes_turns(result, controls, scene)
   }
@@ -154,7 +181,9 @@ pub fn place(controls: [Control], labels: Map<Text, Text>, scene: Scene) -> List
   // Badges keep off controls that are out of reach too.
   patches = controls.map(control => scene.patch_of(control))
   var badges = List<Badge>(), badge_rects = List<Rect>()
+  proof no_sides_yet(controls, scene)
   for turn, control in controls {
+    invariant honors_sides(badges, controls, scene)
     invariant badge_rects == badges.map(badge => badge.rect)
 
     // The badges so far are those of controls that have had their turn, which matter no less.
@@ -168,6 +197,7 @@ pub fn place(controls: [Control], labels: Map<Text, Text>, scene: Scene) -> List
       else best_spot(own, label, scene, badge_rects, patches)
 
     proof next_turn(badges, Badge { id: control.id, label, rect }, controls, turn, scene)
+    proof next_side(badges, Badge { id: control.id, label, rect }, control, controls, scene)
     badges.push(Badge { id: control.id, label, rect })
     badge_rects.push(rect)
   }
@@ -185,6 +215,21 @@ fn asked_spot(
   badges: [Rect],
   controls: [Patch],
 ) -> Rect? {
+  claim if result is some(rect) {
+    is_on_side(rect, side, own.rect, label, scene.screen)
+      and is_well_placed(rect, own.rect, scene.screen)
+      and is_unmistakable(rect, own, scene, controls)
+      and is_clear(rect, badges)
+  }
+
+  claim every asked: Rect {
+    if is_on_side(asked, side, own.rect, label, scene.screen)
+        and is_unmistakable(asked, own, scene, controls)
+        and is_clear(asked, badges) {
+      result == asked
+    }
+  }
+
   rect = try beside(own.rect, try side, label, scene.screen)
   if not scene.shows(rect, own.layer) or badges.any(other => rect.overlaps(other)) { return none }
 
@@ -198,6 +243,11 @@ fn asked_spot(
 
 // A badge just outside one edge of `shown`, or none if that isn't wholly in the viewport.
 fn beside(shown: Rect, side: Side, label: Str, screen: Screen) -> Rect? {
+  claim every rect: Rect {
+    (result == rect)
+      == (is_on_side(rect, side, shown, label, screen) and screen.viewport.contains(rect))
+  }
+
   viewport = screen.viewport
   (width, height) = screen.badge_size(label.char_count())
   (x, y) = match side {

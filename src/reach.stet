@@ -1,7 +1,7 @@
 // Says what shows and what's reachable, with no mention of how that's worked out. Only claims use
 // these terms.
 
-import ./controls { Control }
+import ./controls { Control, Side }
 import ./geometry { Rect }
 import ./panes { Pane }
 import ./scene { Screen }
@@ -89,6 +89,20 @@ pub spec fn comes_before(a: Rect, b: Rect) -> Bool {
   } else {
     a.height > b.height
   }
+}
+
+// Whether this is the spot that a side asks for, for a badge with this label.
+pub spec fn is_on_side(spot: Rect, side: Side?, chosen: Rect, label: Str, screen: Screen) -> Bool {
+  edge = side else return false
+  full_width = label.char_count() * screen.key_width + 2 * screen.badge_padding
+  spot.width == min(full_width, screen.viewport.width)
+    and spot.height == one_key_height(screen)
+    and match edge {
+      :left => spot.right() == chosen.x and spot.y == chosen.y
+      :right => spot.x == chosen.right() and spot.y == chosen.y
+      :above => spot.bottom() == chosen.y and spot.x == chosen.x
+      :below => spot.y == chosen.bottom() and spot.x == chosen.x
+    }
 }
 
 // Whether a badge is outside its control's pane, on a pane in front, or on what shows of a

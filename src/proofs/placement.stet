@@ -221,3 +221,93 @@ proof fn where_badge_is(rect: Rect, chosen: Rect, own: Control, controls: [Contr
     }
   }
 }
+
+proof fn no_sides_yet(controls: [Control], scene: Scene) { claim honors_sides([], controls, scene) }
+
+proof fn next_side(badges: [Badge], next: Badge, own: Control, controls: [Control], scene: Scene) {
+  require controls.has(own), next.id == own.id, has_its_side(next, own, scene, badges, controls)
+  require honors_sides(badges, controls, scene)
+  claim honors_sides(badges + [next], controls, scene)
+}
+
+// With more controls, there are only fewer sides that are free.
+pub proof fn sides_in_any_order(
+  badges: [Badge],
+  sorted: [Control],
+  controls: [Control],
+  scene: Scene,
+) {
+  require honors_sides(badges, sorted, scene), every control in sorted { controls.has(control) }
+  claim honors_sides(badges, controls, scene)
+
+  prove every asked: Rect {
+    every own: Patch {
+      if is_unmistakable(asked, own, scene, patches_of(controls, scene)) {
+        is_unmistakable(asked, own, scene, patches_of(sorted, scene))
+      }
+    }
+  }
+}
+
+// Restates that a free side is had in the user's terms, for badges in the order that they're drawn.
+pub proof fn where_sides_are(drawn: [Badge], controls: [Control], scene: Scene) {
+  require has_distinct_ids(controls), honors_sides(drawn.reversed(), controls, scene)
+  claim every at, badge in drawn {
+    every own in controls {
+      every chosen: Rect {
+        every asked: Rect {
+          if own.id == badge.id
+              and is_chosen(chosen, own, scene.screen, scene.panes)
+              and is_on_side(asked, own.side, chosen, badge.label, scene.screen)
+              and not is_in_doubt(asked, chosen, own, controls, scene.screen, scene.panes)
+              and (every later in drawn[at + 1..] { not asked.overlaps(later.rect) }) {
+            badge.rect == asked
+          }
+        }
+      }
+    }
+  } by {
+    where_side_is(drawn, at, asked, chosen, own, controls, scene)
+  }
+}
+
+proof fn where_side_is(
+  drawn: [Badge],
+  at: Int,
+  asked: Rect,
+  chosen: Rect,
+  own: Control,
+  controls: [Control],
+  scene: Scene,
+) {
+  require has_distinct_ids(controls), honors_sides(drawn.reversed(), controls, scene)
+  require 0 <= at < drawn.size, controls.has(own), own.id == drawn[at].id
+  require is_chosen(chosen, own, scene.screen, scene.panes)
+  require is_on_side(asked, own.side, chosen, drawn[at].label, scene.screen)
+  require not is_in_doubt(asked, chosen, own, controls, scene.screen, scene.panes)
+  require every later in drawn[at + 1..] { not asked.overlaps(later.rect) }
+  claim drawn[at].rect == asked
+
+  turn = drawn.size - 1 - at
+  earlier = drawn.reversed()[..turn]
+  prove drawn.reversed()[turn] == drawn[at]
+  prove has_its_side(drawn[at], own, scene, earlier, controls)
+  prove is_clear(asked, earlier.map(other => other.rect))
+  prove scene.chosen_rect(own) == chosen
+  beyond_doubt(asked, chosen, own, controls, scene)
+}
+
+proof fn beyond_doubt(rect: Rect, chosen: Rect, own: Control, controls: [Control], scene: Scene) {
+  spec target = Patch { ..scene.patch_of(own), rect: chosen }
+
+  require not is_in_doubt(rect, chosen, own, controls, scene.screen, scene.panes)
+
+  claim is_unmistakable(rect, target, scene, patches_of(controls, scene))
+
+  prove scene.shows(rect, target.layer)
+  prove every other in controls {
+    if scene.patch_of(other).layer == target.layer and rect.intersection(other.rect) is some(part) {
+      is_showing(part, other, scene.screen, scene.panes) and rect.overlaps(part)
+    }
+  }
+}
