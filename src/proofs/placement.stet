@@ -290,9 +290,7 @@ proof fn where_side_is(
 
   turn = drawn.size - 1 - at
   earlier = drawn.reversed()[..turn]
-  prove drawn.reversed()[turn] == drawn[at]
   prove has_its_side(drawn[at], own, scene, earlier, controls)
-  prove is_clear(asked, earlier.map(other => other.rect))
   prove scene.chosen_rect(own) == chosen
   beyond_doubt(asked, chosen, own, controls, scene)
 }
