@@ -5,6 +5,9 @@
   examples of a spot that can't be had don't include these. But rules 8 and 10 forbid them, and it lifts
   neither, so such a badge is placed as if it had no side. An icon that's packed against another control
   then keeps its badge on its picture, unless it asks for a side that has room.
+- **May `Control` gain fields?** Existing callers should need no edits, and `side` has a default, as
+  `pane` does. But a pattern that takes a `Control` apart by naming every field, with no `..`, has to name
+  `side` too.
 
 ## Rules that must always hold
 1. No label equals or begins another.

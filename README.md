@@ -101,6 +101,38 @@ fn main() {
 - A badge is placed by its control's *chosen rectangle*. Of those that show and aren't slivers, that's
   the topmost, then the leftmost, then the widest, and then the tallest.
 
+## Sides
+A badge usually sits on its control's top left corner, where it can hide most of an icon. To put it
+beside the control, set the control's `side` to `:left`, `:right`, `:above` or `:below` (a `Side`).
+
+```stet
+import ui/keylabels { Control, Hints, Rect, Screen }
+
+fn rect(x: Int, y: Int, width: Int, height: Int) -> Rect { Rect { x, y, width, height } }
+
+fn main() {
+  screen = Screen { viewport: rect(0, 0, 800, 600), key_width: 8, badge_height: 14, badge_padding: 2 }
+  controls: List<Control> = [
+    Control { id: "star", name: "Star", rect: rect(100, 100, 16, 16), side: :left },
+    // Star is in the way of this one, so its badge stays on its corner.
+    Control { id: "flag", name: "Flag", rect: rect(120, 100, 16, 16), side: :left },
+  ]
+
+  for badge in Hints(controls, screen).badges() {
+    Console.print("{badge.label} at {badge.rect.x},{badge.rect.y}")  // f at 120,100 and s at 88,100
+  }
+}
+```
+
+- The badge lies just outside that edge of the control's chosen rectangle, with no gap. On the left or
+  right, their tops are level. Above or below, their left edges line up.
+- A side is a preference. The badge is placed as if it had none unless that exact spot is *free*: wholly
+  in the viewport and in its own pane, and on no pane in front, no neighbor and no badge that was placed
+  earlier. A control in the same pane that surrounds the chosen rectangle, as a row does its star, isn't
+  a neighbor.
+- A side changes no label, and nor does it change the order in which badges are placed or drawn.
+- Each update gives the sides afresh, even after typing has begun.
+
 ## Keys
 The default is `Keyboard.qwerty()`, which has the 26 letters. For your own, set `comfort`, a Map from
 each usable key to how easy it is, or list the keys in order:
@@ -122,10 +154,11 @@ matched to their base keys, so 한 doesn't suggest ㅎ, and が doesn't suggest 
    two. Labels are longer only if two keys can't cover every control (676, with 26 letters).
 3. A label comes from the start of the control's name if it can, then from its other letters, and
    otherwise from the easiest keys that are left.
-4. A badge tries 16 spots in and around its control's chosen rectangle, but never leaves that for a
-   neighbor, where it would be taken for that one's. Panes in front count as neighbors, and so does all
-   that's outside its own pane. It takes the spot that covers least of the badges of more important
-   controls, and then least of its neighbors. In a crowd, some may still overlap.
+4. A badge takes its control's side, if that's free. Otherwise it tries 16 spots in and around the
+   chosen rectangle, but never leaves that for a neighbor, where it would be taken for that one's. Panes
+   in front count as neighbors, and so does all that's outside its own pane. It takes the spot that
+   covers least of the badges of more important controls, and then least of its neighbors. In a crowd,
+   some may still overlap.
 
 ## When a control goes
 If an update takes a labeled control away or out of reach, its label is *held* for the rest of the
@@ -190,6 +223,8 @@ and the terms in src/labeling.stet and src/reach.stet). None rests on a check at
   rectangle at least half of a one-key badge, or half of the control.
 - A more important control's badge is drawn later. A badge is clear of those drawn after it, if
   any spot that it may take is. It may take those squarely on its control, and those on no neighbor.
+- All of that holds whatever sides are asked for. A badge has exactly the spot on its control's side
+  whenever that's free, and a side never changes whether a control is reachable.
 
 **Failures**
 - `Hints(…)` and `update` fail if the panes have one of the three faults above. Otherwise they fail
@@ -202,9 +237,11 @@ and the terms in src/labeling.stet and src/reach.stet). None rests on a check at
 - Against a brute-force model: that as many controls as possible get the shorter label, and that a
   badge takes the spot that covers least of other badges, and then of its neighbors and other panes.
   Also, when some held labels have to give way, that it's the oldest, and no more than are needed.
+- By comparing random rounds with and without sides: that the labels, the badges' order and what each
+  key does are the same, and that a side that isn't free is like no side at all.
 - By generated names: how they're split into words.
 - By examples: which letters and keys are picked, that the first of two equally important controls is
   served first, a badge's size, where its 16 spots are, and which `Problem` and id a failure names.
-- By script: thousands of controls, with and without panes (test/large.stet), and that another project
-  can release with this package (slow/imported.sh). `stet test` doesn't run the second, so run it
-  after changing a proof.
+- By script: thousands of controls, with and without panes or sides (test/large.stet), and that another
+  project can release with this package (slow/imported.sh). `stet test` doesn't run the second, so run
+  it after changing a proof.

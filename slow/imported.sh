@@ -29,3 +29,7 @@ activate send"
 release_example 2
 test "$(out/main)" = "i at 0,42; d at 0,0
 s at 220,350"
+
+release_example 3
+test "$(out/main)" = "f at 120,100
+s at 88,100"
