@@ -182,8 +182,8 @@ spread out, and 8 s in a single pile. An update also takes time for each label t
 under 2 s with 20,000 controls and over 400,000 held labels.
 
 ## What's proved
-These hold for any controls, panes, keyboard and keys (see proved.stet, the claims in keylabels.stet,
-and the terms in src/labeling.stet and src/reach.stet). None rests on a check at run time.
+These hold for any controls, sides, panes, keyboard and keys (see proved.stet, the claims in
+keylabels.stet, and the terms in src/labeling.stet and src/reach.stet). None rests on a check at run time.
 
 **Labels**
 - Until typing begins, every reachable control has a label and a badge, and any other has only a
@@ -192,17 +192,17 @@ and the terms in src/labeling.stet and src/reach.stet). None rests on a check at
 - No label has a reserved key. A control with a reserved label gets it, and no other control does.
   Every other label has only keys that `comfort` lists.
 - Among newly assigned labels, a more important control never gets a longer one.
-- Reserved and held ones aside, no label has more than two keys unless two can't cover every control.
-  The longest is then as short as it can be, though keeping earlier labels can make most of them that
-  long.
-- A control keeps its earlier label, unless every way of labeling within that length would deny it,
-  or would take an earlier label from a control that's at least as important. So if you pass
-  `history` with the same controls, panes, screen and keyboard, the labels are the same.
+- Reserved and held ones aside, labels stay within the *length limit*. That's two keys, or if two can't
+  cover every control, the fewest that can. Each update works it out afresh, until typing begins.
+- A control keeps its earlier label, unless that would break a rule above, or take an earlier label
+  from a control that's at least as important. So if you pass `history` with the same controls, panes,
+  screen and keyboard, the labels are the same. Keeping earlier labels can push most others to the limit.
 - `history` has each of this round's labels, and an absent control's earlier one just while that's
   still free.
-- An update leaves every held label with its control, if any labeling could that's within that length
-  and keeps the same earlier labels. Failing that, no held label chooses another control, if any such
-  labeling could avoid it.
+- An update leaves every held label with its control, if there's room within the length limit once
+  earlier labels are kept. Failing that, it lets no held label choose another control, if there's room
+  for that. This is proved for one update at a time. A label that has given way is no longer held, so a
+  later update may give it to another control, even with room to spare.
 
 **Typing**
 - Once a key has been pressed, no label changes and nor does `history`, whatever follows.
@@ -217,17 +217,18 @@ and the terms in src/labeling.stet and src/reach.stet). None rests on a check at
 - Only reachable controls have badges. Each badge is in the viewport, on or beside its control's chosen
   rectangle. With no panes, that's the part in the viewport.
 - A badge that fits on the chosen rectangle never lies outside its own pane, or on a pane in front.
-- A badge that's on what shows of a neighbor, on a pane in front or outside its own pane is on the
-  chosen rectangle too, and wholly so if it fits there. A control in the same pane that surrounds that
-  rectangle, such as a panel, doesn't count as a neighbor. Each way, such a badge shares with the
-  rectangle at least half of a one-key badge, or half of the control.
-- A more important control's badge is drawn later. A badge is clear of those drawn after it, if
-  any spot that it may take is. It may take those squarely on its control, and those on no neighbor.
-- All of that holds whatever sides are asked for. A badge has exactly the spot on its control's side
-  whenever that's free, and a side never changes whether a control is reachable.
+- A badge never leaves its control for a neighbor. If it's on what shows of one, on a pane in front or
+  outside its own pane, then it's on the chosen rectangle too, and wholly so if it fits there. Both
+  across and down, the part on that rectangle is at least half of a one-key badge, or half of the
+  control. A control in the same pane that surrounds the rectangle, such as a row, isn't a neighbor.
+- A more important control's badge is drawn later, and so on top. A badge is clear of those drawn after
+  it, if one of its 16 spots is clear and wouldn't leave its control for a neighbor. Otherwise they may
+  hide it.
+- A badge has exactly the spot on its control's side whenever that's free, and a side never changes
+  whether a control is reachable. That it changes no label is only tested.
 
 **Failures**
-- `Hints(…)` and `update` fail if the panes have one of the three faults above. Otherwise they fail
+- `Hints(…)` and `update` fail if the panes have a fault that "Calls" lists. Otherwise they fail
   only if two controls share an id, or no labels could follow the rules. An update that fails changes
   nothing.
 - Those two, `badges`, `press` and `backspace` always end and never panic, short of running out of
