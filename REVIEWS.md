@@ -40,3 +40,50 @@ and a one-key badge is 12 by 14.
 6. **Packed controls that are smaller than their badges can't all be read.** On a terminal, in a 10 by 10
    grid of one-cell controls, the inner two-key badges overlap, so that only one key of each shows.
    NOTES.md already prefers that to a badge on a neighbor.
+
+## 2027-01-07, a second look
+**No bug found.** I looked where the review above didn't, again through a separate caller:
+- The package before and after sides, on 10,000 random rounds with no side, chained by `history`, with
+  panes, updates, keys and `backspace`. Every answer was the same, and the times were within noise.
+- 20,000 random keyboards with tied and negative comfort. No label passed over a free start of its name,
+  and none that owed nothing to its name passed over easier keys.
+- Unicode's cased and accented letters, composed and decomposed, against their base keys (8,348 pairs).
+  Besides the kana that README.md names, only a few missed, such as й for и, ǿ for ø and ऩ for न.
+- A list of a million rows, 5,000 nested panes, a sheet with a pane for each of 5,184 cells, 500,000
+  earlier labels, a reserved label of 10,000 keys and a keyboard of 1,000 (each under 1 s). A list with a
+  pane and three controls in every row took 1.3 s for 20,000 rows and 10 s for 50,000, though few show.
+- slow/imported.sh, which passes, the demo with odd arguments, and the everyday windows below.
+
+### For the owner to decide
+README.md or NOTES.md allows each of these too, and the worst come first. Unless a case says otherwise,
+the keyboard is the default, importance is equal, and a badge is 12 by 14 for one key and 20 by 14 for two.
+
+7. **A row and its Delete icon can wear each other's badges.** Stack 25 rows of 800 by 24. List each row,
+   then Delete, 24 by 24 at its left end, and then Star, the same at its right end. In 17 rows, the row's
+   badge is wholly on Delete, and Delete's is wholly off it, at x = 24, where the subject would begin.
+   Someone who means to open the message deletes it. Rule 8 is there to stop this harm, but allows it,
+   since the row's badge is still on the row, and a row isn't its icon's neighbor. Should a badge try
+   the free middle of its control before it sits on another?
+8. **A badge can be wholly hidden, though its control is nearly empty.** On an 80 by 24 terminal, make
+   each line a row with a two-cell button at each end, and list the buttons before their row. In 16 rows,
+   the row's badge is exactly under the left button's, so its label can't be read, though 76 cells are
+   free. Unlike in 6, no control is smaller than its badge.
+9. **Scrolling a window of just 50 controls passes labels straight to other rows.** List 30 controls
+   named "Button", and then a list that shows 20 named "Row". Scroll by two rows in one update, and `ro`,
+   which the first row just wore, chooses the 21st. Scroll by a page, and 19 of the 20 labels choose
+   another row. The 70 controls would fit in 676 labels, but 25 buttons keep one key each, and README.md
+   counts room only "once earlier labels are kept". One button giving up its key would hold them all.
+   Should rule 9 come before rule 7? Unlike 1 to 3, this needs no long labels.
+10. **An ignored first key lets the second choose another control.** In 9's window, before it scrolls, the
+    fifth row has `rl`. If Shift is still down, `R` is ignored and `l` chooses the 11th button. A caller
+    can lower the case, as README.md says, but a slip onto any key that begins no label does the same.
+11. **A modal dialog doesn't block a list that's listed after it.** List the panes by depth: "main", a
+    modal dialog, and then main's child "list", which reaches under the dialog. The dialog's OK has no
+    badge, and `d` chooses the list's Delete. Should a child of a blocked pane be blocked, or refused?
+12. **One stray key leaves a dialog with no badges.** Press `1`, which is ignored, and then let an update
+    open a modal dialog with OK. There are no badges at all, though `typed` is empty, and neither
+    `backspace` nor another update brings any. Only a new round does.
+13. **The most important control can get the hardest key.** Name it "+", and give 299 lesser controls the
+    names Save, Open, Print, Quit, Reply, Delete, Help, Edit, View and Tools in turn. It gets `z`, while
+    `f` and `j` begin the two-key labels of the others. With 108 controls in all it gets `m`, the 17th
+    easiest.
