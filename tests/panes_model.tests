@@ -34,6 +34,16 @@ fn random_window(edit rng: random.Rng) -> Window {
   Window { screen, panes, controls }
 }
 
+// The same window, where large controls have small ones all over them, as rows have icons.
+fn Window.with_cluttered_controls(self, edit rng: random.Rng) -> Window {
+  var window = copy self
+  for edit control in window.controls {
+    control.rect = if rng.below(2) == 0 { @screen.viewport } else { random_rect(edit rng, 2) }
+  }
+
+  window
+}
+
 // The same window, where most controls ask for a side.
 fn Window.with_random_sides(self, edit rng: random.Rng) -> Window {
   var window = copy self
@@ -118,6 +128,29 @@ fn Window.free_side(self, badge: Rect, own: Control, chosen: Rect, earlier: [Bad
   spot
 }
 
+// Whether each point of a spot is on the chosen rectangle, and on no neighbor or badge.
+fn Window.is_clear(self, spot: Rect, own: Control, chosen: Rect, earlier: [Badge]) -> Bool {
+  points(spot).all(point => {
+    has(chosen, point)
+      and not earlier.any(other => has(other.rect, point))
+      and @neighbors_at(point, own, chosen) == 0
+  })
+}
+
+// Tries the corners, then each place along the top edge, and then each down the left edge.
+fn Window.clear_place(self, badge: Rect, own: Control, chosen: Rect, earlier: [Badge]) -> Rect? {
+  (right, bottom) = (chosen.right() - badge.width, chosen.bottom() - badge.height)
+  corners: List<Point> = [
+    (chosen.x, chosen.y),
+    (right, chosen.y),
+    (chosen.x, bottom),
+    (right, bottom),
+  ]
+  (corners + points(Rect { ..chosen, height: 1 }) + points(Rect { ..chosen, width: 1 }))
+    .map(((x, y)) => Rect { ..badge, x, y })
+    .first_where(spot => @is_clear(spot, own, chosen, earlier))
+}
+
 fn Window.check_spot(self, badge: Rect, own: Control, earlier: [Badge]) {
   chosen = @chosen_rect(own) else panic("only a reachable control has a badge")
   (width, height) = (badge.width, badge.height)
@@ -135,9 +168,13 @@ fn Window.check_spot(self, badge: Rect, own: Control, earlier: [Badge]) {
     }
   }
 
-  // A free side is one of those spots, and costs nothing, so it only settles a tie.
-  if @free_side(badge, own, chosen, earlier) is some(spot) { expect badge == spot }
-  expect costs.has(badge) and costs.get(badge) == costs.values().min()
+  free = @free_side(badge, own, chosen, earlier) else @clear_place(badge, own, chosen, earlier)
+  if free is some(spot) {
+    expect badge == spot
+  } else {
+    expect costs.has(badge) and costs.get(badge) == costs.values().min()
+  }
+
   if width <= chosen.width and height <= chosen.height {
     expect points(badge).all(point => @pane_at(point) == own.pane)
   }
@@ -176,9 +213,10 @@ fn expect_same_typing(edit hints: Hints, edit plain: Hints, edit rng: random.Rng
 
 test "each reachable control has a badge, in its best spot" (seed: u64) {
   var rng = random.new(seed)
-  has_sides = each(false, true)
+  (has_sides, is_cluttered) = (each(false, true), each(false, true))
   for _ in 0..4 {
     var window = random_window(edit rng)
+    if is_cluttered { window = window.with_cluttered_controls(edit rng) }
     if has_sides { window = window.with_random_sides(edit rng) }
     badges = window.open().badges().reversed()
     for control in window.controls {
