@@ -1,13 +1,7 @@
 # Notes
 
 ## Open questions about the spec
-- **May a side put a badge on a neighbor, outside its pane or on a pane in front?** The ticket's two
-  examples of a spot that can't be had don't include these. But rules 8 and 10 forbid them, and it lifts
-  neither, so such a badge is placed as if it had no side. An icon that's packed against another control
-  then keeps its badge on its picture, unless it asks for a side that has room.
-- **May `Control` gain fields?** Existing callers should need no edits, and `side` has a default, as
-  `pane` does. But a pattern that takes a `Control` apart by naming every field, with no `..`, has to name
-  `side` too.
+None.
 
 ## Rules that must always hold
 1. No label equals or begins another.
@@ -27,6 +21,8 @@
     makes a call fail.
 12. A badge has exactly the spot that its control's side asks for, or else is placed as if that control
     had asked for no side.
+13. A badge is never on a neighbor or on a badge that was placed earlier, if there's a clear place along
+    its control's top or left edge.
 
 ## Other rules
 - When two keys can't cover every control, labels grow to the shortest length that's enough, and the
@@ -79,4 +75,6 @@
 - A badge that's too large for its chosen rectangle, as an icon's may be, is also refused a side that's
   outside its pane or on a pane in front.
 - A side isn't kept free for a control whose turn is still to come, so an earlier badge may take it.
+- `Control` may gain fields that have defaults, and a pattern that names every field with no `..` then has
+  to name them too.
 - `Problem` may gain cases, and a caller that matches every case with no `else` then needs arms for them.

@@ -154,11 +154,13 @@ matched to their base keys, so 한 doesn't suggest ㅎ, and が doesn't suggest 
    two. Labels are longer only if two keys can't cover every control (676, with 26 letters).
 3. A label comes from the start of the control's name if it can, then from its other letters, and
    otherwise from the easiest keys that are left.
-4. A badge takes its control's side, if that's free. Otherwise it tries 16 spots in and around the
-   chosen rectangle, but never leaves that for a neighbor, where it would be taken for that one's. Panes
-   in front count as neighbors, and so does all that's outside its own pane. It takes the spot that
-   covers least of the badges of more important controls, and then least of its neighbors. In a crowd,
-   some may still overlap.
+4. A badge takes its control's side, if that's free. Otherwise it takes a *clear* place, which is wholly
+   on the chosen rectangle, and on no neighbor and no badge that was placed earlier. That's a corner if
+   one is clear, or else the leftmost along the top edge, or else the topmost along the left edge.
+5. Failing that, it tries 16 spots in and around the chosen rectangle, but never leaves that for a
+   neighbor, where it would be taken for that one's. Panes in front count as neighbors, and so does all
+   that's outside its own pane. It takes the spot that covers least of the badges of more important
+   controls, and then least of its neighbors. In a crowd, some may still overlap.
 
 ## When a control goes
 If an update takes a labeled control away or out of reach, its label is *held* for the rest of the

@@ -114,6 +114,36 @@ fn heightened(rect: Rect, bounds: Rect, covers: [Rect]) -> Rect {
   tall
 }
 
+// The leftmost opening of just this size along the top edge, or else the topmost along the left.
+pub fn first_along_edges(bounds: Rect, covers: [Rect], width: Extent, height: Extent) -> Rect? {
+  require 0 < width <= bounds.width, 0 < height <= bounds.height
+
+  (top, left) = (Rect { ..bounds, height }, Rect { ..bounds, width })
+  across = covers.filter(cover => cover.overlaps(top)).map(cover => (cover.x, cover.right()))
+  x = first_gap(across, bounds.x, width)
+  if x + width <= bounds.right() { return Rect { x, y: bounds.y, width, height } }
+
+  down = covers.filter(cover => cover.overlaps(left)).map(cover => (cover.y, cover.bottom()))
+  y = first_gap(down, bounds.y, height)
+  if y + height <= bounds.bottom() { Rect { x: bounds.x, y, width, height } } else { none }
+}
+
+// Where the first gap of this size begins, among spans that each have a start and an end. An edge
+// may have thousands of badges along it, which `first_fit` would search again at each jump.
+fn first_gap(
+  take spans: List<(Coordinate, Coordinate)>,
+  from: Coordinate,
+  size: Extent,
+) -> Coordinate {
+  spans.sort_by_int(span => span.0)
+  var gap = from
+  for (start, end) in spans {
+    if start < gap + size { gap = max(gap, end) }
+  }
+
+  gap
+}
+
 // The rest of a rectangle, as pieces that don't overlap.
 pub fn without(rect: Rect, cover: Rect) -> List<Rect> {
   hole = rect.intersection(cover) else return [rect]

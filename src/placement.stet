@@ -1,7 +1,7 @@
 // Decides where each badge is drawn.
 
 import ./controls { Control, Side, has_distinct_ids, is_ranked }
-import ./covers { is_clear }
+import ./covers { first_along_edges, is_clear }
 import ./geometry { Coordinate, Extent, Rect }
 import ./reach { depth_of, is_chosen, is_exposed, is_in_doubt, is_on_side, is_showing, qualifies }
 import ./scene { Patch, Scene, Screen }
@@ -33,6 +33,8 @@ const spots: List<(Alignment, Alignment)> = [
   (:before, :after),
   (:after, :after),
 ]
+
+const corners = spots[..4]
 
 // Whether a badge is wholly on the screen, and on or beside this control's chosen rectangle.
 pub spec fn is_badge_of(badge: Badge, control: Control, scene: Scene) -> Bool {
@@ -194,6 +196,7 @@ pub fn place(controls: [Control], labels: Map<Text, Text>, scene: Scene) -> List
     own = target_of(control, scene) else continue
     label = labels.get(control.id) else continue
     rect = asked_spot(control.side, own, label, scene, badge_rects, patches)
+      else clear_place(own, label, scene.screen, badge_rects, patches)
       else best_spot(own, label, scene, badge_rects, patches)
 
     proof next_turn(badges, Badge { id: control.id, label, rect }, controls, turn, scene)
@@ -233,11 +236,7 @@ fn asked_spot(
   rect = try beside(own.rect, try side, label, scene.screen)
   if not scene.shows(rect, own.layer) or badges.any(other => rect.overlaps(other)) { return none }
 
-  is_on_neighbor = controls.any(
-    other => rect.overlaps(other.rect)
-      and other.layer == own.layer
-      and not is_background(other, own)
-  )
+  is_on_neighbor = controls.any(other => rect.overlaps(other.rect) and is_neighbor(other, own))
   if is_on_neighbor { none } else { rect }
 }
 
@@ -261,6 +260,26 @@ fn beside(shown: Rect, side: Side, label: Str, screen: Screen) -> Rect? {
   is_in_viewport =
     viewport.x <= x <= viewport.right() - width and viewport.y <= y <= viewport.bottom() - height
   if is_in_viewport { Rect { x, y, width, height } } else { none }
+}
+
+// A place that's wholly on the control, and on no neighbor or badge. It's a corner if one will do,
+// and otherwise along the top or left edge.
+fn clear_place(own: Patch, label: Str, screen: Screen, badges: [Rect], controls: [Patch]) -> Rect? {
+  require screen.viewport.contains(own.rect), own.rect.width > 0, own.rect.height > 0
+  require not label.is_empty()
+
+  shown = own.rect
+  (width, height) = screen.badge_size(label.char_count())
+  if width > shown.width or height > shown.height { return none }
+
+  neighbors = controls.filter(other => other.rect.touches(shown) and is_neighbor(other, own))
+  covers = badges.filter(rect => rect.touches(shown)) + neighbors.map(other => other.rect)
+  for (across, down) in corners {
+    corner = spot(shown, label, screen, across, down)
+    if not covers.any(cover => corner.overlaps(cover)) { return corner }
+  }
+
+  first_along_edges(shown, covers, width, height)
 }
 
 // Of the unmistakable spots, the one that covers least of the other badges, and then least of its
@@ -315,6 +334,11 @@ fn best_spot(own: Patch, label: Str, scene: Scene, badges: [Rect], controls: [Pa
 // A control that surrounds another in its layer is its background, as a panel is to its buttons.
 fn is_background(other: Patch, own: Patch) -> Bool {
   other.layer == own.layer and other.rect.contains(own.rect)
+}
+
+// Where only a badge's own layer shows, these are the controls that it should keep off.
+fn is_neighbor(other: Patch, own: Patch) -> Bool {
+  other.layer == own.layer and not is_background(other, own)
 }
 
 // Straying onto a neighbor is worse than any overlap. The badge would be taken for the neighbor's,

@@ -56,24 +56,25 @@ test "sixteen controls in one place get separate badges" {
 }
 
 test "spots inside a control are taken first, then those beside it, then its outer corners" {
-  badges = placed(List.filled(16, rect(100, 100, 80, 30)))
+  // It's just too narrow for a badge between its corners.
+  badges = placed(List.filled(16, rect(100, 100, 59, 30)))
   expect badges.map(badge => (badge.x, badge.y)) == [
     (100, 100),
-    (160, 100),
+    (139, 100),
     (100, 116),
-    (160, 116),
+    (139, 116),
     (80, 100),
-    (180, 100),
+    (159, 100),
     (100, 86),
     (100, 130),
     (80, 116),
-    (180, 116),
-    (160, 86),
-    (160, 130),
+    (159, 116),
+    (139, 86),
+    (139, 130),
     (80, 86),
-    (180, 86),
+    (159, 86),
     (80, 130),
-    (180, 130),
+    (159, 130),
   ]
 }
 
@@ -150,8 +151,14 @@ test "a badge covers least of the earlier badges, and then of other controls" (s
     shown = rects[at]
     area = shown.width * shown.height
     others = rects.filter(other => points_covered(shown, [other]) < area)
-    costs = spots
-      .map(((across, down)) => spot(shown, "ff", screen, across, down))
+    edges = List.filled_by(shown.width, x => rect(shown.x + x, shown.y, 2, 2))
+      + List.filled_by(shown.height, y => rect(shown.x, shown.y + y, 2, 2))
+    clear_places = edges.filter(choice => {
+      shown.contains(choice) and points_covered(choice, others + badges[..at]) == 0
+    })
+
+    choices = spots.map(((across, down)) => spot(shown, "ff", screen, across, down)) + clear_places
+    costs = choices
       .filter(choice => not strays(choice, shown, rects))
       .map(choice => (points_covered(choice, badges[..at]), points_covered(choice, others)))
 

@@ -80,7 +80,7 @@ test "the more important control picks its spot first, and is drawn last" {
   if each(false, true) { _ = hints.press('x') }
   if each(false, true) { hints.update(controls, screen) }
   expect summary(hints.badges()) == "Tied=t Low=l High=h"
-  expect hints.badges().map(badge => badge.rect.x) == [9, 8, 0]
+  expect hints.badges().map(badge => badge.rect.x) == [1, 8, 0]
 }
 
 test "a badge keeps off a control that appeared too late for a label" {
