@@ -119,3 +119,36 @@ test "a control that goes a second time counts as having gone last" {
   hints.update(column(["Y", "Z", "V"]), screen)
   expect summary(hints) == "V=aa Y=ba Z=bb"
 }
+
+// Controls that share a name, and have ids such as "Row 1".
+fn numbered(name: Str, first: Int, last: Int) -> List<Control> {
+  List.filled_by(last - first + 1, at => {
+    rect = Rect { x: if name == "Row" { 20 } else { 0 }, y: 1 + at, width: 9, height: 1 }
+    Control { id: "{name} {first + at}", name, rect }
+  })
+}
+
+const tall_screen = Screen.of_cells(80, 800)
+
+fn labels(hints: Hints) -> Map<Text, Text> {
+  Map.of(hints.badges(), badge => (badge.id, badge.label))
+}
+
+test "filtering a long list changes no label until the next round" {
+  rows = numbered("Row", 1, 700)
+  var hints = Hints(rows, tall_screen)
+  before = labels(hints)
+  hints.update(rows[690..], tall_screen)
+  expect labels(hints).count((id, label) => label == before[id] and label.size == 3) == 10
+  expect after_typing(hints, "ro") == :unavailable("Row 1")
+
+  next = Hints(rows[690..], tall_screen, earlier: hints.history)
+  expect next.badges().count(badge => badge.label.size == 1) == 10
+}
+
+test "an update that fails doesn't raise the length limit" {
+  var hints = full_house()
+  expect hints.update(column(["V", "W", "X", "Y", "Z", "Z"]), screen) fails :duplicate_id("Z")
+  hints.update(column(["V", "X", "Y", "Z"]), screen)
+  expect summary(hints) == "V=aa X=ab Y=ba Z=bb"
+}
