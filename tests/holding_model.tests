@@ -12,7 +12,7 @@ data Held { id: Text, label: Text, since: Int }
 // What an update had to work with, and the new labels that it gave.
 data Update {
   keys: List<Char>,
-  // The longest that labels need to be.
+  // The longest that labels have needed to be in this round.
   limit: Size,
   // The reserved labels, and the earlier ones that were kept.
   fixed: List<Text>,
@@ -76,6 +76,21 @@ fn Update.check_shorts(self) {
   }
 }
 
+// Each control in turn keeps its earlier label, if that leaves room for the rest.
+fn kept_labels(controls: [Control], before: Hints, limit: Size) -> Map<Text, Text> {
+  (keys, reserved) = (before.keyboard.comfort.keys(), before.keyboard.reserved_labels.values())
+  var kept = Map<Text, Text>()
+  for control in controls.sorted_by(each => -each.importance) {
+    label = before.history.get(control.id) else continue
+    taken = reserved + kept.values()
+    if label.char_count() > limit or taken.any(other => clash(label, other)) { continue }
+    room = free_labels(keys, taken + [label], limit).size
+    if room >= controls.size - kept.size - 1 { kept[control.id] = label }
+  }
+
+  kept
+}
+
 fn random_keyboard(edit rng: random.Rng) -> Keyboard {
   var keyboard = Keyboard { comfort: Map() }
   for key in alphabet[..[1, 2, 2, 3, 3, 3][rng.below(6)]] { keyboard.comfort[key] = rng.below(3) }
@@ -121,7 +136,7 @@ test "the labels of gone controls are held as far as there's room, at no cost to
   last_round = Hints(random_controls(edit rng), screen, keyboard) catch _ { Hints([], screen) }
   var hints =
     Hints([], screen, keyboard, if rng.below(2) == 0 { last_round.history } else { Map() })
-  var held = List<Held>()
+  var held = List<Held>(), limit = 2
   for number in 0..12 {
     controls = random_controls(edit rng)
     before = copy hints
@@ -135,23 +150,21 @@ test "the labels of gone controls are held as far as there's room, at no cost to
     hints.update(controls, screen)
     labels = shown_labels(hints)
     expect labels.keys().sorted() == shown_labels(unheld).keys().sorted()
-    kept = shown_labels(unheld)
-      .filter((id, label) => { reserved.has(id) or before.history.get(id) == label })
-
-    expect kept.all((id, label) => labels[id] == label)
+    expect reserved.all((id, label) => not labels.has(id) or labels[id] == label)
     expect held.all(each => before.history.get(each.id) == each.label)
     for id, label in shown_labels(before) {
       if not reserved.has(id) { held.push(Held { id, label, since: number }) }
     }
 
     held.retain(each => not labels.has(each.id))
-    count = labels.count((id, _) => not reserved.has(id))
-    var limit = 2
-    while free_labels(keys, reserved.values(), limit).size < count { limit += 1 }
+    unreserved = controls.filter(control => labels.has(control.id) and not reserved.has(control.id))
+    while free_labels(keys, reserved.values(), limit).size < unreserved.size { limit += 1 }
 
-    newcomers = controls.filter(control => labels.has(control.id) and not kept.has(control.id))
+    kept = kept_labels(unreserved, before, limit)
+    expect kept.all((id, label) => labels[id] == label)
+    newcomers = unreserved.filter(control => not kept.has(control.id))
     for a in newcomers {
-      expect labels[a.id].char_count() <= limit
+      expect limit - 1 <= labels[a.id].char_count() <= limit
       expect newcomers.all(b => {
         a.importance <= b.importance or labels[a.id].char_count() <= labels[b.id].char_count()
       })
