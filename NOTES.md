@@ -37,22 +37,19 @@ None.
   does typing the label of a control that went away during the round.
 - A held label's control gets it back even if it returns after typing has begun.
 - When an update brings a control back along with so many newcomers that some short label has to go,
-  the less important control gives way, whether it returned or stayed. A control that returns also
-  loses a label that's longer than labels now need to be.
-- A held label that has become the start of longer ones is kept back only by those. If they're all
-  dropped, as when labels have passed two keys and then shrink, it's free like any other.
+  the less important control gives way, whether it returned or stayed.
+- A new label has as many keys as the length limit, or one fewer. So once a round has needed three keys,
+  its newcomers get two or three, however few controls are left.
 - Held labels become the start of longer ones in the order that they went, and only as far as room
   demands. Of those that went in one update, the shorter give way first.
-- Where held labels are longer than labels now need to be, one new label can displace several. They
-  count as having gone when the last of them did.
 - The key of a one-key reserved label may still be the second key of another label.
 - Any key counts as beginning to type, even one that's ignored or taken back.
 - An update that fails changes nothing, so a control that it left out can still be chosen.
 - A control is chosen only by its whole label, even if its badge is the last one left, so that the
   label's last key doesn't reach the app.
 - After a label is finished, more keys match nothing until one is taken back.
-- An earlier label is dropped if it has a key that's no longer usable, or is longer than labels now
-  need to be. It's never dropped just because a shorter one has become free.
+- An earlier label is dropped if it has a key that's no longer usable, or is longer than the length
+  limit. It's never dropped just because a shorter one has become free.
 - `history` forgets an absent control's label once another control has one that clashes with it.
 - Names are matched to keys whatever their case and accents, and are split into words at spaces, `-`,
   `_` and `/`. One of those three that stands alone, with only a space or an end of the name on each

@@ -151,7 +151,9 @@ matched to their base keys, so 한 doesn't suggest ㅎ, and が doesn't suggest 
 ## How labels are chosen
 1. Reserved labels come first, and then earlier ones, as far as they leave room for the other controls.
 2. Of the rest, as many as possible get one key, starting with the most important, and the others get
-   two. Labels are longer only if two keys can't cover every control (676, with 26 letters).
+   two. Labels are longer only if two keys can't cover every control (676, with 26 letters). The fewest
+   that can are then the *length limit*, in place of two. It never falls within a round, and a new round
+   works it out afresh.
 3. A label comes from the start of the control's name if it can, then from its other letters, and
    otherwise from the easiest keys that are left.
 4. A badge takes its control's side, if that's free. Otherwise it takes a *clear* place, which is wholly
@@ -169,7 +171,7 @@ its last key, which gives `:unavailable`, and the control has it again if it ret
 equals, begins or goes on from a held one, even if a newcomer then gets two keys and not one.
 
 Holding never costs a reachable control its label, makes a call fail, or takes labels past the length
-that's needed anyway. So where there's too little room:
+limit. So where there's too little room:
 1. Short held labels become the start of longer ones. Typing one then only narrows, and it's no
    longer its old control's.
 2. If room is still short, held labels are given out again, no more than are needed, beginning with

@@ -2,7 +2,9 @@
 
 pub module
 
-import ./src/assignment { assign, has_no_strays, has_usable_keys, respects_importance }
+import ./src/assignment {
+  Assignment, Past, assign, has_no_strays, has_usable_keys, respects_importance,
+}
 import ./src/controls as control_list { has_distinct_ids }
 import ./src/geometry
 import ./src/keyboard as keys
@@ -13,6 +15,7 @@ import ./src/panes as pane_list { check_panes, has_valid_panes }
 import ./src/placement { are_unmistakable, honors_sides, shows_labels, takes_turns }
 import ./src/roster { Roster }
 import ./src/scene as scenes { Scene }
+import ./src/supply { Length }
 
 pub type Badge = placement.Badge
 pub type Control = control_list.Control
@@ -40,6 +43,9 @@ pub type Outcome =
 pub type Hints {
   pub readonly keyboard: Keyboard,
   roster: Roster,
+  // The most keys that a label may have, unless it's reserved. If it fell during the round,
+  // controls would lose their labels to each other.
+  limit: Length,
   // The labels in `roster` of controls that went before typing began, with the oldest first.
   held: Map<Text, Text>,
   // Every reachable control's badge, in the order to draw them.
@@ -103,7 +109,7 @@ pub fn Hints.new(
 
   control_list.check_ids(controls)
   check_panes(controls, panes)
-  label_controls(controls, Scene(screen, panes), keyboard, earlier, held: Map())
+  label_controls(controls, Scene(screen, panes), keyboard, earlier, Past {})
 }
 
 // Follows the controls as they move, appear and disappear. The label of one that goes is held for
@@ -142,11 +148,11 @@ pub fn Hints.update(edit self, controls: [Control], screen: Screen, panes: [Pane
   if @has_begun {
     @all_badges = lay_out(controls, @roster, current)
   } else {
-    held = @labels_to_hold(current.reachable(controls))
-    self = label_controls(controls, current, @keyboard, @history, held)
+    past = Past { limit: @limit, held: @labels_to_hold(current.reachable(controls)) }
+    self = label_controls(controls, current, @keyboard, @history, past)
     proof only_held_matter(
       old @roster.labels,
-      held,
+      past.held,
       @roster.labels,
       in_reach(controls, scene),
       @keyboard,
@@ -226,14 +232,15 @@ pub fn Hints.backspace(edit self) {
   _ = @typed.pop()
 }
 
-// Labels the controls before typing has begun. `held` has the oldest label first.
+// Labels the controls before typing has begun.
 fn label_controls(
   controls: [Control],
   scene: Scene,
   keyboard: Keyboard,
   earlier: Map<Text, Text>,
-  held: Map<Text, Text>,
+  past: Past,
 ) -> Hints fails Problem {
+  spec held = past.held
   spec reachable = in_reach(controls, scene)
   proved require has_distinct_ids(controls)
   proved require has_usable_keys(held, keyboard),
@@ -258,11 +265,11 @@ fn label_controls(
 
   claim if fails { is_impossible(reachable, keyboard) }
 
-  roster = assign(scene.reachable(controls), keyboard, earlier, held)
-  still_held = held.filter((id, label) => roster.labels.get(id) == label)
+  Assignment { roster, limit } = assign(scene.reachable(controls), keyboard, earlier, past)
+  still_held = past.held.filter((id, label) => roster.labels.get(id) == label)
   all_badges = lay_out(controls, roster, scene)
   history = remember(earlier, roster)
-  Hints { keyboard: copy keyboard, roster, held: still_held, all_badges, history }
+  Hints { keyboard: copy keyboard, roster, limit, held: still_held, all_badges, history }
 }
 
 // The labels of the controls that aren't among these, with the oldest first. Of those that go

@@ -17,31 +17,51 @@ import ./words { is_real, word_of, words_of }
 
 part proofs/assignment
 
-// Gives every control a label. `earlier` has the labels that controls had before, by id, and `held`
-// has those of absent controls that new labels should avoid, with the oldest first. The result also
-// has the reserved labels of absent controls, and the held ones that there was room for.
+// What the round so far leaves to an update. A new round has the defaults.
+pub data Past {
+  // The highest length limit that a call has needed.
+  limit: Length = 2,
+  // The labels of absent controls that new labels should avoid, by id, with the oldest first.
+  held: Map<Text, Text> = Map(),
+}
+
+// The roster also has the reserved labels of absent controls, and the held ones that there was room
+// for. Only a reserved label has more keys than the limit.
+pub data Assignment { roster: Roster, limit: Length }
+
+// Gives every control a label. `earlier` has the labels that controls had before, by id.
 pub fn assign(
   controls: [Control],
   keyboard: Keyboard,
   earlier: Map<Text, Text>,
-  held: Map<Text, Text> = Map(),
-) -> Roster fails Problem {
+  past: Past = Past {},
+) -> Assignment fails Problem {
+  spec held = past.held
   proved require has_usable_keys(held, keyboard), every id, _ in held { not is_among(id, controls) }
-  claim if succeeds { identical(result.reserved_keys, keyboard.reserved_keys) }
-  claim if succeeds { includes(result.labels, keyboard.reserved_labels) }
-  claim if succeeds { has_usable_keys(result.labels, keyboard) }
-  claim if succeeds { has_no_strays(result.labels, controls, keyboard, held) }
   claim if succeeds {
-    every control in controls { result.labels.has(control.id) }
+    identical(result.roster.reserved_keys, keyboard.reserved_keys)
+  }
+
+  claim if succeeds { includes(result.roster.labels, keyboard.reserved_labels) }
+  claim if succeeds { has_usable_keys(result.roster.labels, keyboard) }
+  claim if succeeds {
+    has_no_strays(result.roster.labels, controls, keyboard, held)
   }
 
   claim if succeeds {
-    respects_importance(result.labels, controls, keyboard, earlier)
+    every control in controls { result.roster.labels.has(control.id) }
   }
 
-  claim if succeeds { is_best_labeling(result.labels, controls, keyboard, earlier) }
   claim if succeeds {
-    holds_if_possible(held, result.labels, controls, keyboard, earlier)
+    respects_importance(result.roster.labels, controls, keyboard, earlier)
+  }
+
+  claim if succeeds {
+    is_best_labeling(result.roster.labels, controls, keyboard, earlier)
+  }
+
+  claim if succeeds {
+    holds_if_possible(held, result.roster.labels, controls, keyboard, earlier)
   }
 
   claim if fails {
@@ -52,15 +72,15 @@ pub fn assign(
   var roster = with_reserved_labels(keyboard)
   unreserved = unlabeled(ranked(controls), roster)
   proof lacks_room(roster.labels, unreserved, controls, keyboard)
-  long = long_length(roster, keyboard.usable_keys(), unreserved.size)
+  long = long_length(roster, keyboard.usable_keys(), unreserved.size, past.limit)
   keep_earlier_labels(edit roster, unreserved, earlier, keyboard, long)
   waiting = unlabeled(unreserved, roster)
   spec settled = roster.labels
   prove every control in controls { settled.has(control.id) or waiting.has(control) }
 
-  give_new_labels(edit roster, waiting, held.values(), keyboard, long)
+  give_new_labels(edit roster, waiting, past.held.values(), keyboard, long)
   spec dealt = roster.labels
-  hold(edit roster, held)
+  hold(edit roster, past.held)
   prove every control in controls { roster.labels.get(control.id) == dealt.get(control.id) }
   prove every control in controls {
     if is_new(control.id, roster.labels, keyboard, earlier) { waiting.has(control) }
@@ -69,7 +89,7 @@ pub fn assign(
   prove is_labeling(roster.labels, controls, keyboard, long)
   proof all_keep(settled, roster.labels, unreserved, controls, keyboard, earlier, long)
   proof holds_what_it_can(roster, settled, waiting, controls, keyboard, earlier, held, long)
-  roster
+  Assignment { roster, limit: long }
 }
 
 // A control that isn't among these has only a reserved label, or the one that's `held` for it.

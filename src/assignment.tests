@@ -9,7 +9,7 @@ fn numbered(count: Size) -> List<Control> { List.filled_by(count, index => contr
 
 // The controls' labels, in the order of the controls.
 fn labels(controls: [Control], keyboard: Keyboard, earlier: [(Text, Text)] = []) -> Text {
-  roster = assign(controls, keyboard, Map.of_pairs(earlier))
+  roster = assign(controls, keyboard, Map.of_pairs(earlier)).roster
   controls.map(each => roster.labels[each.id]).join(" ")
 }
 

@@ -51,21 +51,25 @@ fn extend(stems: [Text], keys: [Char]) -> List<Text> {
   labels
 }
 
-// The length of a long label. It's 2, unless `count` more labels can't be that short.
-pub fn long_length(roster: Roster, keys: [Char], count: Int) -> Length fails Problem {
+// The length of a long label. It's `least`, unless `count` more labels can't be that short.
+pub fn long_length(roster: Roster, keys: [Char], count: Int, least: Length) -> Length
+    fails Problem {
   proved require every key in keys { not roster.reserved_keys.has(key) }
-  claim if succeeds { room(roster.labels, keys, result) >= count }
-  claim if succeeds and result > 2 { room(roster.labels, keys, result - 1) < count }
+  claim if succeeds {
+    result >= least and room(roster.labels, keys, result) >= count
+  }
+
+  claim if succeeds and result > least { room(roster.labels, keys, result - 1) < count }
   claim if fails {
     every length: Length { room(roster.labels, keys, length) < count }
   }
 
   longest_given = roster.labels.values().map(label => label.char_count()).max() else 0
-  var length = 2
+  var length: Int = least
   loop {
     decreases (max(longest_given - length, 0), max(count - room(roster.labels, keys, length), 0))
-    invariant length >= 2
-      and every shorter in 2..length { room(roster.labels, keys, shorter) < count }
+    invariant length >= least
+      and every shorter in least..length { room(roster.labels, keys, shorter) < count }
 
     free = free_labels(roster, keys, length).size
     if free >= count { return length }

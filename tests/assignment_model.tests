@@ -74,7 +74,7 @@ fn Case.length_needed(self) -> Size? {
   none
 }
 
-fn Case.labels(self) -> Map<Text, Text> { assign(@controls, @keyboard, @earlier).labels }
+fn Case.labels(self) -> Map<Text, Text> { assign(@controls, @keyboard, @earlier).roster.labels }
 
 test "labels follow the rules, and are refused only if no labels could" (seed: u64) {
   case = random_case(seed)

@@ -89,18 +89,17 @@ test "a held label that becomes a stem doesn't cost a newcomer the last free key
   expect summary(hints) == "A=a B1=c B2=bb B3=ba B4=bc"
 }
 
-test "a held label that's longer than labels now need to be is still held" {
+test "the round's highest length limit applies to new, held and kept labels" {
   var hints = Hints(column(["1", "2", "3", "4", "5"]), screen, Keyboard.easiest_first("fj"))
   expect summary(hints) == "1=ff 2=fj 3=jf 4=jjf 5=jjj"
 
-  // One short label makes as much room as those two would.
+  // Two keys would cover these, but only by passing a label on.
   hints.update(column(["1", "2", "6"]), screen)
-  expect summary(hints) == "1=ff 2=fj 6=jf"
+  expect summary(hints) == "1=ff 2=fj 6=jff"
   expect after_typing(hints, "jjf") == :unavailable("4")
 
-  // Two keys win over an earlier label.
   hints.update(column(["1", "2", "6", "4"]), screen)
-  expect summary(hints) == "1=ff 2=fj 4=jj 6=jf"
+  expect summary(hints) == "1=ff 2=fj 4=jjf 6=jff"
 }
 
 test "a control that went before typing began has its label if it returns after" {
