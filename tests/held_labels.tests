@@ -1,6 +1,6 @@
 // The labels of controls that go during a round.
 
-import keylabels { Control, Hints, Keyboard, Outcome, Rect, Screen }
+import keylabels { Control, Hints, Keyboard, Outcome, Pane, Rect, Screen }
 
 const screen = Screen.of_cells(80, 24)
 
@@ -150,4 +150,23 @@ test "an update that fails doesn't raise the length limit" {
   expect hints.update(column(["V", "W", "X", "Y", "Z", "Z"]), screen) fails :duplicate_id("Z")
   hints.update(column(["V", "X", "Y", "Z"]), screen)
   expect summary(hints) == "V=aa X=ab Y=ba Z=bb"
+}
+
+test "a dialog costs only the least important control its key" {
+  compose = Control { ..column(["Compose"])[0], importance: 1 }
+  controls = [compose] + numbered("Button", 1, 25)
+  var hints = Hints(controls, tall_screen)
+  before = labels(hints)
+  expect before["Compose"] == "c"
+
+  rect = Rect { x: 40, y: 5, width: 20, height: 5 }
+  ok = Control { id: "OK", name: "OK", rect, pane: "dialog" }
+  hints.update(controls + [ok], tall_screen, [Pane { id: "dialog", rect, is_modal: true }])
+  expect labels(hints)["OK"] == before["Button 25"] + "o"
+
+  hints.update(controls, tall_screen)
+  after = labels(hints)
+  expect before.filter((id, label) => after[id] != label).keys() == ["Button 25"]
+  expect after["Button 25"].size == 2
+  expect labels(Hints(controls, tall_screen, earlier: hints.history)) == after
 }
