@@ -6,8 +6,9 @@ import random
 const screen = Screen.of_cells(80, 24)
 const alphabet: List<Char> = ['a', 'b', 'é']
 
-// The label of a control that has gone, and the number of the update that took it away.
-data Held { id: Text, label: Text, since: Int }
+// The label of a control that has gone, and its turn to give way. That goes by the update that took
+// it away, then by its length, then by the importance that it had, and then from the last listed.
+data Held { id: Text, label: Text, turn: (Int, Int, Int, Int) }
 
 // What an update had to work with, and the new labels that it gave.
 data Update {
@@ -45,7 +46,7 @@ fn Update.check_stems(self) {
     .filter(each => @fresh.any(label => label.starts_with(each.label)))
     .filter(each => not @fresh.has(each.label))
   for stem in stems {
-    rest = @held.filter(each => each.since >= stem.since or not @is_short(each.label))
+    rest = @held.filter(each => each.turn >= stem.turn or not @is_short(each.label))
     expect @room(rest) < @fresh.size
     if @limit == 2 { expect @room(@still_held() + [stem]) < @fresh.size }
   }
@@ -60,8 +61,7 @@ fn Update.check_reuse(self) {
 
   for each in @held.filter(each => reused.any(label => each.label.starts_with(label))) {
     expect not @is_short(each.label)
-    expect @room(@held.filter(it => it.since >= each.since and not @is_short(it.label)))
-      < @fresh.size
+    expect @room(@held.filter(it => it.turn >= each.turn and not @is_short(it.label))) < @fresh.size
   }
 }
 
@@ -136,7 +136,7 @@ test "the labels of gone controls are held as far as there's room, at no cost to
   last_round = Hints(random_controls(edit rng), screen, keyboard) catch _ { Hints([], screen) }
   var hints =
     Hints([], screen, keyboard, if rng.below(2) == 0 { last_round.history } else { Map() })
-  var held = List<Held>(), limit = 2
+  var held = List<Held>(), limit = 2, showing = List<Control>()
   for number in 0..12 {
     controls = random_controls(edit rng)
     before = copy hints
@@ -152,8 +152,10 @@ test "the labels of gone controls are held as far as there's room, at no cost to
     expect labels.keys().sorted() == shown_labels(unheld).keys().sorted()
     expect reserved.all((id, label) => not labels.has(id) or labels[id] == label)
     expect held.all(each => before.history.get(each.id) == each.label)
-    for id, label in shown_labels(before) {
-      if not reserved.has(id) { held.push(Held { id, label, since: number }) }
+    for at, control in showing {
+      label = shown_labels(before)[control.id]
+      turn = (number, label.char_count(), control.importance, -at)
+      held.push(Held { id: control.id, label, turn })
     }
 
     held.retain(each => not labels.has(each.id))
@@ -177,5 +179,6 @@ test "the labels of gone controls are held as far as there's room, at no cost to
     update.check_shorts()
     held = update.still_held()
     for each in held { check_is_held(hints, each) }
+    showing = unreserved
   }
 }
