@@ -40,8 +40,6 @@ None.
   the less important control gives way, whether it returned or stayed.
 - A new label has as many keys as the length limit, or one fewer. So once a round has needed three keys,
   its newcomers get two or three, however few controls are left.
-- Held labels become the start of longer ones in the order that they went, and only as far as room
-  demands. Of those that went in one update, the shorter give way first.
 - The key of a one-key reserved label may still be the second key of another label.
 - Any key counts as beginning to type, even one that's ignored or taken back.
 - An update that fails changes nothing, so a control that it left out can still be chosen.

@@ -177,6 +177,9 @@ limit. So where there's too little room:
 2. If room is still short, held labels are given out again, no more than are needed, beginning with
    those that went longest ago.
 
+Held labels give way in the order that they went. Of those that went in one update, the shorter come
+first, then the least important control's, and then the last listed, by the window just before they went.
+
 A new round holds nothing, so start one when a dialog opens, and its buttons get their initials.
 
 ## Speed

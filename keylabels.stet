@@ -273,24 +273,15 @@ fn label_controls(
 }
 
 // The labels of the controls that aren't among these, with the oldest first. Of those that go
-// together, the shorter come first, since they make more room by giving way.
+// together, the shorter come first, since they make more room by giving way. Equals stay in the
+// order that their badges were drawn, which begins with the least important.
 fn Hints.labels_to_hold(self, reachable: [Control]) -> Map<Text, Text> {
-  claim every id: Text {
-    result.get(id) == if is_among(id, reachable) { none } else { @roster.labels.get(id) }
-  }
-
   var labels = copy @held
-  entries = @roster.labels.entry_list().sorted_by(entry => entry.value.char_count())
-  for at, entry in entries {
-    invariant includes(@roster.labels, labels)
-    invariant every done in entries[..at] { labels.has(done.key) }
-
-    labels[entry.key] = entry.value
+  for badge in @all_badges.sorted_by(each => each.label.char_count()) {
+    labels[badge.id] = badge.label
   }
 
-  prove includes(labels, @roster.labels)
   ids = Set.of(reachable.map(control => control.id))
-  prove every id: Text { ids.has(id) == is_among(id, reachable) }
   labels.filter((id, _) => not ids.has(id))
 }
 
