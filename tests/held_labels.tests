@@ -170,3 +170,48 @@ test "a dialog costs only the least important control its key" {
   expect after["Button 25"].size == 2
   expect labels(Hints(controls, tall_screen, earlier: hints.history)) == after
 }
+
+test "a button gives up its single key, so that scrolling a page passes no label on" {
+  buttons = numbered("Button", 1, 30)
+  var hints = Hints(buttons + numbered("Row", 1, 20), tall_screen)
+  first = labels(hints)
+  expect buttons.filter(button => first[button.id].size == 1) == buttons[..25]
+
+  // The later pages reuse older labels, and cost no more buttons their keys.
+  for page in 1..=10 {
+    before = labels(hints)
+    hints.update(buttons + numbered("Row", 20 * page + 1, 20 * page + 20), tall_screen)
+    for row in numbered("Row", 20 * page - 19, 20 * page) {
+      expect after_typing(hints, before[row.id]) == :unavailable(row.id)
+    }
+
+    after = labels(hints)
+    expect buttons.filter(button => after[button.id] != first[button.id]) == [buttons[24]]
+    expect after["Button 25"].size == 2
+  }
+}
+
+fn ant_and_two() -> Hints {
+  earlier: Map<Text, Text> = Map.of_pairs([("Ant", "a"), ("X", "ba"), ("Y", "bb")])
+  Hints(column(["Ant", "X", "Y"]), screen, Keyboard.easiest_first("ab"), earlier)
+}
+
+test "a short earlier label gives way to one that has just gone" {
+  var hints = ant_and_two()
+  hints.update(column(["Ant", "V", "Y"]), screen)
+  expect summary(hints) == "Ant=aa V=ab Y=bb"
+  expect after_typing(hints, "ba") == :unavailable("X")
+}
+
+test "a short earlier label doesn't give way to one that went in an earlier update" {
+  var hints = ant_and_two()
+  hints.update(column(["Ant", "Y"]), screen)
+  hints.update(column(["Ant", "V", "Y"]), screen)
+  expect summary(hints) == "Ant=a V=ba Y=bb"
+}
+
+test "a short earlier label doesn't give way if there would still be too little room" {
+  var hints = ant_and_two()
+  hints.update(column(["Ant", "V", "W"]), screen)
+  expect summary(hints) == "Ant=a V=ba W=bb"
+}
