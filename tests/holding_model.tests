@@ -1,6 +1,6 @@
 // Judges each update of a random, crowded round, by listing every possible label.
 
-import keylabels { Control, Hints, Keyboard, Rect, Screen }
+import keylabels { Badge, Control, Hints, Keyboard, Rect, Screen }
 import random
 
 const screen = Screen.of_cells(80, 24)
@@ -76,13 +76,21 @@ fn Update.check_shorts(self) {
   }
 }
 
-// Each control in turn keeps its earlier label, if that leaves room for the rest.
-fn kept_labels(controls: [Control], before: Hints, limit: Size) -> Map<Text, Text> {
+// Each control in turn keeps its earlier label, if that leaves room for the rest. The labels that
+// have `just_gone` take up room too, unless there's too little for them anyway.
+fn kept_labels(
+  controls: [Control],
+  before: Hints,
+  just_gone: [Text],
+  limit: Size,
+) -> Map<Text, Text> {
   (keys, reserved) = (before.keyboard.comfort.keys(), before.keyboard.reserved_labels.values())
+  spared = reserved + just_gone.filter(label => label.char_count() == limit)
+  can_spare = free_labels(keys, spared, limit).size >= controls.size
   var kept = Map<Text, Text>()
   for control in controls.sorted_by(each => -each.importance) {
     label = before.history.get(control.id) else continue
-    taken = reserved + kept.values()
+    taken = kept.values() + if can_spare { spared } else { reserved }
     if label.char_count() > limit or taken.any(other => clash(label, other)) { continue }
     room = free_labels(keys, taken + [label], limit).size
     if room >= controls.size - kept.size - 1 { kept[control.id] = label }
@@ -125,9 +133,13 @@ fn check_is_held(take hints: Hints, held: Held) {
   expect outcomes[..outcomes.size - 1].all(outcome => outcome is :narrowed(_))
 }
 
-test "the labels of gone controls are held as far as there's room, at no cost to others" (
-  seed: u64,
-) {
+fn check_chooses_no_other(take hints: Hints, badge: Badge) {
+  for key in badge.label.chars {
+    if hints.press(key) is :chosen(id) { expect id == badge.id }
+  }
+}
+
+test "labels change hands only as room demands, and give way in order" (seed: u64) {
   var rng = random.new(seed)
   keyboard = random_keyboard(edit rng)
   (keys, reserved) = (keyboard.comfort.keys(), keyboard.reserved_labels)
@@ -162,7 +174,13 @@ test "the labels of gone controls are held as far as there's room, at no cost to
     unreserved = controls.filter(control => labels.has(control.id) and not reserved.has(control.id))
     while free_labels(keys, reserved.values(), limit).size < unreserved.size { limit += 1 }
 
-    kept = kept_labels(unreserved, before, limit)
+    together = Set.of((showing + unreserved).map(control => control.id))
+    if free_labels(keys, reserved.values(), limit).size >= together.size {
+      for badge in before.badges() { check_chooses_no_other(hints, badge) }
+    }
+
+    just_gone = held.filter(each => each.turn.0 == number).map(each => each.label)
+    kept = kept_labels(unreserved, before, just_gone, limit)
     expect kept.all((id, label) => labels[id] == label)
     newcomers = unreserved.filter(control => not kept.has(control.id))
     for a in newcomers {
