@@ -11,10 +11,11 @@ None.
 5. Every control that's reachable when I start typing has a badge on the screen. While a control is out
    of reach, as a sliver is, it has no badge and no key chooses it.
 6. Typing a badge's label chooses that control, and never another one or one that has gone.
-7. A control keeps the label that it had, unless that's no longer possible.
+7. A control keeps the label that it had, unless that's no longer possible, or would pass on the label of
+   a control that the same update takes away.
 8. A badge never leaves its control for a neighbor, where I'd take it for that one's.
 9. Within a round, the label of a control that has gone never chooses another, while there's room to
-   avoid it.
+   avoid it. For one that went in an earlier update, that's the room left by rule 7.
 10. A badge that fits on its control's chosen rectangle never lies outside its own pane, or on a pane in
     front.
 11. A side never changes a label, which controls have badges, or which control a key chooses, and never
@@ -23,6 +24,8 @@ None.
     had asked for no side.
 13. A badge is never on a neighbor or on a badge that was placed earlier, if there's a clear place along
     its control's top or left edge.
+14. No update makes the label of a badge that was showing just before it choose another control, if the
+    length limit has room for the reachable controls of before and after together.
 
 ## Other rules
 - When two keys can't cover every control, labels grow to the shortest length that's enough, and the
@@ -40,6 +43,7 @@ None.
   the less important control gives way, whether it returned or stayed.
 - A new label has as many keys as the length limit, or one fewer. So once a round has needed three keys,
   its newcomers get two or three, however few controls are left.
+- If a control gives up a short label, any room that's left over goes to keeping older labels held.
 - The key of a one-key reserved label may still be the second key of another label.
 - Any key counts as beginning to type, even one that's ignored or taken back.
 - An update that fails changes nothing, so a control that it left out can still be chosen.

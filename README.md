@@ -170,12 +170,16 @@ round, so that a key that's already on its way can't choose something else. Typi
 its last key, which gives `:unavailable`, and the control has it again if it returns. No new label
 equals, begins or goes on from a held one, even if a newcomer then gets two keys and not one.
 
-Holding never costs a reachable control its label, makes a call fail, or takes labels past the length
-limit. So where there's too little room:
+Holding never leaves a reachable control with no label, makes a call fail, or takes labels past the
+length limit. So where there's too little room, these give way in turn, and no more than are needed:
 1. Short held labels become the start of longer ones. Typing one then only narrows, and it's no
    longer its old control's.
-2. If room is still short, held labels are given out again, no more than are needed, beginning with
-   those that went longest ago.
+2. Labels that have been held since earlier updates are given out again.
+3. Reachable controls give up short earlier labels, the least important first. They do that only for
+   the labels that this update takes away, so a long scroll doesn't cost a toolbar all its single keys.
+
+If even all of that would leave too little room, step 3 is skipped, and this update's held labels are
+given out again.
 
 Held labels give way in the order that they went. Of those that went in one update, the shorter come
 first, then the least important control's, and then the last listed, by the window just before they went.

@@ -2,9 +2,7 @@
 
 pub module
 
-import ./src/assignment {
-  Assignment, Past, assign, has_no_strays, has_usable_keys, respects_importance,
-}
+import ./src/assignment { Assignment, assign, has_no_strays, has_usable_keys, respects_importance }
 import ./src/controls as control_list { has_distinct_ids }
 import ./src/geometry
 import ./src/keyboard as keys
@@ -12,6 +10,7 @@ import ./src/labeling {
   holds_if_possible, includes, is_among, is_best_labeling, is_impossible, only_held_matter,
 }
 import ./src/panes as pane_list { check_panes, has_valid_panes }
+import ./src/past as pasts { Past }
 import ./src/placement { are_unmistakable, honors_sides, shows_labels, takes_turns }
 import ./src/roster { Roster }
 import ./src/scene as scenes { Scene }
@@ -46,7 +45,7 @@ pub type Hints {
   // The most keys that a label may have, unless it's reserved. If it fell during the round,
   // controls would lose their labels to each other.
   limit: Length,
-  // The labels in `roster` of controls that went before typing began, with the oldest first.
+  // The unreserved labels in `roster` of controls that went before typing began, oldest first.
   held: Map<Text, Text>,
   // Every reachable control's badge, in the order to draw them.
   all_badges: List<Badge>,
@@ -148,11 +147,11 @@ pub fn Hints.update(edit self, controls: [Control], screen: Screen, panes: [Pane
   if @has_begun {
     @all_badges = lay_out(controls, @roster, current)
   } else {
-    past = Past { limit: @limit, held: @labels_to_hold(current.reachable(controls)) }
+    past = @past(current.reachable(controls))
     self = label_controls(controls, current, @keyboard, @history, past)
     proof only_held_matter(
       old @roster.labels,
-      past.held,
+      past.held(),
       @roster.labels,
       in_reach(controls, scene),
       @keyboard,
@@ -240,7 +239,7 @@ fn label_controls(
   earlier: Map<Text, Text>,
   past: Past,
 ) -> Hints fails Problem {
-  spec held = past.held
+  spec held = past.held()
   spec reachable = in_reach(controls, scene)
   proved require has_distinct_ids(controls)
   proved require has_usable_keys(held, keyboard),
@@ -266,23 +265,27 @@ fn label_controls(
   claim if fails { is_impossible(reachable, keyboard) }
 
   Assignment { roster, limit } = assign(scene.reachable(controls), keyboard, earlier, past)
-  still_held = past.held.filter((id, label) => roster.labels.get(id) == label)
+  var still_held = past.held()
+  still_held.retain((id, label) => roster.labels.get(id) == label)
   all_badges = lay_out(controls, roster, scene)
   history = remember(earlier, roster)
   Hints { keyboard: copy keyboard, roster, limit, held: still_held, all_badges, history }
 }
 
-// The labels of the controls that aren't among these, with the oldest first. Of those that go
-// together, the shorter come first, since they make more room by giving way. Equals stay in the
-// order that their badges were drawn, which begins with the least important.
-fn Hints.labels_to_hold(self, reachable: [Control]) -> Map<Text, Text> {
-  var labels = copy @held
-  for badge in @all_badges.sorted_by(each => each.label.char_count()) {
-    labels[badge.id] = badge.label
-  }
-
+// What's left to an update that has these controls. Of the labels that go, the shorter come first,
+// since they make more room by giving way. Equals stay in the order that their badges were drawn,
+// which begins with the least important.
+fn Hints.past(self, reachable: [Control]) -> Past {
   ids = Set.of(reachable.map(control => control.id))
-  labels.filter((id, _) => not ids.has(id))
+  var gone = @all_badges.filter(
+    badge => not ids.has(badge.id) and not @keyboard.reserved_labels.has(badge.id)
+  )
+  gone.sort_by_int(badge => badge.label.char_count())
+  Past {
+    limit: @limit,
+    older: @held.filter((id, _) => not ids.has(id)),
+    recent: Map.of(gone, badge => (badge.id, badge.label)),
+  }
 }
 
 fn lay_out(controls: [Control], roster: Roster, scene: Scene) -> List<Badge> {

@@ -10,20 +10,13 @@ import ./labeling {
   needs_permitted_room, needs_room, reuses_none, unlabeled_count, weight,
 }
 import ./mnemonics { Name }
+import ./past as pasts { Past }
 import ./room { adds, room, room_after }
 import ./roster { Roster }
 import ./supply { Length, free_by_keys, free_labels, long_length }
 import ./words { is_real, word_of, words_of }
 
 part proofs/assignment
-
-// What the round so far leaves to an update. A new round has the defaults.
-pub data Past {
-  // The highest length limit that a call has needed.
-  limit: Length = 2,
-  // The labels of absent controls that new labels should avoid, by id, with the oldest first.
-  held: Map<Text, Text> = Map(),
-}
 
 // The roster also has the reserved labels of absent controls, and the held ones that there was room
 // for. Only a reserved label has more keys than the limit.
@@ -36,8 +29,8 @@ pub fn assign(
   earlier: Map<Text, Text>,
   past: Past = Past {},
 ) -> Assignment fails Problem {
-  spec held = past.held
-  proved require has_usable_keys(held, keyboard), every id, _ in held { not is_among(id, controls) }
+  proved require has_usable_keys(past.held(), keyboard),
+    every id, _ in past.held() { not is_among(id, controls) }
   claim if succeeds {
     identical(result.roster.reserved_keys, keyboard.reserved_keys)
   }
@@ -45,7 +38,7 @@ pub fn assign(
   claim if succeeds { includes(result.roster.labels, keyboard.reserved_labels) }
   claim if succeeds { has_usable_keys(result.roster.labels, keyboard) }
   claim if succeeds {
-    has_no_strays(result.roster.labels, controls, keyboard, held)
+    has_no_strays(result.roster.labels, controls, keyboard, past.held())
   }
 
   claim if succeeds {
@@ -61,7 +54,7 @@ pub fn assign(
   }
 
   claim if succeeds {
-    holds_if_possible(held, result.roster.labels, controls, keyboard, earlier)
+    holds_if_possible(past.held(), result.roster.labels, controls, keyboard, earlier)
   }
 
   claim if fails {
@@ -73,14 +66,15 @@ pub fn assign(
   unreserved = unlabeled(ranked(controls), roster)
   proof lacks_room(roster.labels, unreserved, controls, keyboard)
   long = long_length(roster, keyboard.usable_keys(), unreserved.size, past.limit)
-  keep_earlier_labels(edit roster, unreserved, earlier, keyboard, long)
+  keep_earlier_labels(edit roster, unreserved, earlier, past.recent, keyboard, long)
   waiting = unlabeled(unreserved, roster)
   spec settled = roster.labels
   prove every control in controls { settled.has(control.id) or waiting.has(control) }
 
-  give_new_labels(edit roster, waiting, past.held.values(), keyboard, long)
+  held = past.held()
+  give_new_labels(edit roster, waiting, held.values(), keyboard, long)
   spec dealt = roster.labels
-  hold(edit roster, past.held)
+  hold(edit roster, held)
   prove every control in controls { roster.labels.get(control.id) == dealt.get(control.id) }
   prove every control in controls {
     if is_new(control.id, roster.labels, keyboard, earlier) { waiting.has(control) }
@@ -166,11 +160,13 @@ fn with_reserved_labels(keyboard: Keyboard) -> Roster fails Problem {
   roster
 }
 
-// Lets each control in turn keep its label, if that leaves long ones for all the others.
+// Lets each control in turn keep its label, if that leaves long ones for all the others. Room is
+// first set aside for the `recent` held labels, if there's enough for them all.
 fn keep_earlier_labels(
   edit roster: Roster,
   waiting: [Control],
   earlier: Map<Text, Text>,
+  recent: Map<Text, Text>,
   keyboard: Keyboard,
   long: Length,
 ) {
@@ -189,6 +185,11 @@ fn keep_earlier_labels(
 
   keys = keyboard.usable_keys()
   var spare = free_labels(roster, keys, long).size - waiting.size
+
+  // A short held label needs none, since it can become the start of longer ones.
+  set_aside = recent.values().count(label => label.char_count() == long)
+  if set_aside <= spare { spare -= set_aside }
+
   for at, control in waiting {
     invariant identical(roster.reserved_keys, old roster.reserved_keys)
     invariant spare == room(roster.labels, keys, long) - unlabeled_count(roster.labels, waiting)
