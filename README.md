@@ -232,9 +232,11 @@ keylabels.stet, and the terms in src/labeling.stet and src/reach.stet). None res
   outside its own pane, then it's on the chosen rectangle too, and wholly so if it fits there. Both
   across and down, the part on that rectangle is at least half of a one-key badge, or half of the
   control. A control in the same pane that surrounds the rectangle, such as a row, isn't a neighbor.
-- A more important control's badge is drawn later, and so on top. A badge is clear of those drawn after
-  it, if one of its 16 spots is clear and wouldn't leave its control for a neighbor. Otherwise they may
-  hide it.
+- A badge is never on a neighbor or on a badge that was placed earlier, if there's a clear place along its
+  chosen rectangle's top or left edge.
+- A more important control's badge is placed earlier and drawn later, and so on top. A badge is also under
+  no other if one of its 16 spots is under none, and wouldn't leave its control for a neighbor. Otherwise
+  others may hide it.
 - A badge has exactly the spot on its control's side whenever that's free, and a side never changes
   whether a control is reachable. That it changes no label is only tested.
 

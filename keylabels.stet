@@ -11,7 +11,9 @@ import ./src/labeling {
 }
 import ./src/panes as pane_list { check_panes, has_valid_panes }
 import ./src/past as pasts { Past }
-import ./src/placement { are_unmistakable, honors_sides, shows_labels, takes_turns }
+import ./src/placement {
+  are_unmistakable, honors_sides, shows_labels, takes_turns, uses_clear_places,
+}
 import ./src/roster { Roster }
 import ./src/scene as scenes { Scene }
 import ./src/supply { Length }
@@ -298,6 +300,7 @@ fn lay_out(controls: [Control], roster: Roster, scene: Scene) -> List<Badge> {
   proof placement.outside_is_ignored(badges, ranked, controls, roster.labels, scene)
   proof placement.turns_in_any_order(badges, ranked, controls, scene)
   proof placement.sides_in_any_order(badges, ranked, controls, scene)
+  proof placement.places_in_any_order(badges, ranked, controls, scene)
   prove badges.reversed().reversed() == badges
   badges.reversed()
 }
@@ -317,6 +320,7 @@ spec fn is_laid_out(badges: [Badge], controls: [Control], roster: Roster, scene:
     and are_unmistakable(badges, controls, scene)
     and takes_turns(badges.reversed(), controls, scene)
     and honors_sides(badges.reversed(), controls, scene)
+    and uses_clear_places(badges.reversed(), controls, scene)
 }
 
 // A control with no label in this round has its earlier one in `history`, if that's still free.

@@ -3,10 +3,10 @@
 
 import ./keylabels { Badge, Control, Hints, Keyboard, Outcome, Pane, Rect, Screen, Side }
 import ./src/labeling { best_is_stable }
-import ./src/placement { where_badges_are, where_sides_are }
+import ./src/placement { where_badges_are, where_places_are, where_sides_are }
 import ./src/reach {
-  depth_of, is_chosen, is_exposed, is_in_doubt, is_on_side, is_reachable, is_showing, is_sliver,
-  one_key_height, one_key_width, qualifies,
+  are_clear_if_possible, depth_of, is_chosen, is_exposed, is_in_doubt, is_on_side, is_reachable,
+  is_showing, is_sliver, one_key_height, one_key_width, qualifies,
 }
 import ./src/scene { Scene }
 import ./src/words { begins_by_keys, equal_by_keys, word_of }
@@ -262,6 +262,24 @@ pub fn update_then_look_beside(
   hints.update(controls, screen, panes)
   if hints.typed == "" {
     proof where_sides_are(hints.badges(), controls, Scene(screen, panes))
+  }
+
+  hints.badges()
+}
+
+// A badge is never on a neighbor or under one that's drawn later, if there's a clear place along
+// its control's top or left edge. This too looks when no badge is hidden.
+pub fn update_then_look_along(
+  edit hints: Hints,
+  controls: [Control],
+  screen: Screen,
+  panes: [Pane],
+) -> List<Badge> {
+  claim if succeeds and hints.typed == "" { are_clear_if_possible(result, controls, screen, panes) }
+
+  hints.update(controls, screen, panes)
+  if hints.typed == "" {
+    proof where_places_are(hints.badges(), controls, Scene(screen, panes))
   }
 
   hints.badges()

@@ -117,14 +117,32 @@ fn heightened(rect: Rect, bounds: Rect, covers: [Rect]) -> Rect {
 // The leftmost opening of just this size along the top edge, or else the topmost along the left.
 pub fn first_along_edges(bounds: Rect, covers: [Rect], width: Extent, height: Extent) -> Rect? {
   require 0 < width <= bounds.width, 0 < height <= bounds.height
+  claim if result is some(fit) {
+    is_opening(fit, bounds, covers, width, height) and fit.width == width and fit.height == height
+  }
+
+  claim every other: Rect {
+    if is_opening(other, bounds, covers, width, height)
+        and (other.y == bounds.y or other.x == bounds.x) {
+      result is some(fit) and (fit.y < other.y or (fit.y == other.y and fit.x <= other.x))
+    }
+  }
 
   (top, left) = (Rect { ..bounds, height }, Rect { ..bounds, width })
   across = covers.filter(cover => cover.overlaps(top)).map(cover => (cover.x, cover.right()))
   x = first_gap(across, bounds.x, width)
+  prove every other: Rect {
+    if is_opening(other, bounds, covers, width, height) and other.y == bounds.y { other.x >= x }
+  }
+
   if x + width <= bounds.right() { return Rect { x, y: bounds.y, width, height } }
 
   down = covers.filter(cover => cover.overlaps(left)).map(cover => (cover.y, cover.bottom()))
   y = first_gap(down, bounds.y, height)
+  prove every other: Rect {
+    if is_opening(other, bounds, covers, width, height) and other.x == bounds.x { other.y >= y }
+  }
+
   if y + height <= bounds.bottom() { Rect { x: bounds.x, y, width, height } } else { none }
 }
 
@@ -135,9 +153,21 @@ fn first_gap(
   from: Coordinate,
   size: Extent,
 ) -> Coordinate {
+  claim result >= from
+  claim every span in old spans { span.1 <= result or result + size <= span.0 }
+  claim every sooner in from..result {
+    any span in old spans { sooner < span.1 and span.0 < sooner + size }
+  }
+
   spans.sort_by_int(span => span.0)
   var gap = from
-  for (start, end) in spans {
+  for at, (start, end) in spans {
+    invariant gap >= from
+    invariant every span in spans[..at] { span.1 <= gap or gap + size <= span.0 }
+    invariant every sooner in from..gap {
+      any span in spans { sooner < span.1 and span.0 < sooner + size }
+    }
+
     if start < gap + size { gap = max(gap, end) }
   }
 

@@ -3,10 +3,13 @@
 import ./controls { Control, Side, has_distinct_ids, is_ranked }
 import ./covers { first_along_edges, is_clear }
 import ./geometry { Coordinate, Extent, Rect }
-import ./reach { depth_of, is_chosen, is_exposed, is_in_doubt, is_on_side, is_showing, qualifies }
+import ./reach {
+  are_clear_if_possible, depth_of, is_along_edge, is_chosen, is_exposed, is_in_doubt, is_on_side,
+  is_showing, qualifies,
+}
 import ./scene { Patch, Scene, Screen }
 
-part proofs/placement
+part proofs/placement, proofs/clear_places
 
 pub data Badge { id: Text, label: Text, rect: Rect }
 
@@ -78,6 +81,8 @@ pub spec fn are_unmistakable(badges: [Badge], controls: [Control], scene: Scene)
 
 // A control's chosen rectangle, in its layer.
 fn target_of(control: Control, scene: Scene) -> Patch? {
+  claim if result is some(own) { scene.shows(own.rect, own.layer) }
+
   Patch { ..scene.patch_of(control), rect: try scene.chosen_rect(control) }
 }
 
@@ -138,6 +143,47 @@ spec fn has_its_side(
   }
 }
 
+// No badge is on a neighbor or on one before it, if there's a clear place along its control's
+// edges.
+pub spec fn uses_clear_places(badges: [Badge], controls: [Control], scene: Scene) -> Bool {
+  opaque
+  every at, badge in badges {
+    any control in controls {
+      badge.id == control.id and is_clear_if_possible(badge, control, scene, badges[..at], controls)
+    }
+  }
+}
+
+spec fn is_clear_if_possible(
+  badge: Badge,
+  control: Control,
+  scene: Scene,
+  others: [Badge],
+  controls: [Control],
+) -> Bool {
+  rects = others.map(other => other.rect)
+  target_of(control, scene) is some(own) and every choice: Rect {
+    if is_along_edge(choice, own.rect, badge.label, scene.screen)
+        and is_unobstructed(choice, own, scene, rects, patches_of(controls, scene)) {
+      is_unobstructed(badge.rect, own, scene, rects, patches_of(controls, scene))
+    }
+  }
+}
+
+// Whether a badge would be where only its own layer shows, and on no neighbor or other badge.
+spec fn is_unobstructed(
+  rect: Rect,
+  own: Patch,
+  scene: Scene,
+  badges: [Rect],
+  controls: [Patch],
+) -> Bool {
+  opaque
+  scene.shows(rect, own.layer)
+    and is_clear(rect, badges)
+    and every other in controls { not (is_neighbor(other, own) and rect.overlaps(other.rect)) }
+}
+
 spec fn is_by_importance(badges: [Badge], controls: [Control]) -> Bool {
   every i in 0..badges.size {
     every j in 0..i {
@@ -176,6 +222,7 @@ pub fn place(controls: [Control], labels: Map<Text, Text>, scene: Scene) -> List
   claim shows_labels(result, controls, labels, scene)
   claim are_unmistakable(result, controls, scene)
   claim honors_sides(result, controls, scene)
+  claim uses_clear_places(result, controls, scene)
   claim if is_ranked(controls) and has_distinct_ids(controls) {
     takes_turns(result, controls, scene)
   }
@@ -184,8 +231,10 @@ pub fn place(controls: [Control], labels: Map<Text, Text>, scene: Scene) -> List
   patches = controls.map(control => scene.patch_of(control))
   var badges = List<Badge>(), badge_rects = List<Rect>()
   proof no_sides_yet(controls, scene)
+  proof no_places_yet(controls, scene)
   for turn, control in controls {
     invariant honors_sides(badges, controls, scene)
+    invariant uses_clear_places(badges, controls, scene)
     invariant badge_rects == badges.map(badge => badge.rect)
 
     // The badges so far are those of controls that have had their turn, which matter no less.
@@ -196,11 +245,12 @@ pub fn place(controls: [Control], labels: Map<Text, Text>, scene: Scene) -> List
     own = target_of(control, scene) else continue
     label = labels.get(control.id) else continue
     rect = asked_spot(control.side, own, label, scene, badge_rects, patches)
-      else clear_place(own, label, scene.screen, badge_rects, patches)
+      else clear_place(own, label, scene, badge_rects, patches)
       else best_spot(own, label, scene, badge_rects, patches)
 
     proof next_turn(badges, Badge { id: control.id, label, rect }, controls, turn, scene)
     proof next_side(badges, Badge { id: control.id, label, rect }, control, controls, scene)
+    proof next_place(badges, Badge { id: control.id, label, rect }, control, controls, scene)
     badges.push(Badge { id: control.id, label, rect })
     badge_rects.push(rect)
   }
@@ -223,6 +273,7 @@ fn asked_spot(
       and is_well_placed(rect, own.rect, scene.screen)
       and is_unmistakable(rect, own, scene, controls)
       and is_clear(rect, badges)
+      and is_unobstructed(rect, own, scene, badges, controls)
   }
 
   claim every asked: Rect {
@@ -264,16 +315,38 @@ fn beside(shown: Rect, side: Side, label: Str, screen: Screen) -> Rect? {
 
 // A place that's wholly on the control, and on no neighbor or badge. It's a corner if one will do,
 // and otherwise along the top or left edge.
-fn clear_place(own: Patch, label: Str, screen: Screen, badges: [Rect], controls: [Patch]) -> Rect? {
-  require screen.viewport.contains(own.rect), own.rect.width > 0, own.rect.height > 0
+fn clear_place(own: Patch, label: Str, scene: Scene, badges: [Rect], controls: [Patch]) -> Rect? {
+  require scene.screen.viewport.contains(own.rect), own.rect.width > 0, own.rect.height > 0
   require not label.is_empty()
+  proved require scene.shows(own.rect, own.layer)
+  claim if result is some(rect) {
+    rect.sits_on(own.rect)
+      and is_well_placed(rect, own.rect, scene.screen)
+      and is_clear(rect, badges)
+      and is_unobstructed(rect, own, scene, badges, controls)
+  }
 
-  shown = own.rect
+  claim every choice: Rect {
+    if is_along_edge(choice, own.rect, label, scene.screen)
+        and is_unobstructed(choice, own, scene, badges, controls) {
+      result is not none
+    }
+  }
+
+  (shown, screen) = (own.rect, scene.screen)
   (width, height) = screen.badge_size(label.char_count())
   if width > shown.width or height > shown.height { return none }
 
   neighbors = controls.filter(other => other.rect.touches(shown) and is_neighbor(other, own))
   covers = badges.filter(rect => rect.touches(shown)) + neighbors.map(other => other.rect)
+  prove every rect: Rect {
+    if shown.contains(rect) {
+      is_clear(rect, covers) == is_unobstructed(rect, own, scene, badges, controls)
+    }
+  } by {
+    touching_is_enough(rect, own, scene, covers, badges, controls)
+  }
+
   for (across, down) in corners {
     corner = spot(shown, label, screen, across, down)
     if not covers.any(cover => corner.overlaps(cover)) { return corner }

@@ -1,0 +1,167 @@
+// Lemmas about the badges that have a clear place along an edge of their control.
+
+part of placement
+
+// Only what touches a control can be in the way of a badge that's wholly on it.
+proof fn touching_is_enough(
+  rect: Rect,
+  own: Patch,
+  scene: Scene,
+  covers: [Rect],
+  badges: [Rect],
+  controls: [Patch],
+) {
+  spec neighbors =
+    controls.filter(other => other.rect.touches(own.rect) and is_neighbor(other, own))
+
+  require scene.shows(own.rect, own.layer), own.rect.contains(rect)
+  require covers
+    == badges.filter(other => other.touches(own.rect)) + neighbors.map(other => other.rect)
+
+  claim is_clear(rect, covers) == is_unobstructed(rect, own, scene, badges, controls)
+
+  prove scene.shows(rect, own.layer)
+}
+
+proof fn no_places_yet(controls: [Control], scene: Scene) {
+  claim uses_clear_places([], controls, scene)
+}
+
+proof fn next_place(badges: [Badge], next: Badge, own: Control, controls: [Control], scene: Scene) {
+  require controls.has(own),
+    next.id == own.id,
+    is_clear_if_possible(next, own, scene, badges, controls)
+  require uses_clear_places(badges, controls, scene)
+  claim uses_clear_places(badges + [next], controls, scene)
+}
+
+// A control that's outside the viewport is in no badge's way.
+pub proof fn places_in_any_order(
+  badges: [Badge],
+  sorted: [Control],
+  controls: [Control],
+  scene: Scene,
+) {
+  require uses_clear_places(badges, sorted, scene), are_in_viewport(sorted, controls, scene)
+  claim uses_clear_places(badges, controls, scene)
+
+  prove every at, badge in badges {
+    every control in sorted {
+      if is_clear_if_possible(badge, control, scene, badges[..at], sorted) {
+        is_clear_if_possible(badge, control, scene, badges[..at], controls)
+      }
+    }
+  } by {
+    if target_of(control, scene) is some(own) {
+      just_as_obstructed(own, scene, badges[..at].map(other => other.rect), sorted, controls)
+    }
+  }
+}
+
+proof fn just_as_obstructed(
+  own: Patch,
+  scene: Scene,
+  badges: [Rect],
+  sorted: [Control],
+  controls: [Control],
+) {
+  require are_in_viewport(sorted, controls, scene)
+  claim every rect: Rect {
+    is_unobstructed(rect, own, scene, badges, patches_of(sorted, scene))
+      == is_unobstructed(rect, own, scene, badges, patches_of(controls, scene))
+  }
+}
+
+// Restates that in the user's terms, for badges in the order that they're drawn.
+pub proof fn where_places_are(drawn: [Badge], controls: [Control], scene: Scene) {
+  require has_distinct_ids(controls), uses_clear_places(drawn.reversed(), controls, scene)
+  claim are_clear_if_possible(drawn, controls, scene.screen, scene.panes)
+
+  prove every at, badge in drawn {
+    every own in controls {
+      every chosen: Rect {
+        every choice: Rect {
+          if own.id == badge.id
+              and is_chosen(chosen, own, scene.screen, scene.panes)
+              and is_along_edge(choice, chosen, badge.label, scene.screen)
+              and not is_in_doubt(choice, chosen, own, controls, scene.screen, scene.panes)
+              and (every later in drawn[at + 1..] { not choice.overlaps(later.rect) }) {
+            not is_in_doubt(badge.rect, chosen, own, controls, scene.screen, scene.panes)
+              and every later in drawn[at + 1..] { not badge.rect.overlaps(later.rect) }
+          }
+        }
+      }
+    }
+  } by {
+    where_place_is(drawn, at, choice, chosen, own, controls, scene)
+  }
+}
+
+proof fn where_place_is(
+  drawn: [Badge],
+  at: Int,
+  choice: Rect,
+  chosen: Rect,
+  own: Control,
+  controls: [Control],
+  scene: Scene,
+) {
+  require has_distinct_ids(controls), uses_clear_places(drawn.reversed(), controls, scene)
+  require 0 <= at < drawn.size, controls.has(own), own.id == drawn[at].id
+  require is_chosen(chosen, own, scene.screen, scene.panes)
+  require is_along_edge(choice, chosen, drawn[at].label, scene.screen)
+  require not is_in_doubt(choice, chosen, own, controls, scene.screen, scene.panes)
+  require every later in drawn[at + 1..] { not choice.overlaps(later.rect) }
+  claim not is_in_doubt(drawn[at].rect, chosen, own, controls, scene.screen, scene.panes)
+  claim every later in drawn[at + 1..] { not drawn[at].rect.overlaps(later.rect) }
+
+  earlier = drawn.reversed()[..drawn.size - 1 - at]
+  rects = earlier.map(other => other.rect)
+  prove is_clear_if_possible(drawn[at], own, scene, earlier, controls)
+  prove scene.chosen_rect(own) == chosen
+  prove is_clear(choice, rects)
+  unobstructed_by_doubt(choice, chosen, own, rects, controls, scene)
+  unobstructed_by_doubt(drawn[at].rect, chosen, own, rects, controls, scene)
+  prove is_clear(drawn[at].rect, rects)
+  prove every later in at + 1..drawn.size { rects[drawn.size - 1 - later] == drawn[later].rect }
+}
+
+proof fn unobstructed_by_doubt(
+  rect: Rect,
+  chosen: Rect,
+  own: Control,
+  badges: [Rect],
+  controls: [Control],
+  scene: Scene,
+) {
+  spec target = Patch { ..scene.patch_of(own), rect: chosen }
+
+  require is_chosen(chosen, own, scene.screen, scene.panes)
+
+  claim is_unobstructed(rect, target, scene, badges, patches_of(controls, scene))
+    == (is_clear(rect, badges)
+      and not is_in_doubt(rect, chosen, own, controls, scene.screen, scene.panes))
+
+  prove qualifies(chosen, own, scene.screen, scene.panes)
+  if scene.shows(rect, target.layer) {
+    prove every other in controls {
+      is_background(scene.patch_of(other), target)
+        == is_showing(chosen, other, scene.screen, scene.panes)
+    }
+
+    prove every other in controls {
+      if scene.patch_of(other).layer == target.layer
+          and rect.intersection(other.rect) is some(part) {
+        is_showing(part, other, scene.screen, scene.panes) and rect.overlaps(part)
+      }
+    }
+
+    prove every other in controls {
+      every part: Rect {
+        if is_showing(part, other, scene.screen, scene.panes) and rect.overlaps(part) {
+          scene.patch_of(other).layer == target.layer and rect.overlaps(other.rect)
+        }
+      }
+    }
+  }
+}
