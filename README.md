@@ -203,11 +203,17 @@ keylabels.stet, and the terms in src/labeling.stet and src/reach.stet). None res
 - No label has a reserved key. A control with a reserved label gets it, and no other control does.
   Every other label has only keys that `comfort` lists.
 - Among newly assigned labels, a more important control never gets a longer one.
-- Reserved and held ones aside, labels stay within the *length limit*. That's two keys, or if two can't
-  cover every control, the fewest that can. Each update works it out afresh, until typing begins.
-- A control keeps its earlier label, unless that would break a rule above, or take an earlier label
-  from a control that's at least as important. So if you pass `history` with the same controls, panes,
-  screen and keyboard, the labels are the same. Keeping earlier labels can push most others to the limit.
+- Reserved ones aside, labels stay within the length limit. A round begins with two keys, or if two can't
+  cover every control, the fewest that can. The limit never falls within the round, and an update raises
+  it only as far as its own controls need.
+- A control keeps its earlier label, unless that would break a rule above, take an earlier label from a
+  control that's at least as important, or pass on a label that this update takes away. The last reason
+  counts only if none of those is then passed on. So if you start a round, and start another from its
+  `history` with the same controls, panes, screen and keyboard, the labels are the same. Keeping earlier
+  labels can push most others to the limit.
+- No update makes the label of a badge that was showing just before it choose another control, if the
+  length limit has room for the reachable controls of before and after together. That includes a label
+  whose control stays but gives it up.
 - `history` has each of this round's labels, and an absent control's earlier one just while that's
   still free.
 - An update leaves every held label with its control, if there's room within the length limit once
@@ -248,9 +254,10 @@ keylabels.stet, and the terms in src/labeling.stet and src/reach.stet). None res
   memory. They do assume that each `Rect` and `Screen` is valid, which is checked as you build one.
 
 ## What's only tested
-- Against a brute-force model: that as many controls as possible get the shorter label, and that a
-  badge takes the spot that covers least of other badges, and then of its neighbors and other panes.
-  Also, when some held labels have to give way, that it's the oldest, and no more than are needed.
+- Against a brute-force model: that as many controls as possible get the shorter label, which clear place
+  a badge takes, and that with none it takes the spot that covers least of other badges, and then of its
+  neighbors and other panes. Also, when some held labels have to give way, that they do so in the order
+  above, and no more than are needed.
 - By comparing random rounds with and without sides: that the labels, the badges' order and what each
   key does are the same, and that a side that isn't free is like no side at all.
 - By generated names: how they're split into words.

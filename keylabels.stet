@@ -2,21 +2,26 @@
 
 pub module
 
-import ./src/assignment { Assignment, assign, has_no_strays, has_usable_keys, respects_importance }
+import ./src/assignment {
+  Assignment, assign, has_no_strays, has_usable_keys, is_within_limit, respects_importance,
+}
 import ./src/controls as control_list { has_distinct_ids }
 import ./src/geometry
 import ./src/keyboard as keys
 import ./src/labeling {
-  holds_if_possible, includes, is_among, is_best_labeling, is_impossible, only_held_matter,
+  has_room_for_both, holds_if_possible, includes, is_among, is_best_labeling, is_impossible,
+  is_lowest_limit, is_sound, only_held_matter, passes_none_on, spares, spares_if_possible,
 }
 import ./src/panes as pane_list { check_panes, has_valid_panes }
-import ./src/past as pasts { Past }
+import ./src/past as pasts { Past, can_hold }
 import ./src/placement {
   are_unmistakable, honors_sides, shows_labels, takes_turns, uses_clear_places,
 }
 import ./src/roster { Roster }
 import ./src/scene as scenes { Scene }
 import ./src/supply { Length }
+
+part src/proofs/rounds
 
 pub type Badge = placement.Badge
 pub type Control = control_list.Control
@@ -62,10 +67,13 @@ pub type Hints {
   claim identical(@roster.reserved_keys, @keyboard.reserved_keys)
   claim includes(@roster.labels, @keyboard.reserved_labels)
   claim has_usable_keys(@roster.labels, @keyboard)
+  claim is_within_limit(@roster.labels, @keyboard, @limit)
   claim includes(@history, @roster.labels) and includes(@roster.labels, @held)
+  claim adds_only_free(@history, @roster.labels)
+  claim @has_begun or is_held_if_hidden(@held, @roster.labels, @all_badges, @keyboard)
   claim every badge in @all_badges { @roster.labels.get(badge.id) == badge.label }
   claim @has_begun or @typed == ""
-  claim every method { identical(@keyboard, old @keyboard) }
+  claim every method { identical(@keyboard, old @keyboard) and @limit >= old @limit }
 
   // Labels never change once the user has begun typing.
   claim every method {
@@ -92,7 +100,10 @@ pub fn Hints.new(
     identical(result.keyboard, keyboard) and result.typed == "" and not result.has_begun
   }
 
-  claim if succeeds { result.is_freshly_labeled(controls, scene, earlier) }
+  claim if succeeds {
+    result.is_freshly_labeled(controls, scene, earlier, recent: Map(), least: 2)
+  }
+
   claim if succeeds {
     has_no_strays(result.roster.labels, in_reach(controls, scene), keyboard, held: Map())
   }
@@ -110,7 +121,7 @@ pub fn Hints.new(
 
   control_list.check_ids(controls)
   check_panes(controls, panes)
-  label_controls(controls, Scene(screen, panes), keyboard, earlier, Past {})
+  label_controls(controls, Scene(screen, panes), keyboard, earlier, Past())
 }
 
 // Follows the controls as they move, appear and disappear. The label of one that goes is held for
@@ -133,14 +144,32 @@ pub fn Hints.update(edit self, controls: [Control], screen: Screen, panes: [Pane
 
   claim @has_begun == old @has_begun and @typed == old @typed
   claim if succeeds { is_laid_out(@all_badges, controls, @roster, scene) }
-  claim if succeeds and not old @has_begun { @is_freshly_labeled(controls, scene, old @history) }
+  claim if succeeds and not old @has_begun {
+    any recent: Map<Text, Text> {
+      (old self).loses(recent, in_reach(controls, scene))
+        and @is_freshly_labeled(controls, scene, old @history, recent, old @limit)
+    }
+  }
+
   claim if succeeds and not old @has_begun { remembers(@history, old @history, @roster) }
 
   // The label of a control that has gone never chooses another, while there's room to avoid it.
   claim if succeeds and not old @has_begun {
     reachable = in_reach(controls, scene)
-    holds_if_possible(old @roster.labels, @roster.labels, reachable, @keyboard, old @history)
-      and has_no_strays(@roster.labels, reachable, @keyboard, old @roster.labels)
+    holds_if_possible(
+      old @roster.labels,
+      @roster.labels,
+      reachable,
+      @keyboard,
+      old @history,
+      @limit,
+    ) and has_no_strays(@roster.labels, reachable, @keyboard, old @roster.labels)
+  }
+
+  // Nor does any label that was showing, if there's room for the controls of before and after
+  // together.
+  claim if succeeds and not old @has_begun {
+    @is_safe_after(old @all_badges, in_reach(controls, scene))
   }
 
   control_list.check_ids(controls)
@@ -149,16 +178,20 @@ pub fn Hints.update(edit self, controls: [Control], screen: Screen, panes: [Pane
   if @has_begun {
     @all_badges = lay_out(controls, @roster, current)
   } else {
-    past = @past(current.reachable(controls))
+    reachable = current.reachable(controls)
+    prove reachable == in_reach(controls, scene)
+    past = @past(reachable)
     self = label_controls(controls, current, @keyboard, @history, past)
     proof only_held_matter(
       old @roster.labels,
-      past.held(),
+      past.held,
       @roster.labels,
-      in_reach(controls, scene),
+      reachable,
       @keyboard,
       old @history,
+      @limit,
     )
+    proof showing_are_safe(old self, self, past, reachable)
   }
 }
 
@@ -241,22 +274,24 @@ fn label_controls(
   earlier: Map<Text, Text>,
   past: Past,
 ) -> Hints fails Problem {
-  spec held = past.held()
+  spec held = past.held
   spec reachable = in_reach(controls, scene)
   proved require has_distinct_ids(controls)
-  proved require has_usable_keys(held, keyboard),
-    every id, _ in held { not is_among(id, reachable) }
+  proved require can_hold(past.held, reachable, keyboard, earlier, past.limit)
   claim if succeeds {
     identical(result.keyboard, keyboard) and result.typed == "" and not result.has_begun
   }
 
-  claim if succeeds { result.is_freshly_labeled(controls, scene, earlier) }
+  claim if succeeds {
+    result.is_freshly_labeled(controls, scene, earlier, past.recent, past.limit)
+  }
+
   claim if succeeds {
     has_no_strays(result.roster.labels, reachable, keyboard, held)
   }
 
   claim if succeeds {
-    holds_if_possible(held, result.roster.labels, reachable, keyboard, earlier)
+    holds_if_possible(held, result.roster.labels, reachable, keyboard, earlier, result.limit)
   }
 
   claim if succeeds { remembers(result.history, earlier, result.roster) }
@@ -267,9 +302,9 @@ fn label_controls(
   claim if fails { is_impossible(reachable, keyboard) }
 
   Assignment { roster, limit } = assign(scene.reachable(controls), keyboard, earlier, past)
-  var still_held = past.held()
-  still_held.retain((id, label) => roster.labels.get(id) == label)
+  still_held = past.held.filter((id, label) => roster.labels.get(id) == label)
   all_badges = lay_out(controls, roster, scene)
+  proof hidden_are_held(still_held, held, roster.labels, all_badges, controls, scene, keyboard)
   history = remember(earlier, roster)
   Hints { keyboard: copy keyboard, roster, limit, held: still_held, all_badges, history }
 }
@@ -278,16 +313,21 @@ fn label_controls(
 // since they make more room by giving way. Equals stay in the order that their badges were drawn,
 // which begins with the least important.
 fn Hints.past(self, reachable: [Control]) -> Past {
+  proved require not @has_begun
+  claim result.limit == @limit and @loses(result.recent, reachable)
+  claim @holds_rest(result.held, reachable)
+  claim can_hold(result.held, reachable, @keyboard, @history, @limit) by { labels_are_sound(self) }
+
   ids = Set.of(reachable.map(control => control.id))
+  prove every id: Text { ids.has(id) == is_among(id, reachable) }
   var gone = @all_badges.filter(
     badge => not ids.has(badge.id) and not @keyboard.reserved_labels.has(badge.id)
   )
   gone.sort_by_int(badge => badge.label.char_count())
-  Past {
-    limit: @limit,
-    older: @held.filter((id, _) => not ids.has(id)),
-    recent: Map.of(gone, badge => (badge.id, badge.label)),
-  }
+  recent = Map.of(gone, badge => (badge.id, badge.label))
+  older = @held.filter((id, _) => not ids.has(id))
+  proof older_or_recent(self, older, recent, reachable)
+  Past(@limit, older, recent)
 }
 
 fn lay_out(controls: [Control], roster: Roster, scene: Scene) -> List<Badge> {
@@ -308,6 +348,7 @@ fn lay_out(controls: [Control], roster: Roster, scene: Scene) -> List<Badge> {
 // A label that has been taken is forgotten, or its old owner could come back and take it away.
 fn remember(earlier: Map<Text, Text>, roster: Roster) -> Map<Text, Text> {
   claim includes(result, roster.labels) and remembers(result, earlier, roster)
+  claim adds_only_free(result, roster.labels)
 
   var history = earlier.filter((_, label) => roster.is_free(label))
   for id, label in roster.labels { history[id] = label }
@@ -333,18 +374,54 @@ spec fn remembers(history: Map<Text, Text>, earlier: Map<Text, Text>, roster: Ro
 // Each control's label in this round, by id, whether or not it has a badge.
 pub spec fn Hints.labels(self) -> Map<Text, Text> { @roster.labels }
 
+// The most keys that a label may now have, unless it's reserved.
+pub spec fn Hints.length_limit(self) -> Int { @limit }
+
 // Every reachable control has a label, which is its earlier one where possible. A new one is never
-// longer than a less important control's.
+// longer than a less important control's, and the limit has only risen if it had to.
 spec fn Hints.is_freshly_labeled(
   self,
   controls: [Control],
   scene: Scene,
   earlier: Map<Text, Text>,
+  recent: Map<Text, Text>,
+  least: Int,
 ) -> Bool {
   reachable = in_reach(controls, scene)
   (every control in reachable { @roster.labels.has(control.id) })
     and respects_importance(@roster.labels, reachable, @keyboard, earlier)
-    and is_best_labeling(@roster.labels, reachable, @keyboard, earlier)
+    and is_lowest_limit(@limit, least, reachable, @keyboard)
+    and is_best_labeling(@roster.labels, reachable, @keyboard, earlier, recent, @limit)
+    and spares_if_possible(@roster.labels, reachable, @keyboard, recent, @limit)
+    and passes_none_on(@roster.labels, reachable, @keyboard, earlier, @limit)
+}
+
+// Whether `recent` has just the unreserved labels that are showing, of controls that aren't among
+// these.
+spec fn Hints.loses(self, recent: Map<Text, Text>, reachable: [Control]) -> Bool {
+  opaque
+  includes(@roster.labels, recent) and every id: Text {
+    recent.has(id)
+      == (has_badge(id, @all_badges)
+        and not is_among(id, reachable)
+        and not @keyboard.reserved_labels.has(id))
+  }
+}
+
+spec fn has_badge(id: Text, badges: [Badge]) -> Bool {
+  any badge in badges { badge.id == id }
+}
+
+// Typing the label of a badge from `before` chooses no other control, or else there's no room for
+// both.
+spec fn Hints.is_safe_after(self, before: [Badge], reachable: [Control]) -> Bool {
+  if has_room_for_both(reachable, before.map(badge => badge.id), @keyboard, @limit) {
+    every seen in before {
+      every badge in @all_badges {
+        badge.id == seen.id or not seen.label.starts_with(badge.label)
+      }
+    }
+  }
 }
 
 spec fn in_reach(controls: [Control], scene: Scene) -> List<Control> {

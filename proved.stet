@@ -2,7 +2,7 @@
 // here for its proofs, and can't be imported.
 
 import ./keylabels { Badge, Control, Hints, Keyboard, Outcome, Pane, Rect, Screen, Side }
-import ./src/labeling { best_is_stable }
+import ./src/labeling { best_is_stable, can_label, has_room_for_both, is_among }
 import ./src/placement { where_badges_are, where_places_are, where_sides_are }
 import ./src/reach {
   are_clear_if_possible, depth_of, is_chosen, is_exposed, is_in_doubt, is_on_side, is_reachable,
@@ -103,6 +103,38 @@ pub fn update_then_press(
 
   hints.update(controls, screen, panes)
   hints.press(key)
+}
+
+// No update makes the label of a badge that was showing choose another control, with its last key
+// or sooner, if the length limit has room for the reachable controls of before and after
+// `together`.
+pub fn read_then_update(
+  edit hints: Hints,
+  controls: [Control],
+  screen: Screen,
+  panes: [Pane],
+  together: [Control],
+) {
+  proved require every seen in hints.badges() { is_among(seen.id, together) }
+  proved require every control in controls {
+    if is_reachable(control, screen, panes) { is_among(control.id, together) }
+  }
+
+  claim if succeeds and can_label(together, hints.keyboard, hints.length_limit()) {
+    every seen in (old hints).badges() {
+      every badge in hints.badges() {
+        badge.id == seen.id or not seen.label.starts_with(badge.label)
+      }
+    }
+  }
+
+  spec ids = hints.badges().map(badge => badge.id)
+  hints.update(controls, screen, panes)
+  spec scene = Scene(screen, panes)
+  spec reachable = controls.filter(control => scene.can_reach(control))
+  prove if can_label(together, hints.keyboard, hints.length_limit()) {
+    has_room_for_both(reachable, ids, hints.keyboard, hints.length_limit())
+  }
 }
 
 // A control that's out of reach has no badge. Until typing begins, every other has one.
@@ -311,7 +343,15 @@ pub fn open_twice(
   second = Hints(controls, screen, keyboard, first.history, panes) catch _ { return none }
   spec scene = Scene(screen, panes)
   spec reachable = controls.filter(control => scene.can_reach(control))
-  proof best_is_stable(first.labels(), second.labels(), reachable, keyboard, earlier, first.history)
+  prove second.length_limit() == first.length_limit()
+  proof best_is_stable(
+    first.labels(),
+    second.labels(),
+    reachable,
+    keyboard,
+    first.history,
+    first.length_limit(),
+  )
   (first, second)
 }
 

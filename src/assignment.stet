@@ -5,18 +5,20 @@ import ./dealer { Cue, Dealer }
 import ./holds { is_permitted, permitted_room }
 import ./keyboard { Keyboard }
 import ./labeling {
-  can_label, follows_rules, holds_all, holds_if_possible, includes, is_among, is_best_labeling,
-  is_impossible, is_labeling, keeps, keeps_as_many, keeps_if_possible, lacks_room,
-  needs_permitted_room, needs_room, reuses_none, unlabeled_count, weight,
+  are_free, can_label, follows_rules, has_room_for_both, holds_all, holds_if_possible, includes,
+  is_among, is_best_labeling, is_impossible, is_labeling, is_lowest_limit, is_sound, keeps,
+  keeps_as_many, keeps_if_possible, lacks_room, long_count, needs_permitted_room, needs_room,
+  needs_room_beside, passes_none_on, reuses_none, room_beside, room_for_both, spares,
+  spares_if_possible, unlabeled_count, weight,
 }
 import ./mnemonics { Name }
-import ./past as pasts { Past }
-import ./room { adds, room, room_after }
+import ./past as pasts { Past, can_hold }
+import ./room { adds, is_open, room, room_after }
 import ./roster { Roster }
 import ./supply { Length, free_by_keys, free_labels, long_length }
-import ./words { is_real, word_of, words_of }
+import ./words { all_words, is_real, word_of, words_of }
 
-part proofs/assignment
+part proofs/assignment, proofs/sparing
 
 // The roster also has the reserved labels of absent controls, and the held ones that there was room
 // for. Only a reserved label has more keys than the limit.
@@ -27,10 +29,9 @@ pub fn assign(
   controls: [Control],
   keyboard: Keyboard,
   earlier: Map<Text, Text>,
-  past: Past = Past {},
+  past: Past = Past(),
 ) -> Assignment fails Problem {
-  proved require has_usable_keys(past.held(), keyboard),
-    every id, _ in past.held() { not is_among(id, controls) }
+  proved require can_hold(past.held, controls, keyboard, earlier, past.limit)
   claim if succeeds {
     identical(result.roster.reserved_keys, keyboard.reserved_keys)
   }
@@ -38,7 +39,7 @@ pub fn assign(
   claim if succeeds { includes(result.roster.labels, keyboard.reserved_labels) }
   claim if succeeds { has_usable_keys(result.roster.labels, keyboard) }
   claim if succeeds {
-    has_no_strays(result.roster.labels, controls, keyboard, past.held())
+    has_no_strays(result.roster.labels, controls, keyboard, past.held)
   }
 
   claim if succeeds {
@@ -50,11 +51,19 @@ pub fn assign(
   }
 
   claim if succeeds {
-    is_best_labeling(result.roster.labels, controls, keyboard, earlier)
+    is_lowest_limit(result.limit, past.limit, controls, keyboard)
   }
 
   claim if succeeds {
-    holds_if_possible(past.held(), result.roster.labels, controls, keyboard, earlier)
+    is_within_limit(result.roster.labels, keyboard, result.limit)
+  }
+
+  claim if succeeds {
+    (labels, limit) = (result.roster.labels, result.limit)
+    is_best_labeling(labels, controls, keyboard, earlier, past.recent, limit)
+      and holds_if_possible(past.held, labels, controls, keyboard, earlier, limit)
+      and spares_if_possible(labels, controls, keyboard, past.recent, limit)
+      and passes_none_on(labels, controls, keyboard, earlier, limit)
   }
 
   claim if fails {
@@ -65,24 +74,31 @@ pub fn assign(
   var roster = with_reserved_labels(keyboard)
   unreserved = unlabeled(ranked(controls), roster)
   proof lacks_room(roster.labels, unreserved, controls, keyboard)
+  proof longer_will_do(controls, keyboard, past.limit)
   long = long_length(roster, keyboard.usable_keys(), unreserved.size, past.limit)
+  proof recent_are_held(past, unreserved, controls, keyboard, earlier, long)
+  spec reserved = roster.labels
+  spec spared = to_spare(past.recent, reserved, unreserved, keyboard, long)
   keep_earlier_labels(edit roster, unreserved, earlier, past.recent, keyboard, long)
   waiting = unlabeled(unreserved, roster)
   spec settled = roster.labels
   prove every control in controls { settled.has(control.id) or waiting.has(control) }
 
-  held = past.held()
-  give_new_labels(edit roster, waiting, held.values(), keyboard, long)
+  proof held_is_usable(past, controls, keyboard, earlier)
+  give_new_labels(edit roster, waiting, past.held.values(), keyboard, long)
   spec dealt = roster.labels
-  hold(edit roster, held)
+  hold(edit roster, past.held)
   prove every control in controls { roster.labels.get(control.id) == dealt.get(control.id) }
   prove every control in controls {
     if is_new(control.id, roster.labels, keyboard, earlier) { waiting.has(control) }
   }
 
   prove is_labeling(roster.labels, controls, keyboard, long)
-  proof all_keep(settled, roster.labels, unreserved, controls, keyboard, earlier, long)
-  proof holds_what_it_can(roster, settled, waiting, controls, keyboard, earlier, held, long)
+  proof all_keep(settled, roster.labels, unreserved, controls, keyboard, earlier, spared, long)
+  proof holds_what_it_can(roster, settled, waiting, controls, keyboard, earlier, past.held, long)
+  proof spares_what_it_can(
+    roster.labels, reserved, settled, waiting, unreserved, controls, keyboard, earlier, past, long,
+  )
   Assignment { roster, limit: long }
 }
 
@@ -102,6 +118,13 @@ pub spec fn has_no_strays(
 pub spec fn has_usable_keys(labels: Map<Text, Text>, keyboard: Keyboard) -> Bool {
   every id, label in labels {
     keyboard.reserved_labels.get(id) == label or keyboard.spells(label)
+  }
+}
+
+// Only a reserved label may be longer than the limit.
+pub spec fn is_within_limit(labels: Map<Text, Text>, keyboard: Keyboard, limit: Int) -> Bool {
+  every id, label in labels {
+    keyboard.reserved_labels.has(id) or label.char_count() <= limit
   }
 }
 
@@ -170,6 +193,8 @@ fn keep_earlier_labels(
   keyboard: Keyboard,
   long: Length,
 ) {
+  spec spared = to_spare(recent, old roster.labels, waiting, keyboard, long)
+  proved require can_hold(recent, waiting, keyboard, earlier, long)
   proved require identical(roster.reserved_keys, keyboard.reserved_keys)
   proved require includes(roster.labels, keyboard.reserved_labels),
     includes(keyboard.reserved_labels, roster.labels)
@@ -177,10 +202,21 @@ fn keep_earlier_labels(
   proved require every control in waiting { not roster.labels.has(control.id) }
   proved require room(roster.labels, keyboard.usable_keys(), long) >= waiting.size
   claim identical(roster.reserved_keys, old roster.reserved_keys)
-  claim room(roster.labels, keyboard.usable_keys(), long) >= unlabeled_count(roster.labels, waiting)
+  claim spare_room(roster.labels, waiting, keyboard, spared, long) >= 0
   claim has_only_kept(roster.labels, waiting, keyboard, earlier, long)
   claim every control in waiting {
-    keeps_if_possible(control, roster.labels, waiting, keyboard, earlier, long)
+    keeps_if_possible(control, roster.labels, waiting, keyboard, earlier, spared, long)
+  }
+
+  claim every control in waiting {
+    roster.labels.has(control.id)
+      or needs_more(
+        control,
+        spare_room(roster.labels, waiting, keyboard, spared, long),
+        keyboard,
+        earlier,
+        long,
+      )
   }
 
   keys = keyboard.usable_keys()
@@ -189,20 +225,26 @@ fn keep_earlier_labels(
   // A short held label needs none, since it can become the start of longer ones.
   set_aside = recent.values().count(label => label.char_count() == long)
   if set_aside <= spare { spare -= set_aside }
+  prove can_hold(spared, waiting, keyboard, earlier, long)
 
   for at, control in waiting {
     invariant identical(roster.reserved_keys, old roster.reserved_keys)
-    invariant spare == room(roster.labels, keys, long) - unlabeled_count(roster.labels, waiting)
+    invariant spare == spare_room(roster.labels, waiting, keyboard, spared, long)
     invariant 0 <= spare < Int.max_value()
     invariant has_only_kept(roster.labels, waiting[..at], keyboard, earlier, long)
     invariant every done in waiting[..at] {
-      keeps_if_possible(done, roster.labels, waiting, keyboard, earlier, long)
+      keeps_if_possible(done, roster.labels, waiting, keyboard, earlier, spared, long)
+    }
+
+    invariant every done in waiting[..at] {
+      roster.labels.has(done.id) or needs_more(done, spare, keyboard, earlier, long)
     }
 
     spec before = roster.labels
-    proof keeps_if_it_fits(roster, waiting, at, keyboard, earlier, long)
+    proof keeps_if_it_fits(roster, waiting, at, keyboard, earlier, spared, long)
     label = earlier.get(control.id) else continue
     is_allowed = label.char_count() <= long and keyboard.can_type(label) and roster.is_free(label)
+    prove is_allowed or not is_sound(control.id, label, earlier, keyboard, long)
     if not is_allowed { continue }
 
     proof free_by_keys(roster, label)
@@ -215,7 +257,7 @@ fn keep_earlier_labels(
       spare -= cost
       proof room_after(before, roster.labels, control.id, label, keys, long)
       proof one_fewer(before, roster.labels, control.id, label, waiting)
-      proof still_keep(before, roster.labels, waiting, waiting, keyboard, earlier, long)
+      proof still_keep(before, roster.labels, waiting, waiting, keyboard, earlier, spared, long)
     }
   }
 }

@@ -2,12 +2,15 @@
 // claims that promise something "where possible" compare their result with all of these.
 
 import ./controls { Control, has_distinct_ids }
+import ./geometry { Rect }
 import ./holds { is_permitted, permitted_from_start, permitted_room }
 import ./keyboard { Keyboard }
 import ./room { is_open, open_from_start, room }
 import ./roster { avoids, is_prefix_free }
 import ./supply { Length }
-import ./words { all_words, clash, count_begun, count_parts, word_of }
+import ./words {
+  all_words, clash, count_begun, count_listed, count_parts, is_real, word_of, words_of,
+}
 
 part proofs/labeling
 
@@ -50,39 +53,135 @@ pub spec fn is_impossible(controls: [Control], keyboard: Keyboard) -> Bool {
   every limit: Length { not can_label(controls, keyboard, limit) }
 }
 
-// Whether the labels follow the rules, have more than two keys only if they have to, and are the
-// earlier ones where possible.
+// Whether the length limit is `least`, or else no lower one would do.
+pub spec fn is_lowest_limit(
+  limit: Int,
+  least: Int,
+  controls: [Control],
+  keyboard: Keyboard,
+) -> Bool {
+  limit == least or (limit > least and not can_label(controls, keyboard, limit - 1))
+}
+
+// Whether the labels follow the rules, and are the earlier ones where possible. One may be given up
+// for the `recent` held labels, but only if they're then all spared.
 pub spec fn is_best_labeling(
   labels: Map<Text, Text>,
   controls: [Control],
   keyboard: Keyboard,
   earlier: Map<Text, Text>,
+  recent: Map<Text, Text>,
+  limit: Int,
 ) -> Bool {
-  any limit: Length {
-    is_labeling(labels, controls, keyboard, limit)
-      and (limit == 2 or not can_label(controls, keyboard, limit - 1))
-      and every control in controls {
-        keeps_if_possible(control, labels, controls, keyboard, earlier, limit)
-      }
+  spared = if spares(labels, controls, recent) { recent } else { Map() }
+  is_labeling(labels, controls, keyboard, limit) and every control in controls {
+    keeps_if_possible(control, labels, controls, keyboard, earlier, spared, limit)
   }
 }
 
-// Whether the control has its earlier label, or else no labeling could give it back without taking
-// one from a control that matters as much.
+// Whether the control has its earlier label, or else no labeling could give it back without passing
+// on a `spared` one, or taking one from a control that matters as much.
 pub spec fn keeps_if_possible(
   control: Control,
   labels: Map<Text, Text>,
   controls: [Control],
   keyboard: Keyboard,
   earlier: Map<Text, Text>,
+  spared: Map<Text, Text>,
   limit: Int,
 ) -> Bool {
   keeps(labels, earlier, control.id) or every other: Map<Text, Text> {
-    if is_labeling(other, controls, keyboard, limit) and keeps(other, earlier, control.id) {
+    if is_labeling(other, controls, keyboard, limit)
+        and spares(other, controls, spared)
+        and keeps(other, earlier, control.id) {
       any rival in controls {
         rival.importance >= control.importance
           and keeps(labels, earlier, rival.id)
           and not keeps(other, earlier, rival.id)
+      }
+    }
+  }
+}
+
+// Whether typing a label that's `gone` would choose none of the controls, with its last key or
+// sooner.
+pub spec fn spares(labels: Map<Text, Text>, controls: [Control], gone: Map<Text, Text>) -> Bool {
+  every control in controls {
+    if labels.get(control.id) is some(label) {
+      every _, held in gone { not held.starts_with(label) }
+    }
+  }
+}
+
+// Whether the limit has room for these controls, together with those that have the `ids`.
+pub spec fn has_room_for_both(
+  controls: [Control],
+  ids: [Text],
+  keyboard: Keyboard,
+  limit: Int,
+) -> Bool {
+  opaque
+  any together: List<Control> {
+    can_label(together, keyboard, limit)
+      and (every control in controls { is_among(control.id, together) })
+      and every id in ids { is_among(id, together) }
+  }
+}
+
+// Whether the `recent` held labels are spared, or else there's no room to spare them.
+pub spec fn spares_if_possible(
+  labels: Map<Text, Text>,
+  controls: [Control],
+  keyboard: Keyboard,
+  recent: Map<Text, Text>,
+  limit: Int,
+) -> Bool {
+  opaque
+  could_spare = any other: Map<Text, Text> {
+    is_labeling(other, controls, keyboard, limit) and spares(other, controls, recent)
+  }
+
+  spares(labels, controls, recent)
+    or not (could_spare or has_room_for_both(controls, recent.keys(), keyboard, limit))
+}
+
+// Whether this is a control's earlier label, and only a lack of room could stand in its way.
+pub spec fn is_sound(
+  id: Text,
+  label: Text,
+  earlier: Map<Text, Text>,
+  keyboard: Keyboard,
+  limit: Int,
+) -> Bool {
+  earlier.get(id) == label
+    and not keyboard.reserved_labels.has(id)
+    and is_real(label)
+    and not label.is_empty()
+    and label.char_count() <= limit
+    and keyboard.spells(label)
+    and (every other_id, other in earlier {
+      other_id == id or not (other.starts_with(label) or label.starts_with(other))
+    })
+    and every _, other in keyboard.reserved_labels {
+      not (other.starts_with(label) or label.starts_with(other))
+    }
+}
+
+// Whether typing a control's sound earlier label chooses no other, even if it had to give that up.
+pub spec fn passes_none_on(
+  labels: Map<Text, Text>,
+  controls: [Control],
+  keyboard: Keyboard,
+  earlier: Map<Text, Text>,
+  limit: Int,
+) -> Bool {
+  opaque
+  every control in controls {
+    every other in controls {
+      if earlier.get(control.id) is some(label)
+          and is_sound(control.id, label, earlier, keyboard, limit)
+          and labels.get(other.id) is some(given) {
+        other.id == control.id or not label.starts_with(given)
       }
     }
   }
@@ -94,23 +193,20 @@ pub spec fn keeps(labels: Map<Text, Text>, earlier: Map<Text, Text>, id: Text) -
 
 // `before` has the labels from before an update, and those that aren't for one of the controls are
 // *held*. This is whether they all stay with their own controls, or failing that choose no other,
-// if some labeling could manage it that's no longer than is needed and keeps the same earlier
-// labels.
+// if some labeling could manage it that keeps the same earlier labels.
 pub spec fn holds_if_possible(
   before: Map<Text, Text>,
   labels: Map<Text, Text>,
   controls: [Control],
   keyboard: Keyboard,
   earlier: Map<Text, Text>,
+  limit: Int,
 ) -> Bool {
-  every limit: Length {
-    every other: Map<Text, Text> {
-      if is_labeling(other, controls, keyboard, limit)
-          and (limit == 2 or not can_label(controls, keyboard, limit - 1))
-          and keeps_as_many(other, labels, controls, earlier) {
-        (holds_all(before, labels, controls) or not holds_all(before, other, controls))
-          and (reuses_none(before, labels, controls) or not reuses_none(before, other, controls))
-      }
+  every other: Map<Text, Text> {
+    if is_labeling(other, controls, keyboard, limit)
+        and keeps_as_many(other, labels, controls, earlier) {
+      (holds_all(before, labels, controls) or not holds_all(before, other, controls))
+        and (reuses_none(before, labels, controls) or not reuses_none(before, other, controls))
     }
   }
 }

@@ -61,7 +61,7 @@ pub fn long_length(roster: Roster, keys: [Char], count: Int, least: Length) -> L
 
   claim if succeeds and result > least { room(roster.labels, keys, result - 1) < count }
   claim if fails {
-    every length: Length { room(roster.labels, keys, length) < count }
+    every length: Length { length < least or room(roster.labels, keys, length) < count }
   }
 
   longest_given = roster.labels.values().map(label => label.char_count()).max() else 0

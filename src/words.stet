@@ -123,6 +123,31 @@ pub proof fn count_begun(keys: [Char], start: [Char], length: Int) {
   }
 }
 
+// Each label of this length is one of the words.
+pub proof fn count_listed(labels: [Text], keys: [Char], length: Size) {
+  require keys.all_distinct(key => key), labels.all_distinct(label => label)
+  require every label in labels { is_real(label) and is_spelled(word_of(label), keys) }
+  claim all_words(keys, length).count(word => words_of(labels).has(word))
+    == labels.count(label => label.char_count() == length)
+
+  last = labels.last() else return
+  rest = labels[..labels.size - 1]
+  words = all_words(keys, length)
+  count_listed(rest, keys, length)
+  prove labels == rest + [last]
+  prove words_of(labels) == words_of(rest) + [word_of(last)]
+  prove every label in rest { word_of(label) != word_of(last) } by { equal_by_keys(label, last) }
+  all_words_has(keys, word_of(last))
+  all_words_differ(keys, length)
+  prove words.count(word => word == word_of(last)) == Int(last.char_count() == length)
+  count_parts(
+    words,
+    word => words_of(labels).has(word),
+    word => words_of(rest).has(word),
+    word => word == word_of(last),
+  )
+}
+
 pub proof fn count_parts(
   words: [List<Char>],
   whole: fn(List<Char>) -> Bool,

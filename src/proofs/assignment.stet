@@ -70,10 +70,10 @@ spec fn fits(
   roster: Roster,
   waiting: [Control],
   keyboard: Keyboard,
+  spared: Map<Text, Text>,
   long: Int,
 ) -> Bool {
-  spare =
-    room(roster.labels, keyboard.usable_keys(), long) - unlabeled_count(roster.labels, waiting)
+  spare = spare_room(roster.labels, waiting, keyboard, spared, long)
   label.char_count() <= long
     and keyboard.spells(label)
     and roster.is_free(label)
@@ -87,27 +87,32 @@ proof fn keeps_if_it_fits(
   at: Size,
   keyboard: Keyboard,
   earlier: Map<Text, Text>,
+  spared: Map<Text, Text>,
   long: Length,
 ) {
   require at < waiting.size, is_ranked(waiting), has_distinct_ids(waiting)
   require identical(roster.reserved_keys, keyboard.reserved_keys)
   require every control in waiting { not keyboard.reserved_labels.has(control.id) }
   require has_only_kept(roster.labels, waiting[..at], keyboard, earlier, long)
+  require can_hold(spared, waiting, keyboard, earlier, long)
   claim not roster.labels.has(waiting[at].id)
   claim (earlier.get(waiting[at].id) is some(label)
-      and fits(label, roster, waiting, keyboard, long))
-    or keeps_if_possible(waiting[at], roster.labels, waiting, keyboard, earlier, long)
+      and fits(label, roster, waiting, keyboard, spared, long))
+    or keeps_if_possible(waiting[at], roster.labels, waiting, keyboard, earlier, spared, long)
 
   control = waiting[at]
   label = earlier.get(control.id) else return
+  held_are_free(spared, roster.labels, waiting, keyboard, earlier, long)
   prove every other: Map<Text, Text> {
     if is_labeling(other, waiting, keyboard, long)
+        and spares(other, waiting, spared)
         and keeps(other, earlier, control.id)
         and includes(other, roster.labels) {
-      fits(label, roster, waiting, keyboard, long)
+      fits(label, roster, waiting, keyboard, spared, long)
     }
   } by {
     needs_room(other, roster.labels, waiting, keyboard, long)
+    needs_room_beside(other, roster.labels, spared, waiting, keyboard, long)
   }
 
   prove every other: Map<Text, Text> {
@@ -127,12 +132,13 @@ proof fn still_keep(
   controls: [Control],
   keyboard: Keyboard,
   earlier: Map<Text, Text>,
+  spared: Map<Text, Text>,
   long: Length,
 ) {
   require includes(after, before), every control in few { controls.has(control) }
   claim every control in few {
-    if keeps_if_possible(control, before, few, keyboard, earlier, long) {
-      keeps_if_possible(control, after, controls, keyboard, earlier, long)
+    if keeps_if_possible(control, before, few, keyboard, earlier, spared, long) {
+      keeps_if_possible(control, after, controls, keyboard, earlier, spared, long)
     }
   }
 }
@@ -145,12 +151,13 @@ proof fn all_keep(
   controls: [Control],
   keyboard: Keyboard,
   earlier: Map<Text, Text>,
+  spared: Map<Text, Text>,
   long: Length,
 ) {
   require includes(after, before), includes(after, keyboard.reserved_labels)
   require every control in unreserved {
     controls.has(control)
-      and keeps_if_possible(control, before, unreserved, keyboard, earlier, long)
+      and keeps_if_possible(control, before, unreserved, keyboard, earlier, spared, long)
   }
 
   require every control in controls {
@@ -158,11 +165,11 @@ proof fn all_keep(
   }
 
   claim every control in controls {
-    keeps_if_possible(control, after, controls, keyboard, earlier, long)
+    keeps_if_possible(control, after, controls, keyboard, earlier, spared, long)
   }
 
   // A labeling of all the controls is also one of the unreserved ones.
-  still_keep(before, after, unreserved, controls, keyboard, earlier, long)
+  still_keep(before, after, unreserved, controls, keyboard, earlier, spared, long)
 }
 
 spec fn are_permitted(
@@ -232,19 +239,16 @@ proof fn holds_what_it_can(
   require was_dealt(roster, settled, waiting, controls, keyboard, earlier, held, long)
   require is_labeling(labels, controls, keyboard, long)
 
-  claim holds_if_possible(held, labels, controls, keyboard, earlier)
+  claim holds_if_possible(held, labels, controls, keyboard, earlier, long)
 
-  prove every limit: Length {
-    every other: Map<Text, Text> {
-      if is_labeling(other, controls, keyboard, limit)
-          and (limit == 2 or not can_label(controls, keyboard, limit - 1))
-          and keeps_as_many(other, labels, controls, earlier) {
-        (holds_all(held, labels, controls) or not holds_all(held, other, controls))
-          and (reuses_none(held, labels, controls) or not reuses_none(held, other, controls))
-      }
+  prove every other: Map<Text, Text> {
+    if is_labeling(other, controls, keyboard, long)
+        and keeps_as_many(other, labels, controls, earlier) {
+      (holds_all(held, labels, controls) or not holds_all(held, other, controls))
+        and (reuses_none(held, labels, controls) or not reuses_none(held, other, controls))
     }
   } by {
-    // The other labeling is no longer than this one, and has the same reserved and kept labels.
+    // The other labeling has the same reserved and kept labels.
     prove is_labeling(other, waiting, keyboard, long) and includes(other, settled)
     if holds_all(held, other, controls) {
       holds_as_much(other, roster, settled, waiting, controls, keyboard, earlier, held, long)

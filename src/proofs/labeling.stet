@@ -173,6 +173,90 @@ pub proof fn needs_permitted_room(
   }
 }
 
+// How many of the labels have this many keys.
+pub spec fn long_count(labels: Map<Text, Text>, length: Int) -> Int {
+  labels.values().count(label => label.char_count() == length)
+}
+
+// Whether all the labels that are `gone` could be added to `labels`.
+pub spec fn are_free(
+  gone: Map<Text, Text>,
+  labels: Map<Text, Text>,
+  keyboard: Keyboard,
+  limit: Int,
+) -> Bool {
+  is_prefix_free(gone) and every _, label in gone {
+    is_real(label)
+      and keyboard.spells(label)
+      and label.char_count() <= limit
+      and is_open(labels, word_of(label))
+  }
+}
+
+// Each long label that's gone takes one word from the room.
+pub proof fn room_beside(
+  gone: Map<Text, Text>,
+  labels: Map<Text, Text>,
+  keyboard: Keyboard,
+  limit: Size,
+) {
+  spec keys = keyboard.usable_keys()
+  spec taken = words_of(gone.values())
+
+  require are_free(gone, labels, keyboard, limit)
+
+  claim all_words(keys, limit).count(word => is_open(labels, word) and not taken.has(word))
+    == room(labels, keys, limit) - long_count(gone, limit)
+
+  count_listed(gone.values(), keys, limit)
+  prove every word in taken { is_open(labels, word) }
+  count_parts(
+    all_words(keys, limit),
+    word => is_open(labels, word),
+    word => is_open(labels, word) and not taken.has(word),
+    word => taken.has(word),
+  )
+}
+
+// If the labels can be completed and spare those that are `gone`, there's that much room beside
+// them.
+pub proof fn needs_room_beside(
+  whole: Map<Text, Text>,
+  labels: Map<Text, Text>,
+  gone: Map<Text, Text>,
+  controls: [Control],
+  keyboard: Keyboard,
+  limit: Size,
+) {
+  spec spare = room(labels, keyboard.usable_keys(), limit)
+    - unlabeled_count(labels, controls)
+    - long_count(gone, limit)
+
+  require completes(whole, labels, controls, keyboard, limit), has_distinct_ids(controls)
+  require spares(whole, controls, gone), are_free(gone, labels, keyboard, limit)
+
+  claim spare >= 0
+  claim every control in controls {
+    if not labels.has(control.id) and whole.get(control.id) is some(label) {
+      spare >= weight(label, keyboard, limit) - 1
+    }
+  }
+
+  words = all_words(keyboard.usable_keys(), limit)
+  taken = words_of(gone.values())
+  count_added(whole, labels, controls, keyboard, limit)
+  needs_room(whole, labels, controls, keyboard, limit)
+  room_beside(gone, labels, keyboard, limit)
+  prove every _, held in gone { not is_added(word_of(held), whole, labels, controls) }
+  prove every word in taken { not is_added(word, whole, labels, controls) }
+  prove every word in words {
+    if is_added(word, whole, labels, controls) { is_open(labels, word) and not taken.has(word) }
+  }
+
+  prove words.count(word => is_added(word, whole, labels, controls))
+    <= words.count(word => is_open(labels, word) and not taken.has(word))
+}
+
 // Where the reserved labels leave too little room for some of the controls, no labeling exists.
 pub proof fn lacks_room(
   reserved: Map<Text, Text>,
@@ -200,28 +284,56 @@ pub proof fn lacks_room(
   }
 }
 
+// Room for both is a long label for each of the controls, and for each that's `gone`.
+pub proof fn room_for_both(
+  reserved: Map<Text, Text>,
+  gone: Map<Text, Text>,
+  unreserved: [Control],
+  controls: [Control],
+  keyboard: Keyboard,
+  limit: Length,
+) {
+  require includes(reserved, keyboard.reserved_labels), includes(keyboard.reserved_labels, reserved)
+  require has_distinct_ids(unreserved),
+    every control in unreserved { controls.has(control) and not reserved.has(control.id) }
+  require every id, _ in gone { not is_among(id, controls) and not reserved.has(id) }
+  require has_room_for_both(controls, gone.keys(), keyboard, limit)
+  claim room(reserved, keyboard.usable_keys(), limit) >= unreserved.size + gone.size
+
+  rect = Rect { x: 0, y: 0, width: 0, height: 0 }
+  absent = gone.keys().map(id => Control { id, name: "", rect })
+  both = unreserved + absent
+  prove has_distinct_ids(absent)
+  prove has_distinct_ids(both)
+  prove every together: List<Control> {
+    every whole: Map<Text, Text> {
+      if is_labeling(whole, together, keyboard, limit)
+          and (every control in controls { is_among(control.id, together) })
+          and (every id in gone.keys() { is_among(id, together) }) {
+        is_labeling(whole, both, keyboard, limit)
+      }
+    }
+  }
+
+  prove can_label(both, keyboard, limit)
+  lacks_room(reserved, both, both, keyboard)
+}
+
 // Labels that were the best can all be kept, so they are.
 pub proof fn best_is_stable(
   first: Map<Text, Text>,
   second: Map<Text, Text>,
   controls: [Control],
   keyboard: Keyboard,
-  earlier: Map<Text, Text>,
   history: Map<Text, Text>,
+  limit: Int,
 ) {
-  require is_best_labeling(first, controls, keyboard, earlier), includes(history, first)
-  require is_best_labeling(second, controls, keyboard, history)
+  require is_labeling(first, controls, keyboard, limit), includes(history, first)
+  require is_best_labeling(second, controls, keyboard, history, Map(), limit)
   claim every control in controls { second.get(control.id) == first.get(control.id) }
-
-  // The second round's limit is no lower than the first's.
-  prove every limit: Length {
-    if is_labeling(second, controls, keyboard, limit) {
-      is_labeling(first, controls, keyboard, limit)
-    }
-  }
 }
 
-// The labels of controls that are still there make no difference to what's held.
+// Reserved labels, and those of controls that are still there, make no difference to what's held.
 pub proof fn only_held_matter(
   before: Map<Text, Text>,
   held: Map<Text, Text>,
@@ -229,13 +341,21 @@ pub proof fn only_held_matter(
   controls: [Control],
   keyboard: Keyboard,
   earlier: Map<Text, Text>,
+  limit: Int,
 ) {
-  require every id: Text { is_among(id, controls) or held.get(id) == before.get(id) }
-  require holds_if_possible(held, labels, controls, keyboard, earlier)
-  claim holds_if_possible(before, labels, controls, keyboard, earlier)
+  require includes(before, held),
+    every id, label in before {
+      is_among(id, controls) or held.has(id) or keyboard.reserved_labels.get(id) == label
+    }
+
+  require is_labeling(labels, controls, keyboard, limit)
+  require holds_if_possible(held, labels, controls, keyboard, earlier, limit)
+  claim holds_if_possible(before, labels, controls, keyboard, earlier, limit)
 
   prove every other: Map<Text, Text> {
-    holds_all(before, other, controls) == holds_all(held, other, controls)
-      and reuses_none(before, other, controls) == reuses_none(held, other, controls)
+    if is_labeling(other, controls, keyboard, limit) {
+      holds_all(before, other, controls) == holds_all(held, other, controls)
+        and reuses_none(before, other, controls) == reuses_none(held, other, controls)
+    }
   }
 }

@@ -1,0 +1,104 @@
+// Lemmas that tie the badges of one update to the labels of the next.
+
+part of keylabels
+
+// Any label that `history` has for another control clashes with none of these.
+spec fn adds_only_free(history: Map<Text, Text>, labels: Map<Text, Text>) -> Bool {
+  opaque
+  every id, added in history {
+    labels.has(id)
+      or every _, label in labels { not (label.starts_with(added) or added.starts_with(label)) }
+  }
+}
+
+// The held labels are just those that aren't reserved, and have no badge.
+spec fn is_held_if_hidden(
+  held: Map<Text, Text>,
+  labels: Map<Text, Text>,
+  badges: [Badge],
+  keyboard: Keyboard,
+) -> Bool {
+  opaque
+  every id, _ in labels {
+    held.has(id) == not (keyboard.reserved_labels.has(id) or has_badge(id, badges))
+  }
+}
+
+// Whether `held` has just the unreserved labels of the controls that aren't among these.
+spec fn Hints.holds_rest(self, held: Map<Text, Text>, reachable: [Control]) -> Bool {
+  includes(@roster.labels, held) and every id, _ in @roster.labels {
+    held.has(id) == not (is_among(id, reachable) or @keyboard.reserved_labels.has(id))
+  }
+}
+
+// Nothing is wrong with any of this round's labels, as an earlier one.
+proof fn labels_are_sound(hints: Hints) {
+  claim every id, label in hints.roster.labels {
+    hints.keyboard.reserved_labels.has(id)
+      or is_sound(id, label, hints.history, hints.keyboard, hints.limit)
+  }
+}
+
+// Each unreserved label whose control has gone is either older or recent, and never both.
+proof fn older_or_recent(
+  hints: Hints,
+  older: Map<Text, Text>,
+  recent: Map<Text, Text>,
+  reachable: [Control],
+) {
+  require not hints.has_begun, hints.loses(recent, reachable), includes(hints.held, older)
+  require every id, _ in hints.held { older.has(id) == not is_among(id, reachable) }
+  claim every id, _ in recent { not older.has(id) }
+  claim every held: Map<Text, Text> {
+    if every id: Text { held.get(id) == (recent.get(id) else older.get(id)) } {
+      hints.holds_rest(held, reachable)
+    }
+  }
+
+  prove is_held_if_hidden(hints.held, hints.roster.labels, hints.all_badges, hints.keyboard)
+}
+
+proof fn hidden_are_held(
+  still_held: Map<Text, Text>,
+  held: Map<Text, Text>,
+  labels: Map<Text, Text>,
+  badges: [Badge],
+  controls: [Control],
+  scene: Scene,
+  keyboard: Keyboard,
+) {
+  spec reachable = in_reach(controls, scene)
+
+  require shows_labels(badges, controls, labels, scene),
+    has_no_strays(labels, reachable, keyboard, held)
+  require every id, _ in held {
+    not is_among(id, reachable) and not keyboard.reserved_labels.has(id)
+  }
+
+  require every id, label in labels { still_held.has(id) == (held.get(id) == label) }
+
+  claim is_held_if_hidden(still_held, labels, badges, keyboard)
+
+  prove every id, _ in labels { has_badge(id, badges) == is_among(id, reachable) }
+}
+
+// A label that was showing is reserved, or its control has stayed, or it's one of the recent ones.
+proof fn showing_are_safe(before: Hints, after: Hints, past: Past, reachable: [Control]) {
+  spec labels = after.roster.labels
+
+  require before.loses(past.recent, reachable)
+  require identical(after.keyboard, before.keyboard), after.limit >= before.limit
+  require every badge in after.all_badges { is_among(badge.id, reachable) }
+  require spares_if_possible(labels, reachable, after.keyboard, past.recent, after.limit)
+  require passes_none_on(labels, reachable, after.keyboard, before.history, after.limit)
+
+  claim after.is_safe_after(before.all_badges, reachable)
+
+  ids = before.all_badges.map(badge => badge.id)
+  labels_are_sound(before)
+  if has_room_for_both(reachable, ids, after.keyboard, after.limit) {
+    prove every id in past.recent.keys() { ids.has(id) }
+    prove has_room_for_both(reachable, past.recent.keys(), after.keyboard, after.limit)
+    prove spares(labels, reachable, past.recent)
+  }
+}
