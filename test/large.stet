@@ -1,6 +1,7 @@
 // Labels 3,000 controls, more than a screen shows, both spread out and in one pile. Then it
-// replaces them all, until their labels can no longer all be held. Last, it puts them in and behind
-// panes, and has them ask for sides.
+// replaces them all, until their labels can no longer all be held, and filters them down to a few.
+// Last, it puts them in and behind panes, has them ask for sides, and has their badges line the
+// edges of one rectangle.
 
 import keylabels { Control, Hints, Pane, Rect, Screen, Side }
 
@@ -56,6 +57,14 @@ fn check_holding(count: Size, pages: Size) {
       if before.has(badge.label) { panic("a label passed straight to a newcomer") }
     }
   }
+}
+
+fn check_filtering(count: Size) {
+  all = controls(count, 40)
+  var hints = Hints(all, screen)
+  before = copy hints.history
+  hints.update(all.last_items(10), screen)
+  if hints.history != before { panic("filtering changed a label") }
 }
 
 // Overlapping panes that step down to the right, each with a share of the controls.
@@ -114,16 +123,32 @@ fn check_sides(count: Size, spacing: Int, granted: Size) {
   }
 }
 
+// A pile of controls that are large enough for every badge to have a clear place, though not all
+// along the top.
+fn check_edges(count: Size) {
+  rect = Rect { x: 0, y: 0, width: 8 * count, height: 14 * count }
+  pile = controls(count, 0).map(each => Control { ..each, rect })
+  started = Clock.monotonic()
+  badges = Hints(pile, Screen { ..screen, viewport: rect }).badges()
+  Console.print("{count} badges along two edges: {Clock.monotonic() - started}")
+  if badges.size != count { panic("a control has no badge") }
+  for at, badge in badges {
+    if badges[..at].any(other => other.rect.overlaps(badge.rect)) { panic("a badge hides another") }
+  }
+}
+
 fn main() {
   check(500, 40)
   check(most, 40)
   check(most, 0)
   check_holding(300, 10)
   check_holding(most, 10)
+  check_filtering(most)
   check_cascade(500, 30)
   check_lattice(500, 30)
   check_cascade(most, 100)
   check_lattice(most, 100)
   check_sides(most, 70, granted: most)
   check_sides(most, 0, granted: 4)
+  check_edges(most)
 }
