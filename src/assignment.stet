@@ -7,9 +7,9 @@ import ./keyboard { Keyboard }
 import ./labeling {
   are_free, can_label, follows_rules, has_room_for_both, holds_all, holds_if_possible, includes,
   is_among, is_best_labeling, is_impossible, is_labeling, is_lowest_limit, is_sound, keeps,
-  keeps_as_many, keeps_if_possible, lacks_room, long_count, needs_permitted_room, needs_room,
-  needs_room_beside, passes_none_on, reuses_none, room_beside, room_for_both, spares,
-  spares_if_possible, unlabeled_count, weight,
+  keeps_as_many, keeps_if_possible, lacks_room, long_count, needs_permitted_room, needs_room_beside,
+  passes_none_on, reuses_none, room_beside, room_for_both, spares, spares_if_possible,
+  unlabeled_count, weight,
 }
 import ./mnemonics { Name }
 import ./past as pasts { Past, can_hold }
@@ -76,7 +76,6 @@ pub fn assign(
   proof lacks_room(roster.labels, unreserved, controls, keyboard)
   proof longer_will_do(controls, keyboard, past.limit)
   long = long_length(roster, keyboard.usable_keys(), unreserved.size, past.limit)
-  proof recent_are_held(past, unreserved, controls, keyboard, earlier, long)
   spec reserved = roster.labels
   spec spared = to_spare(past.recent, reserved, unreserved, keyboard, long)
   keep_earlier_labels(edit roster, unreserved, earlier, past.recent, keyboard, long)

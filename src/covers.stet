@@ -161,12 +161,8 @@ fn first_gap(
 
   spans.sort_by_int(span => span.0)
   var gap = from
-  for at, (start, end) in spans {
+  for (start, end) in spans {
     invariant gap >= from
-    invariant every span in spans[..at] { span.1 <= gap or gap + size <= span.0 }
-    invariant every sooner in from..gap {
-      any span in spans { sooner < span.1 and span.0 < sooner + size }
-    }
 
     if start < gap + size { gap = max(gap, end) }
   }

@@ -111,7 +111,6 @@ proof fn keeps_if_it_fits(
       fits(label, roster, waiting, keyboard, spared, long)
     }
   } by {
-    needs_room(other, roster.labels, waiting, keyboard, long)
     needs_room_beside(other, roster.labels, spared, waiting, keyboard, long)
   }
 

@@ -122,8 +122,6 @@ proof fn where_place_is(
   prove is_clear(choice, rects)
   unobstructed_by_doubt(choice, chosen, own, rects, controls, scene)
   unobstructed_by_doubt(drawn[at].rect, chosen, own, rects, controls, scene)
-  prove is_clear(drawn[at].rect, rects)
-  prove every later in at + 1..drawn.size { rects[drawn.size - 1 - later] == drawn[later].rect }
 }
 
 proof fn unobstructed_by_doubt(
@@ -144,11 +142,6 @@ proof fn unobstructed_by_doubt(
 
   prove qualifies(chosen, own, scene.screen, scene.panes)
   if scene.shows(rect, target.layer) {
-    prove every other in controls {
-      is_background(scene.patch_of(other), target)
-        == is_showing(chosen, other, scene.screen, scene.panes)
-    }
-
     prove every other in controls {
       if scene.patch_of(other).layer == target.layer
           and rect.intersection(other.rect) is some(part) {

@@ -210,12 +210,6 @@ pub proof fn room_beside(
 
   count_listed(gone.values(), keys, limit)
   prove every word in taken { is_open(labels, word) }
-  count_parts(
-    all_words(keys, limit),
-    word => is_open(labels, word),
-    word => is_open(labels, word) and not taken.has(word),
-    word => taken.has(word),
-  )
 }
 
 // If the labels can be completed and spare those that are `gone`, there's that much room beside
@@ -303,8 +297,6 @@ pub proof fn room_for_both(
   rect = Rect { x: 0, y: 0, width: 0, height: 0 }
   absent = gone.keys().map(id => Control { id, name: "", rect })
   both = unreserved + absent
-  prove has_distinct_ids(absent)
-  prove has_distinct_ids(both)
   prove every together: List<Control> {
     every whole: Map<Text, Text> {
       if is_labeling(whole, together, keyboard, limit)
@@ -315,7 +307,6 @@ pub proof fn room_for_both(
     }
   }
 
-  prove can_label(both, keyboard, limit)
   lacks_room(reserved, both, both, keyboard)
 }
 

@@ -54,8 +54,6 @@ proof fn older_or_recent(
       hints.holds_rest(held, reachable)
     }
   }
-
-  prove is_held_if_hidden(hints.held, hints.roster.labels, hints.all_badges, hints.keyboard)
 }
 
 proof fn hidden_are_held(
@@ -78,8 +76,6 @@ proof fn hidden_are_held(
   require every id, label in labels { still_held.has(id) == (held.get(id) == label) }
 
   claim is_held_if_hidden(still_held, labels, badges, keyboard)
-
-  prove every id, _ in labels { has_badge(id, badges) == is_among(id, reachable) }
 }
 
 // A label that was showing is reserved, or its control has stayed, or it's one of the recent ones.

@@ -132,16 +132,13 @@ proof fn spares_what_it_can(
 
   recent = past.recent
   recent_are_held(past, unreserved, controls, keyboard, earlier, long)
-  recent_are_held(past, controls, controls, keyboard, earlier, long)
   if room(reserved, keyboard.usable_keys(), long) - unreserved.size >= long_count(recent, long) {
     held_are_free(recent, settled, unreserved, keyboard, earlier, long)
     older = past.held.values()[..past.held.size - recent.size]
-    prove past.held.values() == older + recent.values()
     recent_go_last(labels, settled, older, recent, waiting, keyboard, long)
     prove spares(labels, controls, recent)
   } else {
     cannot_spare(recent, reserved, unreserved, controls, keyboard, earlier, long)
-    prove not spares(labels, controls, recent)
   }
 
   prove can_hold(spared, unreserved, keyboard, earlier, long)
@@ -184,6 +181,8 @@ proof fn recent_go_last(
   taken = words_of(recent.values())
   words = all_words(keyboard.usable_keys(), long)
   prove held == words_of(older) + taken
+
+  // By then every held label may be a stem, and the older ones may be given out again.
   prove every word: List<Char> {
     is_permitted(word, held, concessions) == every gone in taken { not word.is_prefix_of(gone) }
   }
@@ -224,8 +223,6 @@ proof fn cannot_spare(
       needs_room_beside(other, reserved, recent, unreserved, keyboard, long)
     }
   }
-
-  prove unlabeled_count(reserved, unreserved) == unreserved.size
 
   if has_room_for_both(controls, recent.keys(), keyboard, long) {
     room_for_both(reserved, recent, unreserved, controls, keyboard, long)
@@ -272,8 +269,9 @@ proof fn none_passed_on(
     }
   } by {
     if not settled.has(control.id) and not settled.has(other.id) {
+      // The label that was given up didn't fit in the spare room, and the new one did.
       prove weight(earlier[control.id], keyboard, long) - 1 > spare
-      prove weight(labels[other.id], keyboard, long) - 1 <= spare
+        and weight(labels[other.id], keyboard, long) - 1 <= spare
       start_weighs_more(labels[other.id], earlier[control.id], keyboard, long)
     }
   }
