@@ -30,9 +30,9 @@ None.
 ## Other rules
 - When two keys can't cover every control, labels grow to the shortest length that's enough, and the
   call doesn't fail.
-- Two keys win over an earlier label, as long as they can cover every control. Earlier labels are then
-  given up to make room, those of the least important controls first. Past that, earlier labels win,
-  even if most controls then get the longest labels.
+- Two keys win over an earlier label, as long as they've been able to cover every control in the round.
+  Earlier labels are then given up to make room, those of the least important controls first. Past that,
+  earlier labels win, even if most controls then get the longest labels.
 - Reserved labels and reserved keys are two things. A reserved label belongs to one control. A reserved
   key belongs to the app, and is in no label at all, so a reserved label that has one is refused.
 - Where importance is equal, the control that's listed first is served first.

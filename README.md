@@ -189,8 +189,8 @@ A new round holds nothing, so start one when a dialog opens, and its buttons get
 ## Speed
 A round takes about 3 ms for 500 controls. With 30 overlapping panes it took from 2 ms to 12 ms, and
 20,000 controls in 1,000 panes took 1 s. Placing badges is quadratic: 20,000 controls took 1 s when
-spread out, and 8 s in a single pile. An update also takes time for each label that's held, and took
-under 2 s with 20,000 controls and over 400,000 held labels.
+spread out, and 10 s in a single pile. An update also takes time for each label that's held, and took
+about 1 s with 20,000 controls and over 400,000 held labels.
 
 ## What's proved
 These hold for any controls, sides, panes, keyboard and keys (see proved.stet, the claims in
