@@ -1,6 +1,6 @@
 // Controls whose corners are all taken, as a row's are by an icon at each end.
 
-import keylabels { Control, Hints, Rect, Screen, Side }
+import keylabels { Control, Hints, Pane, Rect, Screen, Side }
 
 // A badge is 12 by 14 for one key, and 20 by 14 for two.
 const pixels = Screen {
@@ -60,9 +60,20 @@ test "if its top edge is taken, a badge goes down its left edge" {
   expect corners(column(none)) == [(100, 130), (100, 100), (100, 370)]
 }
 
+test "a clear bottom corner comes before the rest of the left edge" {
+  expect corners(column(none)[..2]) == [(100, 386), (100, 100)]
+}
+
 test "a free side comes before a clear place" { expect corners(column(:left))[0] == (88, 100) }
 
 test "a gap is a clear place only if all of the badge fits there" {
   expect corners(row_with_icons(0, 60))[0] == (24, 0)
   expect corners(row_with_icons(0, 59))[0] == (59, 0)
+}
+
+test "a clear place is on the chosen rectangle, and on no disabled control" {
+  icons = [200, 776].map(x => Control { ..control("Icon {x}", x, 100, 24, 24), is_disabled: true })
+  pane = Pane { id: "empty", rect: Rect { x: 0, y: 90, width: 200, height: 100 } }
+  hints = Hints([control("Row", 0, 100, 800, 24)] + icons, pixels, panes: [pane])
+  expect hints.badges().map(badge => (badge.rect.x, badge.rect.y)) == [(224, 100)]
 }

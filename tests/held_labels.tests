@@ -4,10 +4,11 @@ import keylabels { Control, Hints, Keyboard, Outcome, Pane, Rect, Screen }
 
 const screen = Screen.of_cells(80, 24)
 
-// A column of controls, whose ids are their names.
-fn column(names: [Text]) -> List<Control> {
+// A column of controls, whose ids are their names. The `favorite` is more important than the rest.
+fn column(names: [Text], favorite: Text? = none) -> List<Control> {
   List.filled_by(names.size, y => {
-    Control { id: names[y], name: names[y], rect: Rect { x: 0, y, width: 9, height: 1 } }
+    rect = Rect { x: 0, y, width: 9, height: 1 }
+    Control { id: names[y], name: names[y], rect, importance: Int(favorite == names[y]) }
   })
 }
 
@@ -51,9 +52,9 @@ test "with no key to spare, a short held label becomes the start of a longer one
   expect summary(hints) == "Ant=a Bee=bb Cat=ba"
 }
 
-fn full_house() -> Hints {
+fn full_house(favorite: Text? = none) -> Hints {
   earlier: Map<Text, Text> = Map.of_pairs([("W", "aa"), ("X", "ab"), ("Y", "ba"), ("Z", "bb")])
-  Hints(column(["W", "X", "Y", "Z"]), screen, Keyboard.easiest_first("ab"), earlier)
+  Hints(column(["W", "X", "Y", "Z"], favorite), screen, Keyboard.easiest_first("ab"), earlier)
 }
 
 test "a held label narrows until its last key" {
@@ -214,4 +215,40 @@ test "a short earlier label doesn't give way if there would still be too little 
   var hints = ant_and_two()
   hints.update(column(["Ant", "V", "W"]), screen)
   expect summary(hints) == "Ant=a V=ba W=bb"
+}
+
+test "an update that raises the length limit lengthens only the last listed control's label" {
+  var hints = full_house()
+  hints.update(column(["W", "X", "Y", "Z", "V"]), screen)
+  expect summary(hints) == "V=bbb W=aa X=ab Y=ba Z=bba"
+  remaining = hints.badges().filter(badge => badge.id is "V" | "Z")
+  expect after_typing(hints, "bb") == :narrowed(remaining)
+}
+
+test "of labels that go together, the last listed control's gives way first" {
+  var hints = full_house()
+  hints.update(column(["Y", "Z", "V"]), screen)
+  expect summary(hints) == "V=ab Y=ba Z=bb"
+  expect after_typing(hints, "aa") == :unavailable("W")
+}
+
+test "of labels that go together, a more important control's gives way later" {
+  var hints = full_house(favorite: "X")
+  hints.update(column(["Y", "Z", "V"]), screen)
+  expect summary(hints) == "V=aa Y=ba Z=bb"
+  expect after_typing(hints, "ab") == :unavailable("X")
+}
+
+// The labels once Bee has gone, and come back with Cat.
+fn after_bee_returns(favorite: Str) -> Text {
+  earlier: Map<Text, Text> = Map.of_pairs([("Ant", "a"), ("Bee", "b")])
+  var hints = Hints(column(["Ant", "Bee"], favorite), screen, Keyboard.easiest_first("ab"), earlier)
+  hints.update(column(["Ant"], favorite), screen)
+  hints.update(column(["Ant", "Bee", "Cat"], favorite), screen)
+  summary(hints)
+}
+
+test "the less important control gives up its short label, whether it stayed or returned" {
+  expect after_bee_returns(favorite: "Bee") == "Ant=aa Bee=b Cat=ab"
+  expect after_bee_returns(favorite: "Ant") == "Ant=a Bee=bb Cat=ba"
 }

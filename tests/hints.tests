@@ -185,6 +185,20 @@ test "an update that fails changes nothing" {
   expect hints.badges() == before
 }
 
+test "an update fails if there are too few keys for its newcomers" {
+  var hints = Hints(column(["Find"]), screen, Keyboard.easiest_first("f"))
+  expect hints.update(column(["Find", "Open"]), screen) fails :too_few_keys
+  expect hints.press('f') == :chosen("Find")
+}
+
+test "after any key, an update needs no keys for its newcomers" {
+  var hints = Hints(column(["Find"]), screen, Keyboard.easiest_first("f"))
+  _ = hints.press('x')
+  hints.update(column(["Find", "Open"]), screen)
+  expect summary(hints.badges()) == "Find=f"
+  expect hints.press('f') == :chosen("Find")
+}
+
 test "a control gets its label back after a round without it" {
   first = Hints(column(["Save", "Send"]), screen)
   second = Hints(column(["Open"]), screen, earlier: first.history)

@@ -127,6 +127,27 @@ test "a modal pane blocks even if it's empty or off the screen" {
   expect hints.press('d') == :chosen("Download")
 }
 
+test "a pane that's listed after a modal one isn't blocked, even if its parent is" {
+  main = Pane { id: "main", rect: screen.viewport }
+  list = Pane { id: "list", rect: rect(0, 40, 800, 560), parent: "main" }
+  controls = [button("OK", 220, 350, "dialog"), button("Delete", 10, 50, "list")]
+  expect summary(Hints(controls, screen, panes: [main, dialog, list])) == "Delete=d@10,50"
+  expect summary(Hints(controls, screen, panes: [main, list, dialog])) == "OK=o@220,350"
+}
+
+test "after an ignored key, a dialog has no badges until the next round" {
+  controls = [button("Save", 10, 10), button("OK", 220, 350, "dialog")]
+  var hints = Hints(controls[..1], screen)
+  expect hints.press('1') == :no_match
+  hints.update(controls, screen, [dialog])
+  expect hints.badges().is_empty()
+  expect hints.press('o') == :no_match
+  expect hints.press('s') == :unavailable("Save")
+
+  earlier = each(Map<Text, Text>(), hints.history)
+  expect summary(Hints(controls, screen, earlier: earlier, panes: [dialog])) == "OK=o@220,350"
+}
+
 test "the modal pane of an update that fails blocks nothing" {
   expect_refused(toolbar() + [button("Copy", 0, 90, "menu")], [dialog], :unlisted_pane("menu"))
 }
