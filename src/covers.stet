@@ -3,12 +3,15 @@
 import ./geometry { Coordinate, Extent, Rect }
 import ./reach { comes_before }
 
-// Whether a rectangle is in `bounds`, is clear of the covers, and is at least this large.
+// Whether a rectangle is in `bounds`, overlaps no cover, and is at least this large.
 pub spec fn is_opening(rect: Rect, bounds: Rect, covers: [Rect], width: Int, height: Int) -> Bool {
-  bounds.contains(rect) and is_clear(rect, covers) and rect.width >= width and rect.height >= height
+  bounds.contains(rect)
+    and overlaps_none(rect, covers)
+    and rect.width >= width
+    and rect.height >= height
 }
 
-pub spec fn is_clear(rect: Rect, others: [Rect]) -> Bool {
+pub spec fn overlaps_none(rect: Rect, others: [Rect]) -> Bool {
   every other in others { not rect.overlaps(other) }
 }
 
@@ -68,7 +71,7 @@ fn first_fit(bounds: Rect, covers: [Rect], width: Extent, height: Extent) -> Rec
   none
 }
 
-// Stretches a clear rectangle to the right, as far as it stays clear and in bounds.
+// Stretches an opening to the right, as far as it stays uncovered and in bounds.
 fn widened(rect: Rect, bounds: Rect, covers: [Rect]) -> Rect {
   proved require is_opening(rect, bounds, covers, 1, 1)
   claim result.x == rect.x and result.y == rect.y and result.height == rect.height
@@ -91,7 +94,7 @@ fn widened(rect: Rect, bounds: Rect, covers: [Rect]) -> Rect {
   wide
 }
 
-// Stretches a clear rectangle downward, as far as it stays clear and in bounds.
+// Stretches an opening downward, as far as it stays uncovered and in bounds.
 fn heightened(rect: Rect, bounds: Rect, covers: [Rect]) -> Rect {
   proved require is_opening(rect, bounds, covers, 1, 1)
   claim result.x == rect.x and result.y == rect.y and result.width == rect.width

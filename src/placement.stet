@@ -1,7 +1,7 @@
 // Decides where each badge is drawn.
 
 import ./controls { Control, Side, has_distinct_ids, is_ranked }
-import ./covers { first_along_edges, is_clear }
+import ./covers { first_along_edges, overlaps_none }
 import ./geometry { Coordinate, Extent, Rect }
 import ./reach {
   are_clear_if_possible, depth_of, is_along_edge, is_chosen, is_exposed, is_in_doubt, is_on_side,
@@ -42,12 +42,12 @@ const corners = spots[..4]
 // Whether a badge is wholly on the screen, and on or beside this control's chosen rectangle.
 pub spec fn is_badge_of(badge: Badge, control: Control, scene: Scene) -> Bool {
   badge.id == control.id
-    and scene.chosen_rect(control) is some(shown)
-    and is_well_placed(badge.rect, shown, scene.screen)
+    and scene.chosen_rect(control) is some(chosen)
+    and is_well_placed(badge.rect, chosen, scene.screen)
 }
 
-spec fn is_well_placed(rect: Rect, shown: Rect, screen: Screen) -> Bool {
-  screen.viewport.contains(rect) and rect.touches(shown)
+spec fn is_well_placed(rect: Rect, chosen: Rect, screen: Screen) -> Bool {
+  screen.viewport.contains(rect) and rect.touches(chosen)
 }
 
 // Each reachable control that has a label has a badge that shows it, and there are no other badges.
@@ -73,15 +73,15 @@ pub spec fn are_unmistakable(badges: [Badge], controls: [Control], scene: Scene)
   every badge in badges {
     any control in controls {
       badge.id == control.id
-        and target_of(control, scene) is some(own)
-        and is_unmistakable(badge.rect, own, scene, patches_of(controls, scene))
+        and chosen_patch(control, scene) is some(chosen)
+        and is_unmistakable(badge.rect, chosen, scene, patches_of(controls, scene))
     }
   }
 }
 
 // A control's chosen rectangle, in its layer.
-fn target_of(control: Control, scene: Scene) -> Patch? {
-  claim if result is some(own) { scene.shows(own.rect, own.layer) }
+fn chosen_patch(control: Control, scene: Scene) -> Patch? {
+  claim if result is some(chosen) { scene.shows(chosen.rect, chosen.layer) }
 
   Patch { ..scene.patch_of(control), rect: try scene.chosen_rect(control) }
 }
@@ -92,10 +92,12 @@ spec fn patches_of(controls: [Control], scene: Scene) -> List<Patch> {
 
 // A badge is squarely on its control. Or else it's where only its own layer shows, and there it's
 // on no control but those that surround its own.
-spec fn is_unmistakable(rect: Rect, own: Patch, scene: Scene, controls: [Patch]) -> Bool {
-  rect.sits_on(own.rect)
-    or (scene.shows(rect, own.layer) and every other in controls {
-      other.layer != own.layer or other.rect.contains(own.rect) or not rect.overlaps(other.rect)
+spec fn is_unmistakable(rect: Rect, chosen: Patch, scene: Scene, controls: [Patch]) -> Bool {
+  rect.sits_on(chosen.rect)
+    or (scene.shows(rect, chosen.layer) and every other in controls {
+      other.layer != chosen.layer
+        or other.rect.contains(chosen.rect)
+        or not rect.overlaps(other.rect)
     })
 }
 
@@ -104,10 +106,10 @@ pub spec fn takes_turns(badges: [Badge], controls: [Control], scene: Scene) -> B
   is_by_importance(badges, controls) and every at, badge in badges {
     any control in controls {
       badge.id == control.id
-        and target_of(control, scene) is some(own)
-        and gives_way(
+        and chosen_patch(control, scene) is some(chosen)
+        and avoids_badges(
           badge.rect,
-          own,
+          chosen,
           badge.label,
           scene,
           badges[..at].map(each => each.rect),
@@ -134,10 +136,10 @@ spec fn has_its_side(
   others: [Badge],
   controls: [Control],
 ) -> Bool {
-  target_of(control, scene) is some(own) and every asked: Rect {
-    if is_on_side(asked, control.side, own.rect, badge.label, scene.screen)
-        and is_unmistakable(asked, own, scene, patches_of(controls, scene))
-        and is_clear(asked, others.map(other => other.rect)) {
+  chosen_patch(control, scene) is some(chosen) and every asked: Rect {
+    if is_on_side(asked, control.side, chosen.rect, badge.label, scene.screen)
+        and is_unmistakable(asked, chosen, scene, patches_of(controls, scene))
+        and overlaps_none(asked, others.map(other => other.rect)) {
       badge.rect == asked
     }
   }
@@ -149,12 +151,12 @@ pub spec fn uses_clear_places(badges: [Badge], controls: [Control], scene: Scene
   opaque
   every at, badge in badges {
     any control in controls {
-      badge.id == control.id and is_clear_if_possible(badge, control, scene, badges[..at], controls)
+      badge.id == control.id and is_free_if_clear(badge, control, scene, badges[..at], controls)
     }
   }
 }
 
-spec fn is_clear_if_possible(
+spec fn is_free_if_clear(
   badge: Badge,
   control: Control,
   scene: Scene,
@@ -162,26 +164,37 @@ spec fn is_clear_if_possible(
   controls: [Control],
 ) -> Bool {
   rects = others.map(other => other.rect)
-  target_of(control, scene) is some(own) and every choice: Rect {
-    if is_along_edge(choice, own.rect, badge.label, scene.screen)
-        and is_unobstructed(choice, own, scene, rects, patches_of(controls, scene)) {
-      is_unobstructed(badge.rect, own, scene, rects, patches_of(controls, scene))
+  chosen_patch(control, scene) is some(chosen) and every choice: Rect {
+    if is_along_edge(choice, chosen.rect, badge.label, scene.screen)
+        and is_clear(choice, chosen, scene, rects, patches_of(controls, scene)) {
+      is_free(badge.rect, chosen, scene, rects, patches_of(controls, scene))
     }
   }
 }
 
-// Whether a badge would be where only its own layer shows, and on no neighbor or other badge.
-spec fn is_unobstructed(
+// A spot is free where only the badge's own layer shows, and no neighbor or other badge is.
+spec fn is_free(
   rect: Rect,
-  own: Patch,
+  chosen: Patch,
   scene: Scene,
   badges: [Rect],
   controls: [Patch],
 ) -> Bool {
   opaque
-  scene.shows(rect, own.layer)
-    and is_clear(rect, badges)
-    and every other in controls { not (is_neighbor(other, own) and rect.overlaps(other.rect)) }
+  scene.shows(rect, chosen.layer) and overlaps_none(rect, badges) and every other in controls {
+    not (is_neighbor_in_layer(other, chosen) and rect.overlaps(other.rect))
+  }
+}
+
+// A clear place is a free spot that's wholly on the chosen rectangle.
+spec fn is_clear(
+  rect: Rect,
+  chosen: Patch,
+  scene: Scene,
+  badges: [Rect],
+  controls: [Patch],
+) -> Bool {
+  chosen.rect.contains(rect) and is_free(rect, chosen, scene, badges, controls)
 }
 
 spec fn is_by_importance(badges: [Badge], controls: [Control]) -> Bool {
@@ -196,20 +209,24 @@ spec fn is_by_importance(badges: [Badge], controls: [Control]) -> Bool {
   }
 }
 
-// A badge is clear of the `others` if any of its unmistakable spots is.
-spec fn gives_way(
+// A badge overlaps none of the `others`, unless each of its unmistakable spots does.
+spec fn avoids_badges(
   rect: Rect,
-  own: Patch,
+  chosen: Patch,
   label: Str,
   scene: Scene,
   others: [Rect],
   controls: [Patch],
 ) -> Bool {
-  scene.screen.viewport.contains(own.rect) and every across: Alignment {
+  scene.screen.viewport.contains(chosen.rect) and every across: Alignment {
     every down: Alignment {
-      if is_unmistakable(spot(own.rect, label, scene.screen, across, down), own, scene, controls)
-          and is_clear(spot(own.rect, label, scene.screen, across, down), others) {
-        is_clear(rect, others)
+      if is_unmistakable(
+        spot(chosen.rect, label, scene.screen, across, down),
+        chosen,
+        scene,
+        controls,
+      ) and overlaps_none(spot(chosen.rect, label, scene.screen, across, down), others) {
+        overlaps_none(rect, others)
       }
     }
   }
@@ -242,11 +259,11 @@ pub fn place(controls: [Control], labels: Map<Text, Text>, scene: Scene) -> List
       any earlier in controls[..turn] { earlier.id == badge.id }
     }
 
-    own = target_of(control, scene) else continue
+    chosen = chosen_patch(control, scene) else continue
     label = labels.get(control.id) else continue
-    rect = asked_spot(control.side, own, label, scene, badge_rects, patches)
-      else clear_place(own, label, scene, badge_rects, patches)
-      else best_spot(own, label, scene, badge_rects, patches)
+    rect = asked_spot(control.side, chosen, label, scene, badge_rects, patches)
+      else clear_place(chosen, label, scene, badge_rects, patches)
+      else best_spot(chosen, label, scene, badge_rects, patches)
 
     proof next_turn(badges, Badge { id: control.id, label, rect }, controls, turn, scene)
     proof next_side(badges, Badge { id: control.id, label, rect }, control, controls, scene)
@@ -262,49 +279,52 @@ pub fn place(controls: [Control], labels: Map<Text, Text>, scene: Scene) -> List
 // a preference, so it's no reason to lie on a neighbor or where another layer shows.
 fn asked_spot(
   side: Side?,
-  own: Patch,
+  chosen: Patch,
   label: Str,
   scene: Scene,
   badges: [Rect],
   controls: [Patch],
 ) -> Rect? {
   claim if result is some(rect) {
-    is_on_side(rect, side, own.rect, label, scene.screen)
-      and is_well_placed(rect, own.rect, scene.screen)
-      and is_unmistakable(rect, own, scene, controls)
-      and is_clear(rect, badges)
-      and is_unobstructed(rect, own, scene, badges, controls)
+    is_on_side(rect, side, chosen.rect, label, scene.screen)
+      and is_well_placed(rect, chosen.rect, scene.screen)
+      and is_unmistakable(rect, chosen, scene, controls)
+      and overlaps_none(rect, badges)
+      and is_free(rect, chosen, scene, badges, controls)
   }
 
   claim every asked: Rect {
-    if is_on_side(asked, side, own.rect, label, scene.screen)
-        and is_unmistakable(asked, own, scene, controls)
-        and is_clear(asked, badges) {
+    if is_on_side(asked, side, chosen.rect, label, scene.screen)
+        and is_unmistakable(asked, chosen, scene, controls)
+        and overlaps_none(asked, badges) {
       result == asked
     }
   }
 
-  rect = try beside(own.rect, try side, label, scene.screen)
-  if not scene.shows(rect, own.layer) or badges.any(other => rect.overlaps(other)) { return none }
+  rect = try beside(chosen.rect, try side, label, scene.screen)
+  if not scene.shows(rect, chosen.layer) or badges.any(other => rect.overlaps(other)) {
+    return none
+  }
 
-  is_on_neighbor = controls.any(other => rect.overlaps(other.rect) and is_neighbor(other, own))
+  is_on_neighbor =
+    controls.any(other => rect.overlaps(other.rect) and is_neighbor_in_layer(other, chosen))
   if is_on_neighbor { none } else { rect }
 }
 
-// A badge just outside one edge of `shown`, or none if that isn't wholly in the viewport.
-fn beside(shown: Rect, side: Side, label: Str, screen: Screen) -> Rect? {
+// A badge just outside one edge of `chosen`, or none if that isn't wholly in the viewport.
+fn beside(chosen: Rect, side: Side, label: Str, screen: Screen) -> Rect? {
   claim every rect: Rect {
     (result == rect)
-      == (is_on_side(rect, side, shown, label, screen) and screen.viewport.contains(rect))
+      == (is_on_side(rect, side, chosen, label, screen) and screen.viewport.contains(rect))
   }
 
   viewport = screen.viewport
   (width, height) = screen.badge_size(label.char_count())
   (x, y) = match side {
-    :left => (shown.x - width, shown.y)
-    :right => (shown.right(), shown.y)
-    :above => (shown.x, shown.y - height)
-    :below => (shown.x, shown.bottom())
+    :left => (chosen.x - width, chosen.y)
+    :right => (chosen.right(), chosen.y)
+    :above => (chosen.x, chosen.y - height)
+    :below => (chosen.x, chosen.bottom())
   }
 
   // This comes before the Rect is built, since a spot may be past the range of a Coordinate.
@@ -315,123 +335,138 @@ fn beside(shown: Rect, side: Side, label: Str, screen: Screen) -> Rect? {
 
 // A place that's wholly on the control, and on no neighbor or badge. It's a corner if one will do,
 // and otherwise along the top or left edge.
-fn clear_place(own: Patch, label: Str, scene: Scene, badges: [Rect], controls: [Patch]) -> Rect? {
-  require scene.screen.viewport.contains(own.rect), own.rect.width > 0, own.rect.height > 0
+fn clear_place(
+  chosen: Patch,
+  label: Str,
+  scene: Scene,
+  badges: [Rect],
+  controls: [Patch],
+) -> Rect? {
+  require scene.screen.viewport.contains(chosen.rect), chosen.rect.width > 0, chosen.rect.height > 0
   require not label.is_empty()
-  proved require scene.shows(own.rect, own.layer)
+  proved require scene.shows(chosen.rect, chosen.layer)
   claim if result is some(rect) {
-    rect.sits_on(own.rect)
-      and is_well_placed(rect, own.rect, scene.screen)
-      and is_clear(rect, badges)
-      and is_unobstructed(rect, own, scene, badges, controls)
+    rect.sits_on(chosen.rect)
+      and is_well_placed(rect, chosen.rect, scene.screen)
+      and overlaps_none(rect, badges)
+      and is_clear(rect, chosen, scene, badges, controls)
   }
 
   claim every choice: Rect {
-    if is_along_edge(choice, own.rect, label, scene.screen)
-        and is_unobstructed(choice, own, scene, badges, controls) {
+    if is_along_edge(choice, chosen.rect, label, scene.screen)
+        and is_clear(choice, chosen, scene, badges, controls) {
       result is not none
     }
   }
 
-  (shown, screen) = (own.rect, scene.screen)
+  screen = scene.screen
   (width, height) = screen.badge_size(label.char_count())
-  if width > shown.width or height > shown.height { return none }
+  if width > chosen.rect.width or height > chosen.rect.height { return none }
 
-  neighbors = controls.filter(other => other.rect.touches(shown) and is_neighbor(other, own))
-  covers = badges.filter(rect => rect.touches(shown)) + neighbors.map(other => other.rect)
+  layer_neighbors = controls.filter(
+    other => other.rect.touches(chosen.rect) and is_neighbor_in_layer(other, chosen)
+  )
+  covers =
+    badges.filter(rect => rect.touches(chosen.rect)) + layer_neighbors.map(other => other.rect)
   prove every rect: Rect {
-    if shown.contains(rect) {
-      is_clear(rect, covers) == is_unobstructed(rect, own, scene, badges, controls)
+    if chosen.rect.contains(rect) {
+      overlaps_none(rect, covers) == is_clear(rect, chosen, scene, badges, controls)
     }
   } by {
-    touching_is_enough(rect, own, scene, covers, badges, controls)
+    touching_is_enough(rect, chosen, scene, covers, badges, controls)
   }
 
   for (across, down) in corners {
-    corner = spot(shown, label, screen, across, down)
+    corner = spot(chosen.rect, label, screen, across, down)
     if not covers.any(cover => corner.overlaps(cover)) { return corner }
   }
 
-  first_along_edges(shown, covers, width, height)
+  first_along_edges(chosen.rect, covers, width, height)
 }
 
 // Of the unmistakable spots, the one that covers least of the other badges, and then least of its
 // neighbors.
-fn best_spot(own: Patch, label: Str, scene: Scene, badges: [Rect], controls: [Patch]) -> Rect {
-  require scene.screen.viewport.contains(own.rect), own.rect.width > 0, own.rect.height > 0
+fn best_spot(chosen: Patch, label: Str, scene: Scene, badges: [Rect], controls: [Patch]) -> Rect {
+  require scene.screen.viewport.contains(chosen.rect), chosen.rect.width > 0, chosen.rect.height > 0
   require not label.is_empty()
-  claim is_well_placed(result, own.rect, scene.screen)
-  claim is_unmistakable(result, own, scene, controls)
-  claim gives_way(result, own, label, scene, badges, controls)
+  claim is_well_placed(result, chosen.rect, scene.screen)
+  claim is_unmistakable(result, chosen, scene, controls)
+  claim avoids_badges(result, chosen, label, scene, badges, controls)
 
-  (shown, screen) = (own.rect, scene.screen)
-  first = spot(shown, label, screen, :before, :before)
-  last = spot(shown, label, screen, :after, :after)
+  screen = scene.screen
+  first = spot(chosen.rect, label, screen, :before, :before)
+  last = spot(chosen.rect, label, screen, :after, :after)
   near_badges = badges.filter(rect => is_between(rect, first, last))
   neighbors =
-    controls.filter(other => is_between(other.rect, first, last) and not is_background(other, own))
+    controls.filter(other => is_between(other.rect, first, last) and is_neighbor(other, chosen))
 
-  // Most badges have their control's first corner to themselves, and no spot beats that.
-  corner = spot(shown, label, screen, :start, :start)
-  proof near_is_enough(corner, first, last, own, scene, near_badges, badges, neighbors, controls)
-  if cost(corner, own, scene, near_badges, neighbors) == (false, 0, 0) { return corner }
+  // A badge that's too large for a clear place, as an icon's is, often has its first corner to
+  // itself. No spot beats that.
+  corner = spot(chosen.rect, label, screen, :start, :start)
+  proof near_is_enough(corner, first, last, chosen, scene, near_badges, badges, neighbors, controls)
+  if cost(corner, chosen, scene, near_badges, neighbors) == (false, 0, 0) { return corner }
 
-  choices = spots.map(((across, down)) => spot(shown, label, screen, across, down))
-  best = choices.min_by(rect => cost(rect, own, scene, near_badges, neighbors))
+  choices = spots.map(((across, down)) => spot(chosen.rect, label, screen, across, down))
+  best = choices.min_by(rect => cost(rect, chosen, scene, near_badges, neighbors))
     else panic("there's more than one spot")
 
   prove every across: Alignment {
-    every down: Alignment { choices.has(spot(shown, label, screen, across, down)) }
+    every down: Alignment { choices.has(spot(chosen.rect, label, screen, across, down)) }
   }
 
   prove every choice in choices { is_within(choice, first, last) }
   prove every choice in choices {
-    is_clear(choice, near_badges) == is_clear(choice, badges)
-      and is_unmistakable(choice, own, scene, controls)
-        == is_unmistakable(choice, own, scene, neighbors)
+    overlaps_none(choice, near_badges) == overlaps_none(choice, badges)
+      and is_unmistakable(choice, chosen, scene, controls)
+        == is_unmistakable(choice, chosen, scene, neighbors)
   } by {
-    near_is_enough(choice, first, last, own, scene, near_badges, badges, neighbors, controls)
+    near_is_enough(choice, first, last, chosen, scene, near_badges, badges, neighbors, controls)
   }
 
-  proof first_spot_sits(shown, label, screen)
-  prove is_unmistakable(choices[0], own, scene, controls)
+  proof first_spot_sits(chosen.rect, label, screen)
+  prove is_unmistakable(choices[0], chosen, scene, controls)
   prove every choice in choices {
-    if is_unmistakable(choice, own, scene, controls) and is_clear(choice, badges) {
-      is_clear(best, badges)
+    if is_unmistakable(choice, chosen, scene, controls) and overlaps_none(choice, badges) {
+      overlaps_none(best, badges)
     }
   }
 
   best
 }
 
-// A control that surrounds another in its layer is its background, as a panel is to its buttons.
-fn is_background(other: Patch, own: Patch) -> Bool {
-  other.layer == own.layer and other.rect.contains(own.rect)
+// A control that surrounds the chosen rectangle in its own layer is only its background, as a panel
+// is to its buttons. Every other is a neighbor.
+fn is_neighbor(other: Patch, chosen: Patch) -> Bool {
+  other.layer != chosen.layer or not other.rect.contains(chosen.rect)
 }
 
-// Where only a badge's own layer shows, these are the controls that it should keep off.
-fn is_neighbor(other: Patch, own: Patch) -> Bool {
-  other.layer == own.layer and not is_background(other, own)
+// Where only a badge's own layer shows, these are the only neighbors that it could be on.
+fn is_neighbor_in_layer(other: Patch, chosen: Patch) -> Bool {
+  other.layer == chosen.layer and is_neighbor(other, chosen)
 }
 
 // Straying onto a neighbor is worse than any overlap. The badge would be taken for the neighbor's,
 // and would push that one on in turn, across a whole grid.
 fn cost(
   rect: Rect,
-  own: Patch,
+  chosen: Patch,
   scene: Scene,
   badges: [Rect],
   neighbors: [Patch],
 ) -> (Bool, i128, i128) {
-  proved require every other in neighbors { not is_background(other, own) }
-  claim result.0 == not is_unmistakable(rect, own, scene, neighbors)
-  claim result.1 >= 0 and (result.0 or (result.1 == 0) == is_clear(rect, badges))
+  proved require every other in neighbors { is_neighbor(other, chosen) }
+  claim result.0 == not is_unmistakable(rect, chosen, scene, neighbors)
+  claim result.1 >= 0 and (result.0 or (result.1 == 0) == overlaps_none(rect, badges))
 
-  if scene.shows(rect, own.layer) {
-    on_neighbors = area_on_layer(Patch { ..own, rect }, neighbors)
-    (on_neighbors > 0 and not rect.sits_on(own.rect), covered_area(rect, badges), on_neighbors)
-  } else if rect.sits_on(own.rect) {
-    (false, covered_area(rect, badges), covered_area(rect, obstacles(rect, own, scene, neighbors)))
+  if scene.shows(rect, chosen.layer) {
+    on_neighbors = area_on_layer(Patch { ..chosen, rect }, neighbors)
+    (on_neighbors > 0 and not rect.sits_on(chosen.rect), covered_area(rect, badges), on_neighbors)
+  } else if rect.sits_on(chosen.rect) {
+    (
+      false,
+      covered_area(rect, badges),
+      covered_area(rect, obstacles(rect, chosen, scene, neighbors)),
+    )
   } else {
     (true, 0, 0)  // Some spot always sits on the control, so this one needn't be measured.
   }
@@ -452,10 +487,10 @@ fn area_on_layer(patch: Patch, others: [Patch]) -> i128 {
 
 // What a badge is on when it hangs over its pane's edge, or onto a pane in front. That's each part
 // where another layer shows, and whatever shows of its neighbors.
-fn obstacles(rect: Rect, own: Patch, scene: Scene, neighbors: [Patch]) -> List<Rect> {
+fn obstacles(rect: Rect, chosen: Patch, scene: Scene, neighbors: [Patch]) -> List<Rect> {
   var parts = List<Rect>()
   for patch in scene.split(rect) {
-    if patch.layer != own.layer { parts.push(patch.rect) }
+    if patch.layer != chosen.layer { parts.push(patch.rect) }
     for other in neighbors {
       if other.layer == patch.layer and other.rect.intersection(patch.rect) is some(part) {
         parts.push(part)
@@ -476,20 +511,20 @@ fn is_between(rect: Rect, first: Rect, last: Rect) -> Bool {
 }
 
 fn covered_area(rect: Rect, others: [Rect]) -> i128 {
-  claim result >= 0 and (result == 0) == is_clear(rect, others)
+  claim result >= 0 and (result == 0) == overlaps_none(rect, others)
 
   others.sum(other => i128(rect.shared_area(other)))
 }
 
 // A badge is pushed into the viewport.
-fn spot(shown: Rect, label: Str, screen: Screen, across: Alignment, down: Alignment) -> Rect {
-  require screen.viewport.contains(shown)
-  claim is_well_placed(result, shown, screen)
+fn spot(chosen: Rect, label: Str, screen: Screen, across: Alignment, down: Alignment) -> Rect {
+  require screen.viewport.contains(chosen)
+  claim is_well_placed(result, chosen, screen)
 
   viewport = screen.viewport
   (width, height) = screen.badge_size(label.char_count())
-  x = offset(across, shown.x, shown.right(), width).clamp(viewport.x, viewport.right() - width)
-  y = offset(down, shown.y, shown.bottom(), height).clamp(viewport.y, viewport.bottom() - height)
+  x = offset(across, chosen.x, chosen.right(), width).clamp(viewport.x, viewport.right() - width)
+  y = offset(down, chosen.y, chosen.bottom(), height).clamp(viewport.y, viewport.bottom() - height)
   Rect { x, y, width, height }
 }
 

@@ -121,13 +121,13 @@ pub spec fn is_on_side(spot: Rect, side: Side?, chosen: Rect, label: Str, screen
 pub spec fn is_in_doubt(
   badge: Rect,
   chosen: Rect,
-  own: Control,
+  control: Control,
   controls: [Control],
   screen: Screen,
   panes: [Pane],
 ) -> Bool {
   opaque
-  not is_exposed(badge, depth_of(own.pane, panes), screen, panes) or any other in controls {
+  not is_exposed(badge, depth_of(control.pane, panes), screen, panes) or any other in controls {
     not is_showing(chosen, other, screen, panes) and any part: Rect {
       is_showing(part, other, screen, panes) and badge.overlaps(part)
     }
@@ -144,15 +144,15 @@ pub spec fn are_clear_if_possible(
 ) -> Bool {
   opaque
   every at, badge in drawn {
-    every own in controls {
+    every control in controls {
       every chosen: Rect {
         every choice: Rect {
-          if own.id == badge.id
-              and is_chosen(chosen, own, screen, panes)
+          if control.id == badge.id
+              and is_chosen(chosen, control, screen, panes)
               and is_along_edge(choice, chosen, badge.label, screen)
-              and not is_in_doubt(choice, chosen, own, controls, screen, panes)
+              and not is_in_doubt(choice, chosen, control, controls, screen, panes)
               and (every later in drawn[at + 1..] { not choice.overlaps(later.rect) }) {
-            not is_in_doubt(badge.rect, chosen, own, controls, screen, panes)
+            not is_in_doubt(badge.rect, chosen, control, controls, screen, panes)
               and every later in drawn[at + 1..] { not badge.rect.overlaps(later.rect) }
           }
         }

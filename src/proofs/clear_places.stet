@@ -5,32 +5,39 @@ part of placement
 // Only what touches a control can be in the way of a badge that's wholly on it.
 proof fn touching_is_enough(
   rect: Rect,
-  own: Patch,
+  chosen: Patch,
   scene: Scene,
   covers: [Rect],
   badges: [Rect],
   controls: [Patch],
 ) {
-  spec neighbors =
-    controls.filter(other => other.rect.touches(own.rect) and is_neighbor(other, own))
+  spec layer_neighbors = controls.filter(
+    other => other.rect.touches(chosen.rect) and is_neighbor_in_layer(other, chosen)
+  )
 
-  require scene.shows(own.rect, own.layer), own.rect.contains(rect)
+  require scene.shows(chosen.rect, chosen.layer), chosen.rect.contains(rect)
   require covers
-    == badges.filter(other => other.touches(own.rect)) + neighbors.map(other => other.rect)
+    == badges.filter(other => other.touches(chosen.rect)) + layer_neighbors.map(other => other.rect)
 
-  claim is_clear(rect, covers) == is_unobstructed(rect, own, scene, badges, controls)
+  claim overlaps_none(rect, covers) == is_free(rect, chosen, scene, badges, controls)
 
-  prove scene.shows(rect, own.layer)
+  prove scene.shows(rect, chosen.layer)
 }
 
 proof fn no_places_yet(controls: [Control], scene: Scene) {
   claim uses_clear_places([], controls, scene)
 }
 
-proof fn next_place(badges: [Badge], next: Badge, own: Control, controls: [Control], scene: Scene) {
-  require controls.has(own),
-    next.id == own.id,
-    is_clear_if_possible(next, own, scene, badges, controls)
+proof fn next_place(
+  badges: [Badge],
+  next: Badge,
+  control: Control,
+  controls: [Control],
+  scene: Scene,
+) {
+  require controls.has(control),
+    next.id == control.id,
+    is_free_if_clear(next, control, scene, badges, controls)
   require uses_clear_places(badges, controls, scene)
   claim uses_clear_places(badges + [next], controls, scene)
 }
@@ -47,19 +54,19 @@ pub proof fn places_in_any_order(
 
   prove every at, badge in badges {
     every control in sorted {
-      if is_clear_if_possible(badge, control, scene, badges[..at], sorted) {
-        is_clear_if_possible(badge, control, scene, badges[..at], controls)
+      if is_free_if_clear(badge, control, scene, badges[..at], sorted) {
+        is_free_if_clear(badge, control, scene, badges[..at], controls)
       }
     }
   } by {
-    if target_of(control, scene) is some(own) {
-      just_as_obstructed(own, scene, badges[..at].map(other => other.rect), sorted, controls)
+    if chosen_patch(control, scene) is some(chosen) {
+      just_as_free(chosen, scene, badges[..at].map(other => other.rect), sorted, controls)
     }
   }
 }
 
-proof fn just_as_obstructed(
-  own: Patch,
+proof fn just_as_free(
+  chosen: Patch,
   scene: Scene,
   badges: [Rect],
   sorted: [Control],
@@ -67,8 +74,8 @@ proof fn just_as_obstructed(
 ) {
   require are_in_viewport(sorted, controls, scene)
   claim every rect: Rect {
-    is_unobstructed(rect, own, scene, badges, patches_of(sorted, scene))
-      == is_unobstructed(rect, own, scene, badges, patches_of(controls, scene))
+    is_free(rect, chosen, scene, badges, patches_of(sorted, scene))
+      == is_free(rect, chosen, scene, badges, patches_of(controls, scene))
   }
 }
 
@@ -78,22 +85,22 @@ pub proof fn where_places_are(drawn: [Badge], controls: [Control], scene: Scene)
   claim are_clear_if_possible(drawn, controls, scene.screen, scene.panes)
 
   prove every at, badge in drawn {
-    every own in controls {
+    every control in controls {
       every chosen: Rect {
         every choice: Rect {
-          if own.id == badge.id
-              and is_chosen(chosen, own, scene.screen, scene.panes)
+          if control.id == badge.id
+              and is_chosen(chosen, control, scene.screen, scene.panes)
               and is_along_edge(choice, chosen, badge.label, scene.screen)
-              and not is_in_doubt(choice, chosen, own, controls, scene.screen, scene.panes)
+              and not is_in_doubt(choice, chosen, control, controls, scene.screen, scene.panes)
               and (every later in drawn[at + 1..] { not choice.overlaps(later.rect) }) {
-            not is_in_doubt(badge.rect, chosen, own, controls, scene.screen, scene.panes)
+            not is_in_doubt(badge.rect, chosen, control, controls, scene.screen, scene.panes)
               and every later in drawn[at + 1..] { not badge.rect.overlaps(later.rect) }
           }
         }
       }
     }
   } by {
-    where_place_is(drawn, at, choice, chosen, own, controls, scene)
+    where_place_is(drawn, at, choice, chosen, control, controls, scene)
   }
 }
 
@@ -102,48 +109,48 @@ proof fn where_place_is(
   at: Int,
   choice: Rect,
   chosen: Rect,
-  own: Control,
+  control: Control,
   controls: [Control],
   scene: Scene,
 ) {
   require has_distinct_ids(controls), uses_clear_places(drawn.reversed(), controls, scene)
-  require 0 <= at < drawn.size, controls.has(own), own.id == drawn[at].id
-  require is_chosen(chosen, own, scene.screen, scene.panes)
+  require 0 <= at < drawn.size, controls.has(control), control.id == drawn[at].id
+  require is_chosen(chosen, control, scene.screen, scene.panes)
   require is_along_edge(choice, chosen, drawn[at].label, scene.screen)
-  require not is_in_doubt(choice, chosen, own, controls, scene.screen, scene.panes)
+  require not is_in_doubt(choice, chosen, control, controls, scene.screen, scene.panes)
   require every later in drawn[at + 1..] { not choice.overlaps(later.rect) }
-  claim not is_in_doubt(drawn[at].rect, chosen, own, controls, scene.screen, scene.panes)
+  claim not is_in_doubt(drawn[at].rect, chosen, control, controls, scene.screen, scene.panes)
   claim every later in drawn[at + 1..] { not drawn[at].rect.overlaps(later.rect) }
 
   earlier = drawn.reversed()[..drawn.size - 1 - at]
   rects = earlier.map(other => other.rect)
-  prove is_clear_if_possible(drawn[at], own, scene, earlier, controls)
-  prove scene.chosen_rect(own) == chosen
-  prove is_clear(choice, rects)
-  unobstructed_by_doubt(choice, chosen, own, rects, controls, scene)
-  unobstructed_by_doubt(drawn[at].rect, chosen, own, rects, controls, scene)
+  prove is_free_if_clear(drawn[at], control, scene, earlier, controls)
+  prove scene.chosen_rect(control) == chosen
+  prove overlaps_none(choice, rects)
+  free_by_doubt(choice, chosen, control, rects, controls, scene)
+  free_by_doubt(drawn[at].rect, chosen, control, rects, controls, scene)
 }
 
-proof fn unobstructed_by_doubt(
+proof fn free_by_doubt(
   rect: Rect,
   chosen: Rect,
-  own: Control,
+  control: Control,
   badges: [Rect],
   controls: [Control],
   scene: Scene,
 ) {
-  spec target = Patch { ..scene.patch_of(own), rect: chosen }
+  spec chosen_in_layer = Patch { ..scene.patch_of(control), rect: chosen }
 
-  require is_chosen(chosen, own, scene.screen, scene.panes)
+  require is_chosen(chosen, control, scene.screen, scene.panes)
 
-  claim is_unobstructed(rect, target, scene, badges, patches_of(controls, scene))
-    == (is_clear(rect, badges)
-      and not is_in_doubt(rect, chosen, own, controls, scene.screen, scene.panes))
+  claim is_free(rect, chosen_in_layer, scene, badges, patches_of(controls, scene))
+    == (overlaps_none(rect, badges)
+      and not is_in_doubt(rect, chosen, control, controls, scene.screen, scene.panes))
 
-  prove qualifies(chosen, own, scene.screen, scene.panes)
-  if scene.shows(rect, target.layer) {
+  prove qualifies(chosen, control, scene.screen, scene.panes)
+  if scene.shows(rect, chosen_in_layer.layer) {
     prove every other in controls {
-      if scene.patch_of(other).layer == target.layer
+      if scene.patch_of(other).layer == chosen_in_layer.layer
           and rect.intersection(other.rect) is some(part) {
         is_showing(part, other, scene.screen, scene.panes) and rect.overlaps(part)
       }
@@ -152,7 +159,7 @@ proof fn unobstructed_by_doubt(
     prove every other in controls {
       every part: Rect {
         if is_showing(part, other, scene.screen, scene.panes) and rect.overlaps(part) {
-          scene.patch_of(other).layer == target.layer and rect.overlaps(other.rect)
+          scene.patch_of(other).layer == chosen_in_layer.layer and rect.overlaps(other.rect)
         }
       }
     }

@@ -7,7 +7,7 @@ proof fn near_is_enough(
   rect: Rect,
   first: Rect,
   last: Rect,
-  own: Patch,
+  chosen: Patch,
   scene: Scene,
   near_badges: [Rect],
   badges: [Rect],
@@ -16,11 +16,11 @@ proof fn near_is_enough(
 ) {
   require is_within(rect, first, last)
   require near_badges == badges.filter(other => is_between(other, first, last))
-  require neighbors == controls.filter(
-    other => is_between(other.rect, first, last) and not is_background(other, own)
-  )
-  claim is_clear(rect, near_badges) == is_clear(rect, badges)
-  claim is_unmistakable(rect, own, scene, controls) == is_unmistakable(rect, own, scene, neighbors)
+  require neighbors
+    == controls.filter(other => is_between(other.rect, first, last) and is_neighbor(other, chosen))
+  claim overlaps_none(rect, near_badges) == overlaps_none(rect, badges)
+  claim is_unmistakable(rect, chosen, scene, controls)
+    == is_unmistakable(rect, chosen, scene, neighbors)
 }
 
 spec fn is_within(rect: Rect, first: Rect, last: Rect) -> Bool {
@@ -30,14 +30,14 @@ spec fn is_within(rect: Rect, first: Rect, last: Rect) -> Bool {
     and rect.bottom() <= last.bottom()
 }
 
-proof fn first_spot_sits(shown: Rect, label: Str, screen: Screen) {
+proof fn first_spot_sits(chosen: Rect, label: Str, screen: Screen) {
   require 0 < label.size <= Size.max_items(),
-    screen.viewport.contains(shown),
-    shown.width > 0,
-    shown.height > 0
+    screen.viewport.contains(chosen),
+    chosen.width > 0,
+    chosen.height > 0
 
-  spec rect = spot(shown, label, screen, :start, :start)
-  claim rect.sits_on(shown)
+  spec rect = spot(chosen, label, screen, :start, :start)
+  claim rect.sits_on(chosen)
 }
 
 proof fn next_turn(badges: [Badge], next: Badge, controls: [Control], turn: Size, scene: Scene) {
@@ -46,10 +46,10 @@ proof fn next_turn(badges: [Badge], next: Badge, controls: [Control], turn: Size
     any earlier in controls[..turn] { earlier.id == badge.id }
   }
 
-  require target_of(controls[turn], scene) is some(own)
-    and gives_way(
+  require chosen_patch(controls[turn], scene) is some(chosen)
+    and avoids_badges(
       next.rect,
-      own,
+      chosen,
       next.label,
       scene,
       badges.map(each => each.rect),
@@ -67,9 +67,9 @@ proof fn next_turn(badges: [Badge], next: Badge, controls: [Control], turn: Size
 }
 
 // With more controls, there are only fewer unmistakable spots to compare with.
-proof fn still_gives_way(
+proof fn still_avoids_badges(
   rect: Rect,
-  own: Patch,
+  chosen: Patch,
   label: Str,
   scene: Scene,
   badges: [Rect],
@@ -77,12 +77,14 @@ proof fn still_gives_way(
   controls: [Patch],
 ) {
   require label.size <= Size.max_items(), every control in few { controls.has(control) }
-  claim if gives_way(rect, own, label, scene, badges, few) {
-    gives_way(rect, own, label, scene, badges, controls)
+  claim if avoids_badges(rect, chosen, label, scene, badges, few) {
+    avoids_badges(rect, chosen, label, scene, badges, controls)
   }
 
   prove every choice: Rect {
-    if is_unmistakable(choice, own, scene, controls) { is_unmistakable(choice, own, scene, few) }
+    if is_unmistakable(choice, chosen, scene, controls) {
+      is_unmistakable(choice, chosen, scene, few)
+    }
   }
 }
 
@@ -107,26 +109,26 @@ pub proof fn outside_is_ignored(
   claim are_unmistakable(badges, controls, scene)
 
   prove every badge in badges {
-    every own: Patch {
-      if is_unmistakable(badge.rect, own, scene, patches_of(sorted, scene)) {
-        is_unmistakable(badge.rect, own, scene, patches_of(controls, scene))
+    every chosen: Patch {
+      if is_unmistakable(badge.rect, chosen, scene, patches_of(sorted, scene)) {
+        is_unmistakable(badge.rect, chosen, scene, patches_of(controls, scene))
       }
     }
   } by {
-    still_unmistakable(badge.rect, own, sorted, controls, scene)
+    still_unmistakable(badge.rect, chosen, sorted, controls, scene)
   }
 }
 
 proof fn still_unmistakable(
   rect: Rect,
-  own: Patch,
+  chosen: Patch,
   sorted: [Control],
   controls: [Control],
   scene: Scene,
 ) {
   require are_in_viewport(sorted, controls, scene), scene.screen.viewport.contains(rect)
-  claim if is_unmistakable(rect, own, scene, patches_of(sorted, scene)) {
-    is_unmistakable(rect, own, scene, patches_of(controls, scene))
+  claim if is_unmistakable(rect, chosen, scene, patches_of(sorted, scene)) {
+    is_unmistakable(rect, chosen, scene, patches_of(controls, scene))
   }
 }
 
@@ -144,15 +146,29 @@ pub proof fn turns_in_any_order(
   few = patches_of(sorted, scene)
   all = patches_of(controls, scene)
   prove every at, badge in badges {
-    every own: Patch {
-      if gives_way(badge.rect, own, badge.label, scene, badges[..at].map(each => each.rect), few) {
-        gives_way(badge.rect, own, badge.label, scene, badges[..at].map(each => each.rect), all)
+    every chosen: Patch {
+      if avoids_badges(
+        badge.rect,
+        chosen,
+        badge.label,
+        scene,
+        badges[..at].map(each => each.rect),
+        few,
+      ) {
+        avoids_badges(
+          badge.rect,
+          chosen,
+          badge.label,
+          scene,
+          badges[..at].map(each => each.rect),
+          all,
+        )
       }
     }
   } by {
-    still_gives_way(
+    still_avoids_badges(
       badge.rect,
-      own,
+      chosen,
       badge.label,
       scene,
       badges[..at].map(each => each.rect),
@@ -166,56 +182,62 @@ pub proof fn turns_in_any_order(
 pub proof fn where_badges_are(badges: [Badge], controls: [Control], scene: Scene) {
   require has_distinct_ids(controls), are_unmistakable(badges, controls, scene)
   claim every badge in badges {
-    every own in controls {
+    every control in controls {
       every chosen: Rect {
-        if own.id == badge.id and is_chosen(chosen, own, scene.screen, scene.panes) {
-          qualifies(chosen, own, scene.screen, scene.panes)
+        if control.id == badge.id and is_chosen(chosen, control, scene.screen, scene.panes) {
+          qualifies(chosen, control, scene.screen, scene.panes)
             and (badge.rect.sits_on(chosen)
-              or not is_in_doubt(badge.rect, chosen, own, controls, scene.screen, scene.panes))
+              or not is_in_doubt(badge.rect, chosen, control, controls, scene.screen, scene.panes))
         }
       }
     }
   } by {
-    where_badge_is(badge.rect, chosen, own, controls, scene)
+    where_badge_is(badge.rect, chosen, control, controls, scene)
   }
 
   claim every badge in badges {
-    every own in controls {
+    every control in controls {
       every chosen: Rect {
-        if own.id == badge.id
-            and is_chosen(chosen, own, scene.screen, scene.panes)
+        if control.id == badge.id
+            and is_chosen(chosen, control, scene.screen, scene.panes)
             and badge.rect.width <= chosen.width
             and badge.rect.height <= chosen.height {
-          is_exposed(badge.rect, depth_of(own.pane, scene.panes), scene.screen, scene.panes)
+          is_exposed(badge.rect, depth_of(control.pane, scene.panes), scene.screen, scene.panes)
         }
       }
     }
   } by {
-    where_badge_is(badge.rect, chosen, own, controls, scene)
+    where_badge_is(badge.rect, chosen, control, controls, scene)
   }
 }
 
-proof fn where_badge_is(rect: Rect, chosen: Rect, own: Control, controls: [Control], scene: Scene) {
+proof fn where_badge_is(
+  rect: Rect,
+  chosen: Rect,
+  control: Control,
+  controls: [Control],
+  scene: Scene,
+) {
   spec screen = scene.screen
   spec panes = scene.panes
 
-  require is_chosen(chosen, own, screen, panes)
-  require target_of(own, scene) is some(target)
-    and is_unmistakable(rect, target, scene, patches_of(controls, scene))
+  require is_chosen(chosen, control, screen, panes)
+  require chosen_patch(control, scene) is some(chosen_in_layer)
+    and is_unmistakable(rect, chosen_in_layer, scene, patches_of(controls, scene))
 
-  claim qualifies(chosen, own, screen, panes)
-  claim rect.sits_on(chosen) or not is_in_doubt(rect, chosen, own, controls, screen, panes)
+  claim qualifies(chosen, control, screen, panes)
+  claim rect.sits_on(chosen) or not is_in_doubt(rect, chosen, control, controls, screen, panes)
   claim if rect.width <= chosen.width and rect.height <= chosen.height {
-    is_exposed(rect, depth_of(own.pane, panes), screen, panes)
+    is_exposed(rect, depth_of(control.pane, panes), screen, panes)
   }
 
-  prove scene.chosen_rect(own) == chosen
+  prove scene.chosen_rect(control) == chosen
   if not rect.sits_on(chosen) {
-    prove is_exposed(rect, depth_of(own.pane, panes), screen, panes)
+    prove is_exposed(rect, depth_of(control.pane, panes), screen, panes)
     prove every other in controls {
       every part: Rect {
         if is_showing(part, other, screen, panes) and rect.overlaps(part) {
-          depth_of(other.pane, panes) == depth_of(own.pane, panes) and rect.overlaps(other.rect)
+          depth_of(other.pane, panes) == depth_of(control.pane, panes) and rect.overlaps(other.rect)
         }
       }
     }
@@ -224,8 +246,16 @@ proof fn where_badge_is(rect: Rect, chosen: Rect, own: Control, controls: [Contr
 
 proof fn no_sides_yet(controls: [Control], scene: Scene) { claim honors_sides([], controls, scene) }
 
-proof fn next_side(badges: [Badge], next: Badge, own: Control, controls: [Control], scene: Scene) {
-  require controls.has(own), next.id == own.id, has_its_side(next, own, scene, badges, controls)
+proof fn next_side(
+  badges: [Badge],
+  next: Badge,
+  control: Control,
+  controls: [Control],
+  scene: Scene,
+) {
+  require controls.has(control),
+    next.id == control.id,
+    has_its_side(next, control, scene, badges, controls)
   require honors_sides(badges, controls, scene)
   claim honors_sides(badges + [next], controls, scene)
 }
@@ -241,9 +271,9 @@ pub proof fn sides_in_any_order(
   claim honors_sides(badges, controls, scene)
 
   prove every asked: Rect {
-    every own: Patch {
-      if is_unmistakable(asked, own, scene, patches_of(controls, scene)) {
-        is_unmistakable(asked, own, scene, patches_of(sorted, scene))
+    every chosen: Patch {
+      if is_unmistakable(asked, chosen, scene, patches_of(controls, scene)) {
+        is_unmistakable(asked, chosen, scene, patches_of(sorted, scene))
       }
     }
   }
@@ -253,13 +283,13 @@ pub proof fn sides_in_any_order(
 pub proof fn where_sides_are(drawn: [Badge], controls: [Control], scene: Scene) {
   require has_distinct_ids(controls), honors_sides(drawn.reversed(), controls, scene)
   claim every at, badge in drawn {
-    every own in controls {
+    every control in controls {
       every chosen: Rect {
         every asked: Rect {
-          if own.id == badge.id
-              and is_chosen(chosen, own, scene.screen, scene.panes)
-              and is_on_side(asked, own.side, chosen, badge.label, scene.screen)
-              and not is_in_doubt(asked, chosen, own, controls, scene.screen, scene.panes)
+          if control.id == badge.id
+              and is_chosen(chosen, control, scene.screen, scene.panes)
+              and is_on_side(asked, control.side, chosen, badge.label, scene.screen)
+              and not is_in_doubt(asked, chosen, control, controls, scene.screen, scene.panes)
               and (every later in drawn[at + 1..] { not asked.overlaps(later.rect) }) {
             badge.rect == asked
           }
@@ -267,7 +297,7 @@ pub proof fn where_sides_are(drawn: [Badge], controls: [Control], scene: Scene) 
       }
     }
   } by {
-    where_side_is(drawn, at, asked, chosen, own, controls, scene)
+    where_side_is(drawn, at, asked, chosen, control, controls, scene)
   }
 }
 
@@ -276,35 +306,42 @@ proof fn where_side_is(
   at: Int,
   asked: Rect,
   chosen: Rect,
-  own: Control,
+  control: Control,
   controls: [Control],
   scene: Scene,
 ) {
   require has_distinct_ids(controls), honors_sides(drawn.reversed(), controls, scene)
-  require 0 <= at < drawn.size, controls.has(own), own.id == drawn[at].id
-  require is_chosen(chosen, own, scene.screen, scene.panes)
-  require is_on_side(asked, own.side, chosen, drawn[at].label, scene.screen)
-  require not is_in_doubt(asked, chosen, own, controls, scene.screen, scene.panes)
+  require 0 <= at < drawn.size, controls.has(control), control.id == drawn[at].id
+  require is_chosen(chosen, control, scene.screen, scene.panes)
+  require is_on_side(asked, control.side, chosen, drawn[at].label, scene.screen)
+  require not is_in_doubt(asked, chosen, control, controls, scene.screen, scene.panes)
   require every later in drawn[at + 1..] { not asked.overlaps(later.rect) }
   claim drawn[at].rect == asked
 
   turn = drawn.size - 1 - at
   earlier = drawn.reversed()[..turn]
-  prove has_its_side(drawn[at], own, scene, earlier, controls)
-  prove scene.chosen_rect(own) == chosen
-  beyond_doubt(asked, chosen, own, controls, scene)
+  prove has_its_side(drawn[at], control, scene, earlier, controls)
+  prove scene.chosen_rect(control) == chosen
+  beyond_doubt(asked, chosen, control, controls, scene)
 }
 
-proof fn beyond_doubt(rect: Rect, chosen: Rect, own: Control, controls: [Control], scene: Scene) {
-  spec target = Patch { ..scene.patch_of(own), rect: chosen }
+proof fn beyond_doubt(
+  rect: Rect,
+  chosen: Rect,
+  control: Control,
+  controls: [Control],
+  scene: Scene,
+) {
+  spec chosen_in_layer = Patch { ..scene.patch_of(control), rect: chosen }
 
-  require not is_in_doubt(rect, chosen, own, controls, scene.screen, scene.panes)
+  require not is_in_doubt(rect, chosen, control, controls, scene.screen, scene.panes)
 
-  claim is_unmistakable(rect, target, scene, patches_of(controls, scene))
+  claim is_unmistakable(rect, chosen_in_layer, scene, patches_of(controls, scene))
 
-  prove scene.shows(rect, target.layer)
+  prove scene.shows(rect, chosen_in_layer.layer)
   prove every other in controls {
-    if scene.patch_of(other).layer == target.layer and rect.intersection(other.rect) is some(part) {
+    if scene.patch_of(other).layer == chosen_in_layer.layer
+        and rect.intersection(other.rect) is some(part) {
       is_showing(part, other, scene.screen, scene.panes) and rect.overlaps(part)
     }
   }
