@@ -14,9 +14,7 @@ import ./src/labeling {
 }
 import ./src/panes as pane_list { check_panes, has_valid_panes }
 import ./src/past as pasts { Past, can_hold }
-import ./src/placement {
-  are_unmistakable, honors_sides, shows_labels, takes_turns, uses_clear_places,
-}
+import ./src/placement { is_laid_out, lay_out, shows_labels }
 import ./src/roster { Roster }
 import ./src/scene as scenes { Scene }
 import ./src/supply { Length }
@@ -330,21 +328,6 @@ fn Hints.past(self, reachable: [Control]) -> Past {
   Past(@limit, older, recent)
 }
 
-fn lay_out(controls: [Control], roster: Roster, scene: Scene) -> List<Badge> {
-  proved require has_distinct_ids(controls)
-  claim is_laid_out(result, controls, roster, scene)
-
-  in_viewport = controls.filter(control => control.rect.overlaps(scene.screen.viewport))
-  ranked = control_list.ranked(in_viewport)
-  badges = placement.place(ranked, roster.labels, scene)
-  proof placement.outside_is_ignored(badges, ranked, controls, roster.labels, scene)
-  proof placement.turns_in_any_order(badges, ranked, controls, scene)
-  proof placement.sides_in_any_order(badges, ranked, controls, scene)
-  proof placement.places_in_any_order(badges, ranked, controls, scene)
-  prove badges.reversed().reversed() == badges
-  badges.reversed()
-}
-
 // A label that has been taken is forgotten, or its old owner could come back and take it away.
 fn remember(earlier: Map<Text, Text>, roster: Roster) -> Map<Text, Text> {
   claim includes(result, roster.labels) and remembers(result, earlier, roster)
@@ -353,15 +336,6 @@ fn remember(earlier: Map<Text, Text>, roster: Roster) -> Map<Text, Text> {
   var history = earlier.filter((_, label) => roster.is_free(label))
   for id, label in roster.labels { history[id] = label }
   history
-}
-
-// The badges show the labels. The last to be drawn, which is on top, was the first to pick a spot.
-spec fn is_laid_out(badges: [Badge], controls: [Control], roster: Roster, scene: Scene) -> Bool {
-  shows_labels(badges, controls, roster.labels, scene)
-    and are_unmistakable(badges, controls, scene)
-    and takes_turns(badges.reversed(), controls, scene)
-    and honors_sides(badges.reversed(), controls, scene)
-    and uses_clear_places(badges.reversed(), controls, scene)
 }
 
 // A control with no label in this round has its earlier one in `history`, if that's still free.

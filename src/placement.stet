@@ -1,15 +1,16 @@
 // Decides where each badge is drawn.
 
-import ./controls { Control, Side, has_distinct_ids, is_ranked }
+import ./controls { Control, Side, has_distinct_ids, is_ranked, ranked }
 import ./covers { first_along_edges, overlaps_none }
 import ./geometry { Coordinate, Extent, Rect }
 import ./reach {
   are_clear_if_possible, depth_of, is_along_edge, is_chosen, is_exposed, is_in_doubt, is_on_side,
   is_showing, qualifies,
 }
+import ./roster { Roster }
 import ./scene { Patch, Scene, Screen }
 
-part proofs/placement, proofs/clear_places
+part placement_terms, proofs/placement, proofs/clear_places
 
 pub data Badge { id: Text, label: Text, rect: Rect }
 
@@ -39,202 +40,25 @@ const spots: List<(Alignment, Alignment)> = [
 
 const corners = spots[..4]
 
-// Whether a badge is wholly on the screen, and on or beside this control's chosen rectangle.
-pub spec fn is_badge_of(badge: Badge, control: Control, scene: Scene) -> Bool {
-  badge.id == control.id
-    and scene.chosen_rect(control) is some(chosen)
-    and is_well_placed(badge.rect, chosen, scene.screen)
+// Makes a badge for each reachable control that has a label, in the order to draw them. The most
+// important control has the first turn to pick a spot, and its badge is drawn last.
+pub fn lay_out(controls: [Control], roster: Roster, scene: Scene) -> List<Badge> {
+  proved require has_distinct_ids(controls)
+  claim is_laid_out(result, controls, roster, scene)
+
+  in_viewport = controls.filter(control => control.rect.overlaps(scene.screen.viewport))
+  by_turn = ranked(in_viewport)
+  badges = place(by_turn, roster.labels, scene)
+  proof outside_is_ignored(badges, by_turn, controls, roster.labels, scene)
+  proof turns_in_any_order(badges, by_turn, controls, scene)
+  proof sides_in_any_order(badges, by_turn, controls, scene)
+  proof places_in_any_order(badges, by_turn, controls, scene)
+  prove badges.reversed().reversed() == badges
+  badges.reversed()
 }
 
-spec fn is_well_placed(rect: Rect, chosen: Rect, screen: Screen) -> Bool {
-  screen.viewport.contains(rect) and rect.touches(chosen)
-}
-
-// Each reachable control that has a label has a badge that shows it, and there are no other badges.
-pub spec fn shows_labels(
-  badges: [Badge],
-  controls: [Control],
-  labels: Map<Text, Text>,
-  scene: Scene,
-) -> Bool {
-  (every badge in badges { labels.get(badge.id) == badge.label })
-    and (every badge in badges {
-      any control in controls { is_badge_of(badge, control, scene) }
-    })
-    and every control in controls {
-      if labels.has(control.id) and scene.can_reach(control) {
-        any badge in badges { badge.id == control.id }
-      }
-    }
-}
-
-// No badge is where it would be taken for another control's.
-pub spec fn are_unmistakable(badges: [Badge], controls: [Control], scene: Scene) -> Bool {
-  every badge in badges {
-    any control in controls {
-      badge.id == control.id
-        and chosen_patch(control, scene) is some(chosen)
-        and is_unmistakable(badge.rect, chosen, scene, patches_of(controls, scene))
-    }
-  }
-}
-
-// A control's chosen rectangle, in its layer.
-fn chosen_patch(control: Control, scene: Scene) -> Patch? {
-  claim if result is some(chosen) { scene.shows(chosen.rect, chosen.layer) }
-
-  Patch { ..scene.patch_of(control), rect: try scene.chosen_rect(control) }
-}
-
-spec fn patches_of(controls: [Control], scene: Scene) -> List<Patch> {
-  controls.map(control => scene.patch_of(control))
-}
-
-// A badge is squarely on its control. Or else it's where only its own layer shows, and there it's
-// on no control but those that surround its own.
-spec fn is_unmistakable(rect: Rect, chosen: Patch, scene: Scene, controls: [Patch]) -> Bool {
-  rect.sits_on(chosen.rect)
-    or (scene.shows(rect, chosen.layer) and every other in controls {
-      other.layer != chosen.layer
-        or other.rect.contains(chosen.rect)
-        or not rect.overlaps(other.rect)
-    })
-}
-
-// Of any two badges, the more important control's comes first, and that one had its pick of spots.
-pub spec fn takes_turns(badges: [Badge], controls: [Control], scene: Scene) -> Bool {
-  is_by_importance(badges, controls) and every at, badge in badges {
-    any control in controls {
-      badge.id == control.id
-        and chosen_patch(control, scene) is some(chosen)
-        and avoids_badges(
-          badge.rect,
-          chosen,
-          badge.label,
-          scene,
-          badges[..at].map(each => each.rect),
-          patches_of(controls, scene),
-        )
-    }
-  }
-}
-
-// Each badge has the side that its control asks for, if those before it have left that free.
-pub spec fn honors_sides(badges: [Badge], controls: [Control], scene: Scene) -> Bool {
-  opaque
-  every at, badge in badges {
-    any control in controls {
-      badge.id == control.id and has_its_side(badge, control, scene, badges[..at], controls)
-    }
-  }
-}
-
-spec fn has_its_side(
-  badge: Badge,
-  control: Control,
-  scene: Scene,
-  others: [Badge],
-  controls: [Control],
-) -> Bool {
-  chosen_patch(control, scene) is some(chosen) and every asked: Rect {
-    if is_on_side(asked, control.side, chosen.rect, badge.label, scene.screen)
-        and is_unmistakable(asked, chosen, scene, patches_of(controls, scene))
-        and overlaps_none(asked, others.map(other => other.rect)) {
-      badge.rect == asked
-    }
-  }
-}
-
-// No badge is on a neighbor or on one before it, if there's a clear place along its control's
-// edges.
-pub spec fn uses_clear_places(badges: [Badge], controls: [Control], scene: Scene) -> Bool {
-  opaque
-  every at, badge in badges {
-    any control in controls {
-      badge.id == control.id and is_free_if_clear(badge, control, scene, badges[..at], controls)
-    }
-  }
-}
-
-spec fn is_free_if_clear(
-  badge: Badge,
-  control: Control,
-  scene: Scene,
-  others: [Badge],
-  controls: [Control],
-) -> Bool {
-  rects = others.map(other => other.rect)
-  chosen_patch(control, scene) is some(chosen) and every choice: Rect {
-    if is_along_edge(choice, chosen.rect, badge.label, scene.screen)
-        and is_clear(choice, chosen, scene, rects, patches_of(controls, scene)) {
-      is_free(badge.rect, chosen, scene, rects, patches_of(controls, scene))
-    }
-  }
-}
-
-// A spot is free where only the badge's own layer shows, and no neighbor or other badge is.
-spec fn is_free(
-  rect: Rect,
-  chosen: Patch,
-  scene: Scene,
-  badges: [Rect],
-  controls: [Patch],
-) -> Bool {
-  opaque
-  scene.shows(rect, chosen.layer) and overlaps_none(rect, badges) and every other in controls {
-    not (is_neighbor_in_layer(other, chosen) and rect.overlaps(other.rect))
-  }
-}
-
-// A clear place is a free spot that's wholly on the chosen rectangle.
-spec fn is_clear(
-  rect: Rect,
-  chosen: Patch,
-  scene: Scene,
-  badges: [Rect],
-  controls: [Patch],
-) -> Bool {
-  chosen.rect.contains(rect) and is_free(rect, chosen, scene, badges, controls)
-}
-
-spec fn is_by_importance(badges: [Badge], controls: [Control]) -> Bool {
-  every i in 0..badges.size {
-    every j in 0..i {
-      every a in controls {
-        every b in controls {
-          if a.id == badges[j].id and b.id == badges[i].id { a.importance >= b.importance }
-        }
-      }
-    }
-  }
-}
-
-// A badge overlaps none of the `others`, unless each of its unmistakable spots does.
-spec fn avoids_badges(
-  rect: Rect,
-  chosen: Patch,
-  label: Str,
-  scene: Scene,
-  others: [Rect],
-  controls: [Patch],
-) -> Bool {
-  scene.screen.viewport.contains(chosen.rect) and every across: Alignment {
-    every down: Alignment {
-      if is_unmistakable(
-        spot(chosen.rect, label, scene.screen, across, down),
-        chosen,
-        scene,
-        controls,
-      ) and overlaps_none(spot(chosen.rect, label, scene.screen, across, down), others) {
-        overlaps_none(rect, others)
-      }
-    }
-  }
-}
-
-// Makes a badge for each reachable control that has a label. A control's place in `controls` is its
-// turn to choose a spot.
-pub fn place(controls: [Control], labels: Map<Text, Text>, scene: Scene) -> List<Badge> {
+// A control's place in `controls` is its turn to pick a spot, and the badges are in that order.
+fn place(controls: [Control], labels: Map<Text, Text>, scene: Scene) -> List<Badge> {
   proved require every _, label in labels { not label.is_empty() }
   claim shows_labels(result, controls, labels, scene)
   claim are_unmistakable(result, controls, scene)
@@ -273,6 +97,13 @@ pub fn place(controls: [Control], labels: Map<Text, Text>, scene: Scene) -> List
   }
 
   badges
+}
+
+// A control's chosen rectangle, in its layer.
+fn chosen_patch(control: Control, scene: Scene) -> Patch? {
+  claim if result is some(chosen) { scene.shows(chosen.rect, chosen.layer) }
+
+  Patch { ..scene.patch_of(control), rect: try scene.chosen_rect(control) }
 }
 
 // The spot on the side that a control asks for, if it asks for one and that's free. A side is only
