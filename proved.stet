@@ -2,11 +2,11 @@
 // here for its proofs, and can't be imported.
 
 import ./keylabels { Badge, Control, Hints, Keyboard, Outcome, Pane, Rect, Screen, Side }
+import ./src/badge_terms { are_clear_if_possible, is_in_doubt, is_on_side }
 import ./src/labeling { best_is_stable, can_label, has_room_for_both, is_among }
 import ./src/placement { where_badges_are, where_places_are, where_sides_are }
 import ./src/reach {
-  are_clear_if_possible, depth_of, is_chosen, is_exposed, is_in_doubt, is_on_side, is_reachable,
-  is_showing, is_sliver, one_key_height, one_key_width, qualifies,
+  depth_of, is_chosen, is_exposed, is_reachable, is_sliver, one_key_height, one_key_width,
 }
 import ./src/scene { Scene }
 import ./src/words { begins_by_keys, equal_by_keys, word_of }

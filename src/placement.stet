@@ -1,12 +1,10 @@
 // Decides where each badge is drawn.
 
+import ./badge_terms { are_clear_if_possible, is_along_edge, is_in_doubt, is_on_side }
 import ./controls { Control, Side, has_distinct_ids, is_ranked, ranked }
 import ./covers { first_along_edges, overlaps_none }
 import ./geometry { Coordinate, Extent, Rect }
-import ./reach {
-  are_clear_if_possible, depth_of, is_along_edge, is_chosen, is_exposed, is_in_doubt, is_on_side,
-  is_showing, qualifies,
-}
+import ./reach { depth_of, is_chosen, is_exposed, is_showing, qualifies }
 import ./roster { Roster }
 import ./scene { Patch, Scene, Screen }
 
