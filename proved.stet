@@ -2,9 +2,9 @@
 // here for its proofs, and can't be imported.
 
 import ./keylabels { Badge, Control, Hints, Keyboard, Outcome, Pane, Rect, Screen, Side }
-import ./src/badge_terms { are_clear_if_possible, is_in_doubt, is_on_side }
+import ./src/badge_terms { has_side_if_free, is_free_if_clear, is_in_doubt }
 import ./src/labeling { best_is_stable, can_label, has_room_for_both, is_among }
-import ./src/placement { where_badges_are, where_places_are, where_sides_are }
+import ./src/placement { where_badges_are, where_picks_are }
 import ./src/reach {
   depth_of, is_chosen, is_exposed, is_reachable, is_sliver, one_key_height, one_key_width,
 }
@@ -16,13 +16,13 @@ import ./src/words { begins_by_keys, equal_by_keys, word_of }
 pub proof fn without_panes(control: Control, screen: Screen) {
   require control.pane is none, not control.is_disabled
   claim is_reachable(control, screen, [])
-    == (control.rect.intersection(screen.viewport) is some(shown)
-      and not is_sliver(shown.width, control.rect.width, one_key_width(screen))
-      and not is_sliver(shown.height, control.rect.height, one_key_height(screen)))
+    == (control.rect.intersection(screen.viewport) is some(part)
+      and not is_sliver(part.width, control.rect.width, one_key_width(screen))
+      and not is_sliver(part.height, control.rect.height, one_key_height(screen)))
 
   claim if is_reachable(control, screen, []) {
-    control.rect.intersection(screen.viewport) is some(shown)
-      and is_chosen(shown, control, screen, [])
+    control.rect.intersection(screen.viewport) is some(part)
+      and is_chosen(part, control, screen, [])
   }
 }
 
@@ -146,7 +146,9 @@ pub fn update_then_count(
 ) -> List<Badge> {
   claim if succeeds {
     every badge in result {
-      every own in controls { own.id != badge.id or is_reachable(own, screen, panes) }
+      every control in controls {
+        control.id != badge.id or is_reachable(control, screen, panes)
+      }
     }
   }
 
@@ -172,11 +174,11 @@ pub fn update_then_look(
 ) -> List<Badge> {
   claim if succeeds {
     every badge in result {
-      every own in controls {
+      every control in controls {
         every chosen: Rect {
-          if own.id == badge.id
-              and is_chosen(chosen, own, screen, panes)
-              and is_in_doubt(badge.rect, chosen, own, controls, screen, panes) {
+          if control.id == badge.id
+              and is_chosen(chosen, control, screen, panes)
+              and is_in_doubt(badge.rect, chosen, control, controls, screen, panes) {
             if badge.rect.width <= chosen.width and badge.rect.height <= chosen.height {
               chosen.contains(badge.rect)
             } else {
@@ -203,10 +205,10 @@ pub fn update_then_compare(
 ) -> List<Badge> {
   claim if succeeds {
     every badge in result {
-      every own in controls {
-        if own.id == badge.id {
+      every control in controls {
+        if control.id == badge.id {
           any chosen: Rect {
-            is_chosen(chosen, own, screen, panes) and badge.rect.touches(chosen)
+            is_chosen(chosen, control, screen, panes) and badge.rect.touches(chosen)
           }
         }
       }
@@ -215,13 +217,13 @@ pub fn update_then_compare(
 
   claim if succeeds {
     every badge in result {
-      every own in controls {
+      every control in controls {
         every chosen: Rect {
-          if own.id == badge.id
-              and is_chosen(chosen, own, screen, panes)
+          if control.id == badge.id
+              and is_chosen(chosen, control, screen, panes)
               and badge.rect.width <= chosen.width
               and badge.rect.height <= chosen.height {
-            is_exposed(badge.rect, depth_of(own.pane, panes), screen, panes)
+            is_exposed(badge.rect, depth_of(control.pane, panes), screen, panes)
           }
         }
       }
@@ -243,16 +245,16 @@ pub fn update_then_measure(
 ) -> List<Badge> {
   claim if succeeds {
     every badge in result {
-      every own in controls {
+      every control in controls {
         every chosen: Rect {
-          if own.id == badge.id
-              and is_chosen(chosen, own, screen, panes)
-              and is_in_doubt(badge.rect, chosen, own, controls, screen, panes) {
+          if control.id == badge.id
+              and is_chosen(chosen, control, screen, panes)
+              and is_in_doubt(badge.rect, chosen, control, controls, screen, panes) {
             badge.rect.intersection(chosen) is some(part)
               and 2 * part.height
-                >= min(min(badge.rect.height, one_key_height(screen)), own.rect.height)
+                >= min(min(badge.rect.height, one_key_height(screen)), control.rect.height)
               and 2 * part.width
-                >= min(min(badge.rect.width, one_key_width(screen)), own.rect.width)
+                >= min(min(badge.rect.width, one_key_width(screen)), control.rect.width)
           }
         }
       }
@@ -275,16 +277,10 @@ pub fn update_then_look_beside(
 ) -> List<Badge> {
   claim if succeeds and hints.typed == "" {
     every at, badge in result {
-      every own in controls {
+      every control in controls {
         every chosen: Rect {
-          every asked: Rect {
-            if own.id == badge.id
-                and is_chosen(chosen, own, screen, panes)
-                and is_on_side(asked, own.side, chosen, badge.label, screen)
-                and not is_in_doubt(asked, chosen, own, controls, screen, panes)
-                and (every later in result[at + 1..] { not asked.overlaps(later.rect) }) {
-              badge.rect == asked and not badge.rect.overlaps(chosen)
-            }
+          if control.id == badge.id and is_chosen(chosen, control, screen, panes) {
+            has_side_if_free(badge, chosen, control, result[at + 1..], controls, screen, panes)
           }
         }
       }
@@ -293,7 +289,7 @@ pub fn update_then_look_beside(
 
   hints.update(controls, screen, panes)
   if hints.typed == "" {
-    proof where_sides_are(hints.badges(), controls, Scene(screen, panes))
+    proof where_picks_are(hints.badges(), controls, Scene(screen, panes))
   }
 
   hints.badges()
@@ -307,11 +303,21 @@ pub fn update_then_look_along(
   screen: Screen,
   panes: [Pane],
 ) -> List<Badge> {
-  claim if succeeds and hints.typed == "" { are_clear_if_possible(result, controls, screen, panes) }
+  claim if succeeds and hints.typed == "" {
+    every at, badge in result {
+      every control in controls {
+        every chosen: Rect {
+          if control.id == badge.id and is_chosen(chosen, control, screen, panes) {
+            is_free_if_clear(badge, chosen, control, result[at + 1..], controls, screen, panes)
+          }
+        }
+      }
+    }
+  }
 
   hints.update(controls, screen, panes)
   if hints.typed == "" {
-    proof where_places_are(hints.badges(), controls, Scene(screen, panes))
+    proof where_picks_are(hints.badges(), controls, Scene(screen, panes))
   }
 
   hints.badges()

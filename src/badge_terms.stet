@@ -50,29 +50,54 @@ pub spec fn is_in_doubt(
   }
 }
 
-// Whether no badge is in doubt or under one that's drawn later, if some place along its control's
-// top or left edge is neither.
-pub spec fn are_clear_if_possible(
-  drawn: [Badge],
+// Whether a spot is neither in doubt, nor under a badge that's drawn `later`.
+pub spec fn looks_free(
+  spot: Rect,
+  chosen: Rect,
+  control: Control,
+  later: [Badge],
+  controls: [Control],
+  screen: Screen,
+  panes: [Pane],
+) -> Bool {
+  not is_in_doubt(spot, chosen, control, controls, screen, panes)
+    and every other in later { not spot.overlaps(other.rect) }
+}
+
+// Whether a badge has the spot on its control's side, if that's free.
+pub spec fn has_side_if_free(
+  badge: Badge,
+  chosen: Rect,
+  control: Control,
+  later: [Badge],
   controls: [Control],
   screen: Screen,
   panes: [Pane],
 ) -> Bool {
   opaque
-  every at, badge in drawn {
-    every control in controls {
-      every chosen: Rect {
-        every choice: Rect {
-          if control.id == badge.id
-              and is_chosen(chosen, control, screen, panes)
-              and is_along_edge(choice, chosen, badge.label, screen)
-              and not is_in_doubt(choice, chosen, control, controls, screen, panes)
-              and (every later in drawn[at + 1..] { not choice.overlaps(later.rect) }) {
-            not is_in_doubt(badge.rect, chosen, control, controls, screen, panes)
-              and every later in drawn[at + 1..] { not badge.rect.overlaps(later.rect) }
-          }
-        }
-      }
+  every asked: Rect {
+    if is_on_side(asked, control.side, chosen, badge.label, screen)
+        and looks_free(asked, chosen, control, later, controls, screen, panes) {
+      badge.rect == asked and not badge.rect.overlaps(chosen)
+    }
+  }
+}
+
+// Whether a badge is in a free spot, if there's a clear place along its control's top or left edge.
+pub spec fn is_free_if_clear(
+  badge: Badge,
+  chosen: Rect,
+  control: Control,
+  later: [Badge],
+  controls: [Control],
+  screen: Screen,
+  panes: [Pane],
+) -> Bool {
+  opaque
+  every choice: Rect {
+    if is_along_edge(choice, chosen, badge.label, screen)
+        and looks_free(choice, chosen, control, later, controls, screen, panes) {
+      looks_free(badge.rect, chosen, control, later, controls, screen, panes)
     }
   }
 }

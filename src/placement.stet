@@ -1,6 +1,8 @@
 // Decides where each badge is drawn.
 
-import ./badge_terms { are_clear_if_possible, is_along_edge, is_in_doubt, is_on_side }
+import ./badge_terms {
+  has_side_if_free, is_along_edge, is_free_if_clear, is_in_doubt, is_on_side, looks_free,
+}
 import ./controls { Control, Side, has_distinct_ids, is_ranked, ranked }
 import ./covers { first_along_edges, overlaps_none }
 import ./geometry { Coordinate, Extent, Rect }
@@ -8,14 +10,14 @@ import ./reach { depth_of, is_chosen, is_exposed, is_showing, qualifies }
 import ./roster { Roster }
 import ./scene { Patch, Scene, Screen }
 
-part placement_terms, proofs/placement, proofs/clear_places
+part placement_terms, proofs/placement, proofs/badges
 
 pub data Badge { id: Text, label: Text, rect: Rect }
 
 // Where a badge lies along one axis, compared with its control.
 type Alignment = start | end | before | after
 
-// The places to try, across and then down. Those inside the control come first, since they leave no
+// The spots to try, across and then down. Those inside the control come first, since they leave no
 // doubt about whose badge it is.
 const spots: List<(Alignment, Alignment)> = [
   (:start, :start),
@@ -49,8 +51,6 @@ pub fn lay_out(controls: [Control], roster: Roster, scene: Scene) -> List<Badge>
   badges = place(by_turn, roster.labels, scene)
   proof outside_is_ignored(badges, by_turn, controls, roster.labels, scene)
   proof turns_in_any_order(badges, by_turn, controls, scene)
-  proof sides_in_any_order(badges, by_turn, controls, scene)
-  proof places_in_any_order(badges, by_turn, controls, scene)
   prove badges.reversed().reversed() == badges
   badges.reversed()
 }
@@ -60,20 +60,15 @@ fn place(controls: [Control], labels: Map<Text, Text>, scene: Scene) -> List<Bad
   proved require every _, label in labels { not label.is_empty() }
   claim shows_labels(result, controls, labels, scene)
   claim are_unmistakable(result, controls, scene)
-  claim honors_sides(result, controls, scene)
-  claim uses_clear_places(result, controls, scene)
-  claim if is_ranked(controls) and has_distinct_ids(controls) {
-    takes_turns(result, controls, scene)
-  }
+  claim takes_turns(result, controls, scene)
+  claim if is_ranked(controls) and has_distinct_ids(controls) { is_by_importance(result, controls) }
 
   // Badges keep off controls that are out of reach too.
   patches = controls.map(control => scene.patch_of(control))
   var badges = List<Badge>(), badge_rects = List<Rect>()
-  proof no_sides_yet(controls, scene)
-  proof no_places_yet(controls, scene)
+  proof no_turns_yet(controls, scene)
   for turn, control in controls {
-    invariant honors_sides(badges, controls, scene)
-    invariant uses_clear_places(badges, controls, scene)
+    invariant takes_turns(badges, controls, scene)
     invariant badge_rects == badges.map(badge => badge.rect)
 
     // The badges so far are those of controls that have had their turn, which matter no less.
@@ -88,8 +83,6 @@ fn place(controls: [Control], labels: Map<Text, Text>, scene: Scene) -> List<Bad
       else best_spot(chosen, label, scene, badge_rects, patches)
 
     proof next_turn(badges, Badge { id: control.id, label, rect }, controls, turn, scene)
-    proof next_side(badges, Badge { id: control.id, label, rect }, control, controls, scene)
-    proof next_place(badges, Badge { id: control.id, label, rect }, control, controls, scene)
     badges.push(Badge { id: control.id, label, rect })
     badge_rects.push(rect)
   }
@@ -124,8 +117,7 @@ fn asked_spot(
 
   claim every asked: Rect {
     if is_on_side(asked, side, chosen.rect, label, scene.screen)
-        and is_unmistakable(asked, chosen, scene, controls)
-        and overlaps_none(asked, badges) {
+        and is_free(asked, chosen, scene, badges, controls) {
       result == asked
     }
   }

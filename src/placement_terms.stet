@@ -11,9 +11,8 @@ pub spec fn is_laid_out(
 ) -> Bool {
   shows_labels(badges, controls, roster.labels, scene)
     and are_unmistakable(badges, controls, scene)
+    and is_by_importance(badges.reversed(), controls)
     and takes_turns(badges.reversed(), controls, scene)
-    and honors_sides(badges.reversed(), controls, scene)
-    and uses_clear_places(badges.reversed(), controls, scene)
 }
 
 // Each reachable control that has a label has a badge that shows it, and there are no other badges.
@@ -35,7 +34,7 @@ pub spec fn shows_labels(
 }
 
 // Whether a badge is wholly on the screen, and on or beside this control's chosen rectangle.
-pub spec fn is_badge_of(badge: Badge, control: Control, scene: Scene) -> Bool {
+spec fn is_badge_of(badge: Badge, control: Control, scene: Scene) -> Bool {
   badge.id == control.id
     and scene.chosen_rect(control) is some(chosen)
     and is_well_placed(badge.rect, chosen, scene.screen)
@@ -67,24 +66,7 @@ spec fn is_unmistakable(rect: Rect, chosen: Patch, scene: Scene, controls: [Patc
     })
 }
 
-// Of any two badges, the more important control's comes first, and that one had its pick of spots.
-pub spec fn takes_turns(badges: [Badge], controls: [Control], scene: Scene) -> Bool {
-  is_by_importance(badges, controls) and every at, badge in badges {
-    any control in controls {
-      badge.id == control.id
-        and chosen_patch(control, scene) is some(chosen)
-        and avoids_badges(
-          badge.rect,
-          chosen,
-          badge.label,
-          scene,
-          badges[..at].map(each => each.rect),
-          patches_of(controls, scene),
-        )
-    }
-  }
-}
-
+// Of any two badges, the more important control's comes first.
 spec fn is_by_importance(badges: [Badge], controls: [Control]) -> Bool {
   every i in 0..badges.size {
     every j in 0..i {
@@ -97,57 +79,46 @@ spec fn is_by_importance(badges: [Badge], controls: [Control]) -> Bool {
   }
 }
 
-// Each badge has the side that its control asks for, if those before it have left that free.
-pub spec fn honors_sides(badges: [Badge], controls: [Control], scene: Scene) -> Bool {
+// Each badge had its pick of the spots that those before it left.
+spec fn takes_turns(badges: [Badge], controls: [Control], scene: Scene) -> Bool {
   opaque
   every at, badge in badges {
     any control in controls {
-      badge.id == control.id and has_its_side(badge, control, scene, badges[..at], controls)
+      badge.id == control.id and had_its_pick(badge, control, scene, badges[..at], controls)
     }
   }
 }
 
-spec fn has_its_side(
+// A badge has the side that its control asks for, if that's free. It's in a free spot, if there's a
+// clear place along the top or left edge. In any case it avoids the `earlier` badges if it can.
+spec fn had_its_pick(
   badge: Badge,
   control: Control,
   scene: Scene,
-  others: [Badge],
+  earlier: [Badge],
   controls: [Control],
 ) -> Bool {
-  chosen_patch(control, scene) is some(chosen) and every asked: Rect {
+  opaque
+  chosen = chosen_patch(control, scene) else return false
+  badges = earlier.map(other => other.rect)
+  patches = patches_of(controls, scene)
+  honors_side = every asked: Rect {
     if is_on_side(asked, control.side, chosen.rect, badge.label, scene.screen)
-        and is_unmistakable(asked, chosen, scene, patches_of(controls, scene))
-        and overlaps_none(asked, others.map(other => other.rect)) {
+        and is_free(asked, chosen, scene, badges, patches) {
       badge.rect == asked
     }
   }
-}
 
-// No badge is on a neighbor or on one before it, if there's a clear place along its control's
-// edges.
-pub spec fn uses_clear_places(badges: [Badge], controls: [Control], scene: Scene) -> Bool {
-  opaque
-  every at, badge in badges {
-    any control in controls {
-      badge.id == control.id and is_free_if_clear(badge, control, scene, badges[..at], controls)
-    }
-  }
-}
-
-spec fn is_free_if_clear(
-  badge: Badge,
-  control: Control,
-  scene: Scene,
-  others: [Badge],
-  controls: [Control],
-) -> Bool {
-  rects = others.map(other => other.rect)
-  chosen_patch(control, scene) is some(chosen) and every choice: Rect {
+  uses_clear_place = every choice: Rect {
     if is_along_edge(choice, chosen.rect, badge.label, scene.screen)
-        and is_clear(choice, chosen, scene, rects, patches_of(controls, scene)) {
-      is_free(badge.rect, chosen, scene, rects, patches_of(controls, scene))
+        and is_clear(choice, chosen, scene, badges, patches) {
+      is_free(badge.rect, chosen, scene, badges, patches)
     }
   }
+
+  honors_side
+    and uses_clear_place
+    and avoids_badges(badge.rect, chosen, badge.label, scene, badges, patches)
 }
 
 // A badge overlaps none of the `others`, unless each of its unmistakable spots does.
@@ -161,12 +132,8 @@ spec fn avoids_badges(
 ) -> Bool {
   scene.screen.viewport.contains(chosen.rect) and every across: Alignment {
     every down: Alignment {
-      if is_unmistakable(
-        spot(chosen.rect, label, scene.screen, across, down),
-        chosen,
-        scene,
-        controls,
-      ) and overlaps_none(spot(chosen.rect, label, scene.screen, across, down), others) {
+      choice = spot(chosen.rect, label, scene.screen, across, down)
+      if is_unmistakable(choice, chosen, scene, controls) and overlaps_none(choice, others) {
         overlaps_none(rect, others)
       }
     }

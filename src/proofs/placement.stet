@@ -1,6 +1,28 @@
-// Lemmas about the order in which badges pick their spots.
+// Lemmas about how one badge picks its spot, and how badges take turns.
 
 part of placement
+
+// Only what touches a control can be in the way of a badge that's wholly on it.
+proof fn touching_is_enough(
+  rect: Rect,
+  chosen: Patch,
+  scene: Scene,
+  covers: [Rect],
+  badges: [Rect],
+  controls: [Patch],
+) {
+  spec layer_neighbors = controls.filter(
+    other => other.rect.touches(chosen.rect) and is_neighbor_in_layer(other, chosen)
+  )
+
+  require scene.shows(chosen.rect, chosen.layer), chosen.rect.contains(rect)
+  require covers
+    == badges.filter(other => other.touches(chosen.rect)) + layer_neighbors.map(other => other.rect)
+
+  claim overlaps_none(rect, covers) == is_free(rect, chosen, scene, badges, controls)
+
+  prove scene.shows(rect, chosen.layer)
+}
 
 // What isn't near a control overlaps none of its spots, so only the near things matter.
 proof fn near_is_enough(
@@ -40,63 +62,33 @@ proof fn first_spot_sits(chosen: Rect, label: Str, screen: Screen) {
   claim rect.sits_on(chosen)
 }
 
+proof fn no_turns_yet(controls: [Control], scene: Scene) { claim takes_turns([], controls, scene) }
+
 proof fn next_turn(badges: [Badge], next: Badge, controls: [Control], turn: Size, scene: Scene) {
   require turn < controls.size, next.id == controls[turn].id
   require every badge in badges {
     any earlier in controls[..turn] { earlier.id == badge.id }
   }
 
-  require chosen_patch(controls[turn], scene) is some(chosen)
-    and avoids_badges(
-      next.rect,
-      chosen,
-      next.label,
-      scene,
-      badges.map(each => each.rect),
-      patches_of(controls, scene),
-    )
+  require takes_turns(badges, controls, scene)
+  require had_its_pick(next, controls[turn], scene, badges, controls)
+  claim takes_turns(badges + [next], controls, scene)
   claim if is_ranked(controls)
       and has_distinct_ids(controls)
-      and takes_turns(badges, controls, scene) {
-    takes_turns(badges + [next], controls, scene)
-  }
-
-  if is_ranked(controls) and has_distinct_ids(controls) and takes_turns(badges, controls, scene) {
-    prove is_by_importance(badges + [next], controls)
-  }
-}
-
-// With more controls, there are only fewer unmistakable spots to compare with.
-proof fn still_avoids_badges(
-  rect: Rect,
-  chosen: Patch,
-  label: Str,
-  scene: Scene,
-  badges: [Rect],
-  few: [Patch],
-  controls: [Patch],
-) {
-  require label.size <= Size.max_items(), every control in few { controls.has(control) }
-  claim if avoids_badges(rect, chosen, label, scene, badges, few) {
-    avoids_badges(rect, chosen, label, scene, badges, controls)
-  }
-
-  prove every choice: Rect {
-    if is_unmistakable(choice, chosen, scene, controls) {
-      is_unmistakable(choice, chosen, scene, few)
-    }
+      and is_by_importance(badges, controls) {
+    is_by_importance(badges + [next], controls)
   }
 }
 
 // Whether `sorted` has just the controls that are in the viewport, in any order.
-pub spec fn are_in_viewport(sorted: [Control], controls: [Control], scene: Scene) -> Bool {
+spec fn are_in_viewport(sorted: [Control], controls: [Control], scene: Scene) -> Bool {
   (every control in sorted { controls.has(control) }) and every control in controls {
     if control.rect.overlaps(scene.screen.viewport) { sorted.has(control) }
   }
 }
 
 // A control that's outside the viewport has no badge, and is under none.
-pub proof fn outside_is_ignored(
+proof fn outside_is_ignored(
   badges: [Badge],
   sorted: [Control],
   controls: [Control],
@@ -115,234 +107,41 @@ pub proof fn outside_is_ignored(
       }
     }
   } by {
-    still_unmistakable(badge.rect, chosen, sorted, controls, scene)
+    same_spots(chosen, sorted, controls, scene)
   }
 }
 
-proof fn still_unmistakable(
-  rect: Rect,
-  chosen: Patch,
-  sorted: [Control],
-  controls: [Control],
-  scene: Scene,
-) {
-  require are_in_viewport(sorted, controls, scene), scene.screen.viewport.contains(rect)
-  claim if is_unmistakable(rect, chosen, scene, patches_of(sorted, scene)) {
-    is_unmistakable(rect, chosen, scene, patches_of(controls, scene))
+// Leaving out the controls that are outside the viewport makes no difference to any spot.
+proof fn same_spots(chosen: Patch, sorted: [Control], controls: [Control], scene: Scene) {
+  spec few = patches_of(sorted, scene)
+  spec all = patches_of(controls, scene)
+
+  require are_in_viewport(sorted, controls, scene)
+
+  claim every rect: Rect {
+    is_unmistakable(rect, chosen, scene, few) == is_unmistakable(rect, chosen, scene, all)
+  }
+
+  claim every rect: Rect {
+    every badges: List<Rect> {
+      is_free(rect, chosen, scene, badges, few) == is_free(rect, chosen, scene, badges, all)
+    }
   }
 }
 
 // It doesn't matter in what order the controls are listed, or that some with no badge are left out.
-pub proof fn turns_in_any_order(
-  badges: [Badge],
-  sorted: [Control],
-  controls: [Control],
-  scene: Scene,
-) {
-  require has_distinct_ids(controls), every control in sorted { controls.has(control) }
-  require takes_turns(badges, sorted, scene)
-  claim takes_turns(badges, controls, scene)
+proof fn turns_in_any_order(badges: [Badge], sorted: [Control], controls: [Control], scene: Scene) {
+  require has_distinct_ids(controls), are_in_viewport(sorted, controls, scene)
+  require is_by_importance(badges, sorted), takes_turns(badges, sorted, scene)
+  claim is_by_importance(badges, controls) and takes_turns(badges, controls, scene)
 
-  few = patches_of(sorted, scene)
-  all = patches_of(controls, scene)
   prove every at, badge in badges {
-    every chosen: Patch {
-      if avoids_badges(
-        badge.rect,
-        chosen,
-        badge.label,
-        scene,
-        badges[..at].map(each => each.rect),
-        few,
-      ) {
-        avoids_badges(
-          badge.rect,
-          chosen,
-          badge.label,
-          scene,
-          badges[..at].map(each => each.rect),
-          all,
-        )
+    every control in sorted {
+      if had_its_pick(badge, control, scene, badges[..at], sorted) {
+        had_its_pick(badge, control, scene, badges[..at], controls)
       }
     }
   } by {
-    still_avoids_badges(
-      badge.rect,
-      chosen,
-      badge.label,
-      scene,
-      badges[..at].map(each => each.rect),
-      few,
-      all,
-    )
-  }
-}
-
-// Restates where the badges are in the user's terms, which are those of reach.stet.
-pub proof fn where_badges_are(badges: [Badge], controls: [Control], scene: Scene) {
-  require has_distinct_ids(controls), are_unmistakable(badges, controls, scene)
-  claim every badge in badges {
-    every control in controls {
-      every chosen: Rect {
-        if control.id == badge.id and is_chosen(chosen, control, scene.screen, scene.panes) {
-          qualifies(chosen, control, scene.screen, scene.panes)
-            and (badge.rect.sits_on(chosen)
-              or not is_in_doubt(badge.rect, chosen, control, controls, scene.screen, scene.panes))
-        }
-      }
-    }
-  } by {
-    where_badge_is(badge.rect, chosen, control, controls, scene)
-  }
-
-  claim every badge in badges {
-    every control in controls {
-      every chosen: Rect {
-        if control.id == badge.id
-            and is_chosen(chosen, control, scene.screen, scene.panes)
-            and badge.rect.width <= chosen.width
-            and badge.rect.height <= chosen.height {
-          is_exposed(badge.rect, depth_of(control.pane, scene.panes), scene.screen, scene.panes)
-        }
-      }
-    }
-  } by {
-    where_badge_is(badge.rect, chosen, control, controls, scene)
-  }
-}
-
-proof fn where_badge_is(
-  rect: Rect,
-  chosen: Rect,
-  control: Control,
-  controls: [Control],
-  scene: Scene,
-) {
-  spec screen = scene.screen
-  spec panes = scene.panes
-
-  require is_chosen(chosen, control, screen, panes)
-  require chosen_patch(control, scene) is some(chosen_in_layer)
-    and is_unmistakable(rect, chosen_in_layer, scene, patches_of(controls, scene))
-
-  claim qualifies(chosen, control, screen, panes)
-  claim rect.sits_on(chosen) or not is_in_doubt(rect, chosen, control, controls, screen, panes)
-  claim if rect.width <= chosen.width and rect.height <= chosen.height {
-    is_exposed(rect, depth_of(control.pane, panes), screen, panes)
-  }
-
-  prove scene.chosen_rect(control) == chosen
-  if not rect.sits_on(chosen) {
-    prove is_exposed(rect, depth_of(control.pane, panes), screen, panes)
-    prove every other in controls {
-      every part: Rect {
-        if is_showing(part, other, screen, panes) and rect.overlaps(part) {
-          depth_of(other.pane, panes) == depth_of(control.pane, panes) and rect.overlaps(other.rect)
-        }
-      }
-    }
-  }
-}
-
-proof fn no_sides_yet(controls: [Control], scene: Scene) { claim honors_sides([], controls, scene) }
-
-proof fn next_side(
-  badges: [Badge],
-  next: Badge,
-  control: Control,
-  controls: [Control],
-  scene: Scene,
-) {
-  require controls.has(control),
-    next.id == control.id,
-    has_its_side(next, control, scene, badges, controls)
-  require honors_sides(badges, controls, scene)
-  claim honors_sides(badges + [next], controls, scene)
-}
-
-// With more controls, there are only fewer sides that are free.
-pub proof fn sides_in_any_order(
-  badges: [Badge],
-  sorted: [Control],
-  controls: [Control],
-  scene: Scene,
-) {
-  require honors_sides(badges, sorted, scene), every control in sorted { controls.has(control) }
-  claim honors_sides(badges, controls, scene)
-
-  prove every asked: Rect {
-    every chosen: Patch {
-      if is_unmistakable(asked, chosen, scene, patches_of(controls, scene)) {
-        is_unmistakable(asked, chosen, scene, patches_of(sorted, scene))
-      }
-    }
-  }
-}
-
-// Restates that a free side is had in the user's terms, for badges in the order that they're drawn.
-pub proof fn where_sides_are(drawn: [Badge], controls: [Control], scene: Scene) {
-  require has_distinct_ids(controls), honors_sides(drawn.reversed(), controls, scene)
-  claim every at, badge in drawn {
-    every control in controls {
-      every chosen: Rect {
-        every asked: Rect {
-          if control.id == badge.id
-              and is_chosen(chosen, control, scene.screen, scene.panes)
-              and is_on_side(asked, control.side, chosen, badge.label, scene.screen)
-              and not is_in_doubt(asked, chosen, control, controls, scene.screen, scene.panes)
-              and (every later in drawn[at + 1..] { not asked.overlaps(later.rect) }) {
-            badge.rect == asked
-          }
-        }
-      }
-    }
-  } by {
-    where_side_is(drawn, at, asked, chosen, control, controls, scene)
-  }
-}
-
-proof fn where_side_is(
-  drawn: [Badge],
-  at: Int,
-  asked: Rect,
-  chosen: Rect,
-  control: Control,
-  controls: [Control],
-  scene: Scene,
-) {
-  require has_distinct_ids(controls), honors_sides(drawn.reversed(), controls, scene)
-  require 0 <= at < drawn.size, controls.has(control), control.id == drawn[at].id
-  require is_chosen(chosen, control, scene.screen, scene.panes)
-  require is_on_side(asked, control.side, chosen, drawn[at].label, scene.screen)
-  require not is_in_doubt(asked, chosen, control, controls, scene.screen, scene.panes)
-  require every later in drawn[at + 1..] { not asked.overlaps(later.rect) }
-  claim drawn[at].rect == asked
-
-  turn = drawn.size - 1 - at
-  earlier = drawn.reversed()[..turn]
-  prove has_its_side(drawn[at], control, scene, earlier, controls)
-  prove scene.chosen_rect(control) == chosen
-  beyond_doubt(asked, chosen, control, controls, scene)
-}
-
-proof fn beyond_doubt(
-  rect: Rect,
-  chosen: Rect,
-  control: Control,
-  controls: [Control],
-  scene: Scene,
-) {
-  spec chosen_in_layer = Patch { ..scene.patch_of(control), rect: chosen }
-
-  require not is_in_doubt(rect, chosen, control, controls, scene.screen, scene.panes)
-
-  claim is_unmistakable(rect, chosen_in_layer, scene, patches_of(controls, scene))
-
-  prove scene.shows(rect, chosen_in_layer.layer)
-  prove every other in controls {
-    if scene.patch_of(other).layer == chosen_in_layer.layer
-        and rect.intersection(other.rect) is some(part) {
-      is_showing(part, other, scene.screen, scene.panes) and rect.overlaps(part)
-    }
+    if chosen_patch(control, scene) is some(chosen) { same_spots(chosen, sorted, controls, scene) }
   }
 }
