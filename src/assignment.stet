@@ -15,7 +15,7 @@ import ./mnemonics { Name }
 import ./past as pasts { Past, can_hold }
 import ./room { adds, is_open, room, room_after }
 import ./roster { Roster }
-import ./supply { Length, free_by_keys, free_labels, long_length }
+import ./supply { Length, free_by_keys, free_labels, lowest_limit }
 import ./words { all_words, is_real, word_of, words_of }
 
 part proofs/assignment, proofs/sparing
@@ -75,16 +75,16 @@ pub fn assign(
   unreserved = unlabeled(ranked(controls), roster)
   proof lacks_room(roster.labels, unreserved, controls, keyboard)
   proof longer_will_do(controls, keyboard, past.limit)
-  long = long_length(roster, keyboard.usable_keys(), unreserved.size, past.limit)
+  limit = lowest_limit(roster, keyboard.usable_keys(), unreserved.size, past.limit)
   spec reserved = roster.labels
-  spec spared = to_spare(past.recent, reserved, unreserved, keyboard, long)
-  keep_earlier_labels(edit roster, unreserved, earlier, past.recent, keyboard, long)
+  spec spared = to_spare(past.recent, reserved, unreserved, keyboard, limit)
+  keep_earlier_labels(edit roster, unreserved, earlier, past.recent, keyboard, limit)
   waiting = unlabeled(unreserved, roster)
   spec settled = roster.labels
   prove every control in controls { settled.has(control.id) or waiting.has(control) }
 
   proof held_is_usable(past, controls, keyboard, earlier)
-  give_new_labels(edit roster, waiting, past.held.values(), keyboard, long)
+  give_new_labels(edit roster, waiting, past.held.values(), keyboard, limit)
   spec dealt = roster.labels
   hold(edit roster, past.held)
   prove every control in controls { roster.labels.get(control.id) == dealt.get(control.id) }
@@ -92,13 +92,13 @@ pub fn assign(
     if is_new(control.id, roster.labels, keyboard, earlier) { waiting.has(control) }
   }
 
-  prove is_labeling(roster.labels, controls, keyboard, long)
-  proof all_keep(settled, roster.labels, unreserved, controls, keyboard, earlier, spared, long)
-  proof holds_what_it_can(roster, settled, waiting, controls, keyboard, earlier, past.held, long)
+  prove is_labeling(roster.labels, controls, keyboard, limit)
+  proof all_keep(settled, roster.labels, unreserved, controls, keyboard, earlier, spared, limit)
+  proof holds_what_it_can(roster, settled, waiting, controls, keyboard, earlier, past.held, limit)
   proof spares_what_it_can(
-    roster.labels, reserved, settled, waiting, unreserved, controls, keyboard, earlier, past, long,
+    roster.labels, reserved, settled, waiting, unreserved, controls, keyboard, earlier, past, limit,
   )
-  Assignment { roster, limit: long }
+  Assignment { roster, limit }
 }
 
 // A control that isn't among these has only a reserved label, or the one that's `held` for it.
@@ -190,73 +190,73 @@ fn keep_earlier_labels(
   earlier: Map<Text, Text>,
   recent: Map<Text, Text>,
   keyboard: Keyboard,
-  long: Length,
+  limit: Length,
 ) {
-  spec spared = to_spare(recent, old roster.labels, waiting, keyboard, long)
-  proved require can_hold(recent, waiting, keyboard, earlier, long)
+  spec spared = to_spare(recent, old roster.labels, waiting, keyboard, limit)
+  proved require can_hold(recent, waiting, keyboard, earlier, limit)
   proved require identical(roster.reserved_keys, keyboard.reserved_keys)
   proved require includes(roster.labels, keyboard.reserved_labels),
     includes(keyboard.reserved_labels, roster.labels)
   proved require is_ranked(waiting), has_distinct_ids(waiting)
   proved require every control in waiting { not roster.labels.has(control.id) }
-  proved require room(roster.labels, keyboard.usable_keys(), long) >= waiting.size
+  proved require room(roster.labels, keyboard.usable_keys(), limit) >= waiting.size
   claim identical(roster.reserved_keys, old roster.reserved_keys)
-  claim spare_room(roster.labels, waiting, keyboard, spared, long) >= 0
-  claim has_only_kept(roster.labels, waiting, keyboard, earlier, long)
+  claim leftover_room(roster.labels, waiting, keyboard, spared, limit) >= 0
+  claim has_only_kept(roster.labels, waiting, keyboard, earlier, limit)
   claim every control in waiting {
-    keeps_if_possible(control, roster.labels, waiting, keyboard, earlier, spared, long)
+    keeps_if_possible(control, roster.labels, waiting, keyboard, earlier, spared, limit)
   }
 
   claim every control in waiting {
     roster.labels.has(control.id)
       or needs_more(
         control,
-        spare_room(roster.labels, waiting, keyboard, spared, long),
+        leftover_room(roster.labels, waiting, keyboard, spared, limit),
         keyboard,
         earlier,
-        long,
+        limit,
       )
   }
 
   keys = keyboard.usable_keys()
-  var spare = free_labels(roster, keys, long).size - waiting.size
+  var leftover = free_labels(roster, keys, limit).size - waiting.size
 
   // A short held label needs none, since it can become the start of longer ones.
-  set_aside = recent.values().count(label => label.char_count() == long)
-  if set_aside <= spare { spare -= set_aside }
-  prove can_hold(spared, waiting, keyboard, earlier, long)
+  set_aside = recent.values().count(label => label.char_count() == limit)
+  if set_aside <= leftover { leftover -= set_aside }
+  prove can_hold(spared, waiting, keyboard, earlier, limit)
 
   for at, control in waiting {
     invariant identical(roster.reserved_keys, old roster.reserved_keys)
-    invariant spare == spare_room(roster.labels, waiting, keyboard, spared, long)
-    invariant 0 <= spare < Int.max_value()
-    invariant has_only_kept(roster.labels, waiting[..at], keyboard, earlier, long)
+    invariant leftover == leftover_room(roster.labels, waiting, keyboard, spared, limit)
+    invariant 0 <= leftover < Int.max_value()
+    invariant has_only_kept(roster.labels, waiting[..at], keyboard, earlier, limit)
     invariant every done in waiting[..at] {
-      keeps_if_possible(done, roster.labels, waiting, keyboard, earlier, spared, long)
+      keeps_if_possible(done, roster.labels, waiting, keyboard, earlier, spared, limit)
     }
 
     invariant every done in waiting[..at] {
-      roster.labels.has(done.id) or needs_more(done, spare, keyboard, earlier, long)
+      roster.labels.has(done.id) or needs_more(done, leftover, keyboard, earlier, limit)
     }
 
     spec before = roster.labels
-    proof keeps_if_it_fits(roster, waiting, at, keyboard, earlier, spared, long)
+    proof keeps_if_it_fits(roster, waiting, at, keyboard, earlier, spared, limit)
     label = earlier.get(control.id) else continue
-    is_allowed = label.char_count() <= long and keyboard.can_type(label) and roster.is_free(label)
-    prove is_allowed or not is_sound(control.id, label, earlier, keyboard, long)
+    is_allowed = label.char_count() <= limit and keyboard.can_type(label) and roster.is_free(label)
+    prove is_allowed or not is_sound(control.id, label, earlier, keyboard, limit)
     if not is_allowed { continue }
 
     proof free_by_keys(roster, label)
-    prove weight(label, keyboard, long) == keys.size.power(long - label.char_count()) >= 1
+    prove weight(label, keyboard, limit) == keys.size.power(limit - label.char_count()) >= 1
 
     // It takes away every long label that it begins, and one of those was this control's anyway.
-    taken = keys.size.checked_pow(long - label.char_count()) else continue
+    taken = keys.size.checked_pow(limit - label.char_count()) else continue
     cost = taken - 1
-    if cost <= spare and roster.give(control.id, label) {
-      spare -= cost
-      proof room_after(before, roster.labels, control.id, label, keys, long)
+    if cost <= leftover and roster.give(control.id, label) {
+      leftover -= cost
+      proof room_after(before, roster.labels, control.id, label, keys, limit)
       proof one_fewer(before, roster.labels, control.id, label, waiting)
-      proof still_keep(before, roster.labels, waiting, waiting, keyboard, earlier, spared, long)
+      proof still_keep(before, roster.labels, waiting, waiting, keyboard, earlier, spared, limit)
     }
   }
 }
@@ -267,10 +267,10 @@ fn give_new_labels(
   waiting: [Control],
   held: [Text],
   keyboard: Keyboard,
-  long: Length,
+  limit: Length,
 ) {
   proved require identical(roster.reserved_keys, keyboard.reserved_keys)
-  proved require room(roster.labels, keyboard.usable_keys(), long) >= waiting.size
+  proved require room(roster.labels, keyboard.usable_keys(), limit) >= waiting.size
   proved require is_ranked(waiting), has_distinct_ids(waiting)
   proved require every control in waiting { not roster.labels.has(control.id) }
   claim identical(roster.reserved_keys, old roster.reserved_keys)
@@ -281,7 +281,7 @@ fn give_new_labels(
   }
 
   claim every control in waiting {
-    roster.labels.get(control.id) is some(label) and label.char_count() <= long
+    roster.labels.get(control.id) is some(label) and label.char_count() <= limit
   }
 
   claim every a in waiting {
@@ -291,14 +291,14 @@ fn give_new_labels(
     }
   }
 
-  claim concedes_least(old roster.labels, roster.labels, waiting, words_of(held), keyboard, long)
+  claim concedes_least(old roster.labels, roster.labels, waiting, words_of(held), keyboard, limit)
 
-  var dealer = Dealer(roster, keyboard, held, long, waiting.size)
+  var dealer = Dealer(roster, keyboard, held, limit, waiting.size)
   shorts = dealer.shorts
   spec holds = dealer.holds
   names = waiting.map(control => Name(control.name, keyboard))
   for pass, cue in Cue.all {
-    invariant has_lengths(roster.labels, waiting, shorts, long)
+    invariant has_lengths(roster.labels, waiting, shorts, limit)
     invariant can_serve(dealer, roster, waiting, shorts)
     invariant identical(dealer.holds, holds)
       and are_permitted(roster.labels, waiting, holds.words, holds.concessions)
@@ -307,7 +307,7 @@ fn give_new_labels(
     }
 
     for rank, control in waiting {
-      invariant has_lengths(roster.labels, waiting, shorts, long)
+      invariant has_lengths(roster.labels, waiting, shorts, limit)
       invariant can_serve(dealer, roster, waiting, shorts)
       invariant identical(dealer.holds, holds)
         and are_permitted(roster.labels, waiting, holds.words, holds.concessions)
@@ -316,7 +316,7 @@ fn give_new_labels(
       }
 
       if roster.labels.has(control.id) { continue }
-      length = if rank < shorts { long - 1 } else { long }
+      length = if rank < shorts { limit - 1 } else { limit }
       spec before = roster.labels
       dealer.deal(edit roster, control.id, names[rank], cue, length)
       proof one_served(before, roster.labels, waiting, shorts, rank)
@@ -345,10 +345,10 @@ spec fn can_serve(dealer: Dealer, roster: Roster, waiting: [Control], shorts: Si
 
 // Of the labels given so far, those of the first `shorts` controls are short, and the rest are
 // long.
-spec fn has_lengths(labels: Map<Text, Text>, waiting: [Control], shorts: Int, long: Int) -> Bool {
+spec fn has_lengths(labels: Map<Text, Text>, waiting: [Control], shorts: Int, limit: Int) -> Bool {
   every rank, control in waiting {
     if labels.get(control.id) is some(label) {
-      label.char_count() == if rank < shorts { long - 1 } else { long }
+      label.char_count() == if rank < shorts { limit - 1 } else { limit }
     }
   }
 }

@@ -19,13 +19,14 @@ pub type Cue = opening | later_word | later_letter | ends_with_initial | easiest
 
 pub type Dealer {
   pub readonly keyboard: Keyboard,
-  pub readonly long: Length,
+  // A long label has this many keys, and a short one has one fewer.
+  pub readonly limit: Length,
   // This many controls get a short label.
   pub readonly shorts: Size,
   // Which labels may be dealt, given those that are held.
   pub readonly holds: Holds,
   // How many more free short labels may become stems. The rest are needed as they are.
-  spare_stems: Size,
+  leftover_stems: Size,
   // The labels that haven't been tried.
   piles: Piles,
 }
@@ -36,55 +37,55 @@ type Piles = Map<(Int, Char?), List<Text>>
 // Whether the piles have every label that may be dealt.
 pub spec fn Dealer.is_stocked(self, roster: Roster) -> Bool {
   identical(roster.reserved_keys, @keyboard.reserved_keys)
-    and @has_all(roster.labels, @long - 1)
-    and @has_all(roster.labels, @long)
+    and @has_all(roster.labels, @limit - 1)
+    and @has_all(roster.labels, @limit)
 }
 
 // How many more short labels can be dealt.
 pub spec fn Dealer.shorts_left(self, labels: Map<Text, Text>) -> Int {
-  @room(labels, @long - 1) - @spare_stems
+  @room(labels, @limit - 1) - @leftover_stems
 }
 
 // How many more long labels can be dealt, as well as all of those short ones.
 pub spec fn Dealer.longs_left(self, labels: Map<Text, Text>) -> Int {
-  @room(labels, @long) - @keyboard.usable_keys().size * @shorts_left(labels)
+  @room(labels, @limit) - @keyboard.usable_keys().size * @shorts_left(labels)
 }
 
 pub fn Dealer.new(
   roster: Roster,
   keyboard: Keyboard,
   held: [Text],
-  long: Length,
+  limit: Length,
   count: Size,
 ) -> Dealer {
   proved require identical(roster.reserved_keys, keyboard.reserved_keys)
-  proved require room(roster.labels, keyboard.usable_keys(), long) >= count
-  claim identical(result.keyboard, keyboard) and result.long == long and result.shorts <= count
+  proved require room(roster.labels, keyboard.usable_keys(), limit) >= count
+  claim identical(result.keyboard, keyboard) and result.limit == limit and result.shorts <= count
   claim result.is_stocked(roster)
   claim result.shorts_left(roster.labels) == result.shorts
   claim result.longs_left(roster.labels) >= count - result.shorts
   claim result.holds.words == words_of(held)
   claim every concessions: Size {
-    if permitted_room(roster.labels, words_of(held), concessions, keyboard.usable_keys(), long)
+    if permitted_room(roster.labels, words_of(held), concessions, keyboard.usable_keys(), limit)
         >= count {
       result.holds.concessions <= concessions
     }
   }
 
   keys = keyboard.usable_keys()
-  free_shorts = free_labels(roster, keys, long - 1)
-  free_longs = free_labels(roster, keys, long)
+  free_shorts = free_labels(roster, keys, limit - 1)
+  free_longs = free_labels(roster, keys, limit)
   holds = Holds(held, free_longs, count)
   short_labels = holds.permitted(free_shorts)
   long_labels = holds.permitted(free_longs)
-  proof count_permitted(free_shorts, roster.labels, holds.words, keys, long - 1)
-  proof count_permitted(free_longs, roster.labels, holds.words, keys, long)
+  proof count_permitted(free_shorts, roster.labels, holds.words, keys, limit - 1)
+  proof count_permitted(free_longs, roster.labels, holds.words, keys, limit)
   shorts = short_count(count, short_labels.size, long_labels.size, keys.size)
-  spare_stems = short_labels.size - shorts
+  leftover_stems = short_labels.size - shorts
   piles = file(keyboard.by_comfort(short_labels) + keyboard.by_comfort(long_labels))
-  proof files_open_words(piles, free_shorts, holds, roster.labels, keys, long - 1)
-  proof files_open_words(piles, free_longs, holds, roster.labels, keys, long)
-  Dealer { keyboard, long, shorts, holds, spare_stems, piles }
+  proof files_open_words(piles, free_shorts, holds, roster.labels, keys, limit - 1)
+  proof files_open_words(piles, free_longs, holds, roster.labels, keys, limit)
+  Dealer { keyboard, limit, shorts, holds, leftover_stems, piles }
 }
 
 fn file(labels: [Text]) -> Piles {
@@ -106,8 +107,8 @@ fn file(labels: [Text]) -> Piles {
 pub fn Dealer.deal(edit self, edit roster: Roster, id: Str, name: Name, cue: Cue, length: Size) {
   spec shorts_left = (old self).shorts_left(old roster.labels)
   spec longs_left = (old self).longs_left(old roster.labels)
-  proved require @is_stocked(roster), not roster.labels.has(id), @long - 1 <= length <= @long
-  claim identical(@keyboard, old @keyboard) and @long == old @long and @is_stocked(roster)
+  proved require @is_stocked(roster), not roster.labels.has(id), @limit - 1 <= length <= @limit
+  claim identical(@keyboard, old @keyboard) and @limit == old @limit and @is_stocked(roster)
   claim identical(@holds, old @holds)
   claim if roster.labels.get(id) is some(label) {
     adds(old roster.labels, roster.labels, id, label)
@@ -118,10 +119,10 @@ pub fn Dealer.deal(edit self, edit roster: Roster, id: Str, name: Name, cue: Cue
     identical(roster, old roster)
   }
 
-  claim @shorts_left(roster.labels) == shorts_left - Int(roster.labels.has(id) and length < @long)
-  claim @longs_left(roster.labels) == longs_left - Int(roster.labels.has(id) and length == @long)
-  claim if cue == :easiest and length < @long and shorts_left > 0 { roster.labels.has(id) }
-  claim if cue == :easiest and shorts_left >= 0 and longs_left > 0 and length == @long {
+  claim @shorts_left(roster.labels) == shorts_left - Int(roster.labels.has(id) and length < @limit)
+  claim @longs_left(roster.labels) == longs_left - Int(roster.labels.has(id) and length == @limit)
+  claim if cue == :easiest and length < @limit and shorts_left > 0 { roster.labels.has(id) }
+  claim if cue == :easiest and shorts_left >= 0 and longs_left > 0 and length == @limit {
     roster.labels.has(id)
   }
 
@@ -130,14 +131,14 @@ pub fn Dealer.deal(edit self, edit roster: Roster, id: Str, name: Name, cue: Cue
     return
   }
 
-  if @opens_stem(roster, label) { @spare_stems -= 1 }
+  if @opens_stem(roster, label) { @leftover_stems -= 1 }
 
   // The label is free, so the roster can't refuse it.
   proof free_by_keys(roster, label)
   _ = roster.give(id, label)
   proof counts_after(old self, self, old roster.labels, roster.labels, id, label)
-  proof stocked_after(old self, self, old roster.labels, roster.labels, id, label, @long - 1)
-  proof stocked_after(old self, self, old roster.labels, roster.labels, id, label, @long)
+  proof stocked_after(old self, self, old roster.labels, roster.labels, id, label, @limit - 1)
+  proof stocked_after(old self, self, old roster.labels, roster.labels, id, label, @limit)
 }
 
 fn Dealer.pick(edit self, roster: Roster, name: Name, cue: Cue, length: Size) -> Text? {
@@ -194,17 +195,17 @@ fn Dealer.allows(self, roster: Roster, label: Str, length: Size) -> Bool {
   label.char_count() == length
     and @keyboard.can_type(label)
     and @is_available(roster, label)
-    and (@spare_stems > 0 or not @opens_stem(roster, label))
+    and (@leftover_stems > 0 or not @opens_stem(roster, label))
 }
 
 // Whether this long label's stem could still be dealt as a short one.
 fn Dealer.opens_stem(self, roster: Roster, label: Str) -> Bool {
   proved require @keyboard.spells(label), identical(roster.reserved_keys, @keyboard.reserved_keys)
   claim result == @has_open_stem(roster.labels, word_of(label)) by {
-    if label.char_count() == @long { stem_is_free(roster, label, label.first_chars(@long - 1)) }
+    if label.char_count() == @limit { stem_is_free(roster, label, label.first_chars(@limit - 1)) }
   }
 
-  label.char_count() == @long and @is_available(roster, label.first_chars(@long - 1))
+  label.char_count() == @limit and @is_available(roster, label.first_chars(@limit - 1))
 }
 
 fn Dealer.is_available(self, roster: Roster, label: Str) -> Bool {

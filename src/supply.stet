@@ -10,7 +10,7 @@ import ./words { all_words, extended, is_real, is_spelled, word_of, words_of }
 
 part proofs/supply
 
-// The number of keys in a long label.
+// A length limit, which is the number of keys in a long label.
 pub type Length = Size where it >= 2
 
 // Every label of this length that could be given now.
@@ -51,8 +51,8 @@ fn extend(stems: [Text], keys: [Char]) -> List<Text> {
   labels
 }
 
-// The length of a long label. It's `least`, unless `count` more labels can't be that short.
-pub fn long_length(roster: Roster, keys: [Char], count: Int, least: Length) -> Length
+// The length limit is `least`, unless `count` more labels can't be that short.
+pub fn lowest_limit(roster: Roster, keys: [Char], count: Int, least: Length) -> Length
     fails Problem {
   proved require every key in keys { not roster.reserved_keys.has(key) }
   claim if succeeds {

@@ -78,7 +78,7 @@ fn Case.labels(self) -> Map<Text, Text> { assign(@controls, @keyboard, @earlier)
 
 test "labels follow the rules, and are refused only if no labels could" (seed: u64) {
   case = random_case(seed)
-  longest = case.length_needed() else {
+  limit = case.length_needed() else {
     expect case.labels() fails :too_few_keys
     return
   }
@@ -88,7 +88,7 @@ test "labels follow the rules, and are refused only if no labels could" (seed: u
   expect case.keyboard.reserved_labels.all((id, label) => labels.get(id) == label)
   for control in case.unreserved() {
     keys = labels[control.id].char_list()
-    expect 1 <= keys.size <= longest and keys.all(key => case.keys().has(key))
+    expect 1 <= keys.size <= limit and keys.all(key => case.keys().has(key))
   }
 
   fresh = case.unreserved().filter(control => case.earlier.get(control.id) != labels[control.id])
@@ -103,12 +103,12 @@ test "an earlier label is lost only to the rules, or to a control that matters a
   seed: u64,
 ) {
   case = random_case(seed)
-  longest = case.length_needed() else return
+  limit = case.length_needed() else return
   labels = case.labels()
   for control in case.unreserved() {
     wanted = case.earlier.get(control.id) else continue
     is_typable = wanted.char_list().all(key => case.keys().has(key))
-    if wanted == labels[control.id] or not is_typable or not 1 <= wanted.char_count() <= longest {
+    if wanted == labels[control.id] or not is_typable or not 1 <= wanted.char_count() <= limit {
       continue
     }
 
@@ -118,7 +118,7 @@ test "an earlier label is lost only to the rules, or to a control that matters a
 
     taken = case.keyboard.reserved_labels.values() + keepers.map(other => labels[other.id])
     others = case.unreserved().size - keepers.size - 1
-    expect taken.any(other => clash(wanted, other)) or case.room(taken + [wanted], longest) < others
+    expect taken.any(other => clash(wanted, other)) or case.room(taken + [wanted], limit) < others
   }
 }
 
@@ -131,18 +131,18 @@ test "assigning again changes nothing" (seed: u64) {
 
 test "no more controls could have had a short label" (seed: u64) {
   case = Case { ..random_case(seed), earlier: Map() }
-  longest = case.length_needed() else return
+  limit = case.length_needed() else return
   labels = case.labels()
-  long_count = case.unreserved().count(control => labels[control.id].char_count() == longest)
+  long_count = case.unreserved().count(control => labels[control.id].char_count() == limit)
   if long_count == 0 { return }
 
   // Every free short label would take the same room: one long label for each key.
   taken = labels
     .filter((id, label) => {
-      case.keyboard.reserved_labels.has(id) or label.char_count() < longest
+      case.keyboard.reserved_labels.has(id) or label.char_count() < limit
     })
     .values()
 
-  expect case.room(taken, longest - 1) == 0
-    or case.room(taken, longest) - case.keys().size < long_count - 1
+  expect case.room(taken, limit - 1) == 0
+    or case.room(taken, limit) - case.keys().size < long_count - 1
 }

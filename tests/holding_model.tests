@@ -69,9 +69,9 @@ fn Update.check_reuse(self) {
 fn Update.check_shorts(self) {
   shorts = @fresh.filter(label => @is_short(label))
   taken = @fixed + @still_held().map(each => each.label) + shorts
-  has_spare_short = free_labels(@keys, taken, @limit - 1)
+  has_free_short = free_labels(@keys, taken, @limit - 1)
     .any(label => not @held.any(each => each.label.starts_with(label)))
-  if has_spare_short and shorts.size < @fresh.size {
+  if has_free_short and shorts.size < @fresh.size {
     expect free_labels(@keys, taken, @limit).size - @keys.size < @fresh.size - shorts.size - 1
   }
 }

@@ -53,13 +53,13 @@ spec fn has_only_kept(
   controls: [Control],
   keyboard: Keyboard,
   earlier: Map<Text, Text>,
-  long: Int,
+  limit: Int,
 ) -> Bool {
   includes(labels, keyboard.reserved_labels) and every id, label in labels {
     keyboard.reserved_labels.has(id)
       or (earlier.get(id) == label
         and keyboard.spells(label)
-        and label.char_count() <= long
+        and label.char_count() <= limit
         and any control in controls { control.id == id })
   }
 }
@@ -71,13 +71,13 @@ spec fn fits(
   waiting: [Control],
   keyboard: Keyboard,
   spared: Map<Text, Text>,
-  long: Int,
+  limit: Int,
 ) -> Bool {
-  spare = spare_room(roster.labels, waiting, keyboard, spared, long)
-  label.char_count() <= long
+  leftover = leftover_room(roster.labels, waiting, keyboard, spared, limit)
+  label.char_count() <= limit
     and keyboard.spells(label)
     and roster.is_free(label)
-    and weight(label, keyboard, long) - 1 <= spare
+    and weight(label, keyboard, limit) - 1 <= leftover
 }
 
 // If an earlier label doesn't fit when its control's turn comes, it can't be kept.
@@ -88,30 +88,30 @@ proof fn keeps_if_it_fits(
   keyboard: Keyboard,
   earlier: Map<Text, Text>,
   spared: Map<Text, Text>,
-  long: Length,
+  limit: Length,
 ) {
   require at < waiting.size, is_ranked(waiting), has_distinct_ids(waiting)
   require identical(roster.reserved_keys, keyboard.reserved_keys)
   require every control in waiting { not keyboard.reserved_labels.has(control.id) }
-  require has_only_kept(roster.labels, waiting[..at], keyboard, earlier, long)
-  require can_hold(spared, waiting, keyboard, earlier, long)
+  require has_only_kept(roster.labels, waiting[..at], keyboard, earlier, limit)
+  require can_hold(spared, waiting, keyboard, earlier, limit)
   claim not roster.labels.has(waiting[at].id)
   claim (earlier.get(waiting[at].id) is some(label)
-      and fits(label, roster, waiting, keyboard, spared, long))
-    or keeps_if_possible(waiting[at], roster.labels, waiting, keyboard, earlier, spared, long)
+      and fits(label, roster, waiting, keyboard, spared, limit))
+    or keeps_if_possible(waiting[at], roster.labels, waiting, keyboard, earlier, spared, limit)
 
   control = waiting[at]
   label = earlier.get(control.id) else return
-  held_are_free(spared, roster.labels, waiting, keyboard, earlier, long)
+  held_are_free(spared, roster.labels, waiting, keyboard, earlier, limit)
   prove every other: Map<Text, Text> {
-    if is_labeling(other, waiting, keyboard, long)
+    if is_labeling(other, waiting, keyboard, limit)
         and spares(other, waiting, spared)
         and keeps(other, earlier, control.id)
         and includes(other, roster.labels) {
-      fits(label, roster, waiting, keyboard, spared, long)
+      fits(label, roster, waiting, keyboard, spared, limit)
     }
   } by {
-    needs_room_beside(other, roster.labels, spared, waiting, keyboard, long)
+    needs_room_beside(other, roster.labels, spared, waiting, keyboard, limit)
   }
 
   prove every other: Map<Text, Text> {
@@ -132,12 +132,12 @@ proof fn still_keep(
   keyboard: Keyboard,
   earlier: Map<Text, Text>,
   spared: Map<Text, Text>,
-  long: Length,
+  limit: Length,
 ) {
   require includes(after, before), every control in few { controls.has(control) }
   claim every control in few {
-    if keeps_if_possible(control, before, few, keyboard, earlier, spared, long) {
-      keeps_if_possible(control, after, controls, keyboard, earlier, spared, long)
+    if keeps_if_possible(control, before, few, keyboard, earlier, spared, limit) {
+      keeps_if_possible(control, after, controls, keyboard, earlier, spared, limit)
     }
   }
 }
@@ -151,12 +151,12 @@ proof fn all_keep(
   keyboard: Keyboard,
   earlier: Map<Text, Text>,
   spared: Map<Text, Text>,
-  long: Length,
+  limit: Length,
 ) {
   require includes(after, before), includes(after, keyboard.reserved_labels)
   require every control in unreserved {
     controls.has(control)
-      and keeps_if_possible(control, before, unreserved, keyboard, earlier, spared, long)
+      and keeps_if_possible(control, before, unreserved, keyboard, earlier, spared, limit)
   }
 
   require every control in controls {
@@ -164,11 +164,11 @@ proof fn all_keep(
   }
 
   claim every control in controls {
-    keeps_if_possible(control, after, controls, keyboard, earlier, spared, long)
+    keeps_if_possible(control, after, controls, keyboard, earlier, spared, limit)
   }
 
   // A labeling of all the controls is also one of the unreserved ones.
-  still_keep(before, after, unreserved, controls, keyboard, earlier, spared, long)
+  still_keep(before, after, unreserved, controls, keyboard, earlier, spared, limit)
 }
 
 spec fn are_permitted(
@@ -189,10 +189,10 @@ spec fn concedes_least(
   waiting: [Control],
   held: [List<Char>],
   keyboard: Keyboard,
-  long: Int,
+  limit: Int,
 ) -> Bool {
   every concessions: Size {
-    if permitted_room(before, held, concessions, keyboard.usable_keys(), long) >= waiting.size {
+    if permitted_room(before, held, concessions, keyboard.usable_keys(), limit) >= waiting.size {
       are_permitted(after, waiting, held, concessions)
     }
   }
@@ -231,30 +231,30 @@ proof fn holds_what_it_can(
   keyboard: Keyboard,
   earlier: Map<Text, Text>,
   held: Map<Text, Text>,
-  long: Length,
+  limit: Length,
 ) {
   spec labels = roster.labels
 
-  require was_dealt(roster, settled, waiting, controls, keyboard, earlier, held, long)
-  require is_labeling(labels, controls, keyboard, long)
+  require was_dealt(roster, settled, waiting, controls, keyboard, earlier, held, limit)
+  require is_labeling(labels, controls, keyboard, limit)
 
-  claim holds_if_possible(held, labels, controls, keyboard, earlier, long)
+  claim holds_if_possible(held, labels, controls, keyboard, earlier, limit)
 
   prove every other: Map<Text, Text> {
-    if is_labeling(other, controls, keyboard, long)
+    if is_labeling(other, controls, keyboard, limit)
         and keeps_as_many(other, labels, controls, earlier) {
       (holds_all(held, labels, controls) or not holds_all(held, other, controls))
         and (reuses_none(held, labels, controls) or not reuses_none(held, other, controls))
     }
   } by {
     // The other labeling has the same reserved and kept labels.
-    prove is_labeling(other, waiting, keyboard, long) and includes(other, settled)
+    prove is_labeling(other, waiting, keyboard, limit) and includes(other, settled)
     if holds_all(held, other, controls) {
-      holds_as_much(other, roster, settled, waiting, controls, keyboard, earlier, held, long)
+      holds_as_much(other, roster, settled, waiting, controls, keyboard, earlier, held, limit)
     }
 
     if reuses_none(held, other, controls) {
-      reuses_as_little(other, roster, settled, waiting, controls, keyboard, earlier, held, long)
+      reuses_as_little(other, roster, settled, waiting, controls, keyboard, earlier, held, limit)
     }
   }
 }
@@ -269,13 +269,13 @@ spec fn was_dealt(
   keyboard: Keyboard,
   earlier: Map<Text, Text>,
   held: Map<Text, Text>,
-  long: Length,
+  limit: Length,
 ) -> Bool {
   identical(roster.reserved_keys, keyboard.reserved_keys)
-    and has_only_kept(settled, controls, keyboard, earlier, long)
+    and has_only_kept(settled, controls, keyboard, earlier, limit)
     and includes(roster.labels, settled)
     and has_distinct_ids(waiting)
-    and concedes_least(settled, roster.labels, waiting, words_of(held.values()), keyboard, long)
+    and concedes_least(settled, roster.labels, waiting, words_of(held.values()), keyboard, limit)
     and (every control in waiting { controls.has(control) and not settled.has(control.id) })
     and (every control in controls { settled.has(control.id) or waiting.has(control) })
     and (every id, label in roster.labels {
@@ -297,10 +297,10 @@ proof fn holds_as_much(
   keyboard: Keyboard,
   earlier: Map<Text, Text>,
   held: Map<Text, Text>,
-  long: Length,
+  limit: Length,
 ) {
-  require was_dealt(roster, settled, waiting, controls, keyboard, earlier, held, long)
-  require is_labeling(other, waiting, keyboard, long), includes(other, settled)
+  require was_dealt(roster, settled, waiting, controls, keyboard, earlier, held, limit)
+  require is_labeling(other, waiting, keyboard, limit), includes(other, settled)
   require includes(other, held)
   claim includes(roster.labels, held)
 
@@ -311,7 +311,7 @@ proof fn holds_as_much(
     permitted_by_text(other[control.id], held)
   }
 
-  needs_permitted_room(other, settled, waiting, keyboard, long, words, 0)
+  needs_permitted_room(other, settled, waiting, keyboard, limit, words, 0)
   prove are_permitted(roster.labels, waiting, words, 0)
   prove every id, label in roster.labels {
     other.get(id) == label
@@ -332,10 +332,10 @@ proof fn reuses_as_little(
   keyboard: Keyboard,
   earlier: Map<Text, Text>,
   held: Map<Text, Text>,
-  long: Length,
+  limit: Length,
 ) {
-  require was_dealt(roster, settled, waiting, controls, keyboard, earlier, held, long)
-  require is_labeling(other, waiting, keyboard, long), includes(other, settled)
+  require was_dealt(roster, settled, waiting, controls, keyboard, earlier, held, limit)
+  require is_labeling(other, waiting, keyboard, limit), includes(other, settled)
   require reuses_none(held, other, controls)
   claim reuses_none(held, roster.labels, controls)
 
@@ -346,7 +346,7 @@ proof fn reuses_as_little(
     permitted_by_text(other[control.id], held)
   }
 
-  needs_permitted_room(other, settled, waiting, keyboard, long, words, held.size)
+  needs_permitted_room(other, settled, waiting, keyboard, limit, words, held.size)
   prove unlabeled_count(settled, waiting) == waiting.size
   prove are_permitted(roster.labels, waiting, words, held.size)
   prove every control in waiting {

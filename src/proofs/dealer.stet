@@ -15,11 +15,11 @@ spec fn Dealer.counts(self, labels: Map<Text, Text>, word: [Char]) -> Bool {
 }
 
 spec fn Dealer.has_open_stem(self, labels: Map<Text, Text>, word: [Char]) -> Bool {
-  word.size == @long and @counts(labels, word[..@long - 1])
+  word.size == @limit and @counts(labels, word[..@limit - 1])
 }
 
 spec fn Dealer.admits(self, labels: Map<Text, Text>, word: [Char]) -> Bool {
-  @counts(labels, word) and (@spare_stems > 0 or not @has_open_stem(labels, word))
+  @counts(labels, word) and (@leftover_stems > 0 or not @has_open_stem(labels, word))
 }
 
 spec fn Dealer.can_deal(self, labels: Map<Text, Text>, label: Str, length: Int) -> Bool {
@@ -74,16 +74,16 @@ proof fn stem_is_free(roster: Roster, label: Str, stem: Str) {
 }
 
 proof fn nothing_left(dealer: Dealer, labels: Map<Text, Text>, length: Size) {
-  require dealer.long - 1 <= length <= dealer.long, dealer.has_all(labels, length)
+  require dealer.limit - 1 <= length <= dealer.limit, dealer.has_all(labels, length)
   require every label in pile(dealer.piles, length) { not dealer.can_deal(labels, label, length) }
-  claim if length < dealer.long { dealer.shorts_left(labels) <= 0 }
-  claim if length == dealer.long and dealer.shorts_left(labels) >= 0 {
+  claim if length < dealer.limit { dealer.shorts_left(labels) <= 0 }
+  claim if length == dealer.limit and dealer.shorts_left(labels) >= 0 {
     dealer.longs_left(labels) <= 0
   }
 
   keys = dealer.keyboard.usable_keys()
   prove every word in all_words(keys, length) { not dealer.admits(labels, word) }
-  if length == dealer.long and dealer.spare_stems == 0 {
+  if length == dealer.limit and dealer.leftover_stems == 0 {
     (held, concessions) = (dealer.holds.words, dealer.holds.concessions)
     count_by_stems(
       all_words(keys, length - 1),
@@ -98,12 +98,12 @@ proof fn nothing_left(dealer: Dealer, labels: Map<Text, Text>, length: Size) {
 
 // Whether `next` is the dealer after it has dealt `label`, leaving aside its piles.
 spec fn Dealer.deals(self, next: Dealer, labels: Map<Text, Text>, label: Text) -> Bool {
-  @long - 1 <= label.char_count() <= @long
+  @limit - 1 <= label.char_count() <= @limit
     and @can_deal(labels, label, label.char_count())
     and identical(next.keyboard, @keyboard)
-    and next.long == @long
+    and next.limit == @limit
     and identical(next.holds, @holds)
-    and next.spare_stems == @spare_stems - Int(@has_open_stem(labels, word_of(label)))
+    and next.leftover_stems == @leftover_stems - Int(@has_open_stem(labels, word_of(label)))
 }
 
 proof fn counts_after(
@@ -116,16 +116,17 @@ proof fn counts_after(
 ) {
   require dealer.deals(next, before, label), adds(before, after, id, label)
   claim next.shorts_left(after)
-    == dealer.shorts_left(before) - Int(label.char_count() < dealer.long)
-  claim next.longs_left(after) == dealer.longs_left(before) - Int(label.char_count() == dealer.long)
+    == dealer.shorts_left(before) - Int(label.char_count() < dealer.limit)
+  claim next.longs_left(after)
+    == dealer.longs_left(before) - Int(label.char_count() == dealer.limit)
 
   keys = dealer.keyboard.usable_keys()
   (held, concessions) = (dealer.holds.words, dealer.holds.concessions)
-  permitted_room_after(before, after, id, label, held, concessions, keys, dealer.long)
-  if label.char_count() < dealer.long {
-    permitted_room_after(before, after, id, label, held, concessions, keys, dealer.long - 1)
+  permitted_room_after(before, after, id, label, held, concessions, keys, dealer.limit)
+  if label.char_count() < dealer.limit {
+    permitted_room_after(before, after, id, label, held, concessions, keys, dealer.limit - 1)
   } else {
-    stems_after(before, after, id, label, held, concessions, keys, dealer.long - 1)
+    stems_after(before, after, id, label, held, concessions, keys, dealer.limit - 1)
   }
 }
 
@@ -146,9 +147,9 @@ proof fn stocked_after(
   prove every word in all_words(dealer.keyboard.usable_keys(), length) {
     if next.admits(after, word) { dealer.admits(before, word) and word != word_of(label) }
   } by {
-    // With no stems to spare, a stem only closes by being dealt, which takes its words too.
-    if word.size == dealer.long {
-      open_after(before, after, id, label, word[..dealer.long - 1])
+    // With no stems left over, a stem only closes by being dealt, which takes its words too.
+    if word.size == dealer.limit {
+      open_after(before, after, id, label, word[..dealer.limit - 1])
     }
   }
 }

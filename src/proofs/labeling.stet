@@ -105,14 +105,14 @@ pub proof fn needs_room(
   keyboard: Keyboard,
   limit: Size,
 ) {
-  spec spare = room(labels, keyboard.usable_keys(), limit) - unlabeled_count(labels, controls)
+  spec leftover = room(labels, keyboard.usable_keys(), limit) - unlabeled_count(labels, controls)
 
   require completes(whole, labels, controls, keyboard, limit), has_distinct_ids(controls)
 
-  claim spare >= 0
+  claim leftover >= 0
   claim every control in controls {
     if not labels.has(control.id) and whole.get(control.id) is some(label) {
-      is_open(labels, word_of(label)) and spare >= weight(label, keyboard, limit) - 1
+      is_open(labels, word_of(label)) and leftover >= weight(label, keyboard, limit) - 1
     }
   }
 
@@ -222,17 +222,17 @@ pub proof fn needs_room_beside(
   keyboard: Keyboard,
   limit: Size,
 ) {
-  spec spare = room(labels, keyboard.usable_keys(), limit)
+  spec leftover = room(labels, keyboard.usable_keys(), limit)
     - unlabeled_count(labels, controls)
     - long_count(gone, limit)
 
   require completes(whole, labels, controls, keyboard, limit), has_distinct_ids(controls)
   require spares(whole, controls, gone), are_free(gone, labels, keyboard, limit)
 
-  claim spare >= 0
+  claim leftover >= 0
   claim every control in controls {
     if not labels.has(control.id) and whole.get(control.id) is some(label) {
-      spare >= weight(label, keyboard, limit) - 1
+      leftover >= weight(label, keyboard, limit) - 1
     }
   }
 
