@@ -15,7 +15,7 @@ import ./src/labeling {
 import ./src/panes as pane_list { check_panes, has_valid_panes }
 import ./src/past as pasts { Past, can_hold }
 import ./src/placement { is_laid_out, lay_out, shows_labels }
-import ./src/roster { Roster }
+import ./src/roster { Roster, clash }
 import ./src/scene as scenes { Scene }
 import ./src/supply { Length }
 

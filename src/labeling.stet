@@ -6,10 +6,10 @@ import ./geometry { Rect }
 import ./holds { is_permitted, permitted_from_start, permitted_room }
 import ./keyboard { Keyboard }
 import ./room { is_open, open_from_start, room }
-import ./roster { avoids, is_prefix_free }
+import ./roster { avoids, clash, is_prefix_free }
 import ./supply { Length }
 import ./words {
-  all_words, clash, count_begun, count_listed, count_parts, is_real, word_of, words_of,
+  all_words, words_clash, count_begun, count_listed, count_parts, is_real, word_of, words_of,
 }
 
 part proofs/labeling
@@ -159,12 +159,8 @@ pub spec fn is_sound(
     and not label.is_empty()
     and label.char_count() <= limit
     and keyboard.spells(label)
-    and (every other_id, other in earlier {
-      other_id == id or not (other.starts_with(label) or label.starts_with(other))
-    })
-    and every _, other in keyboard.reserved_labels {
-      not (other.starts_with(label) or label.starts_with(other))
-    }
+    and (every other_id, other in earlier { other_id == id or not clash(other, label) })
+    and every _, other in keyboard.reserved_labels { not clash(other, label) }
 }
 
 // Whether typing a control's sound earlier label chooses no other, even if it had to give that up.

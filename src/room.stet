@@ -1,9 +1,9 @@
 // Counts the labels that are still free. This file is only for proofs.
 
-import ./words { all_words, clash, count_begun, count_by_stems, is_spelled, word_of }
+import ./words { all_words, words_clash, count_begun, count_by_stems, is_spelled, word_of }
 
 pub spec fn is_open(labels: Map<Text, Text>, word: [Char]) -> Bool {
-  every _, label in labels { not clash(word_of(label), word) }
+  every _, label in labels { not words_clash(word_of(label), word) }
 }
 
 // How many words of this length clash with none of the labels.
@@ -26,7 +26,7 @@ pub proof fn open_after(
   word: [Char],
 ) {
   require adds(before, after, id, label)
-  claim is_open(after, word) == (is_open(before, word) and not clash(word_of(label), word))
+  claim is_open(after, word) == (is_open(before, word) and not words_clash(word_of(label), word))
 }
 
 // A word is open if its beginning is.

@@ -32,6 +32,9 @@ pub spec fn is_prefix_free(labels: Map<Text, Text>) -> Bool {
   }
 }
 
+// Whether one label equals or begins the other.
+pub spec fn clash(a: Str, b: Str) -> Bool { a.starts_with(b) or b.starts_with(a) }
+
 pub spec fn avoids(label: Str, keys: Set<Char>) -> Bool {
   every key in label.char_list() { not keys.has(key) }
 }
@@ -69,7 +72,7 @@ pub fn Roster.is_free(self, label: Str) -> Bool {
   claim result
     == (not label.is_empty()
       and avoids(label, @reserved_keys)
-      and every _, other in @labels { not (other.starts_with(label) or label.starts_with(other)) })
+      and every _, other in @labels { not clash(other, label) })
 
   not (label.is_empty() or @has_reserved_key(label) or @is_begun(label) or @is_covered(label))
 }
@@ -90,8 +93,7 @@ pub fn Roster.owner(self, label: Str) -> Text? {
 
 // The id of a control whose label equals, begins or extends this one. It visits every label.
 pub fn Roster.rival(self, label: Str) -> Text? {
-  claim (result is none)
-    == every _, other in @labels { not (other.starts_with(label) or label.starts_with(other)) }
+  claim (result is none) == every _, other in @labels { not clash(other, label) }
 
   for id, other in @labels {
     if other.starts_with(label) or label.starts_with(other) { return id }

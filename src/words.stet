@@ -20,7 +20,7 @@ pub proof fn equal_by_keys(a: Str, b: Str) {
 }
 
 // Whether one word equals or begins the other.
-pub spec fn clash(a: [Char], b: [Char]) -> Bool { a.is_prefix_of(b) or b.is_prefix_of(a) }
+pub spec fn words_clash(a: [Char], b: [Char]) -> Bool { a.is_prefix_of(b) or b.is_prefix_of(a) }
 
 pub spec fn is_spelled(word: [Char], keys: [Char]) -> Bool {
   every key in word { keys.has(key) }

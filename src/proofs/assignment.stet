@@ -204,9 +204,7 @@ proof fn permitted_by_text(label: Text, held: Map<Text, Text>) {
 
   require is_real(label), every _, other in held { is_real(other) }
 
-  claim is_permitted(word_of(label), words, 0) == every _, other in held {
-    not other.starts_with(label) and not label.starts_with(other)
-  }
+  claim is_permitted(word_of(label), words, 0) == every _, other in held { not clash(other, label) }
 
   claim is_permitted(word_of(label), words, held.size)
     == every _, other in held { not other.starts_with(label) }
@@ -314,8 +312,7 @@ proof fn holds_as_much(
   needs_permitted_room(other, settled, waiting, keyboard, limit, words, 0)
   prove are_permitted(roster.labels, waiting, words, 0)
   prove every id, label in roster.labels {
-    other.get(id) == label
-      or every _, gone in held { not gone.starts_with(label) and not label.starts_with(gone) }
+    other.get(id) == label or every _, gone in held { not clash(gone, label) }
   } by {
     permitted_by_text(label, held)
   }

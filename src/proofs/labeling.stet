@@ -41,7 +41,7 @@ spec fn is_added(
 proof fn never_clash(whole: Map<Text, Text>, id: Text, label: Text) {
   require is_prefix_free(whole), whole.get(id) == label
   claim every other_id, other in whole {
-    other_id == id or not clash(word_of(other), word_of(label))
+    other_id == id or not words_clash(word_of(other), word_of(label))
   }
 }
 
@@ -251,6 +251,20 @@ pub proof fn needs_room_beside(
     <= words.count(word => is_open(labels, word) and not taken.has(word))
 }
 
+// Whether `reserved` has just the reserved labels, and `unreserved` has the other controls.
+pub spec fn are_unreserved(
+  unreserved: [Control],
+  controls: [Control],
+  reserved: Map<Text, Text>,
+  keyboard: Keyboard,
+) -> Bool {
+  includes(reserved, keyboard.reserved_labels)
+    and includes(keyboard.reserved_labels, reserved)
+    and has_distinct_ids(unreserved)
+    and (every control in unreserved { controls.has(control) and not reserved.has(control.id) })
+    and every control in controls { reserved.has(control.id) or unreserved.has(control) }
+}
+
 // Where the reserved labels leave too little room for some of the controls, no labeling exists.
 pub proof fn lacks_room(
   reserved: Map<Text, Text>,
@@ -258,9 +272,7 @@ pub proof fn lacks_room(
   controls: [Control],
   keyboard: Keyboard,
 ) {
-  require includes(reserved, keyboard.reserved_labels), includes(keyboard.reserved_labels, reserved)
-  require has_distinct_ids(unreserved),
-    every control in unreserved { controls.has(control) and not reserved.has(control.id) }
+  require are_unreserved(unreserved, controls, reserved, keyboard)
   claim every limit: Length {
     if room(reserved, keyboard.usable_keys(), limit) < unreserved.size {
       not can_label(controls, keyboard, limit)
@@ -287,9 +299,7 @@ pub proof fn room_for_both(
   keyboard: Keyboard,
   limit: Length,
 ) {
-  require includes(reserved, keyboard.reserved_labels), includes(keyboard.reserved_labels, reserved)
-  require has_distinct_ids(unreserved),
-    every control in unreserved { controls.has(control) and not reserved.has(control.id) }
+  require are_unreserved(unreserved, controls, reserved, keyboard)
   require every id, _ in gone { not is_among(id, controls) and not reserved.has(id) }
   require has_room_for_both(controls, gone.keys(), keyboard, limit)
   claim room(reserved, keyboard.usable_keys(), limit) >= unreserved.size + gone.size

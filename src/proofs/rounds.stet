@@ -6,8 +6,7 @@ part of keylabels
 spec fn adds_only_free(history: Map<Text, Text>, labels: Map<Text, Text>) -> Bool {
   opaque
   every id, added in history {
-    labels.has(id)
-      or every _, label in labels { not (label.starts_with(added) or added.starts_with(label)) }
+    labels.has(id) or every _, label in labels { not clash(label, added) }
   }
 }
 

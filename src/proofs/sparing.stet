@@ -91,7 +91,7 @@ proof fn held_are_free(
   }
 
   prove every _, held in gone {
-    every _, label in labels { not held.starts_with(label) and not label.starts_with(held) }
+    every _, label in labels { not clash(held, label) }
   }
 }
 
@@ -143,20 +143,6 @@ proof fn spares_what_it_can(
 
   prove can_hold(spared, unreserved, keyboard, earlier, limit)
   none_passed_on(labels, settled, spared, unreserved, controls, keyboard, earlier, limit)
-}
-
-// Whether `reserved` has just the reserved labels, and `unreserved` has the other controls.
-spec fn are_unreserved(
-  unreserved: [Control],
-  controls: [Control],
-  reserved: Map<Text, Text>,
-  keyboard: Keyboard,
-) -> Bool {
-  includes(reserved, keyboard.reserved_labels)
-    and includes(keyboard.reserved_labels, reserved)
-    and has_distinct_ids(unreserved)
-    and (every control in unreserved { controls.has(control) and not reserved.has(control.id) })
-    and every control in controls { reserved.has(control.id) or unreserved.has(control) }
 }
 
 // With room beside the recent labels, the dealer stops before it gives out any of them.
