@@ -10,7 +10,7 @@ import ./src/geometry
 import ./src/keyboard as keys
 import ./src/labeling {
   has_room_for_both, holds_if_possible, includes, is_among, is_best_labeling, is_impossible,
-  is_lowest_limit, is_sound, only_held_matter, passes_none_on, spares, spares_if_possible,
+  is_lowest_limit, is_sound, passes_none_on, spares, spares_if_possible,
 }
 import ./src/panes as pane_list { check_panes, has_valid_panes }
 import ./src/past as pasts { Past, can_hold }
@@ -154,14 +154,14 @@ pub fn Hints.update(edit self, controls: [Control], screen: Screen, panes: [Pane
   // The label of a control that has gone never chooses another, while there's room to avoid it.
   claim if succeeds and not old @has_begun {
     reachable = in_reach(controls, scene)
-    holds_if_possible(
-      old @roster.labels,
-      @roster.labels,
-      reachable,
-      @keyboard,
-      old @history,
-      @limit,
-    ) and has_no_strays(@roster.labels, reachable, @keyboard, old @roster.labels)
+    any held: Map<Text, Text> {
+      (old self).holds_rest(held, reachable)
+        and holds_if_possible(held, @roster.labels, reachable, @keyboard, old @history, @limit)
+    }
+  }
+
+  claim if succeeds and not old @has_begun {
+    has_no_strays(@roster.labels, in_reach(controls, scene), @keyboard, old @roster.labels)
   }
 
   // Nor does any label that was showing, if there's room for the controls of before and after
@@ -180,15 +180,6 @@ pub fn Hints.update(edit self, controls: [Control], screen: Screen, panes: [Pane
     prove reachable == in_reach(controls, scene)
     past = @past(reachable)
     self = label_controls(controls, current, @keyboard, @history, past)
-    proof only_held_matter(
-      old @roster.labels,
-      past.held,
-      @roster.labels,
-      reachable,
-      @keyboard,
-      old @history,
-      @limit,
-    )
     proof showing_are_safe(old self, self, past, reachable)
   }
 }

@@ -5,11 +5,11 @@ import ./dealer { Cue, Dealer }
 import ./holds { is_permitted, permitted_room }
 import ./keyboard { Keyboard }
 import ./labeling {
-  are_free, are_unreserved, can_label, follows_rules, has_room_for_both, holds_all,
-  holds_if_possible, includes, is_among, is_best_labeling, is_impossible, is_labeling,
-  is_lowest_limit, is_sound, keeps, keeps_as_many, keeps_if_possible, lacks_room, long_count,
-  needs_permitted_room, needs_room_beside, passes_none_on, reuses_none, room_beside, room_for_both,
-  spares, spares_if_possible, unlabeled_count, weight,
+  are_free, are_unreserved, can_label, follows_rules, has_room_for_both, holds_if_possible,
+  includes, is_among, is_best_labeling, is_impossible, is_labeling, is_lowest_limit, is_sound,
+  keeps, keeps_as_many, keeps_if_possible, lacks_room, long_count, needs_permitted_room,
+  needs_room_beside, passes_none_on, room_beside, room_for_both, spares, spares_if_possible,
+  unlabeled_count, weight,
 }
 import ./mnemonics { Name }
 import ./past as pasts { Past, can_hold }

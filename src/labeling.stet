@@ -187,11 +187,10 @@ pub spec fn keeps(labels: Map<Text, Text>, earlier: Map<Text, Text>, id: Text) -
   earlier.has(id) and labels.get(id) == earlier.get(id)
 }
 
-// `before` has the labels from before an update, and those that aren't for one of the controls are
-// *held*. This is whether they all stay with their own controls, or failing that choose no other,
-// if some labeling could manage it that keeps the same earlier labels.
+// Whether the `held` labels all stay with their own controls, or failing that are all spared, if
+// some labeling could manage it that keeps the same earlier labels.
 pub spec fn holds_if_possible(
-  before: Map<Text, Text>,
+  held: Map<Text, Text>,
   labels: Map<Text, Text>,
   controls: [Control],
   keyboard: Keyboard,
@@ -201,8 +200,8 @@ pub spec fn holds_if_possible(
   every other: Map<Text, Text> {
     if is_labeling(other, controls, keyboard, limit)
         and keeps_as_many(other, labels, controls, earlier) {
-      (holds_all(before, labels, controls) or not holds_all(before, other, controls))
-        and (reuses_none(before, labels, controls) or not reuses_none(before, other, controls))
+      (includes(labels, held) or not includes(other, held))
+        and (spares(labels, controls, held) or not spares(other, controls, held))
     }
   }
 }
@@ -221,26 +220,4 @@ pub spec fn keeps_as_many(
 
 pub spec fn is_among(id: Text, controls: [Control]) -> Bool {
   any control in controls { control.id == id }
-}
-
-// Whether each held label is still its own control's.
-pub spec fn holds_all(
-  before: Map<Text, Text>,
-  labels: Map<Text, Text>,
-  controls: [Control],
-) -> Bool {
-  every id, held in before { is_among(id, controls) or labels.get(id) == held }
-}
-
-// Whether typing a held label would choose none of the controls, with its last key or sooner.
-pub spec fn reuses_none(
-  before: Map<Text, Text>,
-  labels: Map<Text, Text>,
-  controls: [Control],
-) -> Bool {
-  every control in controls {
-    if labels.get(control.id) is some(label) {
-      every id, held in before { is_among(id, controls) or not held.starts_with(label) }
-    }
-  }
 }

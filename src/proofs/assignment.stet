@@ -241,18 +241,18 @@ proof fn holds_what_it_can(
   prove every other: Map<Text, Text> {
     if is_labeling(other, controls, keyboard, limit)
         and keeps_as_many(other, labels, controls, earlier) {
-      (holds_all(held, labels, controls) or not holds_all(held, other, controls))
-        and (reuses_none(held, labels, controls) or not reuses_none(held, other, controls))
+      (includes(labels, held) or not includes(other, held))
+        and (spares(labels, controls, held) or not spares(other, controls, held))
     }
   } by {
     // The other labeling has the same reserved and kept labels.
     prove is_labeling(other, waiting, keyboard, limit) and includes(other, settled)
-    if holds_all(held, other, controls) {
+    if includes(other, held) {
       holds_as_much(other, roster, settled, waiting, controls, keyboard, earlier, held, limit)
     }
 
-    if reuses_none(held, other, controls) {
-      reuses_as_little(other, roster, settled, waiting, controls, keyboard, earlier, held, limit)
+    if spares(other, controls, held) {
+      spares_as_much(other, roster, settled, waiting, controls, keyboard, earlier, held, limit)
     }
   }
 }
@@ -320,7 +320,7 @@ proof fn holds_as_much(
   prove every id, _ in held { roster.labels.has(id) }
 }
 
-proof fn reuses_as_little(
+proof fn spares_as_much(
   other: Map<Text, Text>,
   roster: Roster,
   settled: Map<Text, Text>,
@@ -333,8 +333,8 @@ proof fn reuses_as_little(
 ) {
   require was_dealt(roster, settled, waiting, controls, keyboard, earlier, held, limit)
   require is_labeling(other, waiting, keyboard, limit), includes(other, settled)
-  require reuses_none(held, other, controls)
-  claim reuses_none(held, roster.labels, controls)
+  require spares(other, controls, held)
+  claim spares(roster.labels, controls, held)
 
   words = words_of(held.values())
   prove every control in waiting {

@@ -333,30 +333,3 @@ pub proof fn best_is_stable(
   require is_best_labeling(second, controls, keyboard, history, Map(), limit)
   claim every control in controls { second.get(control.id) == first.get(control.id) }
 }
-
-// Reserved labels, and those of controls that are still there, make no difference to what's held.
-pub proof fn only_held_matter(
-  before: Map<Text, Text>,
-  held: Map<Text, Text>,
-  labels: Map<Text, Text>,
-  controls: [Control],
-  keyboard: Keyboard,
-  earlier: Map<Text, Text>,
-  limit: Int,
-) {
-  require includes(before, held),
-    every id, label in before {
-      is_among(id, controls) or held.has(id) or keyboard.reserved_labels.get(id) == label
-    }
-
-  require is_labeling(labels, controls, keyboard, limit)
-  require holds_if_possible(held, labels, controls, keyboard, earlier, limit)
-  claim holds_if_possible(before, labels, controls, keyboard, earlier, limit)
-
-  prove every other: Map<Text, Text> {
-    if is_labeling(other, controls, keyboard, limit) {
-      holds_all(before, other, controls) == holds_all(held, other, controls)
-        and reuses_none(before, other, controls) == reuses_none(held, other, controls)
-    }
-  }
-}
