@@ -7,14 +7,14 @@ import ./src/assignment {
 }
 import ./src/controls as control_list { has_distinct_ids }
 import ./src/geometry
+import ./src/holds { Past }
 import ./src/keyboard as keys
 import ./src/labeling {
-  has_room_for_both, holds_if_possible, includes, is_among, is_best_labeling, is_impossible,
-  is_lowest_limit, is_sound, passes_none_on, spares, spares_if_possible,
+  can_hold, has_room_for_both, holds_if_possible, includes, is_among, is_best_labeling,
+  is_impossible, is_lowest_limit, is_sound, passes_none_on, spares, spares_if_possible,
 }
 import ./src/panes as pane_list { check_panes, has_valid_panes }
-import ./src/past as pasts { Past, can_hold }
-import ./src/placement { is_laid_out, lay_out, shows_labels }
+import ./src/placement { has_badge, is_laid_out, lay_out, shows_labels }
 import ./src/roster { Roster, clash }
 import ./src/scene as scenes { Scene }
 import ./src/supply { Length }
@@ -50,7 +50,8 @@ pub type Hints {
   // The most keys that a label may have, unless it's reserved. If it fell during the round,
   // controls would lose their labels to each other.
   limit: Length,
-  // The unreserved labels in `roster` of controls that went before typing began, oldest first.
+  // The unreserved labels in `roster` of controls that went before typing began, in the order
+  // that they give way.
   held: Map<Text, Text>,
   // Every reachable control's badge, in the order to draw them.
   all_badges: List<Badge>,
@@ -119,7 +120,7 @@ pub fn Hints.new(
 
   control_list.check_ids(controls)
   check_panes(controls, panes)
-  label_controls(controls, Scene(screen, panes), keyboard, earlier, Past())
+  label_controls(controls, Scene(screen, panes), keyboard, earlier, Past.empty())
 }
 
 // Follows the controls as they move, appear and disappear. The label of one that goes is held for
@@ -298,25 +299,14 @@ fn label_controls(
   Hints { keyboard: copy keyboard, roster, limit, held: still_held, all_badges, history }
 }
 
-// What's left to an update that has these controls. Of the labels that go, the shorter come first,
-// since they make more room by giving way. Equals stay in the order that their badges were drawn,
-// which begins with the least important.
+// What this round leaves to an update that has these controls.
 fn Hints.past(self, reachable: [Control]) -> Past {
   proved require not @has_begun
   claim result.limit == @limit and @loses(result.recent, reachable)
   claim @holds_rest(result.held, reachable)
   claim can_hold(result.held, reachable, @keyboard, @history, @limit) by { labels_are_sound(self) }
 
-  ids = Set.of(reachable.map(control => control.id))
-  prove every id: Text { ids.has(id) == is_among(id, reachable) }
-  var gone = @all_badges.filter(
-    badge => not ids.has(badge.id) and not @keyboard.reserved_labels.has(badge.id)
-  )
-  gone.sort_by_int(badge => badge.label.char_count())
-  recent = Map.of(gone, badge => (badge.id, badge.label))
-  older = @held.filter((id, _) => not ids.has(id))
-  proof older_or_recent(self, older, recent, reachable)
-  Past(@limit, older, recent)
+  Past(@limit, @held, @all_badges, reachable, @keyboard)
 }
 
 // A label that has been taken is forgotten, or its old owner could come back and take it away.
@@ -371,10 +361,6 @@ spec fn Hints.loses(self, recent: Map<Text, Text>, reachable: [Control]) -> Bool
         and not is_among(id, reachable)
         and not @keyboard.reserved_labels.has(id))
   }
-}
-
-spec fn has_badge(id: Text, badges: [Badge]) -> Bool {
-  any badge in badges { badge.id == id }
 }
 
 // Typing the label of a badge from `before` chooses no other control, or else there's no room for

@@ -2,17 +2,16 @@
 
 import ./controls { Control, Problem, check_ids, has_distinct_ids, is_ranked, ranked }
 import ./dealer { Cue, Dealer }
-import ./holds { is_permitted, permitted_room }
+import ./holds { Past, is_permitted, permitted_room }
 import ./keyboard { Keyboard }
 import ./labeling {
-  are_free, are_unreserved, can_label, follows_rules, has_room_for_both, holds_if_possible,
-  includes, is_among, is_best_labeling, is_impossible, is_labeling, is_lowest_limit, is_sound,
-  keeps, keeps_as_many, keeps_if_possible, lacks_room, long_count, needs_permitted_room,
-  needs_room_beside, passes_none_on, room_beside, room_for_both, spares, spares_if_possible,
-  unlabeled_count, weight,
+  are_free, are_unreserved, can_hold, can_label, follows_rules, has_room_for_both,
+  holds_if_possible, includes, is_among, is_best_labeling, is_impossible, is_labeling,
+  is_lowest_limit, is_sound, keeps, keeps_as_many, keeps_if_possible, lacks_room, long_count,
+  needs_permitted_room, needs_room_beside, passes_none_on, room_beside, room_for_both, spares,
+  spares_if_possible, unlabeled_count, weight,
 }
 import ./mnemonics { Name }
-import ./past as pasts { Past, can_hold }
 import ./room { adds, is_open, room, room_after }
 import ./roster { Roster, clash }
 import ./supply { Length, free_by_keys, free_labels, lowest_limit }
@@ -29,7 +28,7 @@ pub fn assign(
   controls: [Control],
   keyboard: Keyboard,
   earlier: Map<Text, Text>,
-  past: Past = Past(),
+  past: Past = Past.empty(),
 ) -> Assignment fails Problem {
   proved require can_hold(past.held, controls, keyboard, earlier, past.limit)
   claim if succeeds {
@@ -78,7 +77,7 @@ pub fn assign(
   limit = lowest_limit(roster, keyboard.usable_keys(), unreserved.size, past.limit)
   spec reserved = roster.labels
   spec spared = to_spare(past.recent, reserved, unreserved, keyboard, limit)
-  keep_earlier_labels(edit roster, unreserved, earlier, past.recent, keyboard, limit)
+  keep_earlier_labels(edit roster, unreserved, earlier, past, keyboard, limit)
   waiting = unlabeled(unreserved, roster)
   spec settled = roster.labels
   prove every control in controls { settled.has(control.id) or waiting.has(control) }
@@ -182,18 +181,18 @@ fn with_reserved_labels(keyboard: Keyboard) -> Roster fails Problem {
   roster
 }
 
-// Lets each control in turn keep its label, if that leaves long ones for all the others. Room is
-// first set aside for the `recent` held labels, if there's enough for them all.
+// Lets each control in turn keep its label, if that leaves long ones for all the others, as well as
+// the room that's set aside for held labels. `waiting` has the most important control first.
 fn keep_earlier_labels(
   edit roster: Roster,
   waiting: [Control],
   earlier: Map<Text, Text>,
-  recent: Map<Text, Text>,
+  past: Past,
   keyboard: Keyboard,
   limit: Length,
 ) {
-  spec spared = to_spare(recent, old roster.labels, waiting, keyboard, limit)
-  proved require can_hold(recent, waiting, keyboard, earlier, limit)
+  spec spared = to_spare(past.recent, old roster.labels, waiting, keyboard, limit)
+  proved require can_hold(past.recent, waiting, keyboard, earlier, limit)
   proved require identical(roster.reserved_keys, keyboard.reserved_keys)
   proved require includes(roster.labels, keyboard.reserved_labels),
     includes(keyboard.reserved_labels, roster.labels)
@@ -220,10 +219,7 @@ fn keep_earlier_labels(
 
   keys = keyboard.usable_keys()
   var leftover = free_labels(roster, keys, limit).size - waiting.size
-
-  // A short held label needs none, since it can become the start of longer ones.
-  set_aside = recent.values().count(label => label.char_count() == limit)
-  if set_aside <= leftover { leftover -= set_aside }
+  leftover -= past.room_to_set_aside(leftover, limit)
   prove can_hold(spared, waiting, keyboard, earlier, limit)
 
   for at, control in waiting {

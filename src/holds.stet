@@ -1,16 +1,121 @@
-// Keeps new labels away from the *held* ones, whose controls have gone during this round.
+// Decides which labels give way when there's too little room, and in what order.
 //
-// Where that leaves too little room, *concessions* are made in a fixed order. First each held label
-// in turn may become the start of longer ones, and then each in turn may be given out again. Both
-// begin with the label that went longest ago.
+// The label of a control that goes during a round is *held*, and new labels keep away from it. It's
+// *recent* during the update that takes its control away. `Past.new` lines the held labels up:
+// first by the update that they went in, then the shorter, then the least important control's, and
+// then the last listed.
+//
+// These give way in turn, and no more than are needed. Steps 1, 2 and 4 each go along that line.
+// 1. Short held labels become the start of longer ones.
+// 2. Held labels that aren't recent are given out again.
+// 3. Reachable controls give up short earlier labels, the least important first. This is skipped
+//    if it couldn't spare all the recent labels.
+// 4. Recent labels are given out again.
+//
+// Step 3 has to be settled first, since earlier labels are kept before new ones are dealt. They're
+// kept in order of importance, in the room that `Past.room_to_set_aside` leaves. `Holds` then makes
+// the other steps, one *concession* at a time: step 1 for each label in the line, and then 2 or 4.
 
+import ./controls { Control }
+import ./keyboard { Keyboard }
+import ./labeling { includes, is_among }
+import ./placement { Badge, has_badge }
 import ./room { adds, is_open, open_after, open_from_start }
+import ./supply { Length }
 import ./words { all_words, count_begun, count_parts, is_spelled, word_of, words_of }
 
 part proofs/holds
 
+// What the round so far leaves to an update.
+pub type Past {
+  // The highest length limit that a call has needed.
+  pub readonly limit: Length,
+  // The labels of the controls that have gone, by id, in the order that they give way.
+  pub readonly held: Map<Text, Text>,
+  // The last of those, whose controls this update takes away.
+  pub readonly recent: Map<Text, Text>,
+}
+  claim includes(@held, @recent)
+  claim @recent.size <= @held.size
+    and @held.values()[@held.size - @recent.size..] == @recent.values()
+
+// A new round holds nothing, and its length limit starts at two keys.
+pub fn Past.empty() -> Past { Past { limit: 2, held: Map(), recent: Map() } }
+
+// Lines up the labels that were already `held`, and then the unreserved ones that were `drawn`,
+// leaving out those of the controls that are now `reachable`.
+pub fn Past.new(
+  limit: Length,
+  held: Map<Text, Text>,
+  drawn: [Badge],
+  reachable: [Control],
+  keyboard: Keyboard,
+) -> Past {
+  proved require every badge in drawn { not held.has(badge.id) }
+  claim result.limit == limit
+  claim every id: Text {
+    result.recent.has(id)
+      == (has_badge(id, drawn)
+        and not is_among(id, reachable)
+        and not keyboard.reserved_labels.has(id))
+  }
+
+  claim every id, label in result.recent {
+    any badge in drawn { badge.id == id and badge.label == label }
+  }
+
+  claim every id: Text {
+    result.held.get(id)
+      == if is_among(id, reachable) { none } else { result.recent.get(id) else held.get(id) }
+  }
+
+  ids = Set.of(reachable.map(control => control.id))
+  prove every id: Text { ids.has(id) == is_among(id, reachable) }
+  var gone =
+    drawn.filter(badge => not ids.has(badge.id) and not keyboard.reserved_labels.has(badge.id))
+
+  // A shorter label makes more room by giving way. The sort is stable, and badges are drawn from
+  // the least important and the last listed.
+  gone.sort_by_int(badge => badge.label.char_count())
+  recent = Map.of(gone, badge => (badge.id, badge.label))
+  older = held.filter((id, _) => not ids.has(id))
+  Past { limit, held: joined(older, recent), recent }
+}
+
+fn joined(take older: Map<Text, Text>, recent: Map<Text, Text>) -> Map<Text, Text> {
+  proved require every id, _ in recent { not older.has(id) }
+  claim result.values() == (old older).values() + recent.values()
+  claim every id: Text { result.get(id) == (recent.get(id) else (old older).get(id)) }
+
+  var held = older
+  entries = recent.entry_list()
+  for at, entry in entries {
+    invariant held.values() == (old older).values() + recent.values()[..at]
+    invariant every id: Text {
+      held.get(id)
+        == if entries[..at].any(done => done.key == id) {
+          recent.get(id)
+        } else {
+          (old older).get(id)
+        }
+    }
+
+    held[entry.key] = entry.value
+  }
+
+  held
+}
+
+// How much of the `leftover` room the earlier labels have to leave for the recent ones. A short one
+// needs none, since it can become the start of longer ones.
+pub fn Past.room_to_set_aside(self, leftover: Int, limit: Length) -> Int {
+  needed = @recent.values().count(label => label.char_count() == limit)
+  if needed <= leftover { needed } else { 0 }
+}
+
+// How far the held labels have given way to new ones.
 pub type Holds {
-  // The held labels' keys, with the oldest first.
+  // The held labels' keys, in the order that they give way.
   pub readonly words: List<List<Char>>,
   // How many concessions have been made.
   pub readonly concessions: Int,

@@ -163,6 +163,20 @@ pub spec fn is_sound(
     and every _, other in keyboard.reserved_labels { not clash(other, label) }
 }
 
+// Whether these are the sound earlier labels of controls that aren't among `controls`.
+pub spec fn can_hold(
+  gone: Map<Text, Text>,
+  controls: [Control],
+  keyboard: Keyboard,
+  earlier: Map<Text, Text>,
+  limit: Int,
+) -> Bool {
+  opaque
+  every id, label in gone {
+    not is_among(id, controls) and is_sound(id, label, earlier, keyboard, limit)
+  }
+}
+
 // Whether typing a control's sound earlier label chooses no other, even if it had to give that up.
 pub spec fn passes_none_on(
   labels: Map<Text, Text>,

@@ -27,10 +27,12 @@ pub spec fn shows_labels(
       any control in controls { is_badge_of(badge, control, scene) }
     })
     and every control in controls {
-      if labels.has(control.id) and scene.can_reach(control) {
-        any badge in badges { badge.id == control.id }
-      }
+      if labels.has(control.id) and scene.can_reach(control) { has_badge(control.id, badges) }
     }
+}
+
+pub spec fn has_badge(id: Text, badges: [Badge]) -> Bool {
+  any badge in badges { badge.id == id }
 }
 
 // Whether a badge is wholly on the screen, and on or beside this control's chosen rectangle.

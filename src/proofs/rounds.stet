@@ -38,23 +38,6 @@ proof fn labels_are_sound(hints: Hints) {
   }
 }
 
-// Each unreserved label whose control has gone is either older or recent, and never both.
-proof fn older_or_recent(
-  hints: Hints,
-  older: Map<Text, Text>,
-  recent: Map<Text, Text>,
-  reachable: [Control],
-) {
-  require not hints.has_begun, hints.loses(recent, reachable), includes(hints.held, older)
-  require every id, _ in hints.held { older.has(id) == not is_among(id, reachable) }
-  claim every id, _ in recent { not older.has(id) }
-  claim every held: Map<Text, Text> {
-    if every id: Text { held.get(id) == (recent.get(id) else older.get(id)) } {
-      hints.holds_rest(held, reachable)
-    }
-  }
-}
-
 proof fn hidden_are_held(
   still_held: Map<Text, Text>,
   held: Map<Text, Text>,
