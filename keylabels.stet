@@ -2,16 +2,15 @@
 
 pub module
 
-import ./src/assignment {
-  Assignment, assign, has_no_strays, has_usable_keys, is_within_limit, respects_importance,
-}
+import ./src/assignment { Assignment, assign }
 import ./src/controls as control_list { has_distinct_ids }
 import ./src/geometry
 import ./src/holds { Past }
 import ./src/keyboard as keys
 import ./src/labeling {
-  can_hold, has_room_for_both, holds_if_possible, includes, is_among, is_best_labeling,
-  is_impossible, is_lowest_limit, is_sound, passes_none_on, spares, spares_if_possible,
+  can_hold, has_no_strays, has_room_for_both, has_usable_keys, holds_if_possible, includes,
+  is_among, is_best_labeling, is_impossible, is_lowest_limit, is_sound, is_within_limit,
+  passes_none_on, respects_importance, spares, spares_if_possible,
 }
 import ./src/panes as pane_list { check_panes, has_valid_panes }
 import ./src/placement { has_badge, is_laid_out, lay_out, shows_labels }

@@ -5,11 +5,12 @@ import ./dealer { Cue, Dealer }
 import ./holds { Past, is_permitted, permitted_room }
 import ./keyboard { Keyboard }
 import ./labeling {
-  are_free, are_unreserved, can_hold, can_label, follows_rules, has_room_for_both,
-  holds_if_possible, includes, is_among, is_best_labeling, is_impossible, is_labeling,
-  is_lowest_limit, is_sound, keeps, keeps_as_many, keeps_if_possible, lacks_room, long_count,
-  needs_permitted_room, needs_room_beside, passes_none_on, room_beside, room_for_both, spares,
-  spares_if_possible, unlabeled_count, weight,
+  are_free, are_unreserved, can_hold, can_label, follows_rules, has_no_strays, has_room_for_both,
+  has_usable_keys, holds_if_possible, includes, is_among, is_best_labeling, is_impossible,
+  is_labeling, is_lowest_limit, is_sound, is_within_limit, keeps, keeps_as_many, keeps_if_possible,
+  lacks_room, long_count, needs_permitted_room, needs_room_beside, passes_none_on,
+  respects_importance, room_beside, room_for_both, spares, spares_if_possible, unlabeled_count,
+  weight,
 }
 import ./mnemonics { Name }
 import ./room { adds, is_open, room, room_after }
@@ -17,7 +18,7 @@ import ./roster { Roster, clash }
 import ./supply { Length, free_by_keys, free_labels, lowest_limit }
 import ./words { all_words, is_real, word_of, words_of }
 
-part proofs/assignment, proofs/sparing
+part proofs/task, proofs/assignment, proofs/sparing
 
 // The roster also has the reserved labels of absent controls, and the held ones that there was room
 // for. Only a reserved label has more keys than the limit.
@@ -72,83 +73,20 @@ pub fn assign(
   check_ids(controls)
   var roster = with_reserved_labels(keyboard)
   unreserved = unlabeled(ranked(controls), roster)
-  proof lacks_room(roster.labels, unreserved, controls, keyboard)
-  proof longer_will_do(controls, keyboard, past.limit)
+  proof room_sets_limit(roster.labels, unreserved, controls, keyboard, past.limit)
+
   limit = lowest_limit(roster, keyboard.usable_keys(), unreserved.size, past.limit)
-  spec reserved = roster.labels
-  spec spared = to_spare(past.recent, reserved, unreserved, keyboard, limit)
+  spec task = Task { controls, unreserved, reserved: roster.labels, keyboard, earlier, past, limit }
+
   keep_earlier_labels(edit roster, unreserved, earlier, past, keyboard, limit)
   waiting = unlabeled(unreserved, roster)
   spec settled = roster.labels
-  prove every control in controls { settled.has(control.id) or waiting.has(control) }
 
-  proof held_is_usable(past, controls, keyboard, earlier)
   give_new_labels(edit roster, waiting, past.held.values(), keyboard, limit)
-  spec dealt = roster.labels
   hold(edit roster, past.held)
-  prove every control in controls { roster.labels.get(control.id) == dealt.get(control.id) }
-  prove every control in controls {
-    if is_new(control.id, roster.labels, keyboard, earlier) { waiting.has(control) }
-  }
+  proof task.does_what_it_can(settled, waiting, roster)
 
-  prove is_labeling(roster.labels, controls, keyboard, limit)
-  proof all_keep(settled, roster.labels, unreserved, controls, keyboard, earlier, spared, limit)
-  proof holds_what_it_can(roster, settled, waiting, controls, keyboard, earlier, past.held, limit)
-  proof spares_what_it_can(
-    roster.labels, reserved, settled, waiting, unreserved, controls, keyboard, earlier, past, limit,
-  )
   Assignment { roster, limit }
-}
-
-// A control that isn't among these has only a reserved label, or the one that's `held` for it.
-pub spec fn has_no_strays(
-  labels: Map<Text, Text>,
-  controls: [Control],
-  keyboard: Keyboard,
-  held: Map<Text, Text>,
-) -> Bool {
-  every id, label in labels {
-    keyboard.reserved_labels.has(id) or is_among(id, controls) or held.get(id) == label
-  }
-}
-
-// Only a reserved label may have a key that isn't usable.
-pub spec fn has_usable_keys(labels: Map<Text, Text>, keyboard: Keyboard) -> Bool {
-  every id, label in labels {
-    keyboard.reserved_labels.get(id) == label or keyboard.spells(label)
-  }
-}
-
-// Only a reserved label may be longer than the limit.
-pub spec fn is_within_limit(labels: Map<Text, Text>, keyboard: Keyboard, limit: Int) -> Bool {
-  every id, label in labels {
-    keyboard.reserved_labels.has(id) or label.char_count() <= limit
-  }
-}
-
-// Among newly assigned labels, a more important control never has a longer one.
-pub spec fn respects_importance(
-  labels: Map<Text, Text>,
-  controls: [Control],
-  keyboard: Keyboard,
-  earlier: Map<Text, Text>,
-) -> Bool {
-  every a in controls {
-    every b in controls {
-      if is_new(a.id, labels, keyboard, earlier) and is_new(b.id, labels, keyboard, earlier) {
-        a.importance <= b.importance or labels[a.id].char_count() <= labels[b.id].char_count()
-      }
-    }
-  }
-}
-
-spec fn is_new(
-  id: Text,
-  labels: Map<Text, Text>,
-  keyboard: Keyboard,
-  earlier: Map<Text, Text>,
-) -> Bool {
-  labels.has(id) and not keyboard.reserved_labels.has(id) and labels.get(id) != earlier.get(id)
 }
 
 fn unlabeled(controls: [Control], roster: Roster) -> List<Control> {
@@ -276,17 +214,7 @@ fn give_new_labels(
     (old roster.labels).has(id) or any control in waiting { control.id == id }
   }
 
-  claim every control in waiting {
-    roster.labels.get(control.id) is some(label) and label.char_count() <= limit
-  }
-
-  claim every a in waiting {
-    every b in waiting {
-      a.importance <= b.importance
-        or roster.labels[a.id].char_count() <= roster.labels[b.id].char_count()
-    }
-  }
-
+  claim are_fairly_labeled(roster.labels, waiting, keyboard, limit)
   claim concedes_least(old roster.labels, roster.labels, waiting, words_of(held), keyboard, limit)
 
   var dealer = Dealer(roster, keyboard, held, limit, waiting.size)
@@ -294,7 +222,7 @@ fn give_new_labels(
   spec holds = dealer.holds
   names = waiting.map(control => Name(control.name, keyboard))
   for pass, cue in Cue.all {
-    invariant has_lengths(roster.labels, waiting, shorts, limit)
+    invariant are_dealt_by_rank(roster.labels, waiting, keyboard, shorts, limit)
     invariant can_serve(dealer, roster, waiting, shorts)
     invariant identical(dealer.holds, holds)
       and are_permitted(roster.labels, waiting, holds.words, holds.concessions)
@@ -303,7 +231,7 @@ fn give_new_labels(
     }
 
     for rank, control in waiting {
-      invariant has_lengths(roster.labels, waiting, shorts, limit)
+      invariant are_dealt_by_rank(roster.labels, waiting, keyboard, shorts, limit)
       invariant can_serve(dealer, roster, waiting, shorts)
       invariant identical(dealer.holds, holds)
         and are_permitted(roster.labels, waiting, holds.words, holds.concessions)
@@ -328,23 +256,4 @@ fn hold(edit roster: Roster, held: Map<Text, Text>) {
   claim every id, label in held { roster.labels.has(id) or not roster.is_free(label) }
 
   for id, label in held { _ = roster.give(id, label) }
-}
-
-// Whether the dealer has a short label for each of the first `shorts` controls that needs one, and
-// a long one for each of the rest.
-spec fn can_serve(dealer: Dealer, roster: Roster, waiting: [Control], shorts: Size) -> Bool {
-  shorts <= waiting.size
-    and dealer.is_stocked(roster)
-    and dealer.shorts_left(roster.labels) == unlabeled_count(roster.labels, waiting[..shorts])
-    and dealer.longs_left(roster.labels) >= unlabeled_count(roster.labels, waiting[shorts..])
-}
-
-// Of the labels given so far, those of the first `shorts` controls are short, and the rest are
-// long.
-spec fn has_lengths(labels: Map<Text, Text>, waiting: [Control], shorts: Int, limit: Int) -> Bool {
-  every rank, control in waiting {
-    if labels.get(control.id) is some(label) {
-      label.char_count() == if rank < shorts { limit - 1 } else { limit }
-    }
-  }
 }

@@ -63,6 +63,57 @@ pub spec fn is_lowest_limit(
   limit == least or (limit > least and not can_label(controls, keyboard, limit - 1))
 }
 
+// Only a reserved label may be longer than the limit.
+pub spec fn is_within_limit(labels: Map<Text, Text>, keyboard: Keyboard, limit: Int) -> Bool {
+  every id, label in labels {
+    keyboard.reserved_labels.has(id) or label.char_count() <= limit
+  }
+}
+
+// Only a reserved label may have a key that isn't usable.
+pub spec fn has_usable_keys(labels: Map<Text, Text>, keyboard: Keyboard) -> Bool {
+  every id, label in labels {
+    keyboard.reserved_labels.get(id) == label or keyboard.spells(label)
+  }
+}
+
+// A control that isn't among these has only a reserved label, or the one that's `held` for it.
+pub spec fn has_no_strays(
+  labels: Map<Text, Text>,
+  controls: [Control],
+  keyboard: Keyboard,
+  held: Map<Text, Text>,
+) -> Bool {
+  every id, label in labels {
+    keyboard.reserved_labels.has(id) or is_among(id, controls) or held.get(id) == label
+  }
+}
+
+// Among newly assigned labels, a more important control never has a longer one.
+pub spec fn respects_importance(
+  labels: Map<Text, Text>,
+  controls: [Control],
+  keyboard: Keyboard,
+  earlier: Map<Text, Text>,
+) -> Bool {
+  every a in controls {
+    every b in controls {
+      if is_new(a.id, labels, keyboard, earlier) and is_new(b.id, labels, keyboard, earlier) {
+        a.importance <= b.importance or labels[a.id].char_count() <= labels[b.id].char_count()
+      }
+    }
+  }
+}
+
+spec fn is_new(
+  id: Text,
+  labels: Map<Text, Text>,
+  keyboard: Keyboard,
+  earlier: Map<Text, Text>,
+) -> Bool {
+  labels.has(id) and not keyboard.reserved_labels.has(id) and labels.get(id) != earlier.get(id)
+}
+
 // Whether the labels follow the rules, and are the earlier ones where possible. One may be given up
 // for the `recent` held labels, but only if they're then all spared.
 pub spec fn is_best_labeling(

@@ -142,33 +142,47 @@ proof fn still_keep(
   }
 }
 
-// A control with a reserved label has no choice, so only the others need checking.
-proof fn all_keep(
-  before: Map<Text, Text>,
-  after: Map<Text, Text>,
-  unreserved: [Control],
+// Whether each control has a usable label within the limit, and none is longer than a less
+// important control's.
+spec fn are_fairly_labeled(
+  labels: Map<Text, Text>,
   controls: [Control],
   keyboard: Keyboard,
-  earlier: Map<Text, Text>,
-  spared: Map<Text, Text>,
-  limit: Length,
-) {
-  require includes(after, before), includes(after, keyboard.reserved_labels)
-  require every control in unreserved {
-    controls.has(control)
-      and keeps_if_possible(control, before, unreserved, keyboard, earlier, spared, limit)
-  }
+  limit: Int,
+) -> Bool {
+  (every control in controls {
+    labels.get(control.id) is some(label) and keyboard.spells(label) and label.char_count() <= limit
+  })
+    and every a in controls {
+      every b in controls {
+        a.importance <= b.importance or labels[a.id].char_count() <= labels[b.id].char_count()
+      }
+    }
+}
 
-  require every control in controls {
-    keyboard.reserved_labels.has(control.id) or unreserved.has(control)
-  }
+// Whether the dealer has a short label for each of the first `shorts` controls that needs one, and
+// a long one for each of the rest.
+spec fn can_serve(dealer: Dealer, roster: Roster, waiting: [Control], shorts: Size) -> Bool {
+  shorts <= waiting.size
+    and dealer.is_stocked(roster)
+    and dealer.shorts_left(roster.labels) == unlabeled_count(roster.labels, waiting[..shorts])
+    and dealer.longs_left(roster.labels) >= unlabeled_count(roster.labels, waiting[shorts..])
+}
 
-  claim every control in controls {
-    keeps_if_possible(control, after, controls, keyboard, earlier, spared, limit)
+// The labels given so far have usable keys. Those of the first `shorts` controls are short, and the
+// rest are long.
+spec fn are_dealt_by_rank(
+  labels: Map<Text, Text>,
+  waiting: [Control],
+  keyboard: Keyboard,
+  shorts: Int,
+  limit: Int,
+) -> Bool {
+  every rank, control in waiting {
+    if labels.get(control.id) is some(label) {
+      keyboard.spells(label) and label.char_count() == if rank < shorts { limit - 1 } else { limit }
+    }
   }
-
-  // A labeling of all the controls is also one of the unreserved ones.
-  still_keep(before, after, unreserved, controls, keyboard, earlier, spared, limit)
 }
 
 spec fn are_permitted(
@@ -221,85 +235,48 @@ proof fn permitted_by_text(label: Text, held: Map<Text, Text>) {
 }
 
 // Another labeling that needs few concessions shows that there was room, so no more were made.
-proof fn holds_what_it_can(
-  roster: Roster,
+proof fn Task.holds_what_it_can(
+  self,
   settled: Map<Text, Text>,
   waiting: [Control],
-  controls: [Control],
-  keyboard: Keyboard,
-  earlier: Map<Text, Text>,
-  held: Map<Text, Text>,
-  limit: Length,
+  roster: Roster,
 ) {
+  spec held = @past.held
   spec labels = roster.labels
 
-  require was_dealt(roster, settled, waiting, controls, keyboard, earlier, held, limit)
-  require is_labeling(labels, controls, keyboard, limit)
+  require @is_valid(), @was_dealt(settled, waiting, roster)
+  require is_labeling(labels, @controls, @keyboard, @limit)
 
-  claim holds_if_possible(held, labels, controls, keyboard, earlier, limit)
+  claim holds_if_possible(held, labels, @controls, @keyboard, @earlier, @limit)
 
   prove every other: Map<Text, Text> {
-    if is_labeling(other, controls, keyboard, limit)
-        and keeps_as_many(other, labels, controls, earlier) {
+    if is_labeling(other, @controls, @keyboard, @limit)
+        and keeps_as_many(other, labels, @controls, @earlier) {
       (includes(labels, held) or not includes(other, held))
-        and (spares(labels, controls, held) or not spares(other, controls, held))
+        and (spares(labels, @controls, held) or not spares(other, @controls, held))
     }
   } by {
     // The other labeling has the same reserved and kept labels.
-    prove is_labeling(other, waiting, keyboard, limit) and includes(other, settled)
-    if includes(other, held) {
-      holds_as_much(other, roster, settled, waiting, controls, keyboard, earlier, held, limit)
-    }
+    prove is_labeling(other, waiting, @keyboard, @limit) and includes(other, settled)
+    if includes(other, held) { @holds_as_much(other, settled, waiting, roster) }
 
-    if spares(other, controls, held) {
-      spares_as_much(other, roster, settled, waiting, controls, keyboard, earlier, held, limit)
-    }
+    if spares(other, @controls, held) { @spares_as_much(other, settled, waiting, roster) }
   }
 }
 
-// Whether the roster has the `settled` labels, new ones for those `waiting`, and the held ones that
-// are left.
-spec fn was_dealt(
-  roster: Roster,
-  settled: Map<Text, Text>,
-  waiting: [Control],
-  controls: [Control],
-  keyboard: Keyboard,
-  earlier: Map<Text, Text>,
-  held: Map<Text, Text>,
-  limit: Length,
-) -> Bool {
-  identical(roster.reserved_keys, keyboard.reserved_keys)
-    and has_only_kept(settled, controls, keyboard, earlier, limit)
-    and includes(roster.labels, settled)
-    and has_distinct_ids(waiting)
-    and concedes_least(settled, roster.labels, waiting, words_of(held.values()), keyboard, limit)
-    and (every control in waiting { controls.has(control) and not settled.has(control.id) })
-    and (every control in controls { settled.has(control.id) or waiting.has(control) })
-    and (every id, label in roster.labels {
-      settled.has(id) or is_among(id, waiting) or held.get(id) == label
-    })
-    and every id, label in held {
-      is_real(label)
-        and not is_among(id, controls)
-        and (roster.labels.has(id) or not roster.is_free(label))
-    }
-}
-
-proof fn holds_as_much(
+proof fn Task.holds_as_much(
+  self,
   other: Map<Text, Text>,
-  roster: Roster,
   settled: Map<Text, Text>,
   waiting: [Control],
-  controls: [Control],
-  keyboard: Keyboard,
-  earlier: Map<Text, Text>,
-  held: Map<Text, Text>,
-  limit: Length,
+  roster: Roster,
 ) {
-  require was_dealt(roster, settled, waiting, controls, keyboard, earlier, held, limit)
-  require is_labeling(other, waiting, keyboard, limit), includes(other, settled)
+  spec held = @past.held
+
+  require @is_valid(), @was_dealt(settled, waiting, roster)
+  require is_labeling(other, waiting, @keyboard, @limit), includes(other, settled)
   require includes(other, held)
+
   claim includes(roster.labels, held)
 
   words = words_of(held.values())
@@ -309,7 +286,7 @@ proof fn holds_as_much(
     permitted_by_text(other[control.id], held)
   }
 
-  needs_permitted_room(other, settled, waiting, keyboard, limit, words, 0)
+  needs_permitted_room(other, settled, waiting, @keyboard, @limit, words, 0)
   prove are_permitted(roster.labels, waiting, words, 0)
   prove every id, label in roster.labels {
     other.get(id) == label or every _, gone in held { not clash(gone, label) }
@@ -320,21 +297,20 @@ proof fn holds_as_much(
   prove every id, _ in held { roster.labels.has(id) }
 }
 
-proof fn spares_as_much(
+proof fn Task.spares_as_much(
+  self,
   other: Map<Text, Text>,
-  roster: Roster,
   settled: Map<Text, Text>,
   waiting: [Control],
-  controls: [Control],
-  keyboard: Keyboard,
-  earlier: Map<Text, Text>,
-  held: Map<Text, Text>,
-  limit: Length,
+  roster: Roster,
 ) {
-  require was_dealt(roster, settled, waiting, controls, keyboard, earlier, held, limit)
-  require is_labeling(other, waiting, keyboard, limit), includes(other, settled)
-  require spares(other, controls, held)
-  claim spares(roster.labels, controls, held)
+  spec held = @past.held
+
+  require @is_valid(), @was_dealt(settled, waiting, roster)
+  require is_labeling(other, waiting, @keyboard, @limit), includes(other, settled)
+  require spares(other, @controls, held)
+
+  claim spares(roster.labels, @controls, held)
 
   words = words_of(held.values())
   prove every control in waiting {
@@ -343,7 +319,7 @@ proof fn spares_as_much(
     permitted_by_text(other[control.id], held)
   }
 
-  needs_permitted_room(other, settled, waiting, keyboard, limit, words, held.size)
+  needs_permitted_room(other, settled, waiting, @keyboard, @limit, words, held.size)
   prove unlabeled_count(settled, waiting) == waiting.size
   prove are_permitted(roster.labels, waiting, words, held.size)
   prove every control in waiting {

@@ -41,39 +41,6 @@ spec fn needs_more(
     or weight(label, keyboard, limit) - 1 > leftover
 }
 
-proof fn longer_will_do(controls: [Control], keyboard: Keyboard, longer: Length) {
-  claim every limit: Length {
-    if limit < longer and can_label(controls, keyboard, limit) {
-      can_label(controls, keyboard, longer)
-    }
-  }
-}
-
-proof fn recent_are_held(
-  past: Past,
-  few: [Control],
-  controls: [Control],
-  keyboard: Keyboard,
-  earlier: Map<Text, Text>,
-  limit: Length,
-) {
-  require can_hold(past.held, controls, keyboard, earlier, past.limit)
-  require past.limit <= limit, every control in few { controls.has(control) }
-  claim can_hold(past.recent, few, keyboard, earlier, limit)
-}
-
-proof fn held_is_usable(
-  past: Past,
-  controls: [Control],
-  keyboard: Keyboard,
-  earlier: Map<Text, Text>,
-) {
-  require can_hold(past.held, controls, keyboard, earlier, past.limit)
-  claim every id, label in past.held {
-    not is_among(id, controls) and keyboard.spells(label) and label.char_count() <= past.limit
-  }
-}
-
 // No reserved or kept label clashes with a held one.
 proof fn held_are_free(
   gone: Map<Text, Text>,
@@ -95,54 +62,35 @@ proof fn held_are_free(
   }
 }
 
-// `settled` has the reserved and kept labels, and the dealer gave the rest to those `waiting`.
-proof fn spares_what_it_can(
-  labels: Map<Text, Text>,
-  reserved: Map<Text, Text>,
+// Either room was set aside for the recent labels and they're spared, or they couldn't have been.
+proof fn Task.spares_what_it_can(
+  self,
   settled: Map<Text, Text>,
   waiting: [Control],
-  unreserved: [Control],
-  controls: [Control],
-  keyboard: Keyboard,
-  earlier: Map<Text, Text>,
-  past: Past,
-  limit: Length,
+  roster: Roster,
 ) {
-  spec spared = to_spare(past.recent, reserved, unreserved, keyboard, limit)
-  spec leftover = leftover_room(settled, unreserved, keyboard, spared, limit)
+  spec labels = roster.labels
 
-  require can_hold(past.held, controls, keyboard, earlier, past.limit), past.limit <= limit
-  require are_unreserved(unreserved, controls, reserved, keyboard)
-  require has_only_kept(settled, unreserved, keyboard, earlier, limit), leftover >= 0
-  require every control in unreserved {
-    settled.has(control.id) or needs_more(control, leftover, keyboard, earlier, limit)
+  require @is_valid(), @was_settled(settled), @was_dealt(settled, waiting, roster)
+
+  claim spares(labels, @controls, @spared())
+  claim spares_if_possible(labels, @controls, @keyboard, @past.recent, @limit)
+  claim if is_labeling(labels, @controls, @keyboard, @limit)
+      and spares(labels, @controls, @past.recent) {
+    identical(@spared(), @past.recent)
   }
 
-  require waiting.size == unlabeled_count(settled, unreserved)
-  require every control in controls { settled.has(control.id) or waiting.has(control) }
-  require concedes_least(settled, labels, waiting, words_of(past.held.values()), keyboard, limit)
-  require is_labeling(labels, controls, keyboard, limit), includes(labels, settled)
-  require every control in controls {
-    keeps_if_possible(control, labels, controls, keyboard, earlier, spared, limit)
-  }
-
-  claim is_best_labeling(labels, controls, keyboard, earlier, past.recent, limit)
-  claim spares_if_possible(labels, controls, keyboard, past.recent, limit)
-  claim passes_none_on(labels, controls, keyboard, earlier, limit)
-
-  recent = past.recent
-  recent_are_held(past, unreserved, controls, keyboard, earlier, limit)
-  if room(reserved, keyboard.usable_keys(), limit) - unreserved.size >= long_count(recent, limit) {
-    held_are_free(recent, settled, unreserved, keyboard, earlier, limit)
-    older = past.held.values()[..past.held.size - recent.size]
-    recent_go_last(labels, settled, older, recent, waiting, keyboard, limit)
-    prove spares(labels, controls, recent)
+  recent = @past.recent
+  prove can_hold(recent, @unreserved, @keyboard, @earlier, @limit)
+  if room(@reserved, @keyboard.usable_keys(), @limit) - @unreserved.size
+      >= long_count(recent, @limit) {
+    held_are_free(recent, settled, @unreserved, @keyboard, @earlier, @limit)
+    older = @past.held.values()[..@past.held.size - recent.size]
+    recent_go_last(labels, settled, older, recent, waiting, @keyboard, @limit)
+    prove spares(labels, @controls, recent)
   } else {
-    cannot_spare(recent, reserved, unreserved, controls, keyboard, earlier, limit)
+    @cannot_spare()
   }
-
-  prove can_hold(spared, unreserved, keyboard, earlier, limit)
-  none_passed_on(labels, settled, spared, unreserved, controls, keyboard, earlier, limit)
 }
 
 // With room beside the recent labels, the dealer stops before it gives out any of them.
@@ -188,68 +136,46 @@ proof fn recent_go_last(
 }
 
 // With too little room to set aside, no labeling spares the recent labels.
-proof fn cannot_spare(
-  recent: Map<Text, Text>,
-  reserved: Map<Text, Text>,
-  unreserved: [Control],
-  controls: [Control],
-  keyboard: Keyboard,
-  earlier: Map<Text, Text>,
-  limit: Length,
-) {
-  require are_unreserved(unreserved, controls, reserved, keyboard)
-  require can_hold(recent, controls, keyboard, earlier, limit)
-  require room(reserved, keyboard.usable_keys(), limit) - unreserved.size
-    < long_count(recent, limit)
-  claim not has_room_for_both(controls, recent.keys(), keyboard, limit)
+proof fn Task.cannot_spare(self) {
+  spec recent = @past.recent
+
+  require @is_valid(), can_hold(recent, @controls, @keyboard, @earlier, @limit)
+  require room(@reserved, @keyboard.usable_keys(), @limit) - @unreserved.size
+    < long_count(recent, @limit)
+
+  claim not has_room_for_both(@controls, recent.keys(), @keyboard, @limit)
   claim every other: Map<Text, Text> {
-    if is_labeling(other, controls, keyboard, limit) { not spares(other, controls, recent) }
+    if is_labeling(other, @controls, @keyboard, @limit) { not spares(other, @controls, recent) }
   } by {
-    held_are_free(recent, reserved, controls, keyboard, earlier, limit)
-    if spares(other, controls, recent) {
-      needs_room_beside(other, reserved, recent, unreserved, keyboard, limit)
+    held_are_free(recent, @reserved, @controls, @keyboard, @earlier, @limit)
+    if spares(other, @controls, recent) {
+      needs_room_beside(other, @reserved, recent, @unreserved, @keyboard, @limit)
     }
   }
 
-  if has_room_for_both(controls, recent.keys(), keyboard, limit) {
-    room_for_both(reserved, recent, unreserved, controls, keyboard, limit)
+  if has_room_for_both(@controls, recent.keys(), @keyboard, @limit) {
+    room_for_both(@reserved, recent, @unreserved, @controls, @keyboard, @limit)
   }
 }
 
 // A label that was given up needs more room than was left, and so does any label that begins it.
-proof fn none_passed_on(
-  labels: Map<Text, Text>,
-  settled: Map<Text, Text>,
-  spared: Map<Text, Text>,
-  unreserved: [Control],
-  controls: [Control],
-  keyboard: Keyboard,
-  earlier: Map<Text, Text>,
-  limit: Length,
-) {
-  spec leftover = leftover_room(settled, unreserved, keyboard, spared, limit)
+proof fn Task.none_passed_on(self, settled: Map<Text, Text>, labels: Map<Text, Text>) {
+  spec spared = @spared()
+  spec leftover = leftover_room(settled, @unreserved, @keyboard, spared, @limit)
 
-  require has_distinct_ids(unreserved), every control in unreserved { controls.has(control) }
-  require every control in controls {
-    keyboard.reserved_labels.has(control.id) or unreserved.has(control)
-  }
+  require @is_valid(), @was_settled(settled)
+  require is_labeling(labels, @controls, @keyboard, @limit), includes(labels, settled)
+  require can_hold(spared, @unreserved, @keyboard, @earlier, @limit),
+    spares(labels, @controls, spared)
 
-  require has_only_kept(settled, unreserved, keyboard, earlier, limit)
-  require every control in unreserved {
-    settled.has(control.id) or needs_more(control, leftover, keyboard, earlier, limit)
-  }
+  claim passes_none_on(labels, @controls, @keyboard, @earlier, @limit)
 
-  require is_labeling(labels, controls, keyboard, limit), includes(labels, settled)
-  require can_hold(spared, unreserved, keyboard, earlier, limit), spares(labels, controls, spared)
-
-  claim passes_none_on(labels, controls, keyboard, earlier, limit)
-
-  held_are_free(spared, settled, unreserved, keyboard, earlier, limit)
-  needs_room_beside(labels, settled, spared, unreserved, keyboard, limit)
-  prove every control in controls {
-    every other in controls {
-      if earlier.get(control.id) is some(label)
-          and is_sound(control.id, label, earlier, keyboard, limit)
+  held_are_free(spared, settled, @unreserved, @keyboard, @earlier, @limit)
+  needs_room_beside(labels, settled, spared, @unreserved, @keyboard, @limit)
+  prove every control in @controls {
+    every other in @controls {
+      if @earlier.get(control.id) is some(label)
+          and is_sound(control.id, label, @earlier, @keyboard, @limit)
           and labels.get(other.id) is some(given) {
         other.id == control.id or not label.starts_with(given)
       }
@@ -257,9 +183,9 @@ proof fn none_passed_on(
   } by {
     if not settled.has(control.id) and not settled.has(other.id) {
       // The label that was given up didn't fit in the leftover room, and the new one did.
-      prove weight(earlier[control.id], keyboard, limit) - 1 > leftover
-        and weight(labels[other.id], keyboard, limit) - 1 <= leftover
-      start_weighs_more(labels[other.id], earlier[control.id], keyboard, limit)
+      prove weight(@earlier[control.id], @keyboard, @limit) - 1 > leftover
+        and weight(labels[other.id], @keyboard, @limit) - 1 <= leftover
+      start_weighs_more(labels[other.id], @earlier[control.id], @keyboard, @limit)
     }
   }
 }
