@@ -18,7 +18,7 @@ import ./src/roster { Roster, clash }
 import ./src/scene as scenes { Scene }
 import ./src/supply { Length }
 
-part src/proofs/rounds
+part src/rounds, src/round_terms, src/proofs/rounds
 
 pub type Badge = placement.Badge
 pub type Control = control_list.Control
@@ -119,7 +119,8 @@ pub fn Hints.new(
 
   control_list.check_ids(controls)
   check_panes(controls, panes)
-  label_controls(controls, Scene(screen, panes), keyboard, earlier, Past.empty())
+  current = Scene(screen, panes)
+  label_controls(controls, current.reachable(controls), current, keyboard, earlier, Past.empty())
 }
 
 // Follows the controls as they move, appear and disappear. The label of one that goes is held for
@@ -179,7 +180,7 @@ pub fn Hints.update(edit self, controls: [Control], screen: Screen, panes: [Pane
     reachable = current.reachable(controls)
     prove reachable == in_reach(controls, scene)
     past = @past(reachable)
-    self = label_controls(controls, current, @keyboard, @history, past)
+    self = label_controls(controls, reachable, current, @keyboard, @history, past)
     proof showing_are_safe(old self, self, past, reachable)
   }
 }
@@ -255,125 +256,8 @@ pub fn Hints.backspace(edit self) {
   _ = @typed.pop()
 }
 
-// Labels the controls before typing has begun.
-fn label_controls(
-  controls: [Control],
-  scene: Scene,
-  keyboard: Keyboard,
-  earlier: Map<Text, Text>,
-  past: Past,
-) -> Hints fails Problem {
-  spec held = past.held
-  spec reachable = in_reach(controls, scene)
-  proved require has_distinct_ids(controls)
-  proved require can_hold(past.held, reachable, keyboard, earlier, past.limit)
-  claim if succeeds {
-    identical(result.keyboard, keyboard) and result.typed == "" and not result.has_begun
-  }
-
-  claim if succeeds {
-    result.is_freshly_labeled(controls, scene, earlier, past.recent, past.limit)
-  }
-
-  claim if succeeds {
-    has_no_strays(result.roster.labels, reachable, keyboard, held)
-  }
-
-  claim if succeeds {
-    holds_if_possible(held, result.roster.labels, reachable, keyboard, earlier, result.limit)
-  }
-
-  claim if succeeds { remembers(result.history, earlier, result.roster) }
-  claim if succeeds {
-    is_laid_out(result.all_badges, controls, result.roster, scene)
-  }
-
-  claim if fails { is_impossible(reachable, keyboard) }
-
-  Assignment { roster, limit } = assign(scene.reachable(controls), keyboard, earlier, past)
-  still_held = past.held.filter((id, label) => roster.labels.get(id) == label)
-  all_badges = lay_out(controls, roster, scene)
-  proof hidden_are_held(still_held, held, roster.labels, all_badges, controls, scene, keyboard)
-  history = remember(earlier, roster)
-  Hints { keyboard: copy keyboard, roster, limit, held: still_held, all_badges, history }
-}
-
-// What this round leaves to an update that has these controls.
-fn Hints.past(self, reachable: [Control]) -> Past {
-  proved require not @has_begun
-  claim result.limit == @limit and @loses(result.recent, reachable)
-  claim @holds_rest(result.held, reachable)
-  claim can_hold(result.held, reachable, @keyboard, @history, @limit) by { labels_are_sound(self) }
-
-  Past(@limit, @held, @all_badges, reachable, @keyboard)
-}
-
-// A label that has been taken is forgotten, or its old owner could come back and take it away.
-fn remember(earlier: Map<Text, Text>, roster: Roster) -> Map<Text, Text> {
-  claim includes(result, roster.labels) and remembers(result, earlier, roster)
-  claim adds_only_free(result, roster.labels)
-
-  var history = earlier.filter((_, label) => roster.is_free(label))
-  for id, label in roster.labels { history[id] = label }
-  history
-}
-
-// A control with no label in this round has its earlier one in `history`, if that's still free.
-spec fn remembers(history: Map<Text, Text>, earlier: Map<Text, Text>, roster: Roster) -> Bool {
-  (every id, label in earlier {
-    roster.labels.has(id) or history.has(id) == roster.is_free(label)
-  }) and every id, label in history { roster.labels.has(id) or earlier.get(id) == label }
-}
-
 // Each control's label in this round, by id, whether or not it has a badge.
 pub spec fn Hints.labels(self) -> Map<Text, Text> { @roster.labels }
 
 // The most keys that a label may now have, unless it's reserved.
 pub spec fn Hints.length_limit(self) -> Int { @limit }
-
-// Every reachable control has a label, which is its earlier one where possible. A new one is never
-// longer than a less important control's, and the limit has only risen if it had to.
-spec fn Hints.is_freshly_labeled(
-  self,
-  controls: [Control],
-  scene: Scene,
-  earlier: Map<Text, Text>,
-  recent: Map<Text, Text>,
-  least: Int,
-) -> Bool {
-  reachable = in_reach(controls, scene)
-  (every control in reachable { @roster.labels.has(control.id) })
-    and respects_importance(@roster.labels, reachable, @keyboard, earlier)
-    and is_lowest_limit(@limit, least, reachable, @keyboard)
-    and is_best_labeling(@roster.labels, reachable, @keyboard, earlier, recent, @limit)
-    and spares_if_possible(@roster.labels, reachable, @keyboard, recent, @limit)
-    and passes_none_on(@roster.labels, reachable, @keyboard, earlier, @limit)
-}
-
-// Whether `recent` has just the unreserved labels that are showing, of controls that aren't among
-// these.
-spec fn Hints.loses(self, recent: Map<Text, Text>, reachable: [Control]) -> Bool {
-  opaque
-  includes(@roster.labels, recent) and every id: Text {
-    recent.has(id)
-      == (has_badge(id, @all_badges)
-        and not is_among(id, reachable)
-        and not @keyboard.reserved_labels.has(id))
-  }
-}
-
-// Typing the label of a badge from `before` chooses no other control, or else there's no room for
-// both.
-spec fn Hints.is_safe_after(self, before: [Badge], reachable: [Control]) -> Bool {
-  if has_room_for_both(reachable, before.map(badge => badge.id), @keyboard, @limit) {
-    every seen in before {
-      every badge in @all_badges {
-        badge.id == seen.id or not seen.label.starts_with(badge.label)
-      }
-    }
-  }
-}
-
-spec fn in_reach(controls: [Control], scene: Scene) -> List<Control> {
-  controls.filter(control => scene.can_reach(control))
-}

@@ -2,34 +2,6 @@
 
 part of keylabels
 
-// Any label that `history` has for another control clashes with none of these.
-spec fn adds_only_free(history: Map<Text, Text>, labels: Map<Text, Text>) -> Bool {
-  opaque
-  every id, added in history {
-    labels.has(id) or every _, label in labels { not clash(label, added) }
-  }
-}
-
-// The held labels are just those that aren't reserved, and have no badge.
-spec fn is_held_if_hidden(
-  held: Map<Text, Text>,
-  labels: Map<Text, Text>,
-  badges: [Badge],
-  keyboard: Keyboard,
-) -> Bool {
-  opaque
-  every id, _ in labels {
-    held.has(id) == not (keyboard.reserved_labels.has(id) or has_badge(id, badges))
-  }
-}
-
-// Whether `held` has just the unreserved labels of the controls that aren't among these.
-spec fn Hints.holds_rest(self, held: Map<Text, Text>, reachable: [Control]) -> Bool {
-  includes(@roster.labels, held) and every id, _ in @roster.labels {
-    held.has(id) == not (is_among(id, reachable) or @keyboard.reserved_labels.has(id))
-  }
-}
-
 // Nothing is wrong with any of this round's labels, as an earlier one.
 proof fn labels_are_sound(hints: Hints) {
   claim every id, label in hints.roster.labels {
