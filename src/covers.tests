@@ -1,4 +1,4 @@
-fn rect(x: Int, y: Int, width: Int, height: Int) -> Rect { Rect { x, y, width, height } }
+import /tests/helpers { rect }
 
 const square = rect(0, 0, 10, 10)
 

@@ -1,16 +1,8 @@
 import random
-
-const pixels = Screen {
-  viewport: Rect { x: 0, y: 0, width: 800, height: 600 },
-  key_width: 8,
-  badge_height: 14,
-  badge_padding: 2,
-}
-
-fn rect(x: Int, y: Int, width: Int, height: Int) -> Rect { Rect { x, y, width, height } }
+import /tests/helpers { pixels, rect }
 
 // The badges of controls at these places, which each have a label of two keys.
-fn placed(rects: [Rect], screen: Screen = pixels) -> List<Rect> {
+fn badge_rects(rects: [Rect], screen: Screen = pixels) -> List<Rect> {
   controls = List.filled_by(rects.size, at => Control { id: "{at}", name: "", rect: rects[at] })
   labels = Map.of(controls, control => (control.id, Text("fé")))
   place(controls, labels, Scene(screen, [])).map(badge => badge.rect)
@@ -25,7 +17,7 @@ fn has_overlap(rects: [Rect]) -> Bool {
 }
 
 test "a badge with room sits in its control's top left corner" {
-  expect placed([rect(100, 50, 80, 30)]) == [rect(100, 50, 20, 14)]
+  expect badge_rects([rect(100, 50, 80, 30)]) == [rect(100, 50, 20, 14)]
 }
 
 test "a badge is as wide as its label's keys" {
@@ -36,28 +28,28 @@ test "a badge is as wide as its label's keys" {
 }
 
 test "a control that's partly scrolled away has its badge on the part that shows" {
-  expect placed([rect(-500, -500, 600, 600)]) == [rect(0, 0, 20, 14)]
-  expect placed([rect(799, 599, 2, 2)]) == [rect(780, 586, 20, 14)]
-  expect placed([rect(788, 586, 80, 30)]) == [rect(780, 586, 20, 14)]
+  expect badge_rects([rect(-500, -500, 600, 600)]) == [rect(0, 0, 20, 14)]
+  expect badge_rects([rect(799, 599, 2, 2)]) == [rect(780, 586, 20, 14)]
+  expect badge_rects([rect(788, 586, 80, 30)]) == [rect(780, 586, 20, 14)]
 }
 
 test "a control with nothing showing, or just a sliver, has no badge" {
-  expect placed([rect(799, 599, 80, 30)]).is_empty()
-  expect placed([each(rect(800, 0, 9, 9), rect(0, -9, 9, 9), rect(5, 5, 0, 9))]).is_empty()
+  expect badge_rects([rect(799, 599, 80, 30)]).is_empty()
+  expect badge_rects([each(rect(800, 0, 9, 9), rect(0, -9, 9, 9), rect(5, 5, 0, 9))]).is_empty()
 }
 
 test "a panel's badge leaves the corner to the button that's there" {
-  badges = placed([rect(100, 100, 300, 200), rect(100, 100, 40, 20)])
+  badges = badge_rects([rect(100, 100, 300, 200), rect(100, 100, 40, 20)])
   expect badges == [rect(380, 100, 20, 14), rect(100, 100, 20, 14)]
 }
 
 test "sixteen controls in one place get separate badges" {
-  expect not has_overlap(placed(List.filled(16, rect(100, 100, 80, 30))))
+  expect not has_overlap(badge_rects(List.filled(16, rect(100, 100, 80, 30))))
 }
 
 test "spots inside a control are taken first, then those beside it, then its outer corners" {
   // It's just too narrow for a badge between its corners.
-  badges = placed(List.filled(16, rect(100, 100, 59, 30)))
+  badges = badge_rects(List.filled(16, rect(100, 100, 59, 30)))
   expect badges.map(badge => (badge.x, badge.y)) == [
     (100, 100),
     (139, 100),
@@ -79,12 +71,12 @@ test "spots inside a control are taken first, then those beside it, then its out
 }
 
 test "a row of icons that are narrower than their badges has no overlap" {
-  expect not has_overlap(placed(List.filled_by(30, at => rect(100 + 12 * at, 100, 12, 12))))
+  expect not has_overlap(badge_rects(List.filled_by(30, at => rect(100 + 12 * at, 100, 12, 12))))
 }
 
 test "a badge that's larger than the viewport is cut to it" {
   huge = Screen { ..pixels, key_width: 0x7fff_ffff, badge_height: 0x7fff_ffff }
-  expect placed([rect(5, 5, 9, 9)], huge) == [pixels.viewport]
+  expect badge_rects([rect(5, 5, 9, 9)], huge) == [pixels.viewport]
 }
 
 fn is_sliver(control: Rect, screen: Screen) -> Bool {
@@ -98,7 +90,7 @@ fn is_sliver(control: Rect, screen: Screen) -> Bool {
 
 test "every badge is on the screen and touches its control" (rects: List<Rect>, screen: Screen) {
   showing = rects.filter(each => each.overlaps(screen.viewport) and not is_sliver(each, screen))
-  badges = placed(rects, screen)
+  badges = badge_rects(rects, screen)
   expect badges.size == showing.size
   for at, badge in badges {
     expect screen.viewport.contains(badge) and badge.touches(showing[at])
@@ -115,7 +107,7 @@ test "badges overlap only if the later one had no clear spot, short of straying"
   corners: List<(u8, u8)>,
 ) {
   rects = corners.map(((x, y)) => rect(Int(x) % 64, Int(y) % 64, 16, 16))
-  badges = placed(rects)
+  badges = badge_rects(rects)
   for at, badge in badges {
     if not badges[..at].any(other => other.overlaps(badge)) { continue }
     for (across, down) in spots {
@@ -146,7 +138,7 @@ test "a badge covers least of the earlier badges, and then of other controls" (s
   }
 
   screen = Screen { viewport: rect(0, 0, 8, 7), key_width: 1, badge_height: 2 }
-  badges = placed(rects, screen)
+  badges = badge_rects(rects, screen)
   for at, badge in badges {
     shown = rects[at]
     area = shown.width * shown.height

@@ -5,6 +5,7 @@ import /src/assignment { assign }
 import /src/controls { Control }
 import /src/geometry { Rect }
 import /src/keyboard { Keyboard }
+import ./helpers { clash }
 
 data Case { controls: List<Control>, keyboard: Keyboard, earlier: Map<Text, Text> }
 
@@ -45,8 +46,6 @@ fn random_case(seed: u64) -> Case {
   Case { controls, keyboard, earlier }
 }
 
-fn clash(a: Str, b: Str) -> Bool { a.starts_with(b) or b.starts_with(a) }
-
 fn Case.keys(self) -> List<Char> {
   alphabet.filter(key => @keyboard.comfort.has(key) and not @keyboard.reserved_keys.has(key))
 }
@@ -74,16 +73,16 @@ fn Case.length_needed(self) -> Size? {
   none
 }
 
-fn Case.labels(self) -> Map<Text, Text> { assign(@controls, @keyboard, @earlier).roster.labels }
+fn Case.assigned(self) -> Map<Text, Text> { assign(@controls, @keyboard, @earlier).roster.labels }
 
 test "labels follow the rules, and are refused only if no labels could" (seed: u64) {
   case = random_case(seed)
   limit = case.length_needed() else {
-    expect case.labels() fails :too_few_keys
+    expect case.assigned() fails :too_few_keys
     return
   }
 
-  labels = case.labels()
+  labels = case.assigned()
   expect labels.all((id, a) => labels.all((other, b) => id == other or not clash(a, b)))
   expect case.keyboard.reserved_labels.all((id, label) => labels.get(id) == label)
   for control in case.unreserved() {
@@ -104,7 +103,7 @@ test "an earlier label is lost only to the rules, or to a control that matters a
 ) {
   case = random_case(seed)
   limit = case.length_needed() else return
-  labels = case.labels()
+  labels = case.assigned()
   for control in case.unreserved() {
     wanted = case.earlier.get(control.id) else continue
     is_typable = wanted.char_list().all(key => case.keys().has(key))
@@ -125,14 +124,14 @@ test "an earlier label is lost only to the rules, or to a control that matters a
 test "assigning again changes nothing" (seed: u64) {
   case = random_case(seed)
   if case.length_needed() is none { return }
-  labels = case.labels()
-  expect Case { ..case, controls: case.controls.reversed(), earlier: labels }.labels() == labels
+  labels = case.assigned()
+  expect Case { ..case, controls: case.controls.reversed(), earlier: labels }.assigned() == labels
 }
 
 test "no more controls could have had a short label" (seed: u64) {
   case = Case { ..random_case(seed), earlier: Map() }
   limit = case.length_needed() else return
-  labels = case.labels()
+  labels = case.assigned()
   long_count = case.unreserved().count(control => labels[control.id].char_count() == limit)
   if long_count == 0 { return }
 

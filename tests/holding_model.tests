@@ -1,9 +1,9 @@
 // Judges each update of a random, crowded round, by listing every possible label.
 
-import keylabels { Badge, Control, Hints, Keyboard, Rect, Screen }
+import keylabels { Badge, Control, Hints, Keyboard, Rect }
 import random
+import ./helpers { clash, labels, terminal }
 
-const screen = Screen.of_cells(80, 24)
 const alphabet: List<Char> = ['a', 'b', 'é']
 
 // The label of a control that has gone, and its turn to give way. That goes by the update that took
@@ -20,8 +20,6 @@ data Update {
   held: List<Held>,
   fresh: List<Text>,
 }
-
-fn clash(a: Str, b: Str) -> Bool { a.starts_with(b) or b.starts_with(a) }
 
 fn free_labels(keys: [Char], taken: [Text], length: Size) -> List<Text> {
   var all: List<Text> = [""]
@@ -123,10 +121,6 @@ fn random_controls(edit rng: random.Rng) -> List<Control> {
   controls
 }
 
-fn shown_labels(hints: Hints) -> Map<Text, Text> {
-  Map.of(hints.badges(), badge => (badge.id, badge.label))
-}
-
 fn check_is_held(take hints: Hints, held: Held) {
   outcomes = held.label.char_list().map(key => hints.press(key))
   expect outcomes.last() == :unavailable(held.id)
@@ -145,33 +139,33 @@ test "labels change hands only as room demands, and give way in order" (seed: u6
   (keys, reserved) = (keyboard.comfort.keys(), keyboard.reserved_labels)
 
   // Half of the rounds begin with an earlier one's history.
-  last_round = Hints(random_controls(edit rng), screen, keyboard) catch _ { Hints([], screen) }
+  last_round = Hints(random_controls(edit rng), terminal, keyboard) catch _ { Hints([], terminal) }
   var hints =
-    Hints([], screen, keyboard, if rng.below(2) == 0 { last_round.history } else { Map() })
+    Hints([], terminal, keyboard, if rng.below(2) == 0 { last_round.history } else { Map() })
   var held = List<Held>(), limit = 2, showing = List<Control>()
   for number in 0..12 {
     controls = random_controls(edit rng)
     before = copy hints
 
     // A new round holds nothing, so it shows what holding mustn't make worse.
-    unheld = Hints(controls, screen, keyboard, before.history) catch _ {
-      expect hints.update(controls, screen) fails :too_few_keys
+    unheld = Hints(controls, terminal, keyboard, before.history) catch _ {
+      expect hints.update(controls, terminal) fails :too_few_keys
       continue
     }
 
-    hints.update(controls, screen)
-    labels = shown_labels(hints)
-    expect labels.keys().sorted() == shown_labels(unheld).keys().sorted()
-    expect reserved.all((id, label) => not labels.has(id) or labels[id] == label)
+    hints.update(controls, terminal)
+    given = labels(hints)
+    expect given.keys().sorted() == labels(unheld).keys().sorted()
+    expect reserved.all((id, label) => not given.has(id) or given[id] == label)
     expect held.all(each => before.history.get(each.id) == each.label)
     for at, control in showing {
-      label = shown_labels(before)[control.id]
+      label = labels(before)[control.id]
       turn = (number, label.char_count(), control.importance, -at)
       held.push(Held { id: control.id, label, turn })
     }
 
-    held.retain(each => not labels.has(each.id))
-    unreserved = controls.filter(control => labels.has(control.id) and not reserved.has(control.id))
+    held.retain(each => not given.has(each.id))
+    unreserved = controls.filter(control => given.has(control.id) and not reserved.has(control.id))
     while free_labels(keys, reserved.values(), limit).size < unreserved.size { limit += 1 }
 
     together = Set.of((showing + unreserved).map(control => control.id))
@@ -181,16 +175,16 @@ test "labels change hands only as room demands, and give way in order" (seed: u6
 
     just_gone = held.filter(each => each.turn.0 == number).map(each => each.label)
     kept = kept_labels(unreserved, before, just_gone, limit)
-    expect kept.all((id, label) => labels[id] == label)
+    expect kept.all((id, label) => given[id] == label)
     newcomers = unreserved.filter(control => not kept.has(control.id))
     for a in newcomers {
-      expect limit - 1 <= labels[a.id].char_count() <= limit
+      expect limit - 1 <= given[a.id].char_count() <= limit
       expect newcomers.all(b => {
-        a.importance <= b.importance or labels[a.id].char_count() <= labels[b.id].char_count()
+        a.importance <= b.importance or given[a.id].char_count() <= given[b.id].char_count()
       })
     }
 
-    fresh = newcomers.map(control => labels[control.id])
+    fresh = newcomers.map(control => given[control.id])
     update = Update { keys, limit, fixed: reserved.values() + kept.values(), held, fresh }
     update.check_reuse()
     update.check_stems()

@@ -2,6 +2,7 @@
 
 import keylabels { Badge, Control, Hints, Keyboard, Pane, Rect, Screen, Side }
 import random
+import ./helpers { label_summary }
 
 type Point = (Int, Int)
 
@@ -189,8 +190,6 @@ fn Window.without_panes(self) -> List<Control> {
   })
 }
 
-fn labels(hints: Hints) -> List<(Text, Text)> { hints.badges().map(each => (each.id, each.label)) }
-
 const keys = "abc"
 
 fn Window.open(self) -> Hints {
@@ -237,7 +236,7 @@ test "through a round, a control that's out of reach is like one that's off the 
     window = random_window(edit rng)
     hints.update(window.controls, window.screen, window.panes)
     plain.update(window.without_panes(), window.screen)
-    expect labels(hints) == labels(plain) and hints.history == plain.history
+    expect label_summary(hints) == label_summary(plain) and hints.history == plain.history
     if step >= 3 { expect_same_typing(edit hints, edit plain, edit rng) }
   }
 }
@@ -263,12 +262,12 @@ test "through a round, sides change no label, no badge's turn and nothing that a
   var rng = random.new(seed)
   first = random_window(edit rng)
   var hints = first.with_random_sides(edit rng).open(), plain = first.open()
-  expect labels(hints) == labels(plain)
+  expect label_summary(hints) == label_summary(plain)
   for step in 0..6 {
     window = random_window(edit rng)
     hints.update(window.with_random_sides(edit rng).controls, window.screen, window.panes)
     plain.update(window.controls, window.screen, window.panes)
-    expect labels(hints) == labels(plain) and hints.history == plain.history
+    expect label_summary(hints) == label_summary(plain) and hints.history == plain.history
     if step >= 3 { expect_same_typing(edit hints, edit plain, edit rng) }
   }
 }

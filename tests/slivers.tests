@@ -2,22 +2,13 @@
 
 import keylabels { Control, Hints, Keyboard, Rect, Screen }
 import random
+import ./helpers { control, pixels, rect }
 
-// A one-key badge is 12 by 14.
-fn scrolled_to(y: Int) -> Screen {
-  viewport = Rect { x: 0, y, width: 800, height: 600 }
-  Screen { viewport, key_width: 8, badge_height: 14, badge_padding: 2 }
-}
+fn scrolled_to(y: Int) -> Screen { Screen { ..pixels, viewport: Rect { ..pixels.viewport, y } } }
 
 fn mail_list() -> List<Control> {
   names: List<Text> = ["Lunch", "Invoice", "Photos", "Tax"]
-  List.filled_by(names.size, at => {
-    Control {
-      id: names[at],
-      name: names[at],
-      rect: Rect { x: 0, y: 24 * at, width: 800, height: 24 },
-    }
-  })
+  List.filled_by(names.size, at => control(names[at], rect(0, 24 * at, 800, 24)))
 }
 
 // A control's label, and where its badge is.
@@ -38,8 +29,8 @@ test "half of a row is enough for a badge" {
 }
 
 fn has_badge(x: Int, y: Int, width: Int, height: Int, screen: Screen = scrolled_to(0)) -> Bool {
-  control = Control { id: "only", name: "", rect: Rect { x, y, width, height } }
-  not Hints([control], screen).badges().is_empty()
+  only = Control { id: "only", name: "", rect: Rect { x, y, width, height } }
+  not Hints([only], screen).badges().is_empty()
 }
 
 test "a large control needs to show as much as a one-key badge measures" {
