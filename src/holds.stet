@@ -109,6 +109,8 @@ fn joined(take older: Map<Text, Text>, recent: Map<Text, Text>) -> Map<Text, Tex
 // How much of the `leftover` room the earlier labels have to leave for the recent ones. A short one
 // needs none, since it can become the start of longer ones.
 pub fn Past.room_to_set_aside(self, leftover: Int, limit: Length) -> Int {
+  claim result == 0 or 0 < result <= leftover
+
   needed = @recent.values().count(label => label.char_count() == limit)
   if needed <= leftover { needed } else { 0 }
 }

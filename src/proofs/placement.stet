@@ -107,12 +107,18 @@ proof fn outside_is_ignored(
       }
     }
   } by {
-    same_spots(chosen, sorted, controls, scene)
+    same_spots(chosen, [], sorted, controls, scene)
   }
 }
 
 // Leaving out the controls that are outside the viewport makes no difference to any spot.
-proof fn same_spots(chosen: Patch, sorted: [Control], controls: [Control], scene: Scene) {
+proof fn same_spots(
+  chosen: Patch,
+  badges: [Rect],
+  sorted: [Control],
+  controls: [Control],
+  scene: Scene,
+) {
   spec few = patches_of(sorted, scene)
   spec all = patches_of(controls, scene)
 
@@ -123,9 +129,7 @@ proof fn same_spots(chosen: Patch, sorted: [Control], controls: [Control], scene
   }
 
   claim every rect: Rect {
-    every badges: List<Rect> {
-      is_free(rect, chosen, scene, badges, few) == is_free(rect, chosen, scene, badges, all)
-    }
+    is_free(rect, chosen, scene, badges, few) == is_free(rect, chosen, scene, badges, all)
   }
 }
 
@@ -142,6 +146,8 @@ proof fn turns_in_any_order(badges: [Badge], sorted: [Control], controls: [Contr
       }
     }
   } by {
-    if chosen_patch(control, scene) is some(chosen) { same_spots(chosen, sorted, controls, scene) }
+    if chosen_patch(control, scene) is some(chosen) {
+      same_spots(chosen, badges[..at].map(other => other.rect), sorted, controls, scene)
+    }
   }
 }
