@@ -1,9 +1,14 @@
 # keylabels
-Gives each visible control a short label, so that a keyboard user can reach any button with a key or
-two. You supply the controls and the keys. The package picks memorable, easy labels, says where to
-draw their badges, and narrows them as keys arrive. It draws nothing and reads no input itself.
+This package gives each visible control a short label, so that a keyboard user can reach any button with
+a key or two. You supply the controls and the keys. The package picks memorable, easy labels, says where
+to draw the *badges* that show them, and narrows those as keys arrive. It draws nothing and reads no
+input itself.
 
 Add it to a Stet program with `stet add DIR ui/keylabels`, where DIR is this folder.
+
+## Running a round
+A *round* lasts from showing the badges to choosing a control. Start one by making a `Hints`, draw its
+badges, and pass it each key that the user presses. Drop it to end the round.
 
 ```stet
 import ui/keylabels { Control, Hints, Rect, Screen }
@@ -31,28 +36,74 @@ fn main() {
 }
 ```
 
+Send is the more important control, so it gets `s`, and Save gets another of its letters. Positions are
+whole numbers in any unit, and `Screen.of_cells(80, 24)` suits a terminal.
+
 demo/main.stet is a longer example. Build it with `stet build demo/main.stet -o tmp/demo`, and run
 `tmp/demo ai` to see a mail window's badges narrow as `a` and `i` are pressed.
 
-## Calls
-A `Hints` is one round, from showing the badges to choosing a control. Drop it to end the round.
+### Calls
+Only *reachable* controls get badges. Those are the ones that are enabled, show more than a sliver, and
+aren't behind a modal dialog. You describe dialogs, menus and scrolling lists as [panes](#panes).
 
 | Call | What it does |
 |-|-|
-| `Hints(controls, screen, keyboard, earlier, panes)` | Labels the reachable controls. The last three arguments are optional. |
-| `badges()` | Returns the remaining badges, in the order to draw them. Each has an `id`, a `label` and a `rect`. |
-| `press(key)` | Takes a key. One that continues no label is ignored. Case matters, so lower it first if Caps Lock shouldn't. |
-| `backspace()` | Takes back a key. |
-| `update(controls, screen, panes)` | Follows controls and panes that move, come or go, and holds the labels of controls that go. After the first key, it gives no new labels. If you leave out `panes`, there are none. |
-| `typed` | The keys accepted so far, which you might dim in each badge. |
-| `history` | Pass it as `earlier` to the next round, and controls keep their labels. |
+| `Hints(controls, screen, keyboard, earlier, panes)` | It labels the reachable controls. The last three arguments are optional. |
+| `badges()` | It returns the remaining badges, in the order to draw them. Each has an `id`, a `label` and a `rect`. |
+| `press(key)` | It takes a key, and ignores one that continues no label. Case matters, so lower it first if Caps Lock shouldn't. |
+| `backspace()` | It takes back a key. |
+| `update(controls, screen, panes)` | It follows controls and panes that move, come or go. Pass the whole window each time: if you leave out `panes`, there are none. |
+| `typed` | This has the keys accepted so far, which you might dim in each badge. |
+| `history` | Pass this as `earlier` to the next round, and controls keep their labels. |
 
-`Hints(…)` and `update` fail with a `Problem` if two controls share an id, if a reserved label is
-empty, has a reserved key or clashes with another, or if the keys can't make enough labels of any length.
-They also fail, naming the pane, if two panes share an id (`:duplicate_pane`), a control's pane isn't
-listed (`:unlisted_pane`), or a parent isn't listed before its child (`:unlisted_parent`).
+### Three things to watch for
+- **If a first key is ignored, the second can choose another control.** Someone who means `rl` but still
+  has Shift down types `R`, which is ignored, and then chooses the control whose label is `l`. To prevent
+  that, you can end the round on `:no_match`.
+- **A pane that's listed after a modal one isn't blocked, even if its parent is.** Only the order of the
+  list says which pane is in front, so list a dialog after every pane that it should block.
+- **After any key, a dialog that an update opens has no badges, so start a new round.** An update gives
+  no new labels once typing has begun, and even a key that was ignored or taken back begins it.
 
-Positions are whole numbers in any unit, and `Screen.of_cells(80, 24)` suits a terminal.
+## Choosing the keys
+The default is `Keyboard.qwerty()`, which has the 26 letters. For your own, set `comfort`, a Map from
+each usable key to how easy it is, or list the keys in order. You can also reserve keys for your app, and
+labels for particular controls.
+
+```stet
+import ui/keylabels { Control, Hints, Keyboard, Rect, Screen }
+
+fn main() {
+  keyboard = Keyboard {
+    ..Keyboard.easiest_first("fjdkslaq"),
+    reserved_keys: Set.of(['q']),                    // The app needs this key, so no label has it.
+    reserved_labels: Map.of_pairs([("help", "?")]),  // The control with this id always has this label.
+  }
+
+  controls: List<Control> = [
+    Control { id: "help", name: "Help", rect: Rect { x: 0, y: 0, width: 6, height: 1 } },
+    Control { id: "quit", name: "Quit", rect: Rect { x: 8, y: 0, width: 6, height: 1 } },
+  ]
+
+  for badge in Hints(controls, Screen.of_cells(80, 24), keyboard).badges() {
+    Console.print("{badge.id} has {badge.label}")  // quit has f and help has ?
+  }
+}
+```
+
+## How labels are chosen
+A more important control is served first, and of two equals, the one that's listed first.
+
+1. Reserved labels come first, and then earlier ones, as far as they leave room for the other controls.
+2. Of the rest, as many as possible get one key, starting with the most important, and the others get
+   two. Labels are longer only if two keys can't cover every control (676, with 26 letters). The fewest
+   that can are then the *length limit*, in place of two. It never falls within a round, and a new round
+   works it out afresh.
+3. A label comes from the start of the control's name if it can, then from its other letters, and
+   otherwise from the easiest keys that are left.
+
+Names are matched to keys whatever their case and accents. Hangul syllables and voiced kana aren't
+matched to their base keys, so 한 doesn't suggest ㅎ, and が doesn't suggest か.
 
 ## Panes
 Describe your scrolling lists, menus and dialogs as panes, from back to front, and the package works
@@ -90,17 +141,6 @@ fn main() {
 }
 ```
 
-- A pane's *area* is its rectangle, cut to the viewport and to the area of its `parent`, if it has one.
-  Its controls show only there, and it hides whatever is behind it, including its parent's own
-  controls. A control with no `pane` is behind every pane.
-- A modal pane *blocks* every control behind it, covered or not, even if the pane is off the screen.
-- A rectangle of a control is a *sliver* if, across or down, it's less than half of the whole control
-  and also less than a one-key badge measures.
-- A control is *reachable* if it's neither disabled nor blocked, and some rectangle of it shows that
-  isn't a sliver. Any other counts as off the screen, though whatever shows of it is still a neighbor.
-- A badge is placed by its control's *chosen rectangle*. Of those that show and aren't slivers, that's
-  the topmost, then the leftmost, then the widest, and then the tallest.
-
 ## Sides
 A badge usually sits on its control's top left corner, where it can hide most of an icon. To put it
 beside the control, set the control's `side` to `:left`, `:right`, `:above` or `:below` (a `Side`).
@@ -124,47 +164,44 @@ fn main() {
 }
 ```
 
-- The badge lies just outside that edge of the control's chosen rectangle, with no gap. On the left or
-  right, their tops are level. Above or below, their left edges line up.
-- A side is a preference. The badge is placed as if it had none unless that exact spot is *free*: wholly
-  in the viewport and in its own pane, and on no pane in front, no neighbor and no badge that was placed
-  earlier. A control in the same pane that surrounds the chosen rectangle, as a row does its star, isn't
-  a neighbor.
-- A side changes no label, and nor does it change the order in which badges are placed or drawn.
-- Each update gives the sides afresh, even after typing has begun.
+A side is only a preference, and is ignored if something is in the way. It changes no label, and nor does
+it change the order in which badges are placed or drawn. Each update gives the sides afresh, even after
+typing has begun.
 
-## Keys
-The default is `Keyboard.qwerty()`, which has the 26 letters. For your own, set `comfort`, a Map from
-each usable key to how easy it is, or list the keys in order:
+## The fine print
+[NOTES.md](NOTES.md) has the rules that must always hold, and some smaller ones that aren't given here.
 
-```stet
-keyboard = Keyboard {
-  ..Keyboard.easiest_first("fjdkslaq"),
-  reserved_keys: Set.of(['q']),                    // The app needs this key, so no label has it.
-  reserved_labels: Map.of_pairs([("help", "?")]),  // The control with this id always has this label.
-}
-```
+### Which controls are reachable
+- A pane's *area* is its rectangle, cut to the viewport and to the area of its `parent`, if it has one.
+  Its controls show only there, and it hides whatever is behind it, including its parent's own
+  controls. A control with no `pane` is behind every pane.
+- A modal pane *blocks* every control behind it, covered or not, even if the pane is off the screen.
+- A rectangle of a control is a *sliver* if, across or down, it's less than half of the whole control
+  and also less than a one-key badge measures.
+- A control is reachable if it's neither disabled nor blocked, and some rectangle of it shows that isn't
+  a sliver. Any other counts as off the screen.
 
-Names are matched to keys whatever their case and accents. Hangul syllables and voiced kana aren't
-matched to their base keys, so 한 doesn't suggest ㅎ, and が doesn't suggest か.
+### Where a badge goes
+- A badge is placed by its control's *chosen rectangle*. Of those that show and aren't slivers, that's
+  the topmost, then the leftmost, then the widest, and then the tallest.
+- A *neighbor* is whatever shows of another control, even one that's out of reach. But a control in the
+  same pane that surrounds the chosen rectangle, as a row does its star, isn't a neighbor.
+- A spot is *free* if it's wholly in the viewport and in the badge's own pane, and on no pane in front,
+  no neighbor and no badge that was placed earlier.
+- A *clear place* is a free spot that's wholly on the chosen rectangle.
 
-## How labels are chosen
-1. Reserved labels come first, and then earlier ones, as far as they leave room for the other controls.
-2. Of the rest, as many as possible get one key, starting with the most important, and the others get
-   two. Labels are longer only if two keys can't cover every control (676, with 26 letters). The fewest
-   that can are then the *length limit*, in place of two. It never falls within a round, and a new round
-   works it out afresh.
-3. A label comes from the start of the control's name if it can, then from its other letters, and
-   otherwise from the easiest keys that are left.
-4. A badge takes its control's side, if that's free. Otherwise it takes a *clear* place, which is wholly
-   on the chosen rectangle, and on no neighbor and no badge that was placed earlier. That's a corner if
-   one is clear, or else the leftmost along the top edge, or else the topmost along the left edge.
-5. Failing that, it tries 16 spots in and around the chosen rectangle, but never leaves that for a
-   neighbor, where it would be taken for that one's. Panes in front count as neighbors, and so does all
-   that's outside its own pane. It takes the spot that covers least of the badges of more important
-   controls, and then least of its neighbors. In a crowd, some may still overlap.
+Badges are placed in the order that their controls are served, and each takes the first of these:
+1. It takes its control's side, if that exact spot is free. The spot lies just outside that edge of the
+   chosen rectangle, with no gap. On the left or right, their tops are level. Above or below, their left
+   edges line up.
+2. It takes a clear place. That's a corner if one is clear, or else the leftmost along the top edge, or
+   else the topmost along the left edge.
+3. It tries 16 spots in and around the chosen rectangle, but never leaves that for a neighbor, where it
+   would be taken for that one's. Here panes in front count as neighbors, and so does all that's outside
+   its own pane. It takes the spot that covers least of the badges that were placed earlier, and then
+   least of its neighbors. So in a crowd badges may overlap, and one can hide a key of another.
 
-## When a control goes
+### When a control goes
 If an update takes a labeled control away or out of reach, its label is *held* for the rest of the
 round, so that a key that's already on its way can't choose something else. Typing it narrows until
 its last key, which gives `:unavailable`, and the control has it again if it returns. No new label
@@ -186,15 +223,21 @@ first, then the least important control's, and then the last listed, by the wind
 
 A new round holds nothing, so start one when a dialog opens, and its buttons get their initials.
 
-## Speed
+### When a call fails
+`Hints(…)` and `update` fail with a `Problem` if two controls share an id, if a reserved label is
+empty, has a reserved key or clashes with another, or if the keys can't make enough labels of any length.
+They also fail, naming the pane, if two panes share an id (`:duplicate_pane`), a control's pane isn't
+listed (`:unlisted_pane`), or a parent isn't listed before its child (`:unlisted_parent`).
+
+### Speed
 A round takes about 3 ms for 500 controls. With 30 overlapping panes it took from 2 ms to 12 ms, and
 20,000 controls in 1,000 panes took 1 s. Placing badges is quadratic: 20,000 controls took 1 s when
 spread out, and 10 s in a single pile. An update also takes time for each label that's held, and took
 about 1 s with 20,000 controls and over 400,000 held labels.
 
 ## What's proved
-These hold for any controls, sides, panes, keyboard and keys (see proved.stet, the claims in
-keylabels.stet, and the terms in src/labeling.stet and src/reach.stet). None rests on a check at run time.
+These hold for any controls, sides, panes, keyboard and keys, and none rests on a check at run time. They
+are stated in proved.stet, and in the claims of keylabels.stet.
 
 **Labels**
 - Until typing begins, every reachable control has a label and a badge, and any other has only a
@@ -247,22 +290,22 @@ keylabels.stet, and the terms in src/labeling.stet and src/reach.stet). None res
   whether a control is reachable. That it changes no label is only tested.
 
 **Failures**
-- `Hints(…)` and `update` fail if the panes have a fault that "Calls" lists. Otherwise they fail
-  only if two controls share an id, or no labels could follow the rules. An update that fails changes
-  nothing.
+- `Hints(…)` and `update` fail if the panes have a fault that "When a call fails" lists. Otherwise they
+  fail only if two controls share an id, or no labels could follow the rules. An update that fails
+  changes nothing.
 - Those two, `badges`, `press` and `backspace` always end and never panic, short of running out of
   memory. They do assume that each `Rect` and `Screen` is valid, which is checked as you build one.
 
 ## What's only tested
-- Against a brute-force model: that as many controls as possible get the shorter label, which clear place
-  a badge takes, and that with none it takes the spot that covers least of other badges, and then of its
-  neighbors and other panes. Also, when some held labels have to give way, that they do so in the order
-  above, and no more than are needed.
-- By comparing random rounds with and without sides: that the labels, the badges' order and what each
-  key does are the same, and that a side that isn't free is like no side at all.
-- By generated names: how they're split into words.
-- By examples: which letters and keys are picked, that the first of two equally important controls is
+- Brute-force models check that as many controls as possible get the shorter label, which clear place a
+  badge takes, and that with none it takes the spot that covers least of other badges, and then of its
+  neighbors and other panes. They also check that held labels give way in the order above, and no more
+  than are needed.
+- Random rounds are compared with and without sides, to check that the labels, the badges' order and what
+  each key does are the same, and that a side that isn't free is like no side at all.
+- Generated names check how a name is split into words.
+- Examples check which letters and keys are picked, that the first of two equally important controls is
   served first, a badge's size, where its 16 spots are, and which `Problem` and id a failure names.
-- By script: thousands of controls, with and without panes or sides (test/large.stet), and that another
-  project can release with this package (slow/imported.sh). `stet test` doesn't run the second, so run
-  it after changing a proof.
+- test/large.stet runs thousands of controls, with and without panes or sides.
+- slow/imported.sh checks that another project can release this page's examples, and that they print what
+  they say. `stet test` doesn't run it, so run it after changing a proof or an example.

@@ -27,9 +27,13 @@ s at 100,10
 activate send"
 
 release_example 2
+test "$(out/main)" = "quit has f
+help has ?"
+
+release_example 3
 test "$(out/main)" = "i at 0,42; d at 0,0
 s at 220,350"
 
-release_example 3
+release_example 4
 test "$(out/main)" = "f at 120,100
 s at 88,100"
