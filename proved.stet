@@ -138,6 +138,8 @@ pub fn next_round_keeps_labels(
   second = Hints(controls, screen, keyboard, first.history, panes) catch _ { return none }
   spec scene = Scene(screen, panes)
   spec reachable = controls.filter(control => scene.can_reach(control))
+
+  // The same controls need the same limit, so the first round's labels can all be kept.
   prove second.length_limit() == first.length_limit()
   proof best_is_stable(
     first.labels(),

@@ -321,7 +321,6 @@ proof fn Task.spares_as_much(
 
   needs_permitted_room(other, settled, waiting, @keyboard, @limit, words, held.size)
   prove unlabeled_count(settled, waiting) == waiting.size
-  prove are_permitted(roster.labels, waiting, words, held.size)
   prove every control in waiting {
     if roster.labels.get(control.id) is some(label) {
       every _, gone in held { not gone.starts_with(label) }

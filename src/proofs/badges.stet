@@ -117,7 +117,6 @@ proof fn where_pick_is(
     is_free(rect, chosen_in_layer, scene, badges, patches_of(controls, scene))
       == looks_free(rect, chosen, control, later, controls, screen, panes)
   } by {
-    prove overlaps_none(rect, badges) == every other in later { not rect.overlaps(other.rect) }
     free_by_doubt(rect, chosen, control, badges, controls, scene)
   }
 }

@@ -60,11 +60,6 @@ pub proof fn free_by_keys(roster: Roster, label: Str) {
     word_of(label).size > 0,
     every key in word_of(label) { not roster.reserved_keys.has(key) }
   claim roster.is_free(label) == is_open(roster.labels, word_of(label))
-
-  prove every _, other in roster.labels {
-    label.starts_with(other) == word_of(other).is_prefix_of(word_of(label))
-      and other.starts_with(label) == word_of(label).is_prefix_of(word_of(other))
-  }
 }
 
 proof fn filter_by_words(
